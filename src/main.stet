@@ -1,0 +1,45 @@
+// Gives each machine start times for its daily chores, so that shared resources aren't hit all at
+// once. NOTES.md lists what must always hold, and README.md says how each rule is checked.
+
+import cores
+import settings
+import system
+import server/config
+import server/http
+import server/saved_state
+import ./access
+import ./resources
+import ./state { database }
+
+fn add_routes(edit router: http.Router<Text>) {
+  resources.add_routes(edit router)
+  router.health("/healthz", () => true)
+}
+
+fn main() {
+  system.private_file_modes()
+  host = settings.host("HOST") else "127.0.0.1"
+  port = settings.port("PORT") else 8080
+  people = access.People.from_settings()
+  http_config = http.Config {
+    max_body: 65_536,
+    staff_role: access.admin_role,
+    logged_params: ["name"],
+  }
+
+  // Opening the data may upgrade it, which can't be undone, so the settings are checked first.
+  http_config.validate(host)
+  with saved_state.Store = database.open() {
+    cores.each(config.core_count(port), _ => {
+      http.serve(
+        host,
+        port,
+        http_config,
+        request => access.sign_in(people, request),
+        http.coded_errors,
+        add_routes,
+        store: database.upkeep(),
+      )
+    })
+  }
+}
