@@ -8,11 +8,13 @@ import server/config
 import server/http
 import server/saved_state
 import ./access
+import ./chores
 import ./resources
 import ./state { database }
 
 fn add_routes(edit router: http.Router<Text>) {
   resources.add_routes(edit router)
+  chores.add_routes(edit router)
   router.health("/healthz", () => true)
 }
 

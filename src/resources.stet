@@ -40,6 +40,10 @@ fn declare(admin: Admin, request: Request, name: Name, declared: Declared) -> Re
 fn remove(admin: Admin, request: Request, name: Name) -> Response {
   database.write(request, admin, (state, _) => {
     if not state.resources.has(name) { fail error.not_found() }
+    if state.chore_that_strains(name) is not none {
+      fail error.conflict("A chore still strains this resource.", code: "resource_in_use")
+    }
+
     state.resources.remove(name)
     http.empty(204)
   })

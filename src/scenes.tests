@@ -21,3 +21,9 @@ pub fn operator() -> TestClient { bearer("otto", operator_token) }
 pub fn put_resource(name: Str, limit: Int) -> Reply {
   admin().put("/resources/{name}", json.object().put("limit", limit).finish())
 }
+
+pub fn put_chore(name: Str, hours: Str, minutes: Int, strains: [(Text, Int)]) -> Reply {
+  body =
+    json.object().put("hours", hours).put("minutes", minutes).put("strains", Map.of_pairs(strains))
+  admin().put("/chores/{name}", body.finish())
+}

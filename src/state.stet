@@ -1,6 +1,7 @@
 // The stored data, and the rules that every change to it has to pass.
 import server/saved_state { Tx }
 import server/store
+import ./day { Hours, Length }
 
 const name_bytes = ascii_set_where(c => c is 'a'..='z' | '0'..='9' | '.' | '_' | '-')
 
@@ -11,14 +12,44 @@ pub type Name = Text
 
 pub type Limit = Int where 0 <= it <= 1_000_000_000
 
+pub type Amount = Int where 1 <= it <= 1_000_000_000
+
 pub data Resource { limit: Limit }
 
-pub type State { pub resources: store.Table<Text, Resource> = store.Table() }
+// `minutes` is the administrator's estimate. `strains` is how much of each resource a run takes.
+pub data Chore { hours: Hours, minutes: Length, strains: Map<Text, Amount> }
+
+pub type State {
+  pub resources: store.Table<Text, Resource> = store.Table(),
+  pub chores: store.Table<Text, Chore> = store.Table(),
+}
 
 pub State is store.Tables
 
 pub const database = saved_state.Database<State>.new()
 
 pub State is saved_state.Stored {
-  fn rules(_before: State, after: State, edit _tx: Tx) { State { resources: _ } = after }
+  fn rules(before: State, after: State, edit tx: Tx) {
+    State { resources, chores } = after
+
+    strains_exist = chores.all_new_values(
+      before.chores,
+      chore => chore.strains,
+      strains => { strains.all((name, _) => resources.has(name)) },
+    )
+
+    none_in_use = resources.all_changes(before.resources, (name, _, resource) => {
+      resource is not none or after.chore_that_strains(name) is none
+    })
+
+    tx.guard_rule("a chore strains only declared resources", strains_exist and none_in_use)
+  }
+}
+
+pub fn State.chore_that_strains(self, resource: Str) -> Text? {
+  for row in @chores.all() {
+    if row.value().strains.has(resource) { return row.key() }
+  }
+
+  none
 }

@@ -1,0 +1,63 @@
+// The routes for chores: when each is allowed, and what it strains.
+import error
+import json { Json }
+import server/http { Request, Response }
+import server/verbs { Verbs }
+import ./access { Admin, Operator }
+import ./day { Hours, Length }
+import ./state { database, Amount, Chore, Name }
+
+const max_chores = 2_000
+
+pub fn add_routes(edit router: http.Router<Text>) {
+  router.read("GET /chores", list)
+  router.read("GET /chores/:name", show)
+  router.write("PUT /chores/:name", declare)
+  router.write("DELETE /chores/:name", remove)
+}
+
+data View is Json { name: Text, hours: Hours, minutes: Length, strains: Map<Text, Amount> }
+data Views is Json { chores: List<View> }
+
+fn view(name: Str, chore: Chore) -> View {
+  View { name, hours: chore.hours, minutes: chore.minutes, strains: chore.strains }
+}
+
+fn list(_: Operator, request: Request) -> Views {
+  database.read(request, state => {
+    Views { chores: state.chores.all().to_list().map(((name, chore)) => view(name, chore)) }
+  })
+}
+
+fn show(_: Operator, request: Request, name: Name) -> View {
+  view(name, error.found(database.read(request, state => state.chores.get(name))))
+}
+
+type Strains = Map<Text, Amount> where it.size <= 8, "can name at most 8 resources"
+
+data Declared is Json { hours: Hours, minutes: Length, strains: Strains }
+
+fn declare(admin: Admin, request: Request, name: Name, declared: Declared) -> Response {
+  chore = Chore { hours: declared.hours, minutes: declared.minutes, strains: declared.strains }
+  database.write(request, admin, (state, _) => {
+    for resource, _ in chore.strains {
+      if Name.of(resource) is none or not state.resources.has(resource) {
+        unknown = error.conflict("Declare the resource first.", code: "unknown_resource")
+        fail error.with_field(unknown, "strains.{resource}")
+      }
+    }
+
+    is_new = not state.chores.has(name)
+    state.chores.put(name, chore)
+    if state.chores.size() > max_chores { fail error.conflict(code: "too_many_chores") }
+    http.json_of(if is_new { 201 } else { 200 }, view(name, chore))
+  })
+}
+
+fn remove(admin: Admin, request: Request, name: Name) -> Response {
+  database.write(request, admin, (state, _) => {
+    if not state.chores.has(name) { fail error.not_found() }
+    state.chores.remove(name)
+    http.empty(204)
+  })
+}

@@ -1,0 +1,39 @@
+import server/scenarios
+import ./scenes { admin, operator, put_chore, put_resource, with_server }
+
+with scenarios
+
+test "a chore is declared, changed and removed" {
+  with_server(() => {
+    _ = put_resource("san", 3)
+    expect put_chore("scan", "22:00-04:00", 30, [("san", 1)]).status() == 201
+    expect put_chore("scan", "23:00-24:00", 45, [("san", 2)]).status() == 200
+    expect operator().get("/chores/scan").body
+      == `{"name":"scan","hours":"23:00-00:00","minutes":45,"strains":{"san":2}}`
+    expect operator().get("/chores").int_at("chores.size") == 1
+    expect admin().delete("/chores/scan").status() == 204
+    expect operator().get("/chores/scan").status() == 404
+  })
+}
+
+test "a chore strains only declared resources" {
+  with_server(() => {
+    unknown = each("san", "x".repeat(10_000))
+    refused = put_chore("scan", "22:00-04:00", 30, [(unknown, 1)])
+    expect refused.status() == 409 and refused.text_at("error") == "unknown_resource"
+
+    _ = put_resource("san", 3)
+    _ = put_chore("scan", "22:00-04:00", 30, [("san", 1)])
+    expect admin().delete("/resources/san").text_at("error") == "resource_in_use"
+  })
+}
+
+test "bad hours, minutes and amounts are refused" {
+  with_server(() => {
+    _ = put_resource("san", 3)
+    expect put_chore("scan", "22:00", 30, [("san", 1)]).status() == 400
+    expect put_chore("scan", "22:00-04:00", 0, [("san", 1)]).status() == 400
+    expect put_chore("scan", "22:00-04:00", 1_441, [("san", 1)]).status() == 400
+    expect put_chore("scan", "22:00-04:00", 30, [("san", 0)]).status() == 400
+  })
+}
