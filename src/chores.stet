@@ -5,7 +5,8 @@ import server/http { Request, Response }
 import server/verbs { Verbs }
 import ./access { Admin, Operator }
 import ./day { Hours, Length }
-import ./state { database, Amount, Chore, Name }
+import ./load { Strains }
+import ./state { database, Chore, Name }
 
 const max_chores = 2_000
 
@@ -16,7 +17,7 @@ pub fn add_routes(edit router: http.Router<Text>) {
   router.write("DELETE /chores/:name", remove)
 }
 
-data View is Json { name: Text, hours: Hours, minutes: Length, strains: Map<Text, Amount> }
+data View is Json { name: Text, hours: Hours, minutes: Length, strains: Strains }
 data Views is Json { chores: List<View> }
 
 fn view(name: Str, chore: Chore) -> View {
@@ -33,9 +34,9 @@ fn show(_: Operator, request: Request, name: Name) -> View {
   view(name, error.found(database.read(request, state => state.chores.get(name))))
 }
 
-type Strains = Map<Text, Amount> where it.size <= 8, "can name at most 8 resources"
+type FewStrains = Strains where it.size <= 8, "can name at most 8 resources"
 
-data Declared is Json { hours: Hours, minutes: Length, strains: Strains }
+data Declared is Json { hours: Hours, minutes: Length, strains: FewStrains }
 
 fn declare(admin: Admin, request: Request, name: Name, declared: Declared) -> Response {
   chore = Chore { hours: declared.hours, minutes: declared.minutes, strains: declared.strains }

@@ -4,7 +4,8 @@ import json { Json }
 import server/http { Request, Response }
 import server/verbs { Verbs }
 import ./access { Admin, Operator }
-import ./state { database, Limit, Name, Resource }
+import ./load { Limit }
+import ./state { database, Name, Resource }
 
 const max_resources = 1_000
 

@@ -2,6 +2,7 @@
 import server/saved_state { Tx }
 import server/store
 import ./day { Hours, Length }
+import ./load { Limit, Strains }
 
 const name_bytes = ascii_set_where(c => c is 'a'..='z' | '0'..='9' | '.' | '_' | '-')
 
@@ -10,14 +11,10 @@ pub type Name = Text
   where 1 <= it.size <= 253 and it.skip(0, name_bytes) == it.size,
     "must be 1 to 253 of a-z, 0-9, '.', '_' and '-'"
 
-pub type Limit = Int where 0 <= it <= 1_000_000_000
-
-pub type Amount = Int where 1 <= it <= 1_000_000_000
-
 pub data Resource { limit: Limit }
 
 // `minutes` is the administrator's estimate. `strains` is how much of each resource a run takes.
-pub data Chore { hours: Hours, minutes: Length, strains: Map<Text, Amount> }
+pub data Chore { hours: Hours, minutes: Length, strains: Strains }
 
 pub type State {
   pub resources: store.Table<Text, Resource> = store.Table(),
