@@ -8,6 +8,8 @@ pub type Length = Int where 1 <= it <= day_minutes
 // These cross midnight if they close before they open, and last all day if the two are equal.
 pub data Hours { opens: Minute, closes: Minute }
 
+pub fn Hours.is_all_day(self) -> Bool { @opens == @closes }
+
 pub fn Hours.length(self) -> Length {
   if @closes > @opens { @closes - @opens } else { @closes - @opens + day_minutes }
 }
@@ -16,14 +18,16 @@ pub fn Hours.since_opening(self, minute: Minute) -> Minute {
   if minute >= @opens { minute - @opens } else { minute - @opens + day_minutes }
 }
 
+pub fn Hours.after_opening(self, offset: Int) -> Minute { (@opens + offset).floor_mod(day_minutes) }
+
 // Whether a run that starts at this minute is inside the hours until it ends.
 pub fn Hours.allow(self, start: Minute, minutes: Length) -> Bool {
   claim result == every passed in 0..minutes { @are_open((start + passed) % day_minutes) }
 
   // A run that isn't allowed either starts outside the hours or is still going when they close.
   spec first_closed = max(@length() - @since_opening(start), 0)
-  prove if @opens != @closes { not @are_open((start + first_closed) % day_minutes) }
-  @opens == @closes or @since_opening(start) + minutes <= @length()
+  prove if not @is_all_day() { not @are_open((start + first_closed) % day_minutes) }
+  @is_all_day() or @since_opening(start) + minutes <= @length()
 }
 
 pub spec fn Hours.are_open(self, minute: Int) -> Bool {

@@ -1,0 +1,64 @@
+// Fits tasks into the day, and moves the starts that they already hold only when it has to.
+import ./board { Board, Task }
+import ./day { Minute }
+import ./load { Limits }
+import ./search
+
+// `has_grown` says that the task now needs more than it did when it got the start that it holds.
+pub data Wish { task: Task, held: Minute? = none, has_grown: Bool = false }
+  where task.minutes <= task.hours.length()
+
+// Returns a board with an entry for each wish, in the same order.
+pub fn plan(wishes: [Wish], limits: Limits) -> Board {
+  claim result.is_for(wishes.map(wish => wish.task), limits)
+
+  var board = Board(wishes.map(wish => wish.task), limits)
+  order = placing_order(wishes)
+  keep_held_starts(edit board, wishes, order)
+
+  // Those that were running get what room there is before those that weren't.
+  fit_in(edit board, wishes, order.filter(i => wishes[i].held is not none))
+  fit_in(edit board, wishes, order)
+  board
+}
+
+// A task that has grown gives way to those that haven't. Then the hardest to place go first: those
+// with the least slack in their hours, and of those the longest.
+fn placing_order(wishes: [Wish]) -> List<Size> {
+  var order = List.filled_by(wishes.size, i => Size(i))
+  order.sort_by(i => {
+    task = wishes[i].task
+    (wishes[i].has_grown, task.hours.length() - task.minutes, -task.minutes)
+  })
+
+  order
+}
+
+fn keep_held_starts(edit board: Board, wishes: [Wish], order: [Size]) {
+  claim board.is_like(old board)
+
+  for i in order {
+    if wishes[i].held is some(start) { _ = board.place(i, start) }
+  }
+}
+
+// Gives a start to each of these tasks that has none, wherever there's room.
+fn fit_in(edit board: Board, wishes: [Wish], order: [Size]) {
+  claim board.is_like(old board)
+
+  for i in order {
+    if board.entries[i].start is not none { continue }
+    found = match wishes[i].held {
+      some(held) => search.nearest_start(board.load, wishes[i].task, held)
+      none => search.quietest_start(board.load, wishes[i].task)
+    }
+
+    if found is some(start) { place_found(edit board, i, start) }
+  }
+}
+
+fn place_found(edit board: Board, i: Size, start: Minute) {
+  claim board.is_like(old board)
+
+  if not board.place(i, start) { panic("a search finds only starts that fit") }
+}

@@ -1,0 +1,140 @@
+import ./day { Hours }
+
+fn wish(
+  hours: Str,
+  minutes: Int,
+  strains: [(Text, Int)] = [("san", 1)],
+  held: Minute? = none,
+) -> Wish {
+  task = Task {
+    hours: Hours.read(hours) else panic("bad hours"),
+    minutes,
+    strains: Map.of_pairs(strains.map(((name, amount)) => (name, load.Amount(amount)))),
+  }
+
+  Wish { task, held }
+}
+
+fn limits(san: load.Limit) -> Limits { Map.of_pairs([("san", san), ("uplink", load.Limit(1))]) }
+
+// Each task's start, or else the resource that blocked it.
+fn starts(wishes: [Wish], san: load.Limit = 1) -> Text {
+  board = plan(wishes, limits(san))
+  outcomes = board.entries.map(entry => match entry.start {
+    some(start) => day.clock_text(start)
+    none => search.main_blocker(board.load, entry.task) else "nothing"
+  })
+
+  outcomes.join(" ")
+}
+
+test "tasks are spread out even when the limit would let them all start together" {
+  expect starts(List.filled(4, wish("23:00-02:00", 60)), san: 10) == "23:00 00:00 01:00 23:00"
+}
+
+test "the task with the tighter hours is placed first" {
+  expect starts([wish("00:00-04:00", 60), wish("00:00-01:00", 60)]) == "01:00 00:00"
+}
+
+test "a newcomer goes around the starts that are held" {
+  expect starts([wish("00:00-04:00", 60), wish("00:00-04:00", 60, held: 30)]) == "01:30 00:30"
+}
+
+test "a task that outgrows its place moves as little as it can, and its neighbor stays" {
+  grown = Wish { ..wish("00:00-04:00", 70, held: 60), has_grown: true }
+  expect starts([grown, wish("00:00-04:00", 60, held: 120)]) == "00:50 02:00"
+}
+
+test "a task that has to move is placed before one that was waiting" {
+  moving = wish("00:00-01:00", 30, held: 300)
+  expect starts([wish("00:00-01:00", 60), moving]) == "san 00:30"
+}
+
+test "the resource that's full is blamed, and not the one with room" {
+  both = wish("23:30-00:30", 60, [("san", 1), ("uplink", 1)])
+  expect starts([both, both], san: 5) == "23:30 uplink"
+}
+
+test "a task that needs more than the limit is blocked on an empty day" {
+  expect starts([wish("00:00-00:00", 5, [("san", 3)])], san: each(0, 2)) == "san"
+}
+
+// The rest is checked against a plain model, on a coarse grid so that tasks often collide.
+type Step = Int where 0 <= it < 12
+type Steps = Int where 1 <= it <= 4
+type Units = Int where 0 <= it <= 2
+const step_minutes = 120
+
+data Drawn { opens: Step, slack: Step, length: Steps, san: Units, uplink: Bool, held: Step? }
+type Draws = List<Drawn> where it.size <= 8
+
+fn Drawn.wish(self) -> Wish {
+  var strains = load.Strains()
+  if @san > 0 { strains["san"] = @san }
+  if @uplink { strains["uplink"] = 1 }
+  hours = Hours {
+    opens: @opens * step_minutes,
+    closes: (@opens + min(@length + @slack, 12)) % 12 * step_minutes,
+  }
+
+  task = Task { hours, minutes: @length * step_minutes, strains }
+  Wish { task, held: @held.map(step => Minute(step * step_minutes)) }
+}
+
+// Whether some step of a run at `start` would find too little of the resource left by the others.
+fn is_short(board: Board, i: Int, start: Int, resource: Text, limit: Int) -> Bool {
+  task = board.entries[i].task
+  for minute in start..start + task.minutes by step_minutes {
+    var used: Int = task.strains.get(resource) else return false
+    for j, other in board.entries {
+      if j != i
+          and other.start is some(from)
+          and (minute - from).floor_mod(1_440) < other.task.minutes {
+        used += other.task.strains.get(resource) else 0
+      }
+    }
+
+    if used > limit { return true }
+  }
+
+  false
+}
+
+fn allowed_starts(task: Task) -> List<Minute> {
+  List
+    .filled_by(12, i => Minute(i * step_minutes))
+    .filter(start => task.hours.allow(start, task.minutes))
+}
+
+test "a task is left out only if no start fits, and its blocker is short" (
+  draws: Draws,
+  san: Units,
+) {
+  board = plan(draws.map(drawn => drawn.wish()), limits(san))
+  for i, entry in board.entries {
+    if entry.start is not none { continue }
+    allowed = allowed_starts(entry.task)
+    expect allowed.all(
+      start => limits(san).any((name, limit) => is_short(board, i, start, name, limit))
+    )
+
+    blocker = search.main_blocker(board.load, entry.task) else panic("no blocker")
+    blocked_starts = limits(san).map((name, limit) => {
+      (name, allowed.count(start => is_short(board, i, start, name, limit)))
+    })
+
+    expect blocked_starts.any(((name, count)) => name == blocker and count > 0)
+    if blocked_starts.any(((_, count)) => count == allowed.size) {
+      expect blocked_starts.has((blocker, allowed.size))
+    }
+  }
+}
+
+fn holding(board: Board) -> List<Wish> {
+  board.entries.map(entry => Wish { task: entry.task, held: entry.start })
+}
+
+test "planning again moves nothing" (draws: Draws, san: Units) {
+  first = plan(draws.map(drawn => drawn.wish()), limits(san))
+  expect plan(holding(first), limits(san)).entries == first.entries
+}
