@@ -6,6 +6,7 @@ import server/verbs { Verbs }
 import ./access { Admin, Operator }
 import ./day { Hours, Length }
 import ./load { Strains }
+import ./replan { replan }
 import ./state { database, Chore, Name }
 
 const max_chores = 2_000
@@ -48,17 +49,20 @@ fn declare(admin: Admin, request: Request, name: Name, declared: Declared) -> Re
       }
     }
 
-    is_new = not state.chores.has(name)
+    previous = state.chores.get(name)
     state.chores.put(name, chore)
     if state.chores.size() > max_chores { fail error.conflict(code: "too_many_chores") }
-    http.json_of(if is_new { 201 } else { 200 }, view(name, chore))
+    replan(edit state, restrained: if previous?.strains == chore.strains { none } else { name })
+    http.json_of(if previous is none { 201 } else { 200 }, view(name, chore))
   })
 }
 
 fn remove(admin: Admin, request: Request, name: Name) -> Response {
   database.write(request, admin, (state, _) => {
     if not state.chores.has(name) { fail error.not_found() }
+    for machine in state.machines.all().keys() { state.unassign(machine, name) }
     state.chores.remove(name)
+    replan(edit state)
     http.empty(204)
   })
 }

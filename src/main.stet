@@ -9,12 +9,16 @@ import server/http
 import server/saved_state
 import ./access
 import ./chores
+import ./machines
 import ./resources
 import ./state { database }
+import ./timetables
 
 fn add_routes(edit router: http.Router<Text>) {
   resources.add_routes(edit router)
   chores.add_routes(edit router)
+  machines.add_routes(edit router)
+  timetables.add_routes(edit router)
   router.health("/healthz", () => true)
 }
 

@@ -5,6 +5,7 @@ import server/http { Request, Response }
 import server/verbs { Verbs }
 import ./access { Admin, Operator }
 import ./load { Limit }
+import ./replan { replan }
 import ./state { database, Name, Resource }
 
 const max_resources = 1_000
@@ -34,6 +35,7 @@ fn declare(admin: Admin, request: Request, name: Name, declared: Declared) -> Re
     is_new = not state.resources.has(name)
     state.resources.put(name, Resource { limit: declared.limit })
     if state.resources.size() > max_resources { fail error.conflict(code: "too_many_resources") }
+    replan(edit state)
     http.json_of(if is_new { 201 } else { 200 }, Summary { name, limit: declared.limit })
   })
 }

@@ -27,3 +27,28 @@ pub fn put_chore(name: Str, hours: Str, minutes: Int, strains: [(Text, Int)]) ->
     json.object().put("hours", hours).put("minutes", minutes).put("strains", Map.of_pairs(strains))
   admin().put("/chores/{name}", body.finish())
 }
+
+pub fn put_machine(name: Str, chores: List<Text>) -> Reply {
+  admin().put("/machines/{name}", json.object().put("chores", chores).finish())
+}
+
+// For each machine, the start of its first chore, or else the resource that blocks it.
+pub fn starts(machines: [Str]) -> Text {
+  outcomes = machines.map(machine => {
+    reply = operator().get("/machines/{machine}/timetable")
+    match reply.text_at("daily.0.status") {
+      "placed" => reply.text_at("daily.0.start")
+      "blocked" => reply.text_at("daily.0.blocked_by")
+      else => reply.text_at("daily.0.status")
+    }
+  })
+
+  outcomes.join(" ")
+}
+
+// Gives each machine an hour's scan, of which the storage can bear one at a time.
+pub fn set_up_scans(hours: Str, machines: [Str]) {
+  expect put_resource("san", 1).status() == 201
+  expect put_chore("scan", hours, 60, [("san", 1)]).status() == 201
+  for machine in machines { expect put_machine(machine, ["scan"]).status() == 201 }
+}

@@ -1,8 +1,8 @@
 // The stored data, and the rules that every change to it has to pass.
 import server/saved_state { Tx }
 import server/store
-import ./day { Hours, Length }
-import ./load { Limit, Strains }
+import ./day { Hours, Length, Minute }
+import ./load { Limit, Limits, Strains }
 
 const name_bytes = ascii_set_where(c => c is 'a'..='z' | '0'..='9' | '.' | '_' | '-')
 
@@ -16,9 +16,28 @@ pub data Resource { limit: Limit }
 // `minutes` is the administrator's estimate. `strains` is how much of each resource a run takes.
 pub data Chore { hours: Hours, minutes: Length, strains: Strains }
 
+pub data Machine {}
+
+// One machine's having one chore.
+pub data Assignment {}
+
+pub data Slot { start: Minute, minutes: Length }
+
+// `blocked` names a resource, and `too_long` means longer than the chore's hours.
+pub type Placement = placed(Slot) | blocked(Text) | too_long
+
+pub fn Placement.slot(self) -> Slot? {
+  if self is :placed(slot) { slot } else { none }
+}
+
 pub type State {
   pub resources: store.Table<Text, Resource> = store.Table(),
   pub chores: store.Table<Text, Chore> = store.Table(),
+  pub machines: store.Table<Text, Machine> = store.Table(),
+
+  // Both are by machine and chore. The placements are the daily plan.
+  pub assignments: store.Table<(Text, Text), Assignment> = store.Table(),
+  pub placements: store.Table<(Text, Text), Placement> = store.Table(),
 }
 
 pub State is store.Tables
@@ -27,7 +46,7 @@ pub const database = saved_state.Database<State>.new()
 
 pub State is saved_state.Stored {
   fn rules(before: State, after: State, edit tx: Tx) {
-    State { resources, chores } = after
+    State { resources, chores, machines: _, assignments: _, placements: _ } = after
 
     strains_exist = chores.all_new_values(
       before.chores,
@@ -49,4 +68,25 @@ pub fn State.chore_that_strains(self, resource: Str) -> Text? {
   }
 
   none
+}
+
+pub fn State.limits(self) -> Limits {
+  Map.of(@resources.all().to_list(), ((name, resource)) => (name, resource.limit))
+}
+
+pub fn State.chore(self, name: Str) -> Chore {
+  @chores.get(name) else panic("only declared chores are assigned")
+}
+
+pub fn State.placement(self, machine: Str, chore: Str) -> Placement {
+  @placements.get((machine, chore)) else panic("every assignment has a placement")
+}
+
+pub fn State.chores_of(self, machine: Str) -> List<Text> {
+  @assignments.all().under(machine).keys().map(key => key.1)
+}
+
+pub fn State.unassign(edit self, machine: Str, chore: Str) {
+  @assignments.remove((machine, chore))
+  @placements.remove((machine, chore))
 }

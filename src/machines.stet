@@ -1,0 +1,83 @@
+// The routes for machines, and the chores that each one has.
+import error
+import json { Json }
+import server/http { Request, Response }
+import server/verbs { Verbs }
+import ./access { Admin, Operator }
+import ./replan { replan }
+import ./state { database, Assignment, Machine, Name, State }
+
+const max_machines = 5_000
+const max_assignments = 10_000
+
+pub fn add_routes(edit router: http.Router<Text>) {
+  router.read("GET /machines", list)
+  router.read("GET /machines/:name", show)
+  router.write("PUT /machines/:name", declare)
+  router.write("DELETE /machines/:name", remove)
+}
+
+data View is Json { name: Text, chores: List<Text> }
+data Views is Json { machines: List<View> }
+
+fn view(state: State, name: Str) -> View { View { name, chores: state.chores_of(name) } }
+
+fn list(_: Operator, request: Request) -> Views {
+  database.read(request, state => {
+    Views { machines: state.machines.all().keys().map(name => view(state, name)) }
+  })
+}
+
+fn show(_: Operator, request: Request, name: Name) -> View {
+  database.read(request, state => {
+    if not state.machines.has(name) { fail error.not_found() }
+    view(state, name)
+  })
+}
+
+type FewChores = List<Name> where it.size <= 100, "can name at most 100 chores"
+
+data Declared is Json { chores: FewChores }
+
+fn declare(admin: Admin, request: Request, name: Name, declared: Declared) -> Response {
+  database.write(request, admin, (state, _) => {
+    is_new = not state.machines.has(name)
+    if is_new { state.machines.insert(name, Machine {}) }
+    assign(edit state, name, declared.chores)
+    if state.machines.size() > max_machines { fail error.conflict(code: "too_many_machines") }
+    if state.assignments.size() > max_assignments {
+      fail error.conflict(code: "too_many_assignments")
+    }
+
+    replan(edit state)
+    http.json_of(if is_new { 201 } else { 200 }, view(state, name))
+  })
+}
+
+// Gives the machine just these chores. Those that it already has keep their starts.
+fn assign(edit state: State, machine: Str, chores: [Name]) {
+  for chore in state.chores_of(machine) {
+    if not chores.any(kept => kept == chore) { state.unassign(machine, chore) }
+  }
+
+  for i, chore in chores {
+    if not state.chores.has(chore) {
+      unknown = error.conflict("Declare the chore first.", code: "unknown_chore")
+      fail error.with_field(unknown, "chores[{i}]")
+    }
+
+    if not state.assignments.has((machine, chore)) {
+      state.assignments.insert((machine, chore), Assignment {})
+    }
+  }
+}
+
+fn remove(admin: Admin, request: Request, name: Name) -> Response {
+  database.write(request, admin, (state, _) => {
+    if not state.machines.has(name) { fail error.not_found() }
+    for chore in state.chores_of(name) { state.unassign(name, chore) }
+    state.machines.remove(name)
+    replan(edit state)
+    http.empty(204)
+  })
+}

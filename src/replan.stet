@@ -1,0 +1,45 @@
+// Brings the stored plan up to date with everything else that's stored.
+import ./board { Task }
+import ./planner { Wish }
+import ./search
+import ./state { Placement, Slot, State }
+
+// Every change that affects the plan ends with this. `restrained` is a chore whose strains have
+// just been edited, which gives way to the others.
+pub fn replan(edit state: State, restrained: Str? = none) {
+  var keys = List<(Text, Text)>(), wishes = List<Wish>()
+  for (key, _) in state.assignments.all().to_list() {
+    chore = state.chore(key.1)
+    minutes = chore.minutes
+    if minutes > chore.hours.length() {
+      save(edit state, key, :too_long)
+      continue
+    }
+
+    held = state.placements.get(key)?.slot()
+    wishes.push(Wish {
+      task: Task { hours: chore.hours, minutes, strains: chore.strains },
+      held: held?.start,
+      has_grown: held is some(slot) and (minutes > slot.minutes or restrained == key.1[..]),
+    })
+
+    keys.push(key)
+  }
+
+  planned = planner.plan(wishes, state.limits())
+  for i, entry in planned.entries {
+    placement: Placement = match entry.start {
+      some(start) => :placed(Slot { start, minutes: entry.task.minutes })
+      none => :blocked(
+        search.main_blocker(planned.load, entry.task) else panic("a task that fits is placed")
+      )
+    }
+
+    save(edit state, keys[i], placement)
+  }
+}
+
+// Most placements don't change, and aren't written again.
+fn save(edit state: State, key: (Text, Text), placement: Placement) {
+  if state.placements.get(key) != placement { state.placements.put(key, placement) }
+}
