@@ -103,3 +103,5 @@ pub fn Load.blocker(self, strains: Strains, span: Span) -> Text? {
 
   none
 }
+
+pub fn Profile.peak(self) -> Int { @used.max() else 0 }

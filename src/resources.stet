@@ -1,30 +1,48 @@
 // The routes for shared resources, such as a storage array or an uplink.
 import error
+import format
 import json { Json }
 import server/http { Request, Response }
 import server/verbs { Verbs }
 import ./access { Admin, Operator }
-import ./load { Limit }
+import ./day { Minute, clock_text }
+import ./load { Limit, Profile }
 import ./replan { replan }
 import ./state { database, Name, Resource }
 
-const max_resources = 1_000
+const max_resources = 500
 
 pub fn add_routes(edit router: http.Router<Text>) {
   router.read("GET /resources", list)
+  router.read("GET /resources/:name", show)
   router.write("PUT /resources/:name", declare)
   router.write("DELETE /resources/:name", remove)
 }
 
-data Summary is Json { name: Text, limit: Int }
+// `peak_at` is the first minute at the peak, and is left out if nothing strains the resource.
+data Summary is Json { name: Text, limit: Int, peak: Int, peak_at: Text? }
 data Summaries is Json { resources: List<Summary> }
+data Detail is Json { summary: format.Flat<Summary>, load_by_minute: List<Int> }
+
+fn summary(name: Str, profile: Profile) -> Summary {
+  peak = profile.peak()
+  peak_at = if peak > 0 { profile.used.find(peak).map(at => clock_text(Minute(at))) } else { none }
+  Summary { name, limit: profile.limit, peak, peak_at }
+}
 
 fn list(_: Operator, request: Request) -> Summaries {
   database.read(request, state => {
-    resources = state.resources.all().to_list()
     Summaries {
-      resources: resources.map(((name, resource)) => Summary { name, limit: resource.limit }),
+      resources: state.daily_load().profiles.map((name, profile) => summary(name, profile)),
     }
+  })
+}
+
+fn show(_: Operator, request: Request, name: Name) -> Detail {
+  database.read(request, state => {
+    load = state.daily_load()
+    profile = error.found(load.profiles.get(name))
+    Detail { summary: format.Flat(summary(name, profile)), load_by_minute: profile.used }
   })
 }
 
@@ -36,7 +54,7 @@ fn declare(admin: Admin, request: Request, name: Name, declared: Declared) -> Re
     state.resources.put(name, Resource { limit: declared.limit })
     if state.resources.size() > max_resources { fail error.conflict(code: "too_many_resources") }
     replan(edit state)
-    http.json_of(if is_new { 201 } else { 200 }, Summary { name, limit: declared.limit })
+    http.json_of(if is_new { 201 } else { 200 }, summary(name, state.daily_load().profile(name)))
   })
 }
 

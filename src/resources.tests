@@ -1,5 +1,5 @@
 import server/scenarios { anonymous, power_loss, start }
-import ./scenes { admin, operator, put_resource, with_server }
+import ./scenes { admin, operator, put_chore, put_machine, put_resource, with_server }
 
 with scenarios
 
@@ -27,5 +27,25 @@ test "only an administrator declares a resource" {
   with_server(() => {
     expect operator().put("/resources/san", `{"limit":1}`).status() == 403
     expect anonymous().get("/resources").status() == 401
+  })
+}
+
+test "operators see the peak, and the load in each minute" {
+  with_server(() => {
+    _ = put_resource("san", 10)
+    _ = put_resource("uplink", 10)
+    _ = put_chore("scan", "23:30-00:30", 60, [("san", 3)])
+    _ = put_chore("rotate", "00:20-00:40", 20, [("san", 4)])
+    _ = put_machine("a", ["scan", "rotate"])
+    expect operator().get("/resources").json_at("resources")
+      == `[{"name":"san","limit":10,"peak":7,"peak_at":"00:20"},{"name":"uplink","limit":10,"peak":0}]`
+
+    san = operator().get("/resources/san")
+    expect san.int_at("peak") == 7 and san.int_at("load_by_minute.size") == 1_440
+    for (minute, used) in [(1_409, 0), (1_410, 3), (0, 3), (29, 7), (30, 4), (40, 0)] {
+      expect san.int_at("load_by_minute.{minute}") == used
+    }
+
+    expect operator().get("/resources/nas").status() == 404
   })
 }

@@ -1,8 +1,10 @@
-// The stored data, and the rules that every change to it has to pass.
+// The stored data. Every change to it has to pass the rules in rules.stet.
 import server/saved_state { Tx }
 import server/store
-import ./day { Hours, Length, Minute }
-import ./load { Limit, Limits, Strains }
+import ./board
+import ./day { Hours, Length, Minute, day_minutes }
+import ./load { Limit, Limits, Load, Strains }
+import ./rules
 
 const name_bytes = ascii_set_where(c => c is 'a'..='z' | '0'..='9' | '.' | '_' | '-')
 
@@ -45,21 +47,7 @@ pub State is store.Tables
 pub const database = saved_state.Database<State>.new()
 
 pub State is saved_state.Stored {
-  fn rules(before: State, after: State, edit tx: Tx) {
-    State { resources, chores, machines: _, assignments: _, placements: _ } = after
-
-    strains_exist = chores.all_new_values(
-      before.chores,
-      chore => chore.strains,
-      strains => { strains.all((name, _) => resources.has(name)) },
-    )
-
-    none_in_use = resources.all_changes(before.resources, (name, _, resource) => {
-      resource is not none or after.chore_that_strains(name) is none
-    })
-
-    tx.guard_rule("a chore strains only declared resources", strains_exist and none_in_use)
-  }
+  fn rules(before: State, after: State, edit tx: Tx) { rules.check(before, after, edit tx) }
 }
 
 pub fn State.chore_that_strains(self, resource: Str) -> Text? {
@@ -89,4 +77,16 @@ pub fn State.chores_of(self, machine: Str) -> List<Text> {
 pub fn State.unassign(edit self, machine: Str, chore: Str) {
   @assignments.remove((machine, chore))
   @placements.remove((machine, chore))
+}
+
+// The load that the saved plan puts on each resource.
+pub fn State.daily_load(self) -> Load {
+  var load = Load(@limits(), day_minutes)
+  for row in @placements.all() {
+    if row.value() is :placed(slot) {
+      board.add_daily(edit load, @chore(row.key().1).strains, slot.start, slot.minutes)
+    }
+  }
+
+  load
 }

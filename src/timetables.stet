@@ -1,5 +1,6 @@
-// The routes for a machine's timetable.
+// The routes for a machine's timetable, and for the chores that are in none.
 import error
+import format
 import json { Json }
 import server/http { Request }
 import server/verbs { Verbs }
@@ -9,10 +10,11 @@ import ./state { database, Name, State }
 
 pub fn add_routes(edit router: http.Router<Text>) {
   router.read("GET /machines/:name/timetable", show)
+  router.read("GET /unplaced", list_unplaced)
 }
 
 // `start` is there if the chore is placed, and `blocked_by` if it's blocked.
-pub data Line is Json {
+data Line is Json {
   chore: Text,
   status: Status,
   minutes: Int,
@@ -20,9 +22,9 @@ pub data Line is Json {
   blocked_by: Text? = none,
 }
 
-pub type Status = placed | blocked | too_long
+type Status = placed | blocked | too_long
 
-pub fn line(state: State, machine: Str, chore: Str) -> Line {
+fn line(state: State, machine: Str, chore: Str) -> Line {
   minutes = state.chore(chore).minutes
   match state.placement(machine, chore) {
     :placed(slot) => Line { chore, status: :placed, minutes, start: clock_text(slot.start) }
@@ -40,4 +42,19 @@ fn timetable(state: State, machine: Str) -> Timetable {
 
 fn show(_: Operator, request: Request, name: Name) -> Timetable {
   database.read(request, state => timetable(state, name))
+}
+
+data Unplaced is Json { machine: Text, line: format.Flat<Line> }
+data AllUnplaced is Json { unplaced: List<Unplaced> }
+
+fn list_unplaced(_: Operator, request: Request) -> AllUnplaced {
+  database.read(request, state => {
+    var unplaced = List<Unplaced>()
+    for ((machine, chore), placement) in state.placements.all().to_list() {
+      if placement is :placed(_) { continue }
+      unplaced.push(Unplaced { machine, line: format.Flat(line(state, machine, chore)) })
+    }
+
+    AllUnplaced { unplaced }
+  })
 }

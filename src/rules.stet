@@ -1,0 +1,78 @@
+// What every change to the stored data has to pass, whichever route made it. A change that breaks
+// one of these is a bug, and saves nothing.
+import server/saved_state { Tx }
+import ./state { State }
+
+pub fn check(before: State, after: State, edit tx: Tx) {
+  // A new table won't compile until it's listed here.
+  State { resources, chores, machines: _, assignments: _, placements } = after
+
+  are_declared = strains_are_declared(before, after) and assignments_are_declared(before, after)
+  tx.guard_rule("everything that's named is declared", are_declared)
+
+  are_reported = assignments_have_placements(before, after)
+  tx.guard_rule("each chore is placed, or reported as not", are_reported)
+
+  is_same_plan = resources.all_changes(before.resources, (_, _, _) => false)
+    and chores.all_changes(before.chores, (_, _, _) => false)
+    and placements.all_changes(before.placements, (_, _, _) => false)
+
+  if are_declared and are_reported and not is_same_plan {
+    is_within_limits =
+      after.daily_load().profiles.all((_, profile) => profile.peak() <= profile.limit)
+    tx.guard_rule("the daily plan is within every limit", is_within_limits)
+    tx.guard_rule("the daily plan is inside the allowed hours", is_inside_hours(after))
+  }
+}
+
+fn strains_are_declared(before: State, after: State) -> Bool {
+  are_known = after.chores.all_new_values(
+    before.chores,
+    chore => chore.strains,
+    strains => { strains.all((name, _) => after.resources.has(name)) },
+  )
+
+  are_known and after.resources.all_changes(before.resources, (name, _, resource) => {
+    resource is not none or after.chore_that_strains(name) is none
+  })
+}
+
+fn assignments_are_declared(before: State, after: State) -> Bool {
+  are_known = after.assignments.all_changes(before.assignments, ((machine, chore), _, row) => {
+    row is none or (after.machines.has(machine) and after.chores.has(chore))
+  })
+
+  machines_stay = after.machines.all_changes(before.machines, (name, _, machine) => {
+    machine is not none or after.assignments.count_under(name) == 0
+  })
+
+  chores_stay = after.chores.all_changes(before.chores, (name, _, chore) => {
+    chore is not none or after.assignments.all().keys().all(key => key.1 != name)
+  })
+
+  are_known and machines_stay and chores_stay
+}
+
+fn assignments_have_placements(before: State, after: State) -> Bool {
+  after.assignments.all_changes(
+    before.assignments,
+    (key, _, _) => is_in_both_or_neither(after, key),
+  )
+    and after.placements.all_changes(
+      before.placements,
+      (key, _, _) => is_in_both_or_neither(after, key),
+    )
+}
+
+fn is_in_both_or_neither(state: State, key: (Text, Text)) -> Bool {
+  state.assignments.has(key) == state.placements.has(key)
+}
+
+fn is_inside_hours(state: State) -> Bool {
+  for row in state.placements.all() {
+    slot = row.value().slot() else continue
+    if not state.chore(row.key().1).hours.allow(slot.start, slot.minutes) { return false }
+  }
+
+  true
+}
