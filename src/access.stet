@@ -1,10 +1,14 @@
 // Who is calling, and what they may do.
+import codec
+import error
 import settings
 import server/auth
 import server/config
 import server/http
 import server/verbs
+import ./state { database }
 
+pub const agent_role = 0
 pub const operator_role = 1
 pub const admin_role = 2
 
@@ -29,5 +33,22 @@ pub fn sign_in(people: People, request: http.SignInRequest) -> auth.SignIn<Text>
     return auth.by_proof(proof, admin_role)
   }
 
-  auth.by_proof(auth.verify_token(request.bearer(), people.operators), operator_role)
+  if auth.verify_token(request.bearer(), people.operators) is some(proof) {
+    return auth.by_proof(proof, operator_role)
+  }
+
+  auth.by_hash(request.bearer(), hash => {
+    machine = database.state().machine_with_key(codec.hex(hash)) else return :unknown
+    :found(agent_id(machine), agent_role)
+  })
+}
+
+fn agent_id(machine: Str) -> Text { "machine:{machine}" }
+
+fn is_agent_of(caller: http.SignedIn<Text>, machine: Str) -> Bool {
+  caller.role == agent_role and caller.id == agent_id(machine)
+}
+
+pub fn check_may_read(caller: http.SignedIn<Text>, machine: Str) {
+  if not (is_agent_of(caller, machine) or caller.role >= operator_role) { fail error.forbidden() }
 }

@@ -1,6 +1,8 @@
 // The routes for machines, and the chores that each one has.
+import codec
 import error
 import json { Json }
+import server/auth
 import server/http { Request, Response }
 import server/verbs { Verbs }
 import ./access { Admin, Operator }
@@ -15,6 +17,7 @@ pub fn add_routes(edit router: http.Router<Text>) {
   router.read("GET /machines/:name", show)
   router.write("PUT /machines/:name", declare)
   router.write("DELETE /machines/:name", remove)
+  router.write("POST /machines/:name/key", issue_key)
 }
 
 data View is Json { name: Text, chores: List<Text> }
@@ -79,5 +82,15 @@ fn remove(admin: Admin, request: Request, name: Name) -> Response {
     state.machines.remove(name)
     replan(edit state)
     http.empty(204)
+  })
+}
+
+// Makes a key for the machine's agent, in place of any that it had.
+fn issue_key(admin: Admin, request: Request, name: Name) -> Response {
+  key = auth.new_token()
+  database.write(request, admin, (state, _) => {
+    is_found = state.machines.update(name, machine => machine.key_hash = codec.hex(key.hash))
+    if not is_found { fail error.not_found() }
+    http.json_with_token(201, "key", key)
   })
 }

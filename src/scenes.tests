@@ -52,3 +52,8 @@ pub fn set_up_scans(hours: Str, machines: [Str]) {
   expect put_chore("scan", hours, 60, [("san", 1)]).status() == 201
   for machine in machines { expect put_machine(machine, ["scan"]).status() == 201 }
 }
+
+// Issues a new key, and returns the agent that holds it.
+pub fn new_agent(machine: Str) -> TestClient {
+  bearer(machine, admin().post("/machines/{machine}/key", "").text_at("key"))
+}

@@ -1,4 +1,5 @@
 // The stored data. Every change to it has to pass the rules in rules.stet.
+import error
 import server/saved_state { Tx }
 import server/store
 import ./board
@@ -18,7 +19,15 @@ pub data Resource { limit: Limit }
 // `minutes` is the administrator's estimate. `strains` is how much of each resource a run takes.
 pub data Chore { hours: Hours, minutes: Length, strains: Strains }
 
-pub data Machine {}
+// `key_hash` is the hash of its agent's key, once one has been issued.
+pub data Machine { key_hash: Text? = none }
+pub data MachineIndexes { key_hash: store.Index<Text> }
+
+MachineIndexes is store.Indexes<Text, Machine> {
+  fn add_keys(edit self, _name: Text, machine: Machine) {
+    if machine.key_hash is some(hash) { @key_hash.add_unique(hash) }
+  }
+}
 
 // One machine's having one chore.
 pub data Assignment {}
@@ -35,7 +44,7 @@ pub fn Placement.slot(self) -> Slot? {
 pub type State {
   pub resources: store.Table<Text, Resource> = store.Table(),
   pub chores: store.Table<Text, Chore> = store.Table(),
-  pub machines: store.Table<Text, Machine> = store.Table(),
+  pub machines: store.Table<Text, Machine, store.InMemory, MachineIndexes> = store.Table(),
 
   // Both are by machine and chore. The placements are the daily plan.
   pub assignments: store.Table<(Text, Text), Assignment> = store.Table(),
@@ -48,6 +57,15 @@ pub const database = saved_state.Database<State>.new()
 
 pub State is saved_state.Stored {
   fn rules(before: State, after: State, edit tx: Tx) { rules.check(before, after, edit tx) }
+
+  fn check_caller(self, user: saved_state.AppUser, _now: Moment) {
+    hash = user.key_hash else return
+    if @machine_with_key(hash) is none { fail error.new(401, code: "key_revoked") }
+  }
+}
+
+pub fn State.machine_with_key(self, hash: Str) -> Text? {
+  @machines.find(it => it.key_hash, hash).map(((name, _)) => name)
 }
 
 pub fn State.chore_that_strains(self, resource: Str) -> Text? {

@@ -2,7 +2,7 @@
 import error
 import format
 import json { Json }
-import server/http { Request }
+import server/http { Request, SignedIn }
 import server/verbs { Verbs }
 import ./access { Operator }
 import ./day { clock_text }
@@ -40,7 +40,8 @@ fn timetable(state: State, machine: Str) -> Timetable {
   Timetable { machine, daily: state.chores_of(machine).map(chore => line(state, machine, chore)) }
 }
 
-fn show(_: Operator, request: Request, name: Name) -> Timetable {
+fn show(caller: SignedIn<Text>, request: Request, name: Name) -> Timetable {
+  access.check_may_read(caller, name)
   database.read(request, state => timetable(state, name))
 }
 
