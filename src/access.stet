@@ -52,3 +52,7 @@ fn is_agent_of(caller: http.SignedIn<Text>, machine: Str) -> Bool {
 pub fn check_may_read(caller: http.SignedIn<Text>, machine: Str) {
   if not (is_agent_of(caller, machine) or caller.role >= operator_role) { fail error.forbidden() }
 }
+
+pub fn check_may_act_for(caller: http.SignedIn<Text>, machine: Str) {
+  if not (is_agent_of(caller, machine) or caller.role >= admin_role) { fail error.forbidden() }
+}

@@ -10,6 +10,7 @@ import server/saved_state
 import ./access
 import ./chores
 import ./machines
+import ./reports
 import ./resources
 import ./state { database }
 import ./timetables
@@ -18,6 +19,7 @@ fn add_routes(edit router: http.Router<Text>) {
   resources.add_routes(edit router)
   chores.add_routes(edit router)
   machines.add_routes(edit router)
+  reports.add_routes(edit router)
   timetables.add_routes(edit router)
   router.health("/healthz", () => true)
 }
@@ -30,7 +32,7 @@ fn main() {
   http_config = http.Config {
     max_body: 65_536,
     staff_role: access.admin_role,
-    logged_params: ["name"],
+    logged_params: ["name", "chore"],
   }
 
   // Opening the data may upgrade it, which can't be undone, so the settings are checked first.

@@ -8,9 +8,9 @@ import ./state { Placement, Slot, State }
 // just been edited, which gives way to the others.
 pub fn replan(edit state: State, restrained: Str? = none) {
   var keys = List<(Text, Text)>(), wishes = List<Wish>()
-  for (key, _) in state.assignments.all().to_list() {
+  for (key, assignment) in state.assignments.all().to_list() {
     chore = state.chore(key.1)
-    minutes = chore.minutes
+    minutes = assignment.minutes(chore)
     if minutes > chore.hours.length() {
       save(edit state, key, :too_long)
       continue

@@ -57,3 +57,8 @@ pub fn set_up_scans(hours: Str, machines: [Str]) {
 pub fn new_agent(machine: Str) -> TestClient {
   bearer(machine, admin().post("/machines/{machine}/key", "").text_at("key"))
 }
+
+pub fn report(agent: TestClient, machine: Str, started_at: Str, minutes: Int) -> Reply {
+  body = json.object().put("started_at", started_at).put("seconds", minutes * 60)
+  agent.post("/machines/{machine}/chores/scan/reports", body.finish())
+}

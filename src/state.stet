@@ -4,6 +4,7 @@ import server/saved_state { Tx }
 import server/store
 import ./board
 import ./day { Hours, Length, Minute, day_minutes }
+import ./durations { Report }
 import ./load { Limit, Limits, Load, Strains }
 import ./rules
 
@@ -30,7 +31,11 @@ MachineIndexes is store.Indexes<Text, Machine> {
 }
 
 // One machine's having one chore.
-pub data Assignment {}
+pub data Assignment { reports: List<Report> = [] }
+
+pub fn Assignment.minutes(self, chore: Chore) -> Int {
+  durations.expected_minutes(@reports, chore.minutes)
+}
 
 pub data Slot { start: Minute, minutes: Length }
 
@@ -82,6 +87,10 @@ pub fn State.limits(self) -> Limits {
 
 pub fn State.chore(self, name: Str) -> Chore {
   @chores.get(name) else panic("only declared chores are assigned")
+}
+
+pub fn State.assignment(self, machine: Str, chore: Str) -> Assignment {
+  @assignments.get((machine, chore)) else panic("the machine has this chore")
 }
 
 pub fn State.placement(self, machine: Str, chore: Str) -> Placement {

@@ -25,7 +25,7 @@ data Line is Json {
 type Status = placed | blocked | too_long
 
 fn line(state: State, machine: Str, chore: Str) -> Line {
-  minutes = state.chore(chore).minutes
+  minutes = state.assignment(machine, chore).minutes(state.chore(chore))
   match state.placement(machine, chore) {
     :placed(slot) => Line { chore, status: :placed, minutes, start: clock_text(slot.start) }
     :blocked(resource) => Line { chore, status: :blocked, minutes, blocked_by: resource }

@@ -1,0 +1,29 @@
+// Learns how long a chore takes on one machine, from what its agent reports.
+import json { Json }
+
+pub type Seconds = Int where 0 <= it <= 366 * 86_400
+
+pub data Report is Json { started_at: Moment, seconds: Seconds }
+
+const kept_reports = 7
+const enough_to_shrink = 3
+const enough_to_skip_one = 5
+
+// Keeps the latest few, oldest first. A run is known by its start, so a report that's sent again
+// replaces the first.
+pub fn record(edit reports: List<Report>, report: Report) {
+  reports.retain(kept => kept.started_at != report.started_at)
+  reports.push(report)
+  reports.sort_by(kept => kept.started_at)
+  if reports.size > kept_reports { reports.remove(0) }
+}
+
+// The minutes to plan for, which is the longest recent run, with two exceptions. It takes a few
+// reports to go below the estimate, since a first run may have failed at once. And once there are
+// several, the very longest is passed over, so that one bad night doesn't move anything.
+pub fn expected_minutes(reports: [Report], estimate: Int) -> Int {
+  var lengths = reports.map(report => max(report.seconds.ceil_div(60), 1))
+  if reports.size < enough_to_shrink { lengths.push(estimate) }
+  lengths.sort()
+  lengths[lengths.size - if reports.size >= enough_to_skip_one { 2 } else { 1 }]
+}

@@ -1,0 +1,68 @@
+// The routes by which agents say how long their runs took.
+import error
+import json { Json }
+import server/http { Request, Response, SignedIn }
+import server/verbs { Verbs }
+import ./access { Admin }
+import ./durations { Report }
+import ./replan { replan }
+import ./state { database, Name, State }
+
+// A report from the future would count as the latest for as long as it stayed there.
+const max_clock_lead = 5m
+
+pub fn add_routes(edit router: http.Router<Text>) {
+  router.read("GET /machines/:name/chores/:chore/reports", show)
+  router.write("POST /machines/:name/chores/:chore/reports", add)
+  router.write("DELETE /machines/:name/chores/:chore/reports", forget)
+}
+
+data Learned is Json { minutes: Int, reports: List<Report> }
+
+fn learned(state: State, machine: Str, chore: Str) -> Learned {
+  assignment = error.found(state.assignments.get((machine, chore)))
+  Learned { minutes: assignment.minutes(state.chore(chore)), reports: assignment.reports }
+}
+
+fn show(caller: SignedIn<Text>, request: Request, name: Name, chore: Name) -> Learned {
+  access.check_may_read(caller, name)
+  database.read(request, state => learned(state, name, chore))
+}
+
+fn add(
+  caller: SignedIn<Text>,
+  request: Request,
+  name: Name,
+  chore: Name,
+  report: Report,
+) -> Response {
+  access.check_may_act_for(caller, name)
+  database.write(request, caller, (state, tx) => {
+    if report.started_at > tx.now + max_clock_lead {
+      fail error.with_field(
+        error.bad_request("That's in the future.", code: "future_run"),
+        "started_at",
+      )
+    }
+
+    change_reports(edit state, name, chore, reports => durations.record(edit reports, report))
+    http.json_of(200, learned(state, name, chore))
+  })
+}
+
+// A chore that has learned to be too long never runs, so it can't learn better by itself.
+fn forget(admin: Admin, request: Request, name: Name, chore: Name) -> Response {
+  database.write(request, admin, (state, _) => {
+    change_reports(edit state, name, chore, reports => reports.clear())
+    http.empty(204)
+  })
+}
+
+fn change_reports(edit state: State, machine: Str, chore: Str, change: fn(edit List<Report>)) {
+  var assignment = error.found(state.assignments.get((machine, chore)))
+  declared = state.chore(chore)
+  minutes_before = assignment.minutes(declared)
+  change(edit assignment.reports)
+  state.assignments.put((machine, chore), assignment)
+  if assignment.minutes(declared) != minutes_before { replan(edit state) }
+}
