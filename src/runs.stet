@@ -1,0 +1,123 @@
+// Dated runs. The daily plan can change at any moment, but an agent may go on following the last
+// timetable that it got. So each run is issued for an exact time, is never moved afterward, and has
+// to fit with every run that was issued before it, under whatever plan.
+import ./board { Task }
+import ./day { Hours, Length, Minute, day_minutes }
+import ./load { Limits, Load, Span, Strains, amount_of }
+
+// Minutes since 1970, in UTC.
+pub type Time = Int where -(1 << 40) <= it <= 1 << 40
+
+pub fn time_of(moment: Moment) -> Time { moment.seconds().floor_div(60) }
+pub fn moment_of(time: Int) -> Moment { Moment.from_seconds(time * 60) }
+
+// `cycle` is when the chore's hours last opened. The cycle lasts for a day from then.
+pub data Run { start: Time, minutes: Length, cycle: Time, strains: Strains }
+  where cycle <= start < cycle + day_minutes
+
+pub fn Run.end(self) -> Int { @start + @minutes }
+
+pub fn Run.cycle_has(self, time: Int) -> Bool { @cycle <= time < @cycle + day_minutes }
+
+// The first run after `now` of a task that starts at this minute each day.
+pub fn next_run(task: Task, start: Minute, now: Time) -> Run {
+  claim now < result.start <= now + day_minutes and result.start.floor_mod(day_minutes) == start
+  claim result.minutes == task.minutes and result.strains == task.strains
+  claim result.is_under(task.hours)
+
+  time = now + 1 + (start - now - 1).floor_mod(day_minutes)
+  cycle = time - task.hours.since_opening(start)
+  Run { start: time, minutes: task.minutes, cycle, strains: task.strains }
+}
+
+pub spec fn Run.is_under(self, hours: Hours) -> Bool {
+  @cycle.floor_mod(day_minutes) == hours.opens
+}
+
+// Counts the times that these hours have opened.
+pub spec fn cycle_number(hours: Hours, time: Int) -> Int {
+  (time - hours.opens).floor_div(day_minutes)
+}
+
+// Whether these two runs of one machine's chore would be one too many. If the hours changed between
+// them, both the old cycle and the new one count.
+pub fn Run.repeats(self, other: Run) -> Bool {
+  // Two runs that don't repeat each other are in different cycles, by the hours of either.
+  claim every hours: Hours {
+    if not result and (@is_under(hours) or other.is_under(hours)) {
+      cycle_number(hours, @start) != cycle_number(hours, other.start)
+    }
+  }
+
+  // Nor does one begin while the other is still going.
+  claim result or @end() <= other.start or other.end() <= @start
+
+  // A chore whose start stays put never misses a day.
+  claim if other.start == @start + day_minutes { not result }
+
+  @cycle_has(other.start)
+    or other.cycle_has(@start)
+    or (@start < other.end() and other.start < @end())
+}
+
+// A new run starts within a day and lasts at most another. The third is for a clock that's set
+// back.
+const ledger_minutes = 3 * day_minutes
+
+// The load of some runs, from `now` on.
+pub type Ledger { pub readonly now: Time, runs: List<Run>, load: Load }
+  claim @load.size == ledger_minutes
+  claim every resource: Text {
+    every minute in 0..ledger_minutes {
+      @load.used(resource, minute) == @runs.sum(run => run.takes(resource, @now + minute))
+    }
+  }
+
+pub spec fn Run.takes(self, resource: Text, time: Int) -> Int {
+  if @start <= time < @start + @minutes { amount_of(@strains, resource) } else { 0 }
+}
+
+pub fn Ledger.new(limits: Limits, now: Time) -> Ledger {
+  claim every resource: Text { result.load.limit(resource) == (limits.get(resource) else 0) }
+
+  Ledger { now, runs: [], load: Load(limits, ledger_minutes) }
+}
+
+fn Ledger.span(self, run: Run) -> Span { Span { from: run.start - @now, to: run.end() - @now } }
+
+pub fn Ledger.reaches(self, run: Run) -> Bool {
+  @now <= run.start and run.end() <= @now + ledger_minutes
+}
+
+// Counts a run whether or not it fits, as for one that's already issued.
+pub fn Ledger.count(edit self, run: Run) {
+  claim @now == old @now and @runs == old @runs + [run]
+  claim every resource: Text { @load.limit(resource) == (old @load).limit(resource) }
+
+  @load.add(run.strains, @span(run))
+  @runs.push(run)
+}
+
+// Counts a run if it fits. Otherwise returns a resource that has no room for it.
+pub fn Ledger.admit(edit self, run: Run) -> Text? {
+  require @reaches(run)
+  claim @runs == if result is none { old @runs + [run] } else { old @runs }
+  claim every resource: Text { @load.limit(resource) == (old @load).limit(resource) }
+
+  // While an admitted run lasts, all the runs together are within the limits of what it strains.
+  claim if result is none {
+    every resource, _ in run.strains {
+      every minute in run.start - @now..run.end() - @now {
+        @runs.sum(each => each.takes(resource, @now + minute)) <= @load.limit(resource)
+      }
+    }
+  }
+
+  claim if result is some(resource) {
+    run.strains.get(resource) is some(amount) and not @load.has_room(resource, amount, @span(run))
+  }
+
+  if @load.blocker(run.strains, @span(run)) is some(resource) { return resource }
+  @count(run)
+  none
+}

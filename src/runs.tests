@@ -1,0 +1,39 @@
+import ./load { Amount, Limit }
+
+// An hour's run on the storage, on this day since 1970.
+fn run_on(day: Int, hour: Int, minute: Int, hours: Str = "22:00-04:00") -> Run {
+  task = Task {
+    hours: Hours.read(hours) else panic("bad hours"),
+    minutes: 60,
+    strains: Map.of_pairs([("san", Amount(1))]),
+  }
+
+  next_run(task, hour * 60 + minute, day * day_minutes - 1)
+}
+
+test "23:00 and the 01:00 after it are one cycle" {
+  expect run_on(5, 23, 0).repeats(run_on(6, 1, 0))
+}
+
+test "01:00 and the 23:00 after it are two" { expect not run_on(6, 1, 0).repeats(run_on(6, 23, 0)) }
+
+test "new hours don't begin a new cycle early" {
+  last_night = run_on(5, 23, 0)
+  expect last_night.repeats(run_on(6, 1, 0, "01:00-05:00"))
+  expect not last_night.repeats(run_on(7, 1, 0, "01:00-05:00"))
+  expect run_on(6, 3, 0).repeats(run_on(6, 23, 0, "00:00-00:00"))
+}
+
+test "a chore that's allowed all day doesn't start on top of itself" {
+  expect run_on(5, 23, 30, "00:00-00:00").repeats(run_on(6, 0, 29, "00:00-00:00"))
+  expect not run_on(5, 23, 30, "00:00-00:00").repeats(run_on(6, 0, 30, "00:00-00:00"))
+}
+
+test "a run that's under way at midnight keeps another out" {
+  var ledger = Ledger(Map.of_pairs([("san", Limit(1))]), 6 * day_minutes)
+  ledger.count(run_on(5, 23, 30))
+  expect ledger.admit(run_on(6, 0, 29)) == "san"
+  expect ledger.admit(run_on(6, 0, 30)) is none
+  expect ledger.admit(run_on(6, 1, 0)) == "san"
+  expect ledger.admit(run_on(7, 0, 30)) is none
+}
