@@ -2,13 +2,21 @@
 import server/saved_state
 import ./day { Hours, Minute }
 import ./load { Amount }
+import ./runs { Run }
 import ./state { Assignment, Chore, Machine, Placement, Resource, Slot }
 
 fn hour_at(start: Minute) -> Placement { :placed(Slot { start, minutes: 60 }) }
 
+// The time is 0, which is a midnight, and the scan's hours open an hour before each of those.
+fn issue_at(edit state: State, start: Time) {
+  cycle = start - (start + 60).floor_mod(day_minutes)
+  state.runs.put(("a", "scan", start), Run { start, minutes: 60, cycle, strains: Map() })
+}
+
 // Machine a scans from 23:30 to 00:30, and machine b is blocked.
 fn fleet() -> State {
   var state = State {}
+  issue_at(edit state, -30)
   state.resources.put("san", Resource { limit: 1 })
   hours = Hours { opens: 23 * 60, closes: 2 * 60 }
   state.chores.put("scan", Chore {
@@ -53,4 +61,16 @@ test "nothing is removed while it's named" {
   expect broken_by(state => state.resources.remove("san")).contains("declared")
   expect broken_by(state => state.chores.remove("scan")).contains("declared")
   expect broken_by(state => state.machines.remove("a")).contains("declared")
+}
+
+test "a second run in a cycle can't be saved" {
+  expect broken_by(state => issue_at(edit state, 23 * 60)) == "nothing"
+  expect broken_by(state => issue_at(edit state, 60)).contains("twice")
+}
+
+test "an issued run can't be changed or forgotten" {
+  key: state.RunKey = ("a", "scan", -30)
+  expect broken_by(after => after.runs.remove(key)).contains("stays put")
+  expect broken_by(after => _ = after.runs.update(key, run => run.minutes = 1))
+    .contains("stays put")
 }

@@ -62,3 +62,16 @@ pub fn report(agent: TestClient, machine: Str, started_at: Str, minutes: Int) ->
   body = json.object().put("started_at", started_at).put("seconds", minutes * 60)
   agent.post("/machines/{machine}/chores/scan/reports", body.finish())
 }
+
+pub fn check_in(machine: Str, hours: Int = 24) -> Reply {
+  admin().post("/machines/{machine}/check-in?hours={hours}", "")
+}
+
+// The day of the month and the time of each run in a timetable, as in "01T23:00".
+pub fn run_times(timetable: Reply) -> Text {
+  List
+    .filled_by(timetable.int_at("runs.size"), i => {
+      Text(timetable.text_at("runs.{i}.starts_at")[8..16])
+    })
+    .join(" ")
+}

@@ -7,6 +7,7 @@ import ./day { Hours, Length, Minute, day_minutes }
 import ./durations { Report }
 import ./load { Limit, Limits, Load, Strains }
 import ./rules
+import ./runs { Run, Time }
 
 const name_bytes = ascii_set_where(c => c is 'a'..='z' | '0'..='9' | '.' | '_' | '-')
 
@@ -46,6 +47,15 @@ pub fn Placement.slot(self) -> Slot? {
   if self is :placed(slot) { slot } else { none }
 }
 
+// The machine, the chore and the start.
+pub type RunKey = (Text, Text, Int)
+
+pub data RunIndexes { start: store.Index<Int> }
+
+RunIndexes is store.Indexes<RunKey, Run> {
+  fn add_keys(edit self, _key: RunKey, run: Run) { @start.add(run.start) }
+}
+
 pub type State {
   pub resources: store.Table<Text, Resource> = store.Table(),
   pub chores: store.Table<Text, Chore> = store.Table(),
@@ -54,6 +64,10 @@ pub type State {
   // Both are by machine and chore. The placements are the daily plan.
   pub assignments: store.Table<(Text, Text), Assignment> = store.Table(),
   pub placements: store.Table<(Text, Text), Placement> = store.Table(),
+
+  // The runs that have been issued. They outlast their machine and chore, so that removing one and
+  // declaring it again doesn't begin a new cycle.
+  pub runs: store.Table<RunKey, Run, store.InMemory, RunIndexes> = store.Table(),
 }
 
 pub State is store.Tables
@@ -116,4 +130,15 @@ pub fn State.daily_load(self) -> Load {
   }
 
   load
+}
+
+pub fn State.runs_of(self, machine: Str, chore: Str) -> List<Run> {
+  @runs.all().under((machine, chore)).values()
+}
+
+// The issued runs that haven't ended, in the order of their starts.
+pub fn State.live_runs(self, now: Time) -> List<(RunKey, Run)> {
+  var live = @runs.all_by(it => it.start).after(now - day_minutes).to_list()
+  live.retain(((_, run)) => run.end() > now)
+  live
 }

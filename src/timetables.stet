@@ -2,14 +2,18 @@
 import error
 import format
 import json { Json }
-import server/http { Request, SignedIn }
+import server/http { Request, Response, SignedIn }
+import server/rules
 import server/verbs { Verbs }
 import ./access { Operator }
 import ./day { clock_text }
+import ./issuing { HeldBack }
+import ./runs { Time }
 import ./state { database, Name, State }
 
 pub fn add_routes(edit router: http.Router<Text>) {
   router.read("GET /machines/:name/timetable", show)
+  router.write("POST /machines/:name/check-in", check_in)
   router.read("GET /unplaced", list_unplaced)
 }
 
@@ -33,16 +37,49 @@ fn line(state: State, machine: Str, chore: Str) -> Line {
   }
 }
 
-data Timetable is Json { machine: Text, daily: List<Line> }
+data Upcoming is Json { chore: Text, starts_at: Moment, minutes: Int }
 
-fn timetable(state: State, machine: Str) -> Timetable {
+// `daily` is the plan as it stands, and `runs` is what the agent is to do.
+data Timetable is Json { machine: Text, daily: List<Line>, runs: List<Upcoming> }
+
+fn timetable(state: State, machine: Str, now: Time) -> Timetable {
   if not state.machines.has(machine) { fail error.not_found() }
-  Timetable { machine, daily: state.chores_of(machine).map(chore => line(state, machine, chore)) }
+  daily = state.chores_of(machine).map(chore => line(state, machine, chore))
+  Timetable { machine, daily, runs: upcoming(state, machine, now) }
+}
+
+// A run that has begun is left out, so an agent that has restarted doesn't begin it again.
+fn upcoming(state: State, machine: Str, now: Time) -> List<Upcoming> {
+  var found = List<Upcoming>()
+  for ((_, chore, _), run) in state.runs.all().under(machine).to_list() {
+    if run.start > now {
+      found.push(Upcoming { chore, starts_at: runs.moment_of(run.start), minutes: run.minutes })
+    }
+  }
+
+  found.sort_by(run => run.starts_at)
+  found
 }
 
 fn show(caller: SignedIn<Text>, request: Request, name: Name) -> Timetable {
   access.check_may_read(caller, name)
-  database.read(request, state => timetable(state, name))
+  now = runs.time_of(Clock.now())
+  database.read(request, state => timetable(state, name, now))
+}
+
+type HoursAhead = Int where 1 <= it <= 24
+data Wanted is http.Query { hours: HoursAhead = 6 }
+data CheckedIn is Json { timetable: format.Flat<Timetable>, held_back: List<HeldBack> }
+
+fn check_in(caller: SignedIn<Text>, request: Request, name: Name, wanted: Wanted) -> Response {
+  access.check_may_act_for(caller, name)
+
+  // A repeat is harmless, and a stored reply could list runs that have since begun.
+  database.write(request, rules.caller(caller).ignore_idempotency_key(), (state, tx) => {
+    now = runs.time_of(tx.now)
+    held_back = issuing.issue(edit state, name, now, wanted.hours * 60)
+    http.json_of(200, CheckedIn { timetable: format.Flat(timetable(state, name, now)), held_back })
+  })
 }
 
 data Unplaced is Json { machine: Text, line: format.Flat<Line> }

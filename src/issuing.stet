@@ -1,0 +1,82 @@
+// Turns the daily plan into the dated runs that agents carry out.
+import json { Json }
+import ./board { Task }
+import ./day { Length, day_minutes }
+import ./load { Limits }
+import ./runs { Ledger, Run, Time }
+import ./state { State }
+
+// A run stops mattering a day after it starts. It's kept longer in case the clock is set back.
+const remembered_minutes = 3 * day_minutes
+
+// A run that the daily plan has, but that would collide with runs issued under an earlier plan.
+pub data HeldBack is Json { chore: Text, starts_at: Moment, blocked_by: Text }
+
+// Issues the machine's runs that start within `ahead` minutes.
+pub fn issue(edit state: State, machine: Str, now: Time, ahead: Length) -> List<HeldBack> {
+  forget_old_runs(edit state, now)
+  due = due_runs(state, machine, now, ahead)
+  if due.is_empty() { return [] }
+
+  limits = state.limits()
+  var ledger = Ledger(limits, now), held_back = List<HeldBack>()
+  for (_, run) in state.live_runs(now) { ledger.count(on_declared(run, limits)) }
+  for (chore, run) in due {
+    match ledger.admit(run) {
+      none => state.runs.insert((machine, chore, run.start), run)
+      some(resource) => {
+        held_back.push(HeldBack {
+          chore,
+          starts_at: runs.moment_of(run.start),
+          blocked_by: resource,
+        })
+      }
+    }
+  }
+
+  held_back
+}
+
+fn due_runs(state: State, machine: Str, now: Time, ahead: Length) -> List<(Text, Run)> {
+  var due = List<(Text, Run)>()
+  for name in state.chores_of(machine) {
+    slot = state.placement(machine, name).slot() else continue
+    chore = state.chore(name)
+    task = Task { hours: chore.hours, minutes: slot.minutes, strains: chore.strains }
+    run = runs.next_run(task, slot.start, now)
+    reported =
+      state.assignment(machine, name).reports.map(report => runs.time_of(report.started_at))
+    if run.start <= now + ahead and is_cycle_free(run, state.runs_of(machine, name), reported) {
+      due.push((name, run))
+    }
+  }
+
+  due
+}
+
+// How late an agent may start an issued run, and still have it count for the cycle it was issued
+// in.
+const max_lateness = 60
+
+// A cycle is used up by an issued run, whether or not it's reported, and by a reported run that was
+// never issued, such as the last one from an old crontab.
+fn is_cycle_free(run: Run, issued: [Run], reported: [Time]) -> Bool {
+  claim if result {
+    every earlier in issued { not earlier.repeats(run) }
+  }
+
+  unissued = reported.filter(time => not issued.any(each => 0 <= time - each.start <= max_lateness))
+  not issued.any(earlier => earlier.repeats(run)) and not unissued.any(time => run.cycle_has(time))
+}
+
+// An old run may strain a resource that has since been removed.
+fn on_declared(take run: Run, limits: Limits) -> Run {
+  run.strains.retain((resource, _) => limits.has(resource))
+  run
+}
+
+// This removes more than a check-in can add, so the table doesn't grow.
+fn forget_old_runs(edit state: State, now: Time) {
+  old_runs = state.runs.all_by(it => it.start).before(now - remembered_minutes).limit(500)
+  for key in old_runs.keys() { state.runs.remove(key) }
+}
