@@ -41,7 +41,7 @@ data Declared is Json { hours: Hours, minutes: Length, strains: FewStrains }
 
 fn declare(admin: Admin, request: Request, name: Name, declared: Declared) -> Response {
   chore = Chore { hours: declared.hours, minutes: declared.minutes, strains: declared.strains }
-  database.write(request, admin, (state, _) => {
+  database.write(request, admin, (state, tx) => {
     for resource, _ in chore.strains {
       if Name.of(resource) is none or not state.resources.has(resource) {
         unknown = error.conflict("Declare the resource first.", code: "unknown_resource")
@@ -52,17 +52,21 @@ fn declare(admin: Admin, request: Request, name: Name, declared: Declared) -> Re
     previous = state.chores.get(name)
     state.chores.put(name, chore)
     if state.chores.size() > max_chores { fail error.conflict(code: "too_many_chores") }
-    replan(edit state, restrained: if previous?.strains == chore.strains { none } else { name })
+    replan(
+      edit state,
+      tx.now,
+      restrained: if previous?.strains == chore.strains { none } else { name },
+    )
     http.json_of(if previous is none { 201 } else { 200 }, view(name, chore))
   })
 }
 
 fn remove(admin: Admin, request: Request, name: Name) -> Response {
-  database.write(request, admin, (state, _) => {
+  database.write(request, admin, (state, tx) => {
     if not state.chores.has(name) { fail error.not_found() }
     for machine in state.machines.all().keys() { state.unassign(machine, name) }
     state.chores.remove(name)
-    replan(edit state)
+    replan(edit state, tx.now)
     http.empty(204)
   })
 }

@@ -4,7 +4,7 @@ import ./board { Task }
 import ./day { Length, day_minutes }
 import ./load { Limits }
 import ./runs { Ledger, Run, Time }
-import ./state { State }
+import ./state { RunKey, State }
 
 // A run stops mattering a day after it starts. It's kept longer in case the clock is set back.
 const remembered_minutes = 3 * day_minutes
@@ -67,6 +67,41 @@ fn is_cycle_free(run: Run, issued: [Run], reported: [Time]) -> Bool {
 
   unissued = reported.filter(time => not issued.any(each => 0 <= time - each.start <= max_lateness))
   not issued.any(earlier => earlier.repeats(run)) and not unissued.any(time => run.cycle_has(time))
+}
+
+// Withdraws each run that hasn't begun and that the declarations no longer allow, and brings back
+// any that they allow again.
+pub fn review(edit state: State, now: Time) {
+  limits = state.limits()
+  var ledger = Ledger(limits, now), pending = List<(RunKey, Run)>()
+  for (key, run) in take state.live_runs(now) {
+    if run.start > now {
+      pending.push((key, run))
+    } else if not run.is_withdrawn {
+      ledger.count(on_declared(run, limits))
+    }
+  }
+
+  // Where there isn't room for all, it goes to the runs that the daily plan still agrees with.
+  pending.sort_by(((key, run)) => (run.is_withdrawn, not is_as_planned(state, key, run)))
+  for (key, run) in pending {
+    reviewed = review_run(state, key, run, edit ledger)
+    if reviewed != run { state.runs.put(key, reviewed) }
+  }
+}
+
+fn is_as_planned(state: State, key: RunKey, run: Run) -> Bool {
+  state.placements.get((key.0, key.1))?.slot()?.start == run.time_of_day()
+}
+
+fn review_run(state: State, key: RunKey, take run: Run, edit ledger: Ledger) -> Run {
+  if not state.assignments.has((key.0, key.1)) { return Run { ..run, is_withdrawn: true } }
+
+  chore = state.chore(key.1)
+  run.strains = chore.strains
+  is_allowed = chore.hours.allow(run.time_of_day(), run.minutes) and ledger.reaches(run)
+  run.is_withdrawn = not (is_allowed and ledger.admit(run) is none)
+  run
 }
 
 // An old run may strain a resource that has since been removed.

@@ -1,8 +1,8 @@
 import tasks
 import server/scenarios { move_clock, power_loss, start, stored_rows }
 import ./scenes {
-  admin, check_in, new_agent, operator, put_chore, put_machine, report, run_times, set_up_scans,
-  starts, with_server,
+  admin, check_in, new_agent, operator, put_chore, put_machine, put_resource, report, run_times,
+  set_up_scans, starts, with_server,
 }
 
 with scenarios
@@ -123,5 +123,55 @@ test "whatever fails while a start is moved, the agent is told of one run for th
     power_loss()
     start([])
     expect run_times(check_in("a")) == second
+  })
+}
+
+test "a lower limit withdraws the runs that don't fit, and a higher one brings them back" {
+  with_server(() => {
+    set_up_scans("22:00-23:00", ["a", "b"])
+    _ = put_resource("san", 2)
+    expect run_times(check_in("a")) == "01T22:00" and run_times(check_in("b")) == "01T22:00"
+    _ = put_resource("san", 1)
+    expect run_times(check_in("a")) == "01T22:00" and run_times(check_in("b")) == ""
+    _ = put_resource("san", 2)
+    expect run_times(check_in("b")) == "01T22:00"
+  })
+}
+
+test "a run that's under way counts against a lower limit" {
+  with_server(() => {
+    set_up_scans("22:00-23:00", ["b"])
+    _ = put_resource("san", 2)
+    _ = put_chore("backup", "22:30-23:30", 60, [("san", 1)])
+    _ = put_machine("a", ["backup"])
+    expect run_times(check_in("a")) == "01T22:30" and run_times(check_in("b")) == "01T22:00"
+    move_clock(13h + 10m)
+    _ = put_resource("san", 1)
+    expect starts(["a"]) == "22:30" and run_times(check_in("a")) == ""
+  })
+}
+
+test "a run is withdrawn if its chore is taken away, has other hours or has become too heavy" {
+  with_server(() => {
+    set_up_scans("22:00-04:00", ["a"])
+    _ = check_in("a")
+    _ = match each(0..3) {
+      0 => put_machine("a", [])
+      1 => put_chore("scan", "23:00-04:00", 60, [("san", 1)])
+      else => put_chore("scan", "22:00-04:00", 60, [("san", 2)])
+    }
+
+    expect run_times(check_in("a")) == ""
+  })
+}
+
+test "runs that were issued by a clock that was far ahead don't stop today's" {
+  with_server(() => {
+    set_up_scans("22:00-04:00", ["a"])
+    move_clock(24h * 20)
+    _ = check_in("a")
+    move_clock(-24h * 20)
+    _ = put_resource("san", 2)
+    expect run_times(check_in("a")) == "01T22:00"
   })
 }

@@ -43,7 +43,7 @@ type FewChores = List<Name> where it.size <= 100, "can name at most 100 chores"
 data Declared is Json { chores: FewChores }
 
 fn declare(admin: Admin, request: Request, name: Name, declared: Declared) -> Response {
-  database.write(request, admin, (state, _) => {
+  database.write(request, admin, (state, tx) => {
     is_new = not state.machines.has(name)
     if is_new { state.machines.insert(name, Machine {}) }
     assign(edit state, name, declared.chores)
@@ -52,7 +52,7 @@ fn declare(admin: Admin, request: Request, name: Name, declared: Declared) -> Re
       fail error.conflict(code: "too_many_assignments")
     }
 
-    replan(edit state)
+    replan(edit state, tx.now)
     http.json_of(if is_new { 201 } else { 200 }, view(state, name))
   })
 }
@@ -76,11 +76,11 @@ fn assign(edit state: State, machine: Str, chores: [Name]) {
 }
 
 fn remove(admin: Admin, request: Request, name: Name) -> Response {
-  database.write(request, admin, (state, _) => {
+  database.write(request, admin, (state, tx) => {
     if not state.machines.has(name) { fail error.not_found() }
     for chore in state.chores_of(name) { state.unassign(name, chore) }
     state.machines.remove(name)
-    replan(edit state)
+    replan(edit state, tx.now)
     http.empty(204)
   })
 }

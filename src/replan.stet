@@ -1,12 +1,19 @@
 // Brings the stored plan up to date with everything else that's stored.
 import ./board { Task }
+import ./issuing
 import ./planner { Wish }
+import ./runs
 import ./search
 import ./state { Placement, Slot, State }
 
 // Every change that affects the plan ends with this. `restrained` is a chore whose strains have
 // just been edited, which gives way to the others.
-pub fn replan(edit state: State, restrained: Str? = none) {
+pub fn replan(edit state: State, now: Moment, restrained: Str? = none) {
+  plan_day(edit state, restrained)
+  issuing.review(edit state, runs.time_of(now))
+}
+
+fn plan_day(edit state: State, restrained: Str?) {
   var keys = List<(Text, Text)>(), wishes = List<Wish>()
   for (key, assignment) in state.assignments.all().to_list() {
     chore = state.chore(key.1)

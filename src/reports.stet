@@ -45,24 +45,36 @@ fn add(
       )
     }
 
-    change_reports(edit state, name, chore, reports => durations.record(edit reports, report))
+    change_reports(
+      edit state,
+      name,
+      chore,
+      tx.now,
+      reports => durations.record(edit reports, report),
+    )
     http.json_of(200, learned(state, name, chore))
   })
 }
 
 // A chore that has learned to be too long never runs, so it can't learn better by itself.
 fn forget(admin: Admin, request: Request, name: Name, chore: Name) -> Response {
-  database.write(request, admin, (state, _) => {
-    change_reports(edit state, name, chore, reports => reports.clear())
+  database.write(request, admin, (state, tx) => {
+    change_reports(edit state, name, chore, tx.now, reports => reports.clear())
     http.empty(204)
   })
 }
 
-fn change_reports(edit state: State, machine: Str, chore: Str, change: fn(edit List<Report>)) {
+fn change_reports(
+  edit state: State,
+  machine: Str,
+  chore: Str,
+  now: Moment,
+  change: fn(edit List<Report>),
+) {
   var assignment = error.found(state.assignments.get((machine, chore)))
   declared = state.chore(chore)
   minutes_before = assignment.minutes(declared)
   change(edit assignment.reports)
   state.assignments.put((machine, chore), assignment)
-  if assignment.minutes(declared) != minutes_before { replan(edit state) }
+  if assignment.minutes(declared) != minutes_before { replan(edit state, now) }
 }

@@ -49,11 +49,11 @@ fn show(_: Operator, request: Request, name: Name) -> Detail {
 data Declared is Json { limit: Limit }
 
 fn declare(admin: Admin, request: Request, name: Name, declared: Declared) -> Response {
-  database.write(request, admin, (state, _) => {
+  database.write(request, admin, (state, tx) => {
     is_new = not state.resources.has(name)
     state.resources.put(name, Resource { limit: declared.limit })
     if state.resources.size() > max_resources { fail error.conflict(code: "too_many_resources") }
-    replan(edit state)
+    replan(edit state, tx.now)
     http.json_of(if is_new { 201 } else { 200 }, summary(name, state.daily_load().profile(name)))
   })
 }

@@ -12,16 +12,26 @@ pub fn time_of(moment: Moment) -> Time { moment.seconds().floor_div(60) }
 pub fn moment_of(time: Int) -> Moment { Moment.from_seconds(time * 60) }
 
 // `cycle` is when the chore's hours last opened. The cycle lasts for a day from then.
-pub data Run { start: Time, minutes: Length, cycle: Time, strains: Strains }
-  where cycle <= start < cycle + day_minutes
+//
+// A withdrawn run is no longer in the timetable. Its agent may not hear of that in time, so it
+// still uses up its cycle, and no new run is issued into its room.
+pub data Run {
+  start: Time,
+  minutes: Length,
+  cycle: Time,
+  strains: Strains,
+  is_withdrawn: Bool = false,
+} where cycle <= start < cycle + day_minutes
 
 pub fn Run.end(self) -> Int { @start + @minutes }
+
+pub fn Run.time_of_day(self) -> Minute { @start.floor_mod(day_minutes) }
 
 pub fn Run.cycle_has(self, time: Int) -> Bool { @cycle <= time < @cycle + day_minutes }
 
 // The first run after `now` of a task that starts at this minute each day.
 pub fn next_run(task: Task, start: Minute, now: Time) -> Run {
-  claim now < result.start <= now + day_minutes and result.start.floor_mod(day_minutes) == start
+  claim now < result.start <= now + day_minutes and result.time_of_day() == start
   claim result.minutes == task.minutes and result.strains == task.strains
   claim result.is_under(task.hours)
 

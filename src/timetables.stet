@@ -52,7 +52,7 @@ fn timetable(state: State, machine: Str, now: Time) -> Timetable {
 fn upcoming(state: State, machine: Str, now: Time) -> List<Upcoming> {
   var found = List<Upcoming>()
   for ((_, chore, _), run) in state.runs.all().under(machine).to_list() {
-    if run.start > now {
+    if run.start > now and not run.is_withdrawn {
       found.push(Upcoming { chore, starts_at: runs.moment_of(run.start), minutes: run.minutes })
     }
   }
