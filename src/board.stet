@@ -101,6 +101,17 @@ pub fn Board.place(edit self, i: Size, start: Minute) -> Bool {
   true
 }
 
+// For a start that's known to fit.
+pub fn Board.place_found(edit self, i: Size, start: Minute) {
+  claim @is_like(old self)
+
+  if not @place(i, start) { panic("a search finds only starts that fit") }
+}
+
+pub fn Board.start_of(self, i: Size) -> Minute {
+  @entries[i].start else panic("the task is placed")
+}
+
 pub fn Board.lift(edit self, i: Size) {
   require i < @entries.size
   claim @is_like(old self)

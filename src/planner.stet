@@ -2,6 +2,7 @@
 import ./board { Board, Task }
 import ./day { Minute }
 import ./load { Limits }
+import ./packing
 import ./search
 
 // `has_grown` says that the task now needs more than it did when it got the start that it holds.
@@ -17,7 +18,17 @@ pub fn plan(wishes: [Wish], limits: Limits) -> Board {
   keep_held_starts(edit board, wishes, order)
 
   // Those that were running get what room there is before those that weren't.
-  fit_in(edit board, wishes, order.filter(i => wishes[i].held is not none))
+  for group in [
+    order.filter(i => wishes[i].held is not none),
+    order.filter(i => wishes[i].held is none),
+  ] {
+    fit_in(edit board, wishes, group)
+    packing.make_room(edit board, group)
+  }
+
+  return_to_held_starts(edit board, wishes)
+
+  // The moves may have opened new gaps. After this, whatever is left out has no free start.
   fit_in(edit board, wishes, order)
   board
 }
@@ -53,12 +64,22 @@ fn fit_in(edit board: Board, wishes: [Wish], order: [Size]) {
       none => search.quietest_start(board.load, wishes[i].task)
     }
 
-    if found is some(start) { place_found(edit board, i, start) }
+    if found is some(start) { board.place_found(i, start) }
   }
 }
 
-fn place_found(edit board: Board, i: Size, start: Minute) {
+// A start that was given up along the way may be free again by the end.
+fn return_to_held_starts(edit board: Board, wishes: [Wish]) {
   claim board.is_like(old board)
 
-  if not board.place(i, start) { panic("a search finds only starts that fit") }
+  var has_changed = true
+  while has_changed {
+    has_changed = false
+    for i, wish in wishes {
+      if wish.held is some(held) and board.entries[i].start is some(start) and start != held {
+        board.lift(i)
+        if board.place(i, held) { has_changed = true } else { board.place_found(i, start) }
+      }
+    }
+  }
 }

@@ -59,6 +59,27 @@ test "a task that needs more than the limit is blocked on an empty day" {
   expect starts([wish("00:00-00:00", 5, [("san", 3)])], san: each(0, 2)) == "san"
 }
 
+test "a task with wide hours steps aside for one with narrow hours, and no other moves" {
+  wide = List.filled_by(3, i => wish("00:00-04:00", 60, held: i * 60))
+  expect starts(wide + [wish("00:00-01:00", 60)]) == "03:00 01:00 02:00 00:00"
+}
+
+test "small gaps are joined up, by moving only as many tasks as it takes" {
+  gappy = List.filled_by(6, i => wish("00:00-03:00", 20, held: i * 30))
+  expect starts(gappy + [wish("00:00-03:00", 30)]) == "00:00 00:30 01:00 01:30 01:50 02:10 02:30"
+}
+
+test "a task that has grown keeps running if its neighbors can shift" {
+  grown = Wish { ..wish("00:00-03:00", 70, held: 60), has_grown: true }
+  neighbors = [wish("00:00-03:00", 55, held: 5), wish("00:00-03:00", 55, held: 120)]
+  expect not starts(neighbors + [grown]).contains("san")
+}
+
+test "nothing moves for a task that still wouldn't fit" {
+  gappy = List.filled_by(2, i => wish("00:00-01:00", 20, held: 5 + i * 30))
+  expect starts(gappy + [wish("00:00-01:00", 21)]) == "00:05 00:35 san"
+}
+
 // The rest is checked against a plain model, on a coarse grid so that tasks often collide.
 type Step = Int where 0 <= it < 12
 type Steps = Int where 1 <= it <= 4
@@ -130,11 +151,28 @@ test "a task is left out only if no start fits, and its blocker is short" (
   }
 }
 
-fn holding(board: Board) -> List<Wish> {
-  board.entries.map(entry => Wish { task: entry.task, held: entry.start })
+test "a task is moved only from a start that it couldn't have now" (draws: Draws, san: Units) {
+  wishes = draws.map(drawn => drawn.wish())
+  board = plan(wishes, limits(san))
+  for i, entry in board.entries {
+    held = wishes[i].held else continue
+    if entry.start == held or not entry.task.hours.allow(held, entry.task.minutes) { continue }
+    expect limits(san).any((name, limit) => is_short(board, i, held, name, limit))
+  }
 }
 
-test "planning again moves nothing" (draws: Draws, san: Units) {
+fn placed_count(board: Board) -> Int { board.entries.count(entry => entry.start is not none) }
+
+test "newcomers cost nobody their place, and nothing moves unless that places more" (
+  draws: Draws,
+  newcomers: Draws,
+  san: Units,
+) {
   first = plan(draws.map(drawn => drawn.wish()), limits(san))
-  expect plan(holding(first), limits(san)).entries == first.entries
+  staying = first.entries.map(entry => Wish { task: entry.task, held: entry.start })
+  second = plan(staying + newcomers.map(drawn => Wish { task: drawn.wish().task }), limits(san))
+  for i, entry in first.entries {
+    if entry.start is not none { expect second.entries[i].start is not none }
+    if placed_count(second) == placed_count(first) { expect second.entries[i] == entry }
+  }
 }

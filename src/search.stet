@@ -52,6 +52,18 @@ fn free_offsets(load: Load, task: Task) -> List<Int> {
   clear_offsets(is_full, task.minutes)
 }
 
+pub type Edge = opening | closing
+
+pub fn Edge.opposite(self) -> Edge {
+  if self is :opening { :closing } else { :opening }
+}
+
+// The first free start in the task's hours, or the last.
+pub fn start_at_edge(load: Load, task: Task, edge: Edge) -> Minute? {
+  offsets = free_offsets(load, task)
+  task.hours.after_opening(try if edge is :opening { offsets.first() } else { offsets.last() })
+}
+
 // The free start that's closest to `wanted`, or the earlier of two that are as close.
 pub fn nearest_start(load: Load, task: Task, wanted: Minute) -> Minute? {
   offsets = free_offsets(load, task)

@@ -1,0 +1,94 @@
+// Makes room for tasks that fit nowhere, by moving others. Durations that shrink leave the night
+// full of gaps too small to use, and a task with wide hours may hold the only place that one with
+// narrow hours could have. This is a heuristic, and can miss an arrangement that exists.
+import ./board { Board }
+import ./day { Minute }
+import ./search { Edge }
+
+// Places what it can of `wanted`, in that order. Nothing moves unless one of them is placed, and no
+// task loses its place.
+pub fn make_room(edit board: Board, wanted: [Size]) {
+  claim board.is_like(old board)
+
+  for edge in Edge.all { pack_toward(edit board, wanted, edge) }
+}
+
+fn pack_toward(edit board: Board, wanted: [Size], edge: Edge) {
+  claim board.is_like(old board)
+
+  waiting = wanted.filter(i => board.entries[i].start is none)
+  rivals = rivals_of(board, waiting, edge)
+  if rivals.is_empty() { return }
+
+  // Push the rivals to one end of their hours, and fill the other end.
+  var packed = copy board
+  for i in rivals { _ = place_at_edge(edit packed, i, edge) }
+  var gained = List<Size>()
+  for i in waiting {
+    if place_at_edge(edit packed, i, edge.opposite()) { gained.push(i) }
+  }
+
+  if gained.is_empty() { return }
+
+  // That moved far more than it had to. It's often enough to move those that are in the way.
+  var gentle = copy board
+  for i in rivals { gentle.lift(i) }
+  for i in gained { gentle.place_found(i, packed.start_of(i)) }
+  for i in rivals { _ = gentle.place(i, board.start_of(i)) }
+  var is_whole = true
+  for i in rivals {
+    if gentle.entries[i].start is none and not place_near(edit gentle, i, board.start_of(i)) {
+      is_whole = false
+      break
+    }
+  }
+
+  if is_whole {
+    board = gentle
+  } else {
+    for i in reverse rivals { _ = place_near(edit packed, i, board.start_of(i)) }
+    board = packed
+  }
+}
+
+// The placed tasks that share a resource with a waiting one, with those nearest the edge first.
+fn rivals_of(board: Board, waiting: [Size], edge: Edge) -> List<Size> {
+  var contested = Set<Text>(), rivals = List<Size>()
+  for i in waiting {
+    for resource, _ in board.entries[i].task.strains { contested.add(resource) }
+  }
+
+  for i, entry in board.entries {
+    if entry.start is not none
+        and entry.task.strains.any((resource, _) => contested.has(resource)) {
+      rivals.push(i)
+    }
+  }
+
+  rivals.sort_by(i => {
+    hours = board.entries[i].task.hours
+    offset = hours.since_opening(board.start_of(i))
+    if edge is :opening { offset } else { hours.length() - offset }
+  })
+
+  rivals
+}
+
+// These two return whether there was room. There always is for a task that was already placed.
+fn place_at_edge(edit board: Board, i: Size, edge: Edge) -> Bool {
+  claim board.is_like(old board)
+
+  board.lift(i)
+  start = search.start_at_edge(board.load, board.entries[i].task, edge) else return false
+  board.place_found(i, start)
+  true
+}
+
+fn place_near(edit board: Board, i: Size, wanted: Minute) -> Bool {
+  claim board.is_like(old board)
+
+  board.lift(i)
+  start = search.nearest_start(board.load, board.entries[i].task, wanted) else return false
+  board.place_found(i, start)
+  true
+}
