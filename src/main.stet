@@ -16,11 +16,16 @@ import ./state { database }
 import ./timetables
 
 fn add_routes(edit router: http.Router<Text>) {
-  resources.add_routes(edit router)
-  chores.add_routes(edit router)
-  machines.add_routes(edit router)
-  reports.add_routes(edit router)
-  timetables.add_routes(edit router)
+  // Replanning a fleet at its quotas can take more than the second that a change usually gets. With
+  // a time limit it may go on, and shares its core meanwhile.
+  router.with(http.Options { time_limit: 60s }, group => {
+    resources.add_routes(edit group)
+    chores.add_routes(edit group)
+    machines.add_routes(edit group)
+    reports.add_routes(edit group)
+    timetables.add_routes(edit group)
+  })
+
   router.health("/healthz", () => true)
 }
 

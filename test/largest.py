@@ -1,0 +1,117 @@
+#!/usr/bin/env python3
+"""Fills the built server to its quotas, calls every route, and checks the plan after a kill."""
+import datetime, http.client, json, os, random, subprocess, sys, time
+
+PORT = int(os.environ["PORT"])
+TOKEN = "a-token-for-the-largest-test"
+RESOURCES, CHORES, MACHINES, CHORES_EACH = 500, 2000, 100, 100
+slowest = {}
+
+
+def start():
+    env = dict(os.environ, ADMIN_TOKENS="ada:" + TOKEN, DATA="data")
+    server = subprocess.Popen([os.environ["PROGRAM"]], env=env, stderr=open("log", "a"))
+    for _ in range(600):
+        try:
+            call("GET", "/healthz")
+            return server
+        except ConnectionError:
+            time.sleep(0.1)
+    server.kill()
+    sys.exit("the server didn't start")
+
+
+def call(method, path, body=None, status=None):
+    connection = http.client.HTTPConnection("127.0.0.1", PORT, timeout=60)
+    headers = {"authorization": "Bearer " + TOKEN, "content-type": "application/json"}
+    began = time.time()
+    connection.request(method, path, None if body is None else json.dumps(body), headers)
+    reply = connection.getresponse()
+    text = reply.read()
+    connection.close()
+    route = method + " " + "/".join(path.split("/")[1::2])
+    slowest[route] = max(slowest.get(route, 0), time.time() - began)
+    assert reply.status == status if status else reply.status < 300, (method, path, reply.status, text)
+    return json.loads(text) if text.startswith(b"{") else None
+
+
+def declare_fleet():
+    """Most chores may run all day and strain eight resources, which is the most work to plan."""
+    rng = random.Random(1)
+    for r in range(RESOURCES):
+        call("PUT", f"/resources/r{r}", {"limit": 12})
+    call("PUT", "/resources/extra", {"limit": 1}, status=409)
+
+    chores = {}
+    for c in range(CHORES):
+        chores[f"c{c}"] = chore = {
+            "hours": "21:00-06:00" if c % 4 == 0 else "00:00-24:00",
+            "minutes": rng.randint(1, 240),
+            "strains": {f"r{r}": rng.randint(1, 2) for r in rng.sample(range(RESOURCES), 8)},
+        }
+        call("PUT", f"/chores/c{c}", chore)
+    call("PUT", "/chores/extra", chore, status=409)
+
+    for m in range(MACHINES):
+        call("PUT", f"/machines/m{m}", {"chores": rng.sample(sorted(chores), CHORES_EACH)})
+    call("PUT", "/machines/extra", {"chores": ["c0"]}, status=409)
+    return chores
+
+
+def check_plan(chores):
+    """Adds up the timetables, and compares that with what operators are shown."""
+    load = {f"r{r}": [0] * 1440 for r in range(RESOURCES)}
+    unplaced = 0
+    for m in range(MACHINES):
+        for line in call("GET", f"/machines/m{m}/timetable")["daily"]:
+            strains = chores[line["chore"]]["strains"]
+            if line["status"] != "placed":
+                assert line["status"] == "too_long" or line["blocked_by"] in strains
+                unplaced += 1
+                continue
+            first = int(line["start"][:2]) * 60 + int(line["start"][3:])
+            for resource, amount in strains.items():
+                used = load[resource]
+                for minute in range(first, first + line["minutes"]):
+                    used[minute % 1440] += amount
+
+    for resource in call("GET", "/resources")["resources"]:
+        assert resource["peak"] == max(load[resource["name"]]) <= resource["limit"], resource
+    assert call("GET", "/resources/r1")["load_by_minute"] == load["r1"]
+    assert len(call("GET", "/unplaced")["unplaced"]) == unplaced
+    assert 0 < unplaced < MACHINES * CHORES_EACH
+    print(unplaced, "of", MACHINES * CHORES_EACH, "unplaced")
+
+
+server = start()
+try:
+    chores = declare_fleet()
+    for m in range(MACHINES):
+        timetable = call("POST", f"/machines/m{m}/check-in?hours=24")
+        assert not timetable["held_back"]
+
+    last_week = datetime.datetime.now(datetime.timezone.utc) - datetime.timedelta(days=7)
+    for line in timetable["daily"][:5]:
+        reports = f"/machines/m{MACHINES - 1}/chores/{line['chore']}/reports"
+        call("POST", reports, {"started_at": last_week.isoformat(), "seconds": 5 * 3600})
+    call("GET", reports)
+    call("DELETE", reports)
+    call("PUT", "/resources/r0", {"limit": 1})
+    call("PUT", "/chores/c1", chores["c1"] | {"hours": "01:00-05:00"})
+    call("DELETE", "/chores/c2")
+    call("DELETE", "/resources/r0", status=409)
+    call("POST", "/machines/m0/key")
+    call("GET", "/chores")
+    call("GET", "/machines")
+    call("DELETE", "/machines/m0")
+    call("PUT", "/machines/m0", {"chores": []})
+
+    server.kill()
+    server.wait()
+    server = start()
+    check_plan(chores)
+finally:
+    server.kill()
+    server.wait()
+    for route, seconds in sorted(slowest.items()):
+        print(f"{seconds:6.3f} s  {route}")
