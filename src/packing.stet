@@ -5,6 +5,10 @@ import ./board { Board }
 import ./day { Minute }
 import ./search { Edge }
 
+// On a crowded night, a minute or two can be scraped together by nudging half the fleet. That isn't
+// worth it.
+const max_moves_per_gain = 8
+
 // Places what it can of `wanted`, in that order. Nothing moves unless one of them is placed, and no
 // task loses its place.
 pub fn make_room(edit board: Board, wanted: [Size]) {
@@ -30,25 +34,38 @@ fn pack_toward(edit board: Board, wanted: [Size], edge: Edge) {
 
   if gained.is_empty() { return }
 
-  // That moved far more than it had to. It's often enough to move those that are in the way.
-  var gentle = copy board
-  for i in rivals { gentle.lift(i) }
-  for i in gained { gentle.place_found(i, packed.start_of(i)) }
-  for i in rivals { _ = gentle.place(i, board.start_of(i)) }
-  var is_whole = true
+  // That moved far more than it had to. It's often enough to move those that are in the way, and
+  // failing that, each rival comes back as far as it can.
+  var proposed = copy board
+  if not push_aside(edit proposed, board, rivals, gained.map(i => (i, packed.start_of(i)))) {
+    for i in reverse rivals { _ = place_near(edit packed, i, board.start_of(i)) }
+    proposed = packed
+  }
+
+  moves = rivals.count(i => proposed.start_of(i) != board.start_of(i))
+  if moves <= gained.size * max_moves_per_gain { board = proposed }
+}
+
+// Gives the newcomers these starts, and moves just the rivals that they displace. Returns false if
+// one of those has nowhere to go.
+fn push_aside(
+  edit board: Board,
+  original: Board,
+  rivals: [Size],
+  newcomers: [(Size, Minute)],
+) -> Bool {
+  claim board.is_like(old board)
+
+  for i in rivals { board.lift(i) }
+  for (i, start) in newcomers { board.place_found(i, start) }
+  for i in rivals { _ = board.place(i, original.start_of(i)) }
   for i in rivals {
-    if gentle.entries[i].start is none and not place_near(edit gentle, i, board.start_of(i)) {
-      is_whole = false
-      break
+    if board.entries[i].start is none and not place_near(edit board, i, original.start_of(i)) {
+      return false
     }
   }
 
-  if is_whole {
-    board = gentle
-  } else {
-    for i in reverse rivals { _ = place_near(edit packed, i, board.start_of(i)) }
-    board = packed
-  }
+  true
 }
 
 // The placed tasks that share a resource with a waiting one, with those nearest the edge first.

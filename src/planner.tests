@@ -75,6 +75,13 @@ test "a task that has grown keeps running if its neighbors can shift" {
   expect not starts(neighbors + [grown]).contains("san")
 }
 
+test "at most eight tasks move to place one" {
+  // Each of these has a free minute after it, so each minute after the first costs a move.
+  gappy = List.filled_by(12, i => wish("00:00-02:00", 9, held: i * 10))
+  expect starts(gappy + [wish("00:00-02:00", 9)]).ends_with(" 01:51")
+  expect starts(gappy + [wish("00:00-02:00", 10)]) == "{starts(gappy)} san"
+}
+
 test "nothing moves for a task that still wouldn't fit" {
   gappy = List.filled_by(2, i => wish("00:00-01:00", 20, held: 5 + i * 30))
   expect starts(gappy + [wish("00:00-01:00", 21)]) == "00:05 00:35 san"
