@@ -5,6 +5,7 @@ import datetime, http.client, json, os, random, subprocess, sys, time
 PORT = int(os.environ["PORT"])
 TOKEN = "a-token-for-the-largest-test"
 RESOURCES, CHORES, MACHINES, CHORES_EACH = 500, 2000, 100, 100
+IDLE_MACHINES = 5000 - MACHINES
 slowest = {}
 
 
@@ -38,8 +39,10 @@ def call(method, path, body=None, status=None):
 def declare_fleet():
     """Most chores may run all day and strain eight resources, which is the most work to plan."""
     rng = random.Random(1)
+    for m in range(IDLE_MACHINES):
+        call("PUT", f"/machines/idle{m}", {"chores": []})
     for r in range(RESOURCES):
-        call("PUT", f"/resources/r{r}", {"limit": 12})
+        call("PUT", f"/resources/r{r}", {"limit": 1000})
     call("PUT", "/resources/extra", {"limit": 1}, status=409)
 
     chores = {}
@@ -54,7 +57,12 @@ def declare_fleet():
 
     for m in range(MACHINES):
         call("PUT", f"/machines/m{m}", {"chores": rng.sample(sorted(chores), CHORES_EACH)})
-    call("PUT", "/machines/extra", {"chores": ["c0"]}, status=409)
+    assert call("PUT", "/machines/extra", {"chores": []}, 409)["error"] == "too_many_machines"
+    assert call("PUT", "/machines/idle0", {"chores": ["c0"]}, 409)["error"] == "too_many_assignments"
+
+    # From here on some chores don't fit, so each change also searches for room.
+    for r in range(10):
+        call("PUT", f"/resources/r{r}", {"limit": 4})
     return chores
 
 
