@@ -88,6 +88,7 @@ pub spec fn Run.takes(self, resource: Text, time: Int) -> Int {
 }
 
 pub fn Ledger.new(limits: Limits, now: Time) -> Ledger {
+  claim result.now == now and result.runs.is_empty()
   claim every resource: Text { result.load.limit(resource) == (limits.get(resource) else 0) }
 
   Ledger { now, runs: [], load: Load(limits, ledger_minutes) }
