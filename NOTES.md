@@ -7,7 +7,9 @@
 - **Whose midnight?** All times are UTC, so every day has the same 1,440 minutes. Allowed hours
   don't follow daylight saving time.
 - **Twice, or not at all?** Where a change leaves only those two choices for a cycle, the chore
-  misses that cycle.
+  misses that cycle. So does a run that's withdrawn, one that's held back, and one whose start moves
+  to a time that has passed before it was issued. Only held-back runs are listed, and only to the
+  agent. Should operators get a list of missed nights?
 - **Which resource blocks a chore that's longer than its allowed hours?** None does, so it's
   reported as `too_long`, with no resource.
 
@@ -19,3 +21,30 @@
 4. A chore is planned to start and finish inside its allowed hours.
 5. My start time stays put, unless it no longer fits or moving it lets another chore run.
 6. An agent can read and report only for its own machine, and only administrators declare things.
+
+## Other rules
+- A new chore starts where its resources are least busy. One that no longer fits takes the nearest
+  free start. A chore that has grown, or whose strains were edited, gives way to the others.
+- To place a chore that has no free start, others may be moved, up to eight for each one placed, but
+  none loses its place. The search can miss an arrangement that exists.
+- When a limit is lowered, the chores with the least slack in their hours keep their starts first.
+- A blocked chore is reported with the resource that rules out the most starts, and is tried again
+  whenever the plan changes.
+- A duration is learned for each machine and chore: the longest of its last seven runs, rounded up to
+  a minute, or the second longest once there are five. It can't go below the estimate until there
+  are three. Taking the chore from the machine forgets them.
+- A report is refused if its run starts more than five minutes from now.
+- A reported run uses up its cycle even if it was never issued, but doesn't cancel a run that was.
+- An issued run keeps its start and its length, even if a longer duration is learned meanwhile.
+- A run that hasn't begun is withdrawn if its chore is taken away, or new hours, strains or limits
+  rule it out, and comes back if they allow it again. An agent that doesn't check in first will
+  still run it, so no new run is issued into its room. A run that has begun is never stopped.
+- If the hours change, the next run has to be outside the last one's cycle by both the old hours and
+  the new. Removing a machine or a chore and declaring it again doesn't begin a new cycle.
+- Issued runs are remembered for three days, so the server's clock mustn't jump ahead by more than
+  that and then back.
+- Hours that open and close at the same time, or are 00:00-24:00, allow a run at any time.
+- Removing a chore takes it from every machine. A resource can't be removed while a chore strains it.
+- A name has up to 253 of a-z, 0-9, ".", "_" and "-". A path with any other name gets 404.
+- The quotas are 500 resources, 2,000 chores, 5,000 machines, 8 resources for a chore, 100 chores for
+  a machine, and 10,000 pairs of machine and chore. Limits and amounts go up to 1,000,000,000.

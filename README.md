@@ -1,4 +1,83 @@
 # Nightly Task Staggerer
 
 An HTTP service that gives each machine start times for its daily chores, so that shared storage
-and networks aren't hit all at once.
+and networks aren't hit all at once. Administrators declare resources, chores and machines. Agents
+fetch their timetables and report how long runs took. Operators see each resource's peak, and the
+chores that couldn't be fitted. All times are UTC.
+
+## Running it
+
+    stet build
+    export ADMIN=$(head -c 24 /dev/urandom | base64)
+    ADMIN_TOKENS="ada:$ADMIN" tmp/main &
+
+`ADMIN_TOKENS` and the optional `OPERATOR_TOKENS` are `name:token` pairs with commas between them.
+It keeps its data in `DATA` (data/), and listens on `HOST` (127.0.0.1) and `PORT` (8080). If it's
+called by a domain name, list that in `HOSTS`.
+
+Three machines want an hour each of a storage array that can bear one at a time, in two hours:
+
+    call() { curl -s -w '\n' -H "authorization: Bearer $ADMIN" -X "$1" "127.0.0.1:${PORT:-8080}$2" ${3:+--json "$3"}; }
+    call PUT /resources/san '{"limit": 100}'
+    call PUT /chores/scan '{"hours": "23:30-01:30", "minutes": 60, "strains": {"san": 80}}'
+    for m in web1 web2 web3; do call PUT /machines/$m '{"chores": ["scan"]}'; done
+
+    call GET /resources
+    # {"resources":[{"name":"san","limit":100,"peak":80,"peak_at":"00:00"}]}
+    call GET /unplaced
+    # {"unplaced":[{"machine":"web3","chore":"scan","status":"blocked","minutes":60,"blocked_by":"san"}]}
+    call POST '/machines/web2/check-in?hours=24'
+    # {"machine":"web2","daily":[{"chore":"scan","status":"placed","minutes":60,"start":"00:30"}],
+    #  "runs":[{"chore":"scan","starts_at":"2027-01-07T00:30:00.000Z","minutes":60}],"held_back":[]}
+    call POST /machines/web2/chores/scan/reports '{"started_at": "2027-01-05T00:30:00Z", "seconds": 1500}'
+
+## Routes
+
+Send a token as `authorization: Bearer …`. Administrators may call everything, operators every GET,
+and an agent the marked routes of its own machine.
+
+| Route | Agent | What it does |
+|-|-|-|
+| `PUT`, `DELETE /resources/:name` | | `limit`, in any unit you like. 0 closes the resource |
+| `GET /resources`, `/resources/:name` | | The daily plan's `peak`, and for one resource `load_by_minute` |
+| `PUT`, `DELETE /chores/:name` | | Allowed `hours`, an estimate in `minutes`, and what it `strains` |
+| `PUT`, `DELETE /machines/:name` | | The machine's `chores` |
+| `GET /chores`, `/machines`, and either with `/:name` | | What has been declared |
+| `GET /unplaced` | | Each chore that's `blocked` by a resource, or `too_long` for its hours |
+| `POST /machines/:name/key` | | Makes the agent's token, and revokes its last one |
+| `POST /machines/:name/check-in?hours=6` | yes | Issues the runs of the next 1 to 24 hours, and returns the timetable |
+| `GET /machines/:name/timetable` | yes | The timetable, without issuing anything |
+| `POST`, `GET /machines/:name/chores/:chore/reports` | yes | A run's `started_at` and `seconds`, and what's been learned |
+| `DELETE /machines/:name/chores/:chore/reports` | | Forgets those, and goes back to the estimate |
+| `GET /healthz` | | Needs no token |
+
+## Writing an agent
+
+A timetable's `daily` is the plan as it stands, and can change at any moment. **Act only on `runs`.**
+
+1. Check in every few minutes. Start any run that's due, and then replace your list with `runs`.
+2. Start each run once, at its `starts_at`. If a check-in fails, keep to the list that you have.
+3. Report each run when it ends. Sending a report again is harmless.
+
+An issued run is never moved, which is why an old list can't cause a second run. Asking for more
+`hours` rides out a longer outage, but changes then take longer to reach the machine. `held_back`
+lists any run that has to be missed because runs from an earlier plan still hold its resource.
+
+## What's proved, and what's tested
+
+Proved:
+- Whatever the planner returns keeps every resource within its limit in every minute, across
+  midnight too, and keeps every chore inside its hours. Saving that plan is checked on every change.
+- A dated run is admitted only if, in each of its minutes, it and the runs counted before it are
+  within the limits of what it strains. Finding the runs to count is only tested.
+- A run passes the test for repeats only if it shares no cycle, and no minute, with the earlier runs
+  that it's compared with, by either the old hours or the new. Finding those runs is only tested.
+
+Checked on every change, which saves nothing if the check fails (src/rules.stet): the saved plan is
+within limits and hours, each chore is placed or reported, no issued run repeats another, and none
+is moved or forgotten early.
+
+Only tested: that a chore is placed if it has a free start, which resource is blamed, how little
+moves, learning durations, withdrawing runs, access, and surviving crashes. src/main.tests plays
+generated histories against the whole server. test/largest.py fills it to its quotas, where a change
+takes up to about a second. With 600 machines of five chores each, one takes 0.1 s or less.
