@@ -1,4 +1,4 @@
-import server/scenarios
+import server/scenarios { power_loss, start }
 import ./scenes {
   admin, new_agent, operator, put_machine, report, set_up_scans, starts, with_server,
 }
@@ -54,5 +54,17 @@ test "nobody reports for a machine but its agent or an administrator" {
     expect report(operator(), "b", "2027-03-01T00:00:00Z", 1).status() == 403
     expect agent.get("/machines/b/chores/scan/reports").status() == 403
     expect agent.delete("/machines/a/chores/scan/reports").status() == 403
+  })
+}
+
+test "a report with an odd time survives a restart, and still counts once" {
+  with_server(() => {
+    set_up_scans("00:00-04:00", ["a"])
+    started_at = each("0000-01-01T00:00:00+23:00", "2027-03-01T00:00:00.123456789Z")
+    expect report(admin(), "a", started_at, 90).status() == 200
+    power_loss()
+    start([])
+    expect operator().get("/machines/a/timetable").int_at("daily.0.minutes") == 90
+    expect report(admin(), "a", started_at, 90).int_at("reports.size") == 1
   })
 }
