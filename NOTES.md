@@ -41,6 +41,8 @@
   still run it, so no new run is issued into its room. A run that has begun is never stopped.
 - If the hours change, the next run has to be outside the last one's cycle by both the old hours and
   the new. Removing a machine or a chore and declaring it again doesn't begin a new cycle.
+- If new hours put two issued runs in one cycle, the later one is withdrawn. That's so even if the
+  earlier one is withdrawn too, since an agent with an old list may still make it.
 - Issued runs are remembered for three days, so the server's clock mustn't jump ahead by more than
   that and then back.
 - Hours that open and close at the same time, or are 00:00-24:00, allow a run at any time.

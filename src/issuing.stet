@@ -1,7 +1,7 @@
 // Turns the daily plan into the dated runs that agents carry out.
 import json { Json }
 import ./board { Task }
-import ./day { Length, day_minutes }
+import ./day { Hours, Length, day_minutes }
 import ./load { Limits }
 import ./runs { Ledger, Run, Time }
 import ./state { RunKey, State }
@@ -99,9 +99,18 @@ fn review_run(state: State, key: RunKey, take run: Run, edit ledger: Ledger) -> 
 
   chore = state.chore(key.1)
   run.strains = chore.strains
-  is_allowed = chore.hours.allow(run.time_of_day(), run.minutes) and ledger.reaches(run)
+  is_allowed = chore.hours.allow(run.time_of_day(), run.minutes)
+    and is_first_in_cycle(state, key.0, key.1, run.start, chore.hours)
+    and ledger.reaches(run)
   run.is_withdrawn = not (is_allowed and ledger.admit(run) is none)
   run
+}
+
+// New hours can put runs that were issued for two cycles into one. The first keeps it, even if
+// that one is withdrawn, since an agent with an old list may make it and then check in.
+fn is_first_in_cycle(state: State, machine: Str, chore: Str, start: Time, hours: Hours) -> Bool {
+  cycle = runs.cycle_start(hours, start)
+  not state.starts_of(machine, chore).any(other => cycle <= other < start)
 }
 
 // An old run may strain a resource that has since been removed.

@@ -175,3 +175,40 @@ test "runs that were issued by a clock that was far ahead don't stop today's" {
     expect run_times(check_in("a")) == "01T22:00"
   })
 }
+
+test "hours that put two issued runs in one cycle leave only the first" {
+  with_server(() => {
+    move_clock(21h + 36m)
+    _ = put_chore("scan", "07:36-08:06", 30, [])
+    _ = put_machine("a", ["scan"])
+    _ = put_chore("scan", "08:36-08:36", 30, [])
+    expect run_times(check_in("a")) == "02T07:36"
+    _ = put_chore("scan", "09:36-10:06", 30, [])
+    expect run_times(check_in("a")) == "02T09:36"
+    expect put_chore("scan", "07:06-11:36", 30, []).status() == 200
+    expect run_times(check_in("a")) == "02T07:36"
+    move_clock(2h)
+    expect run_times(check_in("a")) == ""
+    move_clock(2h)
+    expect run_times(check_in("a")) == "03T09:36"
+  })
+}
+
+test "hours that put an issued run in the cycle of one that has begun withdraw it" {
+  with_server(() => {
+    set_up_scans("10:00-11:00", ["a"])
+    _ = put_chore("scan", "11:00-11:00", 60, [("san", 1)])
+    expect run_times(check_in("a")) == "01T10:00"
+
+    // An agent that missed the withdrawal of the first run may have made it all the same.
+    if each(false, true) { _ = put_resource("san", 0) }
+    move_clock(90m)
+    _ = put_resource("san", 1)
+    _ = put_chore("scan", "12:00-13:00", 60, [("san", 1)])
+    expect run_times(check_in("a")) == "01T12:00"
+    expect put_chore("scan", "10:00-13:00", 60, [("san", 1)]).status() == 200
+    expect run_times(check_in("a")) == ""
+    _ = put_chore("scan", "12:00-13:00", 60, [("san", 1)])
+    expect run_times(check_in("a")) == "01T12:00"
+  })
+}

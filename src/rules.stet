@@ -1,8 +1,7 @@
 // What every change to the stored data has to pass, whichever route made it. A change that breaks
 // one of these is a bug, and saves nothing.
 import server/saved_state { Tx }
-import ./day { day_minutes }
-import ./runs { Time }
+import ./run_rules
 import ./state { State }
 
 pub fn check(before: State, after: State, edit tx: Tx) {
@@ -15,9 +14,6 @@ pub fn check(before: State, after: State, edit tx: Tx) {
   are_reported = assignments_have_placements(before, after)
   tx.guard_rule("each chore is placed, or reported as not", are_reported)
 
-  tx.guard_rule("no chore is issued twice in a cycle", no_run_repeats(before, after))
-  tx.guard_rule("an issued run stays put", runs_stay_put(before, after, runs.time_of(tx.now)))
-
   is_same_plan = resources.all_changes(before.resources, (_, _, _) => false)
     and chores.all_changes(before.chores, (_, _, _) => false)
     and placements.all_changes(before.placements, (_, _, _) => false)
@@ -28,6 +24,8 @@ pub fn check(before: State, after: State, edit tx: Tx) {
     tx.guard_rule("the daily plan is within every limit", is_within_limits)
     tx.guard_rule("the daily plan is inside the allowed hours", is_inside_hours(after))
   }
+
+  run_rules.check(before, after, edit tx)
 }
 
 fn strains_are_declared(before: State, after: State) -> Bool {
@@ -80,21 +78,4 @@ fn is_inside_hours(state: State) -> Bool {
   }
 
   true
-}
-
-fn no_run_repeats(before: State, after: State) -> Bool {
-  after.runs.all_changes(before.runs, ((machine, chore, start), _, new_run) => {
-    run = new_run else return true
-    run.start == start
-      and after.runs_of(machine, chore).all(other => other.start == start or not other.repeats(run))
-  })
-}
-
-// An agent may hold any issued run, so none is moved, or forgotten before its cycle is over.
-fn runs_stay_put(before: State, after: State, now: Time) -> Bool {
-  after.runs.all_changes(before.runs, (_, old_run, new_run) => {
-    was = old_run else return true
-    run = new_run else return was.start + day_minutes <= now
-    run.minutes == was.minutes and run.cycle == was.cycle
-  })
 }

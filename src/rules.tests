@@ -1,16 +1,33 @@
 // Each test breaks a rule on purpose, so that it's noticed if the rule is weakened.
 import server/saved_state
-import ./day { Hours, Minute }
-import ./load { Amount }
-import ./runs { Run }
+import ./day { Hours, Minute, day_minutes }
+import ./load { Amount, Strains }
+import ./runs { Run, Time }
 import ./state { Assignment, Chore, Machine, Placement, Resource, Slot }
 
 fn hour_at(start: Minute) -> Placement { :placed(Slot { start, minutes: 60 }) }
 
+fn on_san(amount: Amount) -> Strains { Map.of_pairs([("san", amount)]) }
+
 // The time is 0, which is a midnight, and the scan's hours open an hour before each of those.
-fn issue_at(edit state: State, start: Time) {
+fn issue_at(edit state: State, start: Time, machine: Str = "a") {
   cycle = start - (start + 60).floor_mod(day_minutes)
-  state.runs.put(("a", "scan", start), Run { start, minutes: 60, cycle, strains: Map() })
+  state.runs.put((machine, "scan", start), Run { start, minutes: 60, cycle, strains: on_san(1) })
+}
+
+const tonight = 23 * 60 + 30
+
+fn issue_tonight(edit state: State) { issue_at(edit state, tonight) }
+
+fn edit_tonight(edit state: State, change: fn(edit Run)) {
+  expect state.runs.update(("a", "scan", tonight), change)
+}
+
+fn set_hours(edit state: State, hours: Str) {
+  expect state.chores.update(
+    "scan",
+    chore => chore.hours = Hours.read(hours) else panic("bad hours"),
+  )
 }
 
 // Machine a scans from 23:30 to 00:30, and machine b is blocked.
@@ -19,12 +36,7 @@ fn fleet() -> State {
   issue_at(edit state, -30)
   state.resources.put("san", Resource { limit: 1 })
   hours = Hours { opens: 23 * 60, closes: 2 * 60 }
-  state.chores.put("scan", Chore {
-    hours,
-    minutes: 60,
-    strains: Map.of_pairs([("san", Amount(1))]),
-  })
-
+  state.chores.put("scan", Chore { hours, minutes: 60, strains: on_san(1) })
   for machine in ["a", "b"] {
     state.machines.put(machine, Machine {})
     state.assignments.put((machine, "scan"), Assignment {})
@@ -36,7 +48,12 @@ fn fleet() -> State {
 }
 
 fn broken_by(change: fn(edit State)) -> Text {
-  before = fleet()
+  broken_after(_ => {}, change)
+}
+
+fn broken_after(set_up: fn(edit State), change: fn(edit State)) -> Text {
+  var before = fleet()
+  set_up(edit before)
   var after = copy before, tx = saved_state.fake_tx("", Moment.epoch())
   change(edit after)
   saved_state.run_rules(before, after, edit tx)
@@ -64,7 +81,7 @@ test "nothing is removed while it's named" {
 }
 
 test "a second run in a cycle can't be saved" {
-  expect broken_by(state => issue_at(edit state, 23 * 60)) == "nothing"
+  expect broken_by(state => issue_at(edit state, tonight)) == "nothing"
   expect broken_by(state => issue_at(edit state, 60)).contains("twice")
 }
 
@@ -73,4 +90,51 @@ test "an issued run can't be changed or forgotten" {
   expect broken_by(after => after.runs.remove(key)).contains("stays put")
   expect broken_by(after => _ = after.runs.update(key, run => run.minutes = 1))
     .contains("stays put")
+}
+
+test "a new run can't differ from the plan" {
+  expect broken_by(state => issue_at(edit state, tonight + each(-1, 1, day_minutes)))
+    .contains("plan's")
+  expect broken_by(state => issue_at(edit state, tonight, "b")).contains("plan's")
+  expect broken_by(state => {
+    issue_tonight(edit state)
+    edit_tonight(edit state, run => match each(0..3) {
+      0 => run.minutes = 59
+      1 => run.cycle += 1
+      else => run.is_withdrawn = true
+    })
+  }).contains("plan's")
+}
+
+test "a timetable can't keep a run that its chore no longer allows" {
+  is_withdrawn = each(false, true)
+  broken = broken_after(issue_tonight, state => {
+    edit_tonight(edit state, run => run.is_withdrawn = is_withdrawn)
+    match each(0..3) {
+      0 => {
+        state.unassign("a", "scan")
+        state.unassign("b", "scan")
+      }
+      1 => {
+        set_hours(edit state, "23:31-02:00")
+        state.placements.put(("a", "scan"), hour_at(23 * 60 + 31))
+      }
+      else => edit_tonight(edit state, run => run.strains = Map())
+    }
+  })
+
+  expect if is_withdrawn { broken == "nothing" } else { broken.contains("its own chores") }
+}
+
+test "new hours can't put two of a timetable's runs in one cycle" {
+  is_withdrawn = each(false, true)
+  broken = broken_after(
+    state => issue_at(edit state, 23 * 60),
+    state => {
+      set_hours(edit state, "23:30-23:30")
+      expect state.runs.update(("a", "scan", 23 * 60), run => run.is_withdrawn = is_withdrawn)
+    },
+  )
+
+  expect if is_withdrawn { broken == "nothing" } else { broken.contains("today's hours") }
 }

@@ -36,7 +36,7 @@ pub fn next_run(task: Task, start: Minute, now: Time) -> Run {
   claim result.is_under(task.hours)
 
   time = now + 1 + (start - now - 1).floor_mod(day_minutes)
-  cycle = time - task.hours.since_opening(start)
+  cycle = cycle_start(task.hours, time)
   Run { start: time, minutes: task.minutes, cycle, strains: task.strains }
 }
 
@@ -47,6 +47,13 @@ pub spec fn Run.is_under(self, hours: Hours) -> Bool {
 // Counts the times that these hours have opened.
 pub spec fn cycle_number(hours: Hours, time: Int) -> Int {
   (time - hours.opens).floor_div(day_minutes)
+}
+
+// When these hours last opened, at or before `time`.
+pub fn cycle_start(hours: Hours, time: Time) -> Int {
+  claim result == cycle_number(hours, time) * day_minutes + hours.opens
+
+  time - hours.since_opening(time.floor_mod(day_minutes))
 }
 
 // Whether these two runs of one machine's chore would be one too many. If the hours changed between

@@ -136,6 +136,10 @@ pub fn State.runs_of(self, machine: Str, chore: Str) -> List<Run> {
   @runs.all().under((machine, chore)).values()
 }
 
+pub fn State.starts_of(self, machine: Str, chore: Str) -> List<Int> {
+  @runs.all().under((machine, chore)).keys().map(key => key.2)
+}
+
 // The issued runs that haven't ended, in the order of their starts.
 pub fn State.live_runs(self, now: Time) -> List<(RunKey, Run)> {
   var live = @runs.all_by(it => it.start).after(now - day_minutes).to_list()

@@ -1,0 +1,88 @@
+// The rules about dated runs. They judge what src/issuing.stet saves, so they use none of its code.
+import server/saved_state { Tx }
+import ./day { Hours, day_minutes }
+import ./runs { Run, Time }
+import ./state { RunKey, State }
+
+pub fn check(before: State, after: State, edit tx: Tx) {
+  now = runs.time_of(tx.now)
+  tx.guard_rule("no chore is issued twice in a cycle", no_run_repeats(before, after))
+  tx.guard_rule("an issued run stays put", runs_stay_put(before, after, now))
+  tx.guard_rule("a new run is the daily plan's", new_runs_are_as_planned(before, after, now))
+
+  listed = listed_runs_to_check(before, after, now)
+  are_allowed = listed.all(((key, run)) => is_allowed(after, key, run))
+  tx.guard_rule("a timetable's runs are its own chores, inside their hours", are_allowed)
+  if not are_allowed { return }
+
+  are_first = listed.all(((key, run)) => is_first_in_cycle(after, key, run))
+  tx.guard_rule("no timetable has a chore twice in a cycle of today's hours", are_first)
+}
+
+fn no_run_repeats(before: State, after: State) -> Bool {
+  after.runs.all_changes(before.runs, ((machine, chore, start), _, new_run) => {
+    run = new_run else return true
+    run.start == start
+      and after.runs_of(machine, chore).all(other => other.start == start or not other.repeats(run))
+  })
+}
+
+// An agent may hold any issued run, so none is moved, or forgotten before its cycle is over.
+fn runs_stay_put(before: State, after: State, now: Time) -> Bool {
+  after.runs.all_changes(before.runs, (_, old_run, new_run) => {
+    was = old_run else return true
+    run = new_run else return was.start + day_minutes <= now
+    run.minutes == was.minutes and run.cycle == was.cycle
+  })
+}
+
+// The other rules go by a run's own minutes and cycle, so this ties those to the plan.
+fn new_runs_are_as_planned(before: State, after: State, now: Time) -> Bool {
+  after.runs.all_changes(before.runs, ((machine, name, _), old_run, new_run) => {
+    if old_run is not none { return true }
+    run = new_run else return true
+    slot = after.placements.get((machine, name))?.slot() else return false
+    chore = after.chores.get(name) else return false
+    now < run.start <= now + day_minutes
+      and not run.is_withdrawn
+      and run.time_of_day() == slot.start
+      and run.minutes == slot.minutes
+      and run.cycle.floor_mod(day_minutes) == chore.hours.opens
+  })
+}
+
+// The runs in timetables that this change could have made wrong. A declaration can affect any.
+fn listed_runs_to_check(before: State, after: State, now: Time) -> List<(RunKey, Run)> {
+  are_same_declarations = after.resources.all_changes(before.resources, (_, _, row) => row is none)
+    and after.chores.all_changes(before.chores, (_, _, _) => false)
+    and after.assignments.all_changes(before.assignments, (_, _, row) => row is not none)
+
+  var found = if are_same_declarations { changed_runs(before, after) } else { after.live_runs(now) }
+  found.retain(((_, run)) => run.start > now and not run.is_withdrawn)
+  found
+}
+
+fn changed_runs(before: State, after: State) -> List<(RunKey, Run)> {
+  var changed = List<(RunKey, Run)>()
+  _ = after.runs.all_changes(before.runs, (key, _, new_run) => {
+    if new_run is some(run) { changed.push((key, run)) }
+    true
+  })
+
+  changed
+}
+
+fn is_allowed(state: State, key: RunKey, run: Run) -> Bool {
+  chore = state.chores.get(key.1) else return false
+  state.assignments.has((key.0, key.1))
+    and run.strains == chore.strains
+    and chore.hours.allow(run.time_of_day(), run.minutes)
+}
+
+fn is_first_in_cycle(state: State, key: RunKey, run: Run) -> Bool {
+  hours = state.chore(key.1).hours
+  state.starts_of(key.0, key.1)
+    .all(other => other >= run.start or cycle_of(hours, other) != cycle_of(hours, run.start))
+}
+
+fn cycle_of(hours: Hours, time: Int) -> Int { (time - hours.opens).floor_div(day_minutes) }
