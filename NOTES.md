@@ -34,7 +34,10 @@
   a minute, or the second longest once there are five. It can't go below the estimate until there
   are three. Taking the chore from the machine forgets them.
 - A report is refused if its run starts more than five minutes from now.
-- A reported run uses up its cycle even if it was never issued, but doesn't cancel a run that was.
+- A reported run uses up its cycle even if it was never issued, and forgetting the reports doesn't
+  undo that. It doesn't cancel a run that's already in the timetable, but it keeps a withdrawn one
+  from coming back, and new hours that put the two in one cycle withdraw the issued one.
+- A run that's reported up to an hour after an issued start is taken to be that issued run.
 - An issued run keeps its start and its length, even if a longer duration is learned meanwhile.
 - A run that hasn't begun is withdrawn if its chore is taken away, or new hours, strains or limits
   rule it out, and comes back if they allow it again. An agent that doesn't check in first will
@@ -43,8 +46,8 @@
   the new. Removing a machine or a chore and declaring it again doesn't begin a new cycle.
 - If new hours put two issued runs in one cycle, the later one is withdrawn. That's so even if the
   earlier one is withdrawn too, since an agent with an old list may still make it.
-- Issued runs are remembered for three days, so the server's clock mustn't jump ahead by more than
-  that and then back.
+- Issued and reported runs are remembered for three days, so the server's clock mustn't jump ahead
+  by more than that and then back.
 - Hours that open and close at the same time, or are 00:00-24:00, allow a run at any time.
 - Removing a chore takes it from every machine. A resource can't be removed while a chore strains it.
 - A name has up to 253 of a-z, 0-9, ".", "_" and "-". A path with any other name gets 404.

@@ -3,7 +3,7 @@ import json { Json }
 import ./board { Task }
 import ./day { Hours, Length, day_minutes }
 import ./load { Limits }
-import ./runs { Ledger, Run, Time }
+import ./runs { Ledger, Run, Time, Unissued }
 import ./state { RunKey, State }
 
 // A run stops mattering a day after it starts. It's kept longer in case the clock is set back.
@@ -44,9 +44,7 @@ fn due_runs(state: State, machine: Str, now: Time, ahead: Length) -> List<(Text,
     chore = state.chore(name)
     task = Task { hours: chore.hours, minutes: slot.minutes, strains: chore.strains }
     run = runs.next_run(task, slot.start, now)
-    reported =
-      state.assignment(machine, name).reports.map(report => runs.time_of(report.started_at))
-    if run.start <= now + ahead and is_cycle_free(run, state.runs_of(machine, name), reported) {
+    if run.start <= now + ahead and is_cycle_free(state, machine, name, run) {
       due.push((name, run))
     }
   }
@@ -54,19 +52,39 @@ fn due_runs(state: State, machine: Str, now: Time, ahead: Length) -> List<(Text,
   due
 }
 
-// How late an agent may start an issued run, and still have it count for the cycle it was issued
-// in.
-const max_lateness = 60
-
 // A cycle is used up by an issued run, whether or not it's reported, and by a reported run that was
-// never issued, such as the last one from an old crontab.
-fn is_cycle_free(run: Run, issued: [Run], reported: [Time]) -> Bool {
+// never issued.
+fn is_cycle_free(state: State, machine: Str, chore: Str, run: Run) -> Bool {
   claim if result {
-    every earlier in issued { not earlier.repeats(run) }
+    every start: Int {
+      if state.runs.row((machine, chore, start)) is some(earlier) { not earlier.repeats(run) }
+    }
   }
 
-  unissued = reported.filter(time => not issued.any(each => 0 <= time - each.start <= max_lateness))
-  not issued.any(earlier => earlier.repeats(run)) and not unissued.any(time => run.cycle_has(time))
+  claim if result {
+    every cycle: Int {
+      if state.unissued.row((machine, chore, cycle)) is some(earlier) { not earlier.repeats(run) }
+    }
+  }
+
+  not state.runs_of(machine, chore).any(earlier => earlier.repeats(run))
+    and not state.unissued_of(machine, chore).any(earlier => earlier.repeats(run))
+}
+
+// Has a reported run use up its cycle, if no issued run already does.
+pub fn count_reported(edit state: State, machine: Str, chore: Str, started: Time, now: Time) {
+  forget_old_runs(edit state, now)
+  was_issued =
+    state.starts_of(machine, chore).any(start => 0 <= started - start <= runs.max_lateness)
+  if was_issued or started < now - remembered_minutes { return }
+
+  cycle = runs.cycle_start(state.chore(chore).hours, started)
+  known = state.unissued.get((machine, chore, cycle))
+  state.unissued.put((machine, chore, cycle), Unissued {
+    cycle,
+    first: min(known?.first else started, started),
+    last: max(known?.last else started, started),
+  })
 }
 
 // Withdraws each run that hasn't begun and that the declarations no longer allow, and brings back
@@ -101,6 +119,7 @@ fn review_run(state: State, key: RunKey, take run: Run, edit ledger: Ledger) -> 
   run.strains = chore.strains
   is_allowed = chore.hours.allow(run.time_of_day(), run.minutes)
     and is_first_in_cycle(state, key.0, key.1, run.start, chore.hours)
+    and not is_ruled_out_by_reports(state, key.0, key.1, run, chore.hours)
     and ledger.reaches(run)
   run.is_withdrawn = not (is_allowed and ledger.admit(run) is none)
   run
@@ -113,14 +132,27 @@ fn is_first_in_cycle(state: State, machine: Str, chore: Str, start: Time, hours:
   not state.starts_of(machine, chore).any(other => cycle <= other < start)
 }
 
+// A report doesn't cancel a run that's in the timetable, but no change may add to that: a withdrawn
+// run doesn't come back into a cycle that's used up, and new hours don't put a run into one.
+fn is_ruled_out_by_reports(state: State, machine: Str, chore: Str, run: Run, hours: Hours) -> Bool {
+  cycle = runs.cycle_start(hours, run.start)
+  state.unissued_of(machine, chore).any(reported => if run.is_withdrawn {
+    reported.is_in(cycle) or reported.repeats(run)
+  } else {
+    reported.is_in(cycle) and not reported.cycle_has(run.start)
+  })
+}
+
 // An old run may strain a resource that has since been removed.
 fn on_declared(take run: Run, limits: Limits) -> Run {
   run.strains.retain((resource, _) => limits.has(resource))
   run
 }
 
-// This removes more than a check-in can add, so the table doesn't grow.
+// This removes more than a check-in or a report can add, so the tables don't grow.
 fn forget_old_runs(edit state: State, now: Time) {
   old_runs = state.runs.all_by(it => it.start).before(now - remembered_minutes).limit(500)
   for key in old_runs.keys() { state.runs.remove(key) }
+  old_unissued = state.unissued.all_by(it => it.last).before(now - remembered_minutes).limit(500)
+  for key in old_unissued.keys() { state.unissued.remove(key) }
 }

@@ -65,12 +65,98 @@ test "a reported run that was never issued uses up its cycle" {
 }
 
 test "a run that starts a little late doesn't use up the next cycle" {
-  expect is_cycle_free(all_day_run(2_879), [all_day_run(1_439)], [1_441])
-  expect not is_cycle_free(all_day_run(2_879), [all_day_run(1_439)], [1_500])
+  with_server(() => {
+    set_up_scans("22:00-23:00", ["a"])
+    _ = put_chore("scan", "22:01-22:01", 60, [("san", 1)])
+    expect run_times(check_in("a")) == "01T22:00"
+    move_clock(15h)
+    (started_at, next) = each(("22:02", "02T22:00"), ("23:00", "02T22:00"), ("23:01", ""))
+    expect report(admin(), "a", "2027-03-01T{started_at}:00Z", 1).status() == 200
+    expect run_times(check_in("a")) == next
+  })
 }
 
-fn all_day_run(at: Time) -> Run {
-  Run { start: at, minutes: 1, cycle: at - 1_439, strains: Map() }
+// At 06:36 on the 2nd, machine a has a scan that starts at 07:36 and may run from 05:36.
+fn set_up_morning_scan() {
+  move_clock(21h + 36m)
+  _ = put_resource("san", 1)
+  _ = put_chore("scan", "05:36-10:36", 120, [("san", 1)])
+  for machine in ["first", "a"] { _ = put_machine(machine, ["scan"]) }
+  expect starts(["a"]) == "07:36"
+}
+
+fn report_early_scan() {
+  expect report(admin(), "a", "2027-03-02T05:46:00Z", 40).status() == 200
+}
+
+test "a reported run's cycle stays used up when the report is gone" {
+  with_server(() => {
+    set_up_morning_scan()
+    report_early_scan()
+    expect run_times(check_in("a")) == ""
+    reply = match each(0..4) {
+      0 => admin().delete("/machines/a")
+      1 => admin().delete("/machines/a/chores/scan/reports")
+      2 => put_machine("a", [])
+      else => admin().delete("/chores/scan")
+    }
+
+    expect reply.status() < 300
+    power_loss()
+    start([])
+    _ = put_chore("scan", "05:36-10:36", 120, [("san", 1)])
+    for machine in ["first", "a"] { _ = put_machine(machine, ["scan"]) }
+    expect starts(["a"]) == "07:36" and run_times(check_in("a")) == ""
+    move_clock(2h)
+    expect run_times(check_in("a")) == "03T07:36"
+  })
+}
+
+test "new hours don't begin a new cycle after a reported run" {
+  with_server(() => {
+    set_up_morning_scan()
+    report_early_scan()
+    _ = put_chore("scan", "07:00-12:00", 120, [("san", 1)])
+    expect starts(["a"]) == "07:36" and run_times(check_in("a")) == ""
+  })
+}
+
+test "a report doesn't cancel an issued run, but one that's withdrawn doesn't come back" {
+  with_server(() => {
+    set_up_morning_scan()
+    _ = check_in("a")
+    report_early_scan()
+    expect put_resource("san", 2).status() == 200
+    expect run_times(check_in("a")) == "02T07:36"
+    _ = put_resource("san", 0)
+    expect put_resource("san", 2).status() == 200
+    expect run_times(check_in("a", hours: 6)) == ""
+  })
+}
+
+test "hours that put an issued run in the cycle of a reported one withdraw it" {
+  with_server(() => {
+    set_up_morning_scan()
+    _ = report(admin(), "a", "2027-03-02T05:00:00Z", 30)
+    expect run_times(check_in("a")) == "02T07:36"
+    expect put_chore("scan", "05:00-10:36", 120, [("san", 1)]).status() == 200
+    expect run_times(check_in("a")) == ""
+  })
+}
+
+test "reported runs take a row for each cycle, and old ones are forgotten" {
+  with_server(() => {
+    set_up_scans("00:00-08:00", ["a"])
+    for day in 1..=9 {
+      for hour in [3, 1, 5] {
+        _ = report(admin(), "a", "2027-03-0{day}T0{hour}:00:00Z", 30)
+      }
+
+      move_clock(24h)
+    }
+
+    expect stored_rows("unissued").size == 3
+  })
 }
 
 test "room that an issued run still holds isn't issued again" {

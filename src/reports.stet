@@ -5,7 +5,9 @@ import server/http { Request, Response, SignedIn }
 import server/verbs { Verbs }
 import ./access { Admin }
 import ./durations { Report }
+import ./issuing
 import ./replan { replan }
+import ./runs
 import ./state { database, Name, State }
 
 // A report from the future would count as the latest for as long as it stayed there.
@@ -45,6 +47,9 @@ fn add(
       )
     }
 
+    if not state.assignments.has((name, chore)) { fail error.not_found() }
+    started = runs.time_of(report.started_at)
+    issuing.count_reported(edit state, name, chore, started, runs.time_of(tx.now))
     change_reports(
       edit state,
       name,

@@ -6,7 +6,7 @@ import ./state { State }
 
 pub fn check(before: State, after: State, edit tx: Tx) {
   // A new table won't compile until it's listed here.
-  State { resources, chores, machines: _, assignments: _, placements, runs: _ } = after
+  State { resources, chores, machines: _, assignments: _, placements, runs: _, unissued: _ } = after
 
   are_declared = strains_are_declared(before, after) and assignments_are_declared(before, after)
   tx.guard_rule("everything that's named is declared", are_declared)

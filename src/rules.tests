@@ -2,7 +2,8 @@
 import server/saved_state
 import ./day { Hours, Minute, day_minutes }
 import ./load { Amount, Strains }
-import ./runs { Run, Time }
+import ./durations { Report }
+import ./runs { Run, Time, Unissued }
 import ./state { Assignment, Chore, Machine, Placement, Resource, Slot }
 
 fn hour_at(start: Minute) -> Placement { :placed(Slot { start, minutes: 60 }) }
@@ -137,4 +138,57 @@ test "new hours can't put two of a timetable's runs in one cycle" {
   )
 
   expect if is_withdrawn { broken == "nothing" } else { broken.contains("today's hours") }
+}
+
+fn save_unissued(edit state: State, machine: Str, cycle: Time, started: Time) {
+  state.unissued.put((machine, "scan", cycle), Unissued { cycle, first: started, last: started })
+}
+
+fn add_report(edit state: State, started: Time) {
+  report = Report { started_at: runs.moment_of(started), seconds: 60 }
+  expect state.assignments.update(("a", "scan"), row => row.reports.push(report))
+}
+
+test "a reported run can't go uncounted, or be forgotten" {
+  expect broken_by(state => add_report(edit state, each(-30, 0, -day_minutes))) == "nothing"
+  expect broken_by(state => add_report(edit state, each(-31, 1 - day_minutes)))
+    .contains("remembered")
+  expect broken_by(state => {
+    add_report(edit state, -31)
+    save_unissued(edit state, "a", -60, -31)
+  }) == "nothing"
+
+  expect broken_after(
+    state => save_unissued(edit state, "a", -60, -31),
+    state => match each(0..3) {
+      0 => state.unissued.remove(("a", "scan", -60))
+      1 => save_unissued(edit state, "a", -60, -32)
+      else => save_unissued(edit state, "a", -60, -30)
+    },
+  ).contains("remembered")
+}
+
+test "a run can't be issued or brought back in a reported run's cycle" {
+  // By the hours when it was reported, the cycle of this run lasts until 23:31 tonight.
+  (machine, rule) = each(("a", "reported run's cycle"), ("b", "nothing"))
+  expect broken_after(state => save_unissued(edit state, machine, -29, -10), issue_tonight)
+    .contains(rule)
+  expect broken_after(
+    state => {
+      save_unissued(edit state, machine, -29, -10)
+      issue_tonight(edit state)
+      edit_tonight(edit state, run => run.is_withdrawn = true)
+    },
+    state => edit_tonight(edit state, run => run.is_withdrawn = false),
+  ).contains(rule)
+}
+
+test "new hours can't put a timetable's run in a reported run's cycle" {
+  expect broken_after(
+    state => {
+      save_unissued(edit state, "a", -60, 0)
+      issue_tonight(edit state)
+    },
+    state => set_hours(edit state, "00:00-00:00"),
+  ).contains("today's hours")
 }

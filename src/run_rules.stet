@@ -9,6 +9,8 @@ pub fn check(before: State, after: State, edit tx: Tx) {
   tx.guard_rule("no chore is issued twice in a cycle", no_run_repeats(before, after))
   tx.guard_rule("an issued run stays put", runs_stay_put(before, after, now))
   tx.guard_rule("a new run is the daily plan's", new_runs_are_as_planned(before, after, now))
+  tx.guard_rule("a reported run is remembered", reports_are_remembered(before, after, now))
+  tx.guard_rule("no run is added to a reported run's cycle", no_run_joins_a_report(before, after))
 
   listed = listed_runs_to_check(before, after, now)
   are_allowed = listed.all(((key, run)) => is_allowed(after, key, run))
@@ -51,6 +53,36 @@ fn new_runs_are_as_planned(before: State, after: State, now: Time) -> Bool {
   })
 }
 
+// A run that's reported is an issued one or is saved as unissued, for as long as its cycle lasts.
+fn reports_are_remembered(before: State, after: State, now: Time) -> Bool {
+  are_saved = after.assignments.all_changes(before.assignments, ((machine, chore), was, row) => {
+    assignment = row else return true
+    assignment.reports.all(report => {
+      started = runs.time_of(report.started_at)
+      was?.reports.has(report) == true
+        or started + day_minutes <= now
+        or after.starts_of(machine, chore)
+          .any(start => start <= started <= start + runs.max_lateness)
+        or after.unissued_of(machine, chore).any(saved => saved.first <= started <= saved.last)
+    })
+  })
+
+  are_saved and after.unissued.all_changes(before.unissued, (_, old_row, new_row) => {
+    was = old_row else return true
+    row = new_row else return was.last + day_minutes <= now
+    row.cycle == was.cycle and row.first <= was.first and was.last <= row.last
+  })
+}
+
+// This covers a run that's issued, and one that comes back after it was withdrawn.
+fn no_run_joins_a_report(before: State, after: State) -> Bool {
+  after.runs.all_changes(before.runs, ((machine, chore, _), old_run, new_run) => {
+    run = new_run else return true
+    if run.is_withdrawn or old_run?.is_withdrawn == false { return true }
+    after.unissued_of(machine, chore).all(reported => not reported.repeats(run))
+  })
+}
+
 // The runs in timetables that this change could have made wrong. A declaration can affect any.
 fn listed_runs_to_check(before: State, after: State, now: Time) -> List<(RunKey, Run)> {
   are_same_declarations = after.resources.all_changes(before.resources, (_, _, row) => row is none)
@@ -79,10 +111,16 @@ fn is_allowed(state: State, key: RunKey, run: Run) -> Bool {
     and chore.hours.allow(run.time_of_day(), run.minutes)
 }
 
+// The one exception is a run that was already in the timetable when another was reported in its
+// cycle. `no_run_joins_a_report` sees to it that no other run is in such a report's own cycle.
 fn is_first_in_cycle(state: State, key: RunKey, run: Run) -> Bool {
   hours = state.chore(key.1).hours
-  state.starts_of(key.0, key.1)
-    .all(other => other >= run.start or cycle_of(hours, other) != cycle_of(hours, run.start))
+  var others = state.starts_of(key.0, key.1).filter(start => start < run.start)
+  for reported in state.unissued_of(key.0, key.1) {
+    if not reported.cycle_has(run.start) { others.extend([reported.first, reported.last]) }
+  }
+
+  others.all(other => cycle_of(hours, other) != cycle_of(hours, run.start))
 }
 
 fn cycle_of(hours: Hours, time: Int) -> Int { (time - hours.opens).floor_div(day_minutes) }

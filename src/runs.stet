@@ -5,6 +5,10 @@ import ./board { Task }
 import ./day { Hours, Length, Minute, day_minutes }
 import ./load { Limits, Load, Span, Strains, amount_of }
 
+// How late an agent may start an issued run, and still have it count for the cycle it was issued
+// in.
+pub const max_lateness = 60
+
 // Minutes since 1970, in UTC.
 pub type Time = Int where -(1 << 40) <= it <= 1 << 40
 
@@ -75,6 +79,35 @@ pub fn Run.repeats(self, other: Run) -> Bool {
   @cycle_has(other.start)
     or other.cycle_has(@start)
     or (@start < other.end() and other.start < @end())
+}
+
+// The reported runs of one machine's chore that were never issued, such as the last ones from an
+// old crontab. It stands for all of those in one cycle, by the hours when they were reported, so an
+// agent can't fill the store with them.
+pub data Unissued { cycle: Time, first: Time, last: Time }
+  where cycle <= first <= last < cycle + day_minutes
+
+pub fn Unissued.cycle_has(self, time: Int) -> Bool { @cycle <= time < @cycle + day_minutes }
+
+// Whether one of them started in the day from `cycle` on.
+pub fn Unissued.is_in(self, cycle: Int) -> Bool {
+  // It's enough to know the first and the last.
+  claim every time in @first..=@last {
+    if cycle <= time < cycle + day_minutes { result }
+  }
+
+  0 <= @first - cycle < day_minutes or 0 <= @last - cycle < day_minutes
+}
+
+pub fn Unissued.repeats(self, run: Run) -> Bool {
+  claim every hours: Hours, time: Int {
+    is_under = @cycle.floor_mod(day_minutes) == hours.opens or run.is_under(hours)
+    if not result and is_under and @first <= time <= @last {
+      cycle_number(hours, time) != cycle_number(hours, run.start)
+    }
+  }
+
+  @cycle_has(run.start) or @is_in(run.cycle)
 }
 
 // A new run starts within a day and lasts at most another. The third is for a clock that's set

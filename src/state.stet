@@ -7,7 +7,7 @@ import ./day { Hours, Length, Minute, day_minutes }
 import ./durations { Report }
 import ./load { Limit, Limits, Load, Strains }
 import ./rules
-import ./runs { Run, Time }
+import ./runs { Run, Time, Unissued }
 
 const name_bytes = ascii_set_where(c => c is 'a'..='z' | '0'..='9' | '.' | '_' | '-')
 
@@ -56,6 +56,12 @@ RunIndexes is store.Indexes<RunKey, Run> {
   fn add_keys(edit self, _key: RunKey, run: Run) { @start.add(run.start) }
 }
 
+pub data UnissuedIndexes { last: store.Index<Int> }
+
+UnissuedIndexes is store.Indexes<RunKey, Unissued> {
+  fn add_keys(edit self, _key: RunKey, unissued: Unissued) { @last.add(unissued.last) }
+}
+
 pub type State {
   pub resources: store.Table<Text, Resource> = store.Table(),
   pub chores: store.Table<Text, Chore> = store.Table(),
@@ -68,6 +74,9 @@ pub type State {
   // The runs that have been issued. They outlast their machine and chore, so that removing one and
   // declaring it again doesn't begin a new cycle.
   pub runs: store.Table<RunKey, Run, store.InMemory, RunIndexes> = store.Table(),
+
+  // By machine, chore and cycle. These outlast the reports that told of them, for the same reason.
+  pub unissued: store.Table<RunKey, Unissued, store.InMemory, UnissuedIndexes> = store.Table(),
 }
 
 pub State is store.Tables
@@ -138,6 +147,10 @@ pub fn State.runs_of(self, machine: Str, chore: Str) -> List<Run> {
 
 pub fn State.starts_of(self, machine: Str, chore: Str) -> List<Int> {
   @runs.all().under((machine, chore)).keys().map(key => key.2)
+}
+
+pub fn State.unissued_of(self, machine: Str, chore: Str) -> List<Unissued> {
+  @unissued.all().under((machine, chore)).values()
 }
 
 // The issued runs that haven't ended, in the order of their starts.
