@@ -87,6 +87,23 @@ pub fn count_reported(edit state: State, machine: Str, chore: Str, started: Time
   })
 }
 
+// Data from an earlier release may have reports that were never counted, or two runs in a cycle.
+// This changes nothing in data that's up to date.
+pub fn catch_up(edit state: State, now: Time) {
+  for ((machine, chore), assignment) in state.assignments.all().to_list() {
+    for report in assignment.reports {
+      started = runs.time_of(report.started_at)
+      if started + day_minutes > now
+          and not state.unissued_of(machine, chore)
+            .any(saved => saved.first <= started <= saved.last) {
+        count_reported(edit state, machine, chore, started, now)
+      }
+    }
+  }
+
+  review(edit state, now)
+}
+
 // Withdraws each run that hasn't begun and that the declarations no longer allow, and brings back
 // any that they allow again.
 pub fn review(edit state: State, now: Time) {

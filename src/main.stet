@@ -6,12 +6,15 @@ import settings
 import system
 import server/config
 import server/http
+import server/rules
 import server/saved_state
 import ./access
 import ./chores
+import ./issuing
 import ./machines
 import ./reports
 import ./resources
+import ./runs
 import ./state { database }
 import ./timetables
 
@@ -43,6 +46,10 @@ fn main() {
   // Opening the data may upgrade it, which can't be undone, so the settings are checked first.
   http_config.validate(host)
   with saved_state.Store = database.open() {
+    database.change(
+      rules.no_caller(),
+      (state, tx) => issuing.catch_up(edit state, runs.time_of(tx.now)),
+    )
     cores.each(config.core_count(port), _ => {
       http.serve(
         host,
