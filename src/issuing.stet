@@ -2,7 +2,6 @@
 import json { Json }
 import ./board { Task }
 import ./day { Hours, Length, day_minutes }
-import ./load { Limits }
 import ./runs { Ledger, Run, Time, Unissued }
 import ./state { RunKey, State }
 
@@ -20,7 +19,7 @@ pub fn issue(edit state: State, machine: Str, now: Time, ahead: Length) -> List<
 
   limits = state.limits()
   var ledger = Ledger(limits, now), held_back = List<HeldBack>()
-  for (_, run) in state.live_runs(now) { ledger.count(on_declared(run, limits)) }
+  for (_, run) in state.live_runs(now) { ledger.count(run.only_on(limits)) }
   for (chore, run) in due {
     match ledger.admit(run) {
       none => state.runs.insert((machine, chore, run.start), run)
@@ -113,7 +112,7 @@ pub fn review(edit state: State, now: Time) {
     if run.start > now {
       pending.push((key, run))
     } else if not run.is_withdrawn {
-      ledger.count(on_declared(run, limits))
+      ledger.count(run.only_on(limits))
     }
   }
 
@@ -158,12 +157,6 @@ fn is_ruled_out_by_reports(state: State, machine: Str, chore: Str, run: Run, hou
   } else {
     reported.is_in(cycle) and not reported.cycle_has(run.start)
   })
-}
-
-// An old run may strain a resource that has since been removed.
-fn on_declared(take run: Run, limits: Limits) -> Run {
-  run.strains.retain((resource, _) => limits.has(resource))
-  run
 }
 
 // This removes more than a check-in or a report can add, so the tables don't grow.

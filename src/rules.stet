@@ -25,7 +25,7 @@ pub fn check(before: State, after: State, edit tx: Tx) {
     tx.guard_rule("the daily plan is inside the allowed hours", is_inside_hours(after))
   }
 
-  run_rules.check(before, after, edit tx)
+  if are_declared { run_rules.check(before, after, edit tx) }
 }
 
 fn strains_are_declared(before: State, after: State) -> Bool {

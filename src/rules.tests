@@ -1,6 +1,6 @@
 // Each test breaks a rule on purpose, so that it's noticed if the rule is weakened.
 import server/saved_state
-import ./day { Hours, Minute, day_minutes }
+import ./day { Hours, Length, Minute, day_minutes }
 import ./load { Amount, Strains }
 import ./durations { Report }
 import ./runs { Run, Time, Unissued }
@@ -191,4 +191,65 @@ test "new hours can't put a timetable's run in a reported run's cycle" {
     },
     state => set_hours(edit state, "00:00-00:00"),
   ).contains("today's hours")
+}
+
+// Machine b holds a run from an earlier plan, which strains the storage this much.
+fn hold(
+  edit state: State,
+  start: Time,
+  minutes: Length,
+  amount: Amount,
+  is_withdrawn: Bool = false,
+) {
+  run = Run { start, minutes, cycle: start, strains: on_san(amount), is_withdrawn }
+  state.runs.put(("b", "backup", start), run)
+}
+
+test "a run can't be issued into a minute that another holds, even one that's withdrawn" {
+  (start, minutes, is_in_the_way) = each(
+    (tonight - 60, 60, false),
+    (tonight - 60, 61, true),
+    (tonight + 59, 1, true),
+    (tonight + 60, 1, false),
+    (-29, day_minutes, true),
+    (-30, day_minutes, false),
+  )
+
+  (is_withdrawn, rule) = each((false, "within every limit"), (true, "withdrawn run's room"))
+  broken = broken_after(state => hold(edit state, start, minutes, 1, is_withdrawn), issue_tonight)
+  expect broken.contains(if is_in_the_way { rule } else { "nothing" })
+}
+
+// Tonight's scan takes 1 of the storage, while a run that has begun takes 3.
+fn share_tonight(edit state: State) {
+  state.resources.put("san", Resource { limit: 4 })
+  hold(edit state, 0, day_minutes, 3)
+  issue_tonight(edit state)
+}
+
+test "a limit can't be lowered under the timetables, but may be under runs that have begun" {
+  is_withdrawn = each(false, true)
+  expect broken_after(share_tonight, state => {
+    state.resources.put("san", Resource { limit: each(1, 3) })
+    edit_tonight(edit state, run => run.is_withdrawn = is_withdrawn)
+  }).contains(if is_withdrawn { "nothing" } else { "timetables are within" })
+}
+
+test "a timetable's run can't grow heavier than the room that's left" {
+  expect broken_after(share_tonight, state => {
+    expect state.chores.update("scan", chore => chore.strains = on_san(2))
+    edit_tonight(edit state, run => run.strains = on_san(2))
+  }).contains("timetables are within")
+}
+
+test "a withdrawn run can't come back without room" {
+  (limit, rule) = each((3, "timetables are within"), (4, "nothing"))
+  expect broken_after(
+    state => {
+      share_tonight(edit state)
+      state.resources.put("san", Resource { limit })
+      edit_tonight(edit state, run => run.is_withdrawn = true)
+    },
+    state => edit_tonight(edit state, run => run.is_withdrawn = false),
+  ).contains(rule)
 }

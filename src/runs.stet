@@ -127,6 +127,19 @@ pub spec fn Run.takes(self, resource: Text, time: Int) -> Int {
   if @start <= time < @start + @minutes { amount_of(@strains, resource) } else { 0 }
 }
 
+// The part of this run that's on these resources. An old run may strain one that has since been
+// removed.
+pub fn Run.only_on(take self, limits: Limits) -> Run {
+  claim every resource, _ in limits {
+    every time: Int {
+      result.takes(resource, time) == (old self).takes(resource, time)
+    }
+  }
+
+  @strains.retain((resource, _) => limits.has(resource))
+  self
+}
+
 pub fn Ledger.new(limits: Limits, now: Time) -> Ledger {
   claim result.now == now and result.runs.is_empty()
   claim every resource: Text { result.load.limit(resource) == (limits.get(resource) else 0) }
@@ -147,6 +160,26 @@ pub fn Ledger.count(edit self, run: Run) {
 
   @load.add(run.strains, @span(run))
   @runs.push(run)
+}
+
+// Whether all the runs together are within the limits of what this one strains, while it lasts.
+pub fn Ledger.bears(self, run: Run) -> Bool {
+  require @reaches(run)
+  claim result == every resource, _ in run.strains {
+    every minute in run.start - @now..run.end() - @now {
+      @runs.sum(each => each.takes(resource, @now + minute)) <= @load.limit(resource)
+    }
+  }
+
+  span = @span(run)
+  for resource, _ in run.strains {
+    profile = @load.profile(resource)
+    for minute in span.from..span.to {
+      if profile.used[minute] > profile.limit { return false }
+    }
+  }
+
+  true
 }
 
 // Counts a run if it fits. Otherwise returns a resource that has no room for it.

@@ -155,6 +155,13 @@ pub fn State.unissued_of(self, machine: Str, chore: Str) -> List<Unissued> {
 
 // The issued runs that haven't ended, in the order of their starts.
 pub fn State.live_runs(self, now: Time) -> List<(RunKey, Run)> {
+  claim every (key, run) in result { identical(@runs.row(key), some(run)) and run.end() > now }
+  claim every key: RunKey {
+    if @runs.row(key) is some(run) and run.end() > now {
+      any found in result { found.0 == key }
+    }
+  }
+
   var live = @runs.all_by(it => it.start).after(now - day_minutes).to_list()
   live.retain(((_, run)) => run.end() > now)
   live
