@@ -3,7 +3,7 @@ import json { Json }
 import ./board { Task }
 import ./day { Hours, Length, day_minutes }
 import ./runs { Ledger, Run, Time, Unissued }
-import ./state { RunKey, State }
+import ./state { RunKey, State, load_of }
 
 // A run stops mattering a day after it starts. It's kept longer in case the clock is set back.
 const remembered_minutes = 3 * day_minutes
@@ -11,18 +11,47 @@ const remembered_minutes = 3 * day_minutes
 // A run that the daily plan has, but that would collide with runs issued under an earlier plan.
 pub data HeldBack is Json { chore: Text, starts_at: Moment, blocked_by: Text }
 
+// No minute has gone past a limit. One that was already past it, as when a limit was lowered under
+// runs that had begun, has got no more.
+spec fn is_no_worse(state: State, before: State) -> Bool {
+  every resource: Text, time: Int {
+    state.dated_load(resource, time)
+      <= max(before.dated_load(resource, time), before.limit(resource))
+  }
+}
+
 // Issues the machine's runs that start within `ahead` minutes.
 pub fn issue(edit state: State, machine: Str, now: Time, ahead: Length) -> List<HeldBack> {
+  claim is_no_worse(state, old state)
+
   forget_old_runs(edit state, now)
   due = due_runs(state, machine, now, ahead)
   if due.is_empty() { return [] }
 
-  limits = state.limits()
-  var ledger = Ledger(limits, now), held_back = List<HeldBack>()
-  for (_, run) in state.live_runs(now) { ledger.count(run.only_on(limits)) }
+  admit_runs(edit state, machine, due, now)
+}
+
+// Saves each of these runs that has room beside all the others, and returns the rest.
+fn admit_runs(edit state: State, machine: Str, due: [(Text, Run)], now: Time) -> List<HeldBack> {
+  claim is_no_worse(state, old state)
+
+  var ledger = live_ledger(state, now), held_back = List<HeldBack>()
   for (chore, run) in due {
+    invariant ledger.now == now and covers(ledger, state, old state)
+    invariant is_no_worse(state, old state)
+
     match ledger.admit(run) {
-      none => state.runs.insert((machine, chore, run.start), run)
+      none => {
+        prove every resource: Text, time: Int {
+          if run.takes(resource, time) > 0 {
+            time >= now
+              and ledger.total(resource, time) <= ledger.limit(resource)
+              and ledger.limit(resource) > 0
+          }
+        }
+
+        state.add_run((machine, chore, run.start), run)
+      }
       some(resource) => {
         held_back.push(HeldBack {
           chore,
@@ -34,6 +63,35 @@ pub fn issue(edit state: State, machine: Str, now: Time, ahead: Length) -> List<
   }
 
   held_back
+}
+
+// The ledger has the declared limits, and from its `now` on it's short of none of the saved load.
+spec fn covers(ledger: Ledger, state: State, declared: State) -> Bool {
+  (every resource: Text { ledger.limit(resource) == declared.limit(resource) })
+    and every resource: Text, time: Int {
+      if time >= ledger.now and declared.resources.row(resource) is not none {
+        state.dated_load(resource, time) <= ledger.total(resource, time)
+      }
+    }
+}
+
+fn live_ledger(state: State, now: Time) -> Ledger {
+  claim result.now == now and covers(result, state, state)
+
+  limits = state.limits()
+  live = state.live_runs(now)
+  var ledger = Ledger(limits, now)
+  for done, (_, run) in live {
+    invariant every resource: Text, time: Int {
+      if limits.has(resource) {
+        ledger.total(resource, time) == load_of(live[..done], resource, time)
+      }
+    }
+
+    ledger.count(run.only_on(limits))
+  }
+
+  ledger
 }
 
 fn due_runs(state: State, machine: Str, now: Time, ahead: Length) -> List<(Text, Run)> {
@@ -161,6 +219,10 @@ fn is_ruled_out_by_reports(state: State, machine: Str, chore: Str, run: Run, hou
 
 // This removes more than a check-in or a report can add, so the tables don't grow.
 fn forget_old_runs(edit state: State, now: Time) {
+  claim every resource: Text, time: Int {
+    state.dated_load(resource, time) <= (old state).dated_load(resource, time)
+  }
+
   old_runs = state.runs.all_by(it => it.start).before(now - remembered_minutes).limit(500)
   for key in old_runs.keys() { state.runs.remove(key) }
   old_unissued = state.unissued.all_by(it => it.last).before(now - remembered_minutes).limit(500)

@@ -123,6 +123,12 @@ pub type Ledger { pub readonly now: Time, runs: List<Run>, load: Load }
     }
   }
 
+pub spec fn Ledger.total(self, resource: Text, time: Int) -> Int {
+  @runs.sum(run => run.takes(resource, time))
+}
+
+pub spec fn Ledger.limit(self, resource: Text) -> Int { @load.limit(resource) }
+
 pub spec fn Run.takes(self, resource: Text, time: Int) -> Int {
   if @start <= time < @start + @minutes { amount_of(@strains, resource) } else { 0 }
 }
@@ -155,7 +161,7 @@ pub fn Ledger.reaches(self, run: Run) -> Bool {
 
 // Counts a run whether or not it fits, as for one that's already issued.
 pub fn Ledger.count(edit self, run: Run) {
-  claim @now == old @now and @runs == old @runs + [run]
+  claim @now == old @now and identical(@runs, old @runs + [run])
   claim every resource: Text { @load.limit(resource) == (old @load).limit(resource) }
 
   @load.add(run.strains, @span(run))
@@ -197,11 +203,23 @@ pub fn Ledger.admit(edit self, run: Run) -> Text? {
     }
   }
 
+  claim every resource: Text, time: Int {
+    if result is none and run.takes(resource, time) > 0 {
+      0 < @total(resource, time) <= @limit(resource)
+    }
+  }
+
   claim if result is some(resource) {
     run.strains.get(resource) is some(amount) and not @load.has_room(resource, amount, @span(run))
   }
 
   if @load.blocker(run.strains, @span(run)) is some(resource) { return resource }
   @count(run)
+  prove every resource: Text, time: Int {
+    if run.takes(resource, time) > 0 {
+      @total(resource, time) == @load.used(resource, time - @now) <= @limit(resource)
+    }
+  }
+
   none
 }

@@ -104,7 +104,11 @@ pub fn State.chore_that_strains(self, resource: Str) -> Text? {
   none
 }
 
+pub spec fn State.limit(self, resource: Text) -> Int { @resources.row(resource)?.limit else 0 }
+
 pub fn State.limits(self) -> Limits {
+  claim every resource: Text { result.get(resource) == @resources.row(resource)?.limit }
+
   Map.of(@resources.all().to_list(), ((name, resource)) => (name, resource.limit))
 }
 
@@ -162,7 +166,75 @@ pub fn State.live_runs(self, now: Time) -> List<(RunKey, Run)> {
     }
   }
 
+  claim every resource: Text, time: Int {
+    if time >= now {
+      @dated_load(resource, time) <= load_of(result, resource, time)
+    }
+  }
+
   var live = @runs.all_by(it => it.start).after(now - day_minutes).to_list()
   live.retain(((_, run)) => run.end() > now)
+  prove every row in @runs.entries() {
+    row.1.end() <= now or any found in live { found.0 == row.0 and identical(found.1, row.1) }
+  }
+
+  prove every resource: Text, time: Int {
+    if time >= now { @dated_load(resource, time) <= load_of(live, resource, time) }
+  } by {
+    no_load_is_missed(@runs.entries(), live, now, resource, time)
+  }
+
   live
+}
+
+// What all the saved runs take of a resource in one minute, withdrawn or not.
+pub spec fn State.dated_load(self, resource: Text, time: Int) -> Int {
+  load_of(@runs.entries(), resource, time)
+}
+
+pub spec fn load_of(rows: [(RunKey, Run)], resource: Text, time: Int) -> Int {
+  rows.sum(row => row.1.takes(resource, time))
+}
+
+spec fn has_all_live(found: [(RunKey, Run)], rows: [(RunKey, Run)], now: Int) -> Bool {
+  (every i in 0..rows.size {
+    every j in 0..i { rows[i].0 != rows[j].0 }
+  })
+    and every row in rows {
+      row.1.end() <= now or any other in found { other.0 == row.0 and identical(other.1, row.1) }
+    }
+}
+
+proof fn no_load_is_missed(
+  rows: [(RunKey, Run)],
+  found: [(RunKey, Run)],
+  now: Int,
+  resource: Text,
+  time: Int,
+) {
+  claim if time >= now and has_all_live(found, rows, now) {
+    load_of(rows, resource, time) <= load_of(found, resource, time)
+  }
+
+  last = rows.last() else return
+  rest = rows[..rows.size - 1]
+  match found.find_where(other => other.0 == last.0 and identical(other.1, last.1)) {
+    some(at) => {
+      no_load_is_missed(rest, found.without(at), now, resource, time)
+      sum_without(found, at, row => row.1.takes(resource, time))
+    }
+    none => no_load_is_missed(rest, found, now, resource, time)
+  }
+}
+
+pub fn State.add_run(edit self, key: RunKey, run: Run) {
+  claim identical(self, State { ..old self, runs: @runs })
+  claim @runs.differs_only_at(old @runs, key)
+    and identical(@runs.row(key), some(run))
+    and (old @runs).row(key) is none
+  claim every resource: Text, time: Int {
+    @dated_load(resource, time) == (old self).dated_load(resource, time) + run.takes(resource, time)
+  }
+
+  @runs.insert(key, run)
 }
