@@ -164,22 +164,65 @@ pub fn catch_up(edit state: State, now: Time) {
 // Withdraws each run that hasn't begun and that the declarations no longer allow, and brings back
 // any that they allow again.
 pub fn review(edit state: State, now: Time) {
+  claim every key: RunKey { is_reviewed(state, old state, key, now) }
+
   limits = state.limits()
-  var ledger = Ledger(limits, now), pending = List<(RunKey, Run)>()
-  for (key, run) in take state.live_runs(now) {
-    if run.start > now {
-      pending.push((key, run))
-    } else if not run.is_withdrawn {
-      ledger.count(run.only_on(limits))
-    }
+  live = state.live_runs(now)
+  var ledger = Ledger(limits, now)
+  for (_, run) in live {
+    if run.start <= now and not run.is_withdrawn { ledger.count(run.only_on(limits)) }
   }
 
-  // Where there isn't room for all, it goes to the runs that the daily plan still agrees with.
-  pending.sort_by(((key, run)) => (run.is_withdrawn, not is_as_planned(state, key, run)))
-  for (key, run) in pending {
+  pending = in_order_of_priority(state, live, now)
+  prove every (key, _) in pending { state.runs.row(key) is not none }
+  for done, (key, run) in pending {
+    invariant identical(state, State { ..old state, runs: state.runs })
+    invariant every other: RunKey {
+      (state.runs.row(other) is none) == ((old state).runs.row(other) is none)
+    }
+
+    invariant every other: RunKey {
+      is_reviewed(state, old state, other, now)
+        or any i in done..pending.size { pending[i].0 == other }
+    }
+
     reviewed = review_run(state, key, run, edit ledger)
-    if reviewed != run { state.runs.put(key, reviewed) }
+    if state.runs.get(key) != reviewed { state.runs.put(key, reviewed) }
   }
+}
+
+// If this run is in a timetable, then it's for a chore that the machine has, it's inside that
+// chore's hours, and by those hours no run was issued for earlier in its cycle.
+spec fn is_reviewed(state: State, before: State, key: RunKey, now: Time) -> Bool {
+  run = state.runs.row(key) else return true
+  run.start <= now or run.is_withdrawn or may_be_listed(before, key, run)
+}
+
+spec fn may_be_listed(state: State, key: RunKey, run: Run) -> Bool {
+  hours = state.chores.row(key.1)?.hours else return false
+  state.assignments.row((key.0, key.1)) is not none
+    and hours.allow(run.time_of_day(), run.minutes)
+    and every earlier: Int {
+      if earlier < run.start and state.runs.row((key.0, key.1, earlier)) is not none {
+        runs.cycle_number(hours, earlier) != runs.cycle_number(hours, run.start)
+      }
+    }
+}
+
+// The runs that haven't begun. Where there isn't room for all, it goes to those that are in a
+// timetable, and first to those that the daily plan still agrees with.
+fn in_order_of_priority(state: State, live: [(RunKey, Run)], now: Time) -> List<(RunKey, Run)> {
+  claim every row in result {
+    any other in live { other.0 == row.0 }
+  }
+
+  claim every row in live {
+    row.1.start <= now or any other in result { other.0 == row.0 }
+  }
+
+  var pending = live.filter(row => row.1.start > now)
+  pending.sort_by(((key, run)) => (run.is_withdrawn, not is_as_planned(state, key, run)))
+  pending
 }
 
 fn is_as_planned(state: State, key: RunKey, run: Run) -> Bool {
@@ -187,6 +230,8 @@ fn is_as_planned(state: State, key: RunKey, run: Run) -> Bool {
 }
 
 fn review_run(state: State, key: RunKey, take run: Run, edit ledger: Ledger) -> Run {
+  claim result.is_withdrawn or may_be_listed(state, key, result)
+
   if not state.assignments.has((key.0, key.1)) { return Run { ..run, is_withdrawn: true } }
 
   chore = state.chore(key.1)
@@ -202,6 +247,12 @@ fn review_run(state: State, key: RunKey, take run: Run, edit ledger: Ledger) -> 
 // New hours can put runs that were issued for two cycles into one. The first keeps it, even if
 // that one is withdrawn, since an agent with an old list may make it and then check in.
 fn is_first_in_cycle(state: State, machine: Str, chore: Str, start: Time, hours: Hours) -> Bool {
+  claim every earlier: Int {
+    if result and earlier < start and state.runs.row((machine, chore, earlier)) is not none {
+      runs.cycle_number(hours, earlier) != runs.cycle_number(hours, start)
+    }
+  }
+
   cycle = runs.cycle_start(hours, start)
   not state.starts_of(machine, chore).any(other => cycle <= other < start)
 }
