@@ -1,12 +1,21 @@
 // What every change to the stored data has to pass, whichever route made it. A change that breaks
 // one of these is a bug, and saves nothing.
 import server/saved_state { Tx }
+import ./plan_rules
 import ./run_rules
 import ./state { State }
 
 pub fn check(before: State, after: State, edit tx: Tx) {
   // A new table won't compile until it's listed here.
-  State { resources, chores, machines: _, assignments: _, placements, runs: _, unissued: _ } = after
+  State {
+    resources: _,
+    chores: _,
+    machines: _,
+    assignments: _,
+    placements: _,
+    runs: _,
+    unissued: _,
+  } = after
 
   are_declared = strains_are_declared(before, after) and assignments_are_declared(before, after)
   tx.guard_rule("everything that's named is declared", are_declared)
@@ -14,18 +23,10 @@ pub fn check(before: State, after: State, edit tx: Tx) {
   are_reported = assignments_have_placements(before, after)
   tx.guard_rule("each chore is placed, or reported as not", are_reported)
 
-  is_same_plan = resources.all_changes(before.resources, (_, _, _) => false)
-    and chores.all_changes(before.chores, (_, _, _) => false)
-    and placements.all_changes(before.placements, (_, _, _) => false)
-
-  if are_declared and are_reported and not is_same_plan {
-    is_within_limits =
-      after.daily_load().profiles.all((_, profile) => profile.peak() <= profile.limit)
-    tx.guard_rule("the daily plan is within every limit", is_within_limits)
-    tx.guard_rule("the daily plan is inside the allowed hours", is_inside_hours(after))
+  if are_declared and are_reported {
+    plan_rules.check(before, after, edit tx)
+    run_rules.check(before, after, edit tx)
   }
-
-  if are_declared { run_rules.check(before, after, edit tx) }
 }
 
 fn strains_are_declared(before: State, after: State) -> Bool {
@@ -69,13 +70,4 @@ fn assignments_have_placements(before: State, after: State) -> Bool {
 
 fn is_in_both_or_neither(state: State, key: (Text, Text)) -> Bool {
   state.assignments.has(key) == state.placements.has(key)
-}
-
-fn is_inside_hours(state: State) -> Bool {
-  for row in state.placements.all() {
-    slot = row.value().slot() else continue
-    if not state.chore(row.key().1).hours.allow(slot.start, slot.minutes) { return false }
-  }
-
-  true
 }

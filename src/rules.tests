@@ -31,7 +31,7 @@ fn set_hours(edit state: State, hours: Str) {
   )
 }
 
-// Machine a scans from 23:30 to 00:30, and machine b is blocked.
+// Machine a scans from 23:30 to 00:30, and machine b from 01:00 to 02:00.
 fn fleet() -> State {
   var state = State {}
   issue_at(edit state, -30)
@@ -44,8 +44,25 @@ fn fleet() -> State {
   }
 
   state.placements.put(("a", "scan"), hour_at(23 * 60 + 30))
-  state.placements.put(("b", "scan"), :blocked("san"))
+  state.placements.put(("b", "scan"), hour_at(60))
   state
+}
+
+// Machine c wants the scan too, and there are only two gaps of half an hour.
+fn add_c(edit state: State, placement: Placement = :blocked("san")) {
+  state.machines.put("c", Machine {})
+  state.assignments.put(("c", "scan"), Assignment {})
+  state.placements.put(("c", "scan"), placement)
+}
+
+// Has the machine learn this duration, from runs of long ago.
+fn teach(edit state: State, machine: Str, minutes: Int) {
+  reports = List.filled_by(3, i => Report {
+    started_at: runs.moment_of((i - 9) * day_minutes),
+    seconds: minutes * 60,
+  })
+
+  state.assignments.put((machine, "scan"), Assignment { reports })
 }
 
 fn broken_by(change: fn(edit State)) -> Text {
@@ -73,6 +90,72 @@ test "the saved plan can't leave the allowed hours" {
 
 test "a chore can't go unreported" {
   expect broken_by(state => state.placements.remove(("b", "scan"))).contains("reported")
+  expect broken_after(state => add_c(edit state), state => state.placements.remove(("c", "scan")))
+    .contains("reported")
+}
+
+test "the saved plan can't differ from the learned durations" {
+  expect broken_by(state => teach(edit state, "a", 60)) == "nothing"
+  expect broken_by(state => match each(0..4) {
+    0 => state.placements.put(("b", "scan"), :placed(Slot { start: 60, minutes: 59 }))
+    1 => teach(edit state, "a", 61)
+    2 => teach(edit state, "a", 59)
+    else => expect state.chores.update("scan", chore => chore.minutes = 61)
+  }).contains("learned")
+}
+
+test "a chore is too long only if its hours can't hold it" {
+  (minutes, placement, rule) = each(
+    (181, Placement.too_long, "nothing"),
+    (180, :too_long, "too long"),
+    (180, :blocked("san"), "nothing"),
+    (181, :blocked("san"), "blocked"),
+  )
+
+  expect broken_by(state => {
+    add_c(edit state, placement)
+    teach(edit state, "c", minutes)
+  }).contains(rule)
+}
+
+test "a chore can't be left blocked while it has a free start" {
+  expect broken_by(state => add_c(edit state)) == "nothing"
+  expect broken_after(state => add_c(edit state), state => teach(edit state, "c", 31)) == "nothing"
+  expect broken_after(
+    state => add_c(edit state),
+    state => match each(0..4) {
+      0 => teach(edit state, "c", 30)
+      1 => state.resources.put("san", Resource { limit: 2 })
+      2 => state.unassign("b", "scan")
+      else => set_hours(edit state, "22:30-02:00")
+    },
+  ).contains("blocked")
+}
+
+test "only the resource that rules out the most starts can be blamed" {
+  // The uplink is full for an hour or not at all, and the scan doesn't touch the tape.
+  (blamed, rule) = each(
+    ("san", "nothing"),
+    ("uplink", "blocked"),
+    ("tape", "blocked"),
+    ("no such thing", "blocked"),
+  )
+
+  expect broken_by(state => {
+    state.resources.put("tape", Resource { limit: 0 })
+    state.resources.put("uplink", Resource { limit: each(2, 3) })
+    expect state.chores.update("scan", chore => chore.strains["uplink"] = 1)
+    hours = Hours { opens: 60, closes: 120 }
+    state.chores.put("sync", Chore {
+      hours,
+      minutes: 60,
+      strains: Map.of_pairs([("uplink", Amount(1))]),
+    })
+
+    state.assignments.put(("b", "sync"), Assignment {})
+    state.placements.put(("b", "sync"), hour_at(60))
+    add_c(edit state, :blocked(blamed))
+  }).contains(rule)
 }
 
 test "nothing is removed while it's named" {
@@ -97,6 +180,8 @@ test "a new run can't differ from the plan" {
   expect broken_by(state => issue_at(edit state, tonight + each(-1, 1, day_minutes)))
     .contains("plan's")
   expect broken_by(state => issue_at(edit state, tonight, "b")).contains("plan's")
+  expect broken_after(state => add_c(edit state), state => issue_at(edit state, tonight, "c"))
+    .contains("plan's")
   expect broken_by(state => {
     issue_tonight(edit state)
     edit_tonight(edit state, run => match each(0..3) {

@@ -5,7 +5,7 @@ import server/store
 import ./board
 import ./day { Hours, Length, Minute, day_minutes }
 import ./durations { Report }
-import ./load { Limit, Limits, Load, Strains }
+import ./load { Limit, Limits, Load, Strains, amount_of }
 import ./rules
 import ./runs { Run, Time, Unissued }
 
@@ -135,14 +135,41 @@ pub fn State.unassign(edit self, machine: Str, chore: Str) {
 
 // The load that the saved plan puts on each resource.
 pub fn State.daily_load(self) -> Load {
+  claim result.size == day_minutes
+  claim every resource: Text { result.limit(resource) == @limit(resource) }
+  claim every resource: Text {
+    every minute in 0..day_minutes {
+      result.used(resource, minute)
+        == @placements.entries().sum(row => @takes(row.0.1, row.1, resource, minute))
+    }
+  }
+
   var load = Load(@limits(), day_minutes)
-  for row in @placements.all() {
-    if row.value() is :placed(slot) {
-      board.add_daily(edit load, @chore(row.key().1).strains, slot.start, slot.minutes)
+  rows = @placements.all().to_list()
+  for done, (key, placement) in rows {
+    invariant load.size == day_minutes
+    invariant every resource: Text { load.limit(resource) == @limit(resource) }
+    invariant every resource: Text {
+      every minute in 0..day_minutes {
+        load.used(resource, minute)
+          == rows[..done].sum(row => @takes(row.0.1, row.1, resource, minute))
+      }
+    }
+
+    if placement is :placed(slot) {
+      board.add_daily(edit load, @chore(key.1).strains, slot.start, slot.minutes)
     }
   }
 
   load
+}
+
+// What a chore that's placed like this takes of a resource in one minute of the day.
+spec fn State.takes(self, chore: Text, placement: Placement, resource: Text, minute: Int) -> Int {
+  :placed(slot) = placement else return 0
+  strains = @chores.row(chore)?.strains else return 0
+  is_running = (minute - slot.start).floor_mod(day_minutes) < slot.minutes
+  if is_running { amount_of(strains, resource) } else { 0 }
 }
 
 pub fn State.runs_of(self, machine: Str, chore: Str) -> List<Run> {
