@@ -1,143 +1,160 @@
 // Plays generated days of edits, reports and check-ins against the whole server, and looks for the
 // harms in NOTES.md in what it answers. This uses none of the server's own code to judge them.
-import json
 import random
 import time
-import server/scenarios { Reply, checkpoint, kill, move_clock, start }
-import ./scenes {
-  admin, check_in, operator, put_chore, put_machine, put_resource, report, with_server,
-}
+import server/scenarios { Reply, move_clock }
+import ./scenes { check_in, operator, with_server }
+import ./world { Run, World, day, fleet, now }
 
 with scenarios
 
-const fleet: List<Text> = ["a", "b", "c", "d"]
-
-// A run that an agent was once told of, and so may carry out. Times are minutes since 1970, and
-// `opens` is the minute of the day at which the chore's hours opened when it was first told.
-data Told { machine: Text, start: Int, minutes: Int, opens: Int }
-
-type World {
-  rng: random.Rng,
-  limit: Int = 1,
-  highest_limit: Int = 1,
-  opens: Int = 22 * 60,
-  open_for: Int = 6 * 60,
-  told: List<Told> = [],
-}
-
-fn now() -> Int { checkpoint().at / 60_000 }
-
-fn clock(minute: Int) -> Text {
-  "{(minute / 60 % 24).zero_pad(2)}:{(minute % 60).zero_pad(2)}"
-}
-
-fn World.declare_scan(self) {
-  hours = "{clock(@opens)}-{clock(@opens + @open_for)}"
-  expect put_chore("scan", hours, 90, [("san", 1)]).status() < 300
-}
-
-fn World.listed(self, machine: Text, timetable: Reply) -> List<Told> {
-  List.filled_by(timetable.int_at("runs.size"), i => {
-    starts_at = json.decode<Moment>(timetable.json_at("runs.{i}.starts_at")) catch _ {
-      panic("bad time")
-    }
-
-    Told {
-      machine,
-      start: starts_at.seconds() / 60,
-      minutes: timetable.int_at("runs.{i}.minutes"),
-      opens: @opens,
-    }
-  })
-}
-
-fn World.check_in(edit self, machine: Text, hours: Int) {
-  for run in @listed(machine, check_in(machine, hours)) {
-    if not @told.any(known => known.machine == machine and known.start == run.start) {
-      @told.push(run)
-    }
-  }
-}
-
-fn World.act(edit self) {
-  machine = fleet[@rng.below(fleet.size)]
-  match @rng.below(14) {
-    0 => {
-      @limit = @rng.below(3)
-      @highest_limit = max(@highest_limit, @limit)
-      expect put_resource("san", @limit).status() == 200
-    }
-    1 => {
-      @opens = (20 + @rng.below(7)) % 24 * 60
-      @open_for = [3, 6, 8, 24][@rng.below(4)] * 60
-      @declare_scan()
-    }
-    2 => {
-      expect admin().delete("/machines/{machine}").status() == 204
-      expect put_machine(machine, ["scan"]).status() == 201
-    }
-    3 | 4 | 5 => {
-      started_at = Moment.from_seconds((now() - @rng.below(3_000)) * 60)
-      expect report(admin(), machine, "{started_at}", 1 + @rng.below(200)).status() == 200
-    }
-    6 | 7 | 8 => move_clock(1m * @rng.below(500))
-    9 => if @rng.below(4) == 0 {
-      kill()
-      start([])
-    }
-    else => @check_in(machine, 1 + @rng.below(24))
-  }
-}
-
-// Every run takes one unit, so the peak is at some run's start.
-fn peak(told: [Told]) -> Int {
-  told.map(run => told.count(other => other.start <= run.start < other.start + other.minutes)).max()
+// The most of a resource that these runs take in any one minute from `from` up to `to`.
+fn peak(runs: [Run], resource: Str, from: Int, to: Int) -> Int {
+  rises = runs.map(run => max(run.start, from)).filter(at => at < to)
+  rises
+      .map(at => runs.sum(run => if run.start <= at < run.end() {
+        run.strains.get(resource) else 0
+      } else {
+        0
+      }))
+      .max()
     else 0
 }
 
-fn World.is_inside_hours(self, run: Told) -> Bool {
-  @open_for == 1_440 or (run.start - @opens).floor_mod(1_440) + run.minutes <= @open_for
+// Whether `run` would take this resource past its limit, on top of the others.
+fn World.is_short(self, run: Run, others: [Run], resource: Str) -> Bool {
+  amount = run.strains.get(resource) else return false
+  peak(others, resource, run.start, run.end()) + amount > (@limits.get(resource) else 0)
 }
 
-fn World.check(self) {
-  var upcoming = List<Told>(), two_days = List<Told>(), unplaced = 0
-  for machine in fleet {
-    timetable = operator().get("/machines/{machine}/timetable")
-    upcoming.append(@listed(machine, timetable))
-    minutes = timetable.int_at("daily.0.minutes")
-    match timetable.text_at("daily.0.status") {
-      "placed" => {
-        time_of_day =
-          time.TimeOfDay.parse(timetable.text_at("daily.0.start")) else panic("bad start")
-        minute = time_of_day.hour * 60 + time_of_day.minute
-        for day in 0..2 {
-          two_days.push(Told { machine, start: day * 1_440 + minute, minutes, opens: @opens })
-        }
+fn World.fits(self, run: Run, runs: [Run]) -> Bool {
+  others = runs.filter(other => not other.is_same(run))
+  not @limits.any((resource, _) => @is_short(run, others, resource))
+}
+
+fn World.is_inside_hours(self, run: Run) -> Bool {
+  chore = @chore(run.chore)
+  chore.open_for == day or (run.start - chore.opens).floor_mod(day) + run.minutes <= chore.open_for
+}
+
+fn share_cycle(a: Run, b: Run, opens: Int) -> Bool {
+  a.is_sibling(b) and (a.start - opens).floor_div(day) == (b.start - opens).floor_div(day)
+}
+
+fn World.learned_minutes(self, machine: Text, chore: Text) -> Int {
+  reports = @assigned.get((machine, chore)) else panic("the machine doesn't have this chore")
+  recent = reports
+    .map((started, minutes) => (started, minutes))
+    .sorted()
+    .last_items(7)
+    .map(report => report.1)
+  longest_first = recent.sorted().reversed()
+  match recent.size {
+    0..=2 => max(recent.max() else 0, @chore(chore).estimate)
+    3 | 4 => longest_first[0]
+    else => longest_first[1]
+  }
+}
+
+// The line's run on the day that begins at time 0, or none if it isn't placed.
+fn World.planned_run(self, machine: Text, timetable: Reply, line: Int) -> Run? {
+  if timetable.text_at("daily.{line}.status") != "placed" { return none }
+  at = time.TimeOfDay.parse(timetable.text_at("daily.{line}.start")) else panic("bad start")
+  chore = timetable.text_at("daily.{line}.chore")
+  @run(machine, chore, at.hour * 60 + at.minute, timetable.int_at("daily.{line}.minutes"))
+}
+
+fn World.check_plan(self, timetables: [(Text, Reply)]) {
+  var plan = List<Run>(), blocked = List<(Run, Text)>(), unplaced = 0
+  for (machine, timetable) in timetables {
+    expect timetable.int_at("daily.size") == @assigned.count((key, _) => key.0 == machine)
+    for line in 0..timetable.int_at("daily.size") {
+      chore = timetable.text_at("daily.{line}.chore")
+      minutes = timetable.int_at("daily.{line}.minutes")
+      expect minutes == @learned_minutes(machine, chore)
+      is_too_long = timetable.text_at("daily.{line}.status") == "too_long"
+      expect is_too_long == (minutes > @chore(chore).open_for)
+      if @planned_run(machine, timetable, line) is some(run) {
+        for days in -1..=1 { plan.push(Run { ..run, start: run.start + days * day }) }
+        continue
       }
-      "blocked" => {
-        expect timetable.text_at("daily.0.blocked_by") == "san"
-        unplaced += 1
-      }
-      else => {
-        expect minutes > @open_for
-        unplaced += 1
+
+      unplaced += 1
+      if not is_too_long {
+        at_opening = @run(machine, chore, @chore(chore).opens, minutes)
+        blocked.push((at_opening, timetable.text_at("daily.{line}.blocked_by")))
       }
     }
   }
 
+  expect plan.all(run => @is_inside_hours(run))
   expect operator().get("/unplaced").int_at("unplaced.size") == unplaced
-  expect operator().get("/resources").int_at("resources.0.peak") == peak(two_days)
-  expect peak(two_days) <= @limit and peak(upcoming) <= @limit
-  expect (two_days + upcoming).all(run => @is_inside_hours(run))
-
-  // These hold even if no agent ever hears that a run was withdrawn.
-  expect peak(@told) <= @highest_limit
-  for run in @told {
-    cycle = (run.start - run.opens).floor_div(1_440)
-    expect @told.count(
-      other => other.machine == run.machine and (other.start - run.opens).floor_div(1_440) == cycle
-    ) == 1
+  shown = operator().get("/resources")
+  for i, resource in @limits.keys().sorted() {
+    expect shown.int_at("resources.{i}.peak") == peak(plan, resource, 0, day)
+    expect peak(plan, resource, 0, day) <= (@limits.get(resource) else 0)
   }
+
+  for (run, blamed) in blocked {
+    // If any start is free, then so is the opening or the end of another run.
+    tries = [run] + plan.map(other => Run { ..run, start: other.end().floor_mod(day) })
+    expect not tries.any(other => @is_inside_hours(other) and @fits(other, plan))
+    expect @is_short(Run { ..run, minutes: @chore(run.chore).open_for }, plan, blamed)
+  }
+}
+
+fn World.check_runs(edit self, timetables: [(Text, Reply)], may_withdraw: Bool) {
+  listed = timetables.flat_map(((machine, timetable)) => @runs_in(machine, timetable))
+  at = now()
+  for run in copy @listed {
+    if run.start <= at { @begun.push(run) } else if not may_withdraw { expect listed.has(run) }
+  }
+
+  for run in listed {
+    expect run.start > at and @assigned.has((run.machine, run.chore)) and @is_inside_hours(run)
+    expect @told.any(known => known.is_same(run) and known.minutes == run.minutes)
+    expect @fits(run, listed + @begun)
+  }
+
+  @listed = listed
+  for edit run in @told {
+    if run.start > at and @assigned.has((run.machine, run.chore)) {
+      run.strains = @chores.get(run.chore)?.strains else panic("no such chore")
+    }
+  }
+}
+
+fn World.check(edit self, may_withdraw: Bool) {
+  timetables = fleet.map(machine => (machine, operator().get("/machines/{machine}/timetable")))
+  @check_plan(timetables)
+  @check_runs(timetables, may_withdraw)
+}
+
+// These hold even if no agent ever hears that a run was withdrawn.
+fn World.check_in(edit self, machine: Text, hours: Int) -> Reply {
+  timetable = check_in(machine, hours)
+  for run in @runs_in(machine, timetable) {
+    if @told.any(known => known.is_same(run)) { continue }
+    expect @fits(run, @told)
+    expect not @told.any(
+      known => share_cycle(run, known, run.opens) or share_cycle(run, known, known.opens)
+    )
+    @told.push(run)
+  }
+
+  timetable
+}
+
+fn World.act(edit self) {
+  action = @rng.below(14)
+  match action {
+    0..=3 => @administer()
+    4..=6 => @report()
+    7..=9 => @pass_time()
+    else => _ = @check_in(fleet[@rng.below(fleet.size)], 1 + @rng.below(24))
+  }
+
+  @check(may_withdraw: action <= 3)
 }
 
 // Refusing every run would pass those checks, so once things are quiet, every placed chore has to
@@ -146,27 +163,22 @@ fn World.check_settles(edit self) {
   move_clock(72h)
   for _ in 0..2 {
     for machine in fleet {
-      timetable = check_in(machine)
-      is_placed = timetable.text_at("daily.0.status") == "placed"
-      expect timetable.int_at("runs.size") == if is_placed { 1 } else { 0 }
+      timetable = @check_in(machine, 24)
+      placed = timetable.body.count(`"status":"placed"`)
+      expect timetable.int_at("runs.size") == placed
     }
 
     move_clock(24h)
   }
 }
 
-test "no history overloads the storage, repeats a chore or hides one" {
-  set_time_limit(120s)
+test "no history overloads a resource, repeats a chore or hides one" {
+  set_time_limit(300s)
   var world = World { rng: random.new(each(0..20)) }
+  is_simple = each(true, false)
   with_server(() => {
-    _ = put_resource("san", world.limit)
-    world.declare_scan()
-    for machine in fleet { _ = put_machine(machine, ["scan"]) }
-    for _ in 0..80 {
-      world.act()
-      world.check()
-    }
-
+    world.set_up(is_simple)
+    for _ in 0..80 { world.act() }
     world.check_settles()
   })
 }

@@ -1,0 +1,174 @@
+// A plain model of what the server has been told and what it has answered, and the random actions
+// that main.tests plays. It uses none of the server's own code. Times are minutes since 1970.
+import json
+import random
+import server/scenarios { Reply, checkpoint, kill, move_clock, start }
+import ./scenes { admin, put_chore, put_machine, put_resource }
+
+pub const fleet: List<Text> = ["a", "b", "c", "d"]
+pub const day = 1_440
+
+// `opens` is a minute of the day.
+pub data Chore { opens: Int, open_for: Int, estimate: Int, strains: Map<Text, Int> }
+
+// `opens` is that of the chore's hours when the server first told of the run, or was told of it.
+pub data Run {
+  machine: Text,
+  chore: Text,
+  start: Int,
+  minutes: Int,
+  opens: Int,
+  strains: Map<Text, Int>,
+}
+
+pub fn Run.end(self) -> Int { @start + @minutes }
+
+pub fn Run.is_sibling(self, other: Run) -> Bool {
+  @machine == other.machine and @chore == other.chore
+}
+
+pub fn Run.is_same(self, other: Run) -> Bool { @is_sibling(other) and @start == other.start }
+
+pub data World {
+  rng: random.Rng,
+  limits: Map<Text, Int> = Map(),
+  chores: Map<Text, Chore> = Map(),
+
+  // For each machine and chore that's assigned, the minutes of each reported run, by its start.
+  assigned: Map<(Text, Text), Map<Int, Int>> = Map(),
+
+  // Every run that an agent was once told of, and so may carry out.
+  told: List<Run> = [],
+
+  // The runs in timetables at the last look, and those that were in one until they began.
+  listed: List<Run> = [],
+  begun: List<Run> = [],
+}
+
+pub fn now() -> Int { checkpoint().at / 60_000 }
+
+fn clock(minute: Int) -> Text {
+  "{(minute / 60 % 24).zero_pad(2)}:{(minute % 60).zero_pad(2)}"
+}
+
+pub fn World.chore(self, name: Str) -> Chore { @chores.get(name) else panic("no such chore") }
+
+pub fn World.run(self, machine: Text, chore: Text, at: Int, minutes: Int) -> Run {
+  Chore { opens, strains, .. } = @chore(chore)
+  Run { machine, chore, start: at, minutes, opens, strains }
+}
+
+pub fn minute_at(reply: Reply, path: Str) -> Int {
+  moment = json.decode<Moment>(reply.json_at(path)) catch _ { panic("bad time") }
+  moment.seconds() / 60
+}
+
+pub fn World.runs_in(self, machine: Text, timetable: Reply) -> List<Run> {
+  List.filled_by(timetable.int_at("runs.size"), i => {
+    at = minute_at(timetable, "runs.{i}.starts_at")
+    @run(machine, timetable.text_at("runs.{i}.chore"), at, timetable.int_at("runs.{i}.minutes"))
+  })
+}
+
+fn World.set_limit(edit self, resource: Text, limit: Int) {
+  @limits[resource] = limit
+  expect put_resource(resource, limit).status() < 300
+}
+
+fn World.declare(edit self, name: Text, chore: Chore) {
+  @chores[name] = chore
+  hours = "{clock(chore.opens)}-{clock(chore.opens + chore.open_for)}"
+  strains = chore.strains.map((resource, amount) => (resource, amount))
+  expect put_chore(name, hours, chore.estimate, strains).status() < 300
+}
+
+fn World.assign(edit self, machine: Text, chores: List<Text>) {
+  @assigned.retain((key, _) => key.0 != machine or chores.has(key.1))
+  for chore in chores { _ = @assigned.get_or_insert((machine, chore), Map()) }
+  expect put_machine(machine, chores).status() < 300
+}
+
+// The simplest fleet has one chore, of which the storage can bear one at a time.
+pub fn World.set_up(edit self, is_simple: Bool) {
+  @set_limit("san", if is_simple { 1 } else { 3 })
+  scan = Chore {
+    opens: 22 * 60,
+    open_for: 6 * 60,
+    estimate: 90,
+    strains: Map.of_pairs([("san", 1)]),
+  }
+
+  @declare("scan", scan)
+  if not is_simple {
+    @set_limit("net", 2)
+    @declare("sync", Chore {
+      ..scan,
+      estimate: 45,
+      strains: Map.of_pairs([("san", 2), ("net", 1)]),
+    })
+  }
+
+  for machine in fleet { @assign(machine, @chores.keys()) }
+}
+
+fn World.pick<T: Copy>(edit self, choices: [T]) -> T { choices[@rng.below(choices.size)] }
+
+// Changes one declaration.
+pub fn World.administer(edit self) {
+  (machine, name) = (@pick(fleet), @pick(@chores.keys()))
+  var chore = @chore(name)
+  match @rng.below(8) {
+    0 | 1 => @set_limit(@pick(@limits.keys()), @rng.below(3 * @chores.size))
+    2 | 3 => {
+      chore.opens = (20 + @rng.below(7)) % 24 * 60
+      chore.open_for = @pick([3, 6, 8, 24]) * 60
+      @declare(name, chore)
+    }
+    4 => {
+      for resource in @limits.keys() { chore.strains[resource] = @rng.below(2 + @chores.size) }
+      chore.strains.retain((_, amount) => amount > 0)
+      @declare(name, chore)
+    }
+    5 => @assign(machine, @chores.keys().filter(_ => @rng.below(4) > 0))
+    6 => {
+      expect admin().delete("/machines/{machine}").status() == 204
+      @assigned.retain((key, _) => key.0 != machine)
+      @assign(machine, @chores.keys())
+    }
+    else => {
+      expect admin().delete("/chores/{name}").status() == 204
+      @assigned.retain((key, _) => key.1 != name)
+      @declare(name, Chore { ..chore, estimate: @pick([30, 90, 200]) })
+      for each_machine in fleet { @assign(each_machine, @chores.keys()) }
+    }
+  }
+}
+
+// Reports a run, or forgets a chore's reports.
+pub fn World.report(edit self) {
+  (machine, chore) = (@pick(fleet), @pick(@chores.keys()))
+  path = "/machines/{machine}/chores/{chore}/reports"
+  (started, minutes, forgets) = (now() - @rng.below(3_000), 1 + @rng.below(200), @rng.below(6) == 0)
+  body = json.object()
+    .put("started_at", "{Moment.from_seconds(started * 60)}")
+    .put("seconds", minutes * 60)
+  status = if forgets {
+    admin().delete(path).status()
+  } else {
+    admin().post(path, body.finish()).status()
+  }
+
+  edit reports = @assigned.get((machine, chore)) else {
+    expect status == 404
+    return
+  }
+
+  expect status == if forgets { 204 } else { 200 }
+  if forgets { reports.clear() } else { reports[started] = minutes }
+}
+
+pub fn World.pass_time(edit self) {
+  if @rng.below(12) > 0 { return move_clock(1m * @rng.below(500)) }
+  kill()
+  start([])
+}
