@@ -4,7 +4,7 @@ import random
 import time
 import server/scenarios { Reply, move_clock }
 import ./scenes { check_in, operator, with_server }
-import ./world { Run, World, day, fleet, now }
+import ./world { Kind, Run, World, day, minute_at, now }
 
 with scenarios
 
@@ -114,6 +114,18 @@ fn World.check_runs(edit self, timetables: [(Text, Reply)], may_withdraw: Bool) 
     expect run.start > at and @assigned.has((run.machine, run.chore)) and @is_inside_hours(run)
     expect @told.any(known => known.is_same(run) and known.minutes == run.minutes)
     expect @fits(run, listed + @begun)
+
+    // `run.opens` is that of today's hours.
+    expect not @told.any(known => known.start < run.start and share_cycle(run, known, run.opens))
+    was_listed = @listed.any(known => known.is_same(run))
+    for reported in @unissued {
+      // A report doesn't cancel a run that's in the timetable, but nothing else may pair the two.
+      expect if share_cycle(run, reported, reported.opens) {
+        was_listed
+      } else {
+        not share_cycle(run, reported, run.opens)
+      }
+    }
   }
 
   @listed = listed
@@ -125,21 +137,39 @@ fn World.check_runs(edit self, timetables: [(Text, Reply)], may_withdraw: Bool) 
 }
 
 fn World.check(edit self, may_withdraw: Bool) {
-  timetables = fleet.map(machine => (machine, operator().get("/machines/{machine}/timetable")))
+  timetables = @fleet.map(machine => (machine, operator().get("/machines/{machine}/timetable")))
   @check_plan(timetables)
   @check_runs(timetables, may_withdraw)
 }
 
-// These hold even if no agent ever hears that a run was withdrawn.
-fn World.check_in(edit self, machine: Text, hours: Int) -> Reply {
-  timetable = check_in(machine, hours)
-  for run in @runs_in(machine, timetable) {
-    if @told.any(known => known.is_same(run)) { continue }
-    expect @fits(run, @told)
-    expect not @told.any(
+fn World.is_cycle_used(self, run: Run) -> Bool {
+  @told.any(known => known.is_sibling(run) and known.start < run.end() and run.start < known.end())
+    or (@told + @unissued).any(
       known => share_cycle(run, known, run.opens) or share_cycle(run, known, known.opens)
     )
+}
+
+fn World.check_in(edit self, machine: Text, hours: Int) -> Reply {
+  timetable = check_in(machine, hours)
+  at = now()
+
+  // These hold even if no agent ever hears that a run was withdrawn.
+  for run in @runs_in(machine, timetable) {
+    if @told.any(known => known.is_same(run)) { continue }
+    expect @fits(run, @told) and not @is_cycle_used(run)
     @told.push(run)
+  }
+
+  // A run that's due is missing only if its cycle is used, or it's held back for a true reason.
+  for line in 0..timetable.int_at("daily.size") {
+    var due = @planned_run(machine, timetable, line) else continue
+    due.start = at + 1 + (due.start - at - 1).floor_mod(day)
+    if due.start > at + hours * 60 or @is_cycle_used(due) { continue }
+    expect any i in 0..timetable.int_at("held_back.size") {
+      timetable.text_at("held_back.{i}.chore") == due.chore
+        and minute_at(timetable, "held_back.{i}.starts_at") == due.start
+        and @is_short(due, @told, timetable.text_at("held_back.{i}.blocked_by"))
+    }
   }
 
   timetable
@@ -151,10 +181,14 @@ fn World.act(edit self) {
     0..=3 => @administer()
     4..=6 => @report()
     7..=9 => @pass_time()
-    else => _ = @check_in(fleet[@rng.below(fleet.size)], 1 + @rng.below(24))
+    else => _ = @check_in(@any_machine(), 1 + @rng.below(24))
   }
 
   @check(may_withdraw: action <= 3)
+  if @kind is :restless {
+    _ = @check_in(@any_machine(), 24)
+    @check(may_withdraw: false)
+  }
 }
 
 // Refusing every run would pass those checks, so once things are quiet, every placed chore has to
@@ -162,7 +196,7 @@ fn World.act(edit self) {
 fn World.check_settles(edit self) {
   move_clock(72h)
   for _ in 0..2 {
-    for machine in fleet {
+    for machine in copy @fleet {
       timetable = @check_in(machine, 24)
       placed = timetable.body.count(`"status":"placed"`)
       expect timetable.int_at("runs.size") == placed
@@ -174,10 +208,9 @@ fn World.check_settles(edit self) {
 
 test "no history overloads a resource, repeats a chore or hides one" {
   set_time_limit(300s)
-  var world = World { rng: random.new(each(0..20)) }
-  is_simple = each(true, false)
+  var world = World { kind: each(Kind.all), rng: random.new(each(0..20)) }
   with_server(() => {
-    world.set_up(is_simple)
+    world.set_up()
     for _ in 0..80 { world.act() }
     world.check_settles()
   })

@@ -5,8 +5,11 @@ import random
 import server/scenarios { Reply, checkpoint, kill, move_clock, start }
 import ./scenes { admin, put_chore, put_machine, put_resource }
 
-pub const fleet: List<Text> = ["a", "b", "c", "d"]
 pub const day = 1_440
+
+// A `simple` fleet has one chore, of which the storage can bear one at a time, and a `varied` one
+// has more of everything. A `restless` one has one machine, whose hours keep changing.
+pub type Kind = simple | varied | restless
 
 // `opens` is a minute of the day.
 pub data Chore { opens: Int, open_for: Int, estimate: Int, strains: Map<Text, Int> }
@@ -30,7 +33,9 @@ pub fn Run.is_sibling(self, other: Run) -> Bool {
 pub fn Run.is_same(self, other: Run) -> Bool { @is_sibling(other) and @start == other.start }
 
 pub data World {
+  kind: Kind,
   rng: random.Rng,
+  fleet: List<Text> = [],
   limits: Map<Text, Int> = Map(),
   chores: Map<Text, Chore> = Map(),
 
@@ -39,6 +44,9 @@ pub data World {
 
   // Every run that an agent was once told of, and so may carry out.
   told: List<Run> = [],
+
+  // The reported runs that were never issued.
+  unissued: List<Run> = [],
 
   // The runs in timetables at the last look, and those that were in one until they began.
   listed: List<Run> = [],
@@ -88,9 +96,9 @@ fn World.assign(edit self, machine: Text, chores: List<Text>) {
   expect put_machine(machine, chores).status() < 300
 }
 
-// The simplest fleet has one chore, of which the storage can bear one at a time.
-pub fn World.set_up(edit self, is_simple: Bool) {
-  @set_limit("san", if is_simple { 1 } else { 3 })
+pub fn World.set_up(edit self) {
+  @fleet = if @kind is :restless { ["a"] } else { ["a", "b", "c", "d"] }
+  @set_limit("san", if @kind is :simple { 1 } else { 3 })
   scan = Chore {
     opens: 22 * 60,
     open_for: 6 * 60,
@@ -99,7 +107,7 @@ pub fn World.set_up(edit self, is_simple: Bool) {
   }
 
   @declare("scan", scan)
-  if not is_simple {
+  if @kind is :varied {
     @set_limit("net", 2)
     @declare("sync", Chore {
       ..scan,
@@ -108,15 +116,23 @@ pub fn World.set_up(edit self, is_simple: Bool) {
     })
   }
 
-  for machine in fleet { @assign(machine, @chores.keys()) }
+  for machine in copy @fleet { @assign(machine, @chores.keys()) }
 }
 
 fn World.pick<T: Copy>(edit self, choices: [T]) -> T { choices[@rng.below(choices.size)] }
 
+pub fn World.any_machine(edit self) -> Text { @fleet[@rng.below(@fleet.size)] }
+
 // Changes one declaration.
 pub fn World.administer(edit self) {
-  (machine, name) = (@pick(fleet), @pick(@chores.keys()))
+  (machine, name) = (@any_machine(), @pick(@chores.keys()))
   var chore = @chore(name)
+  if @kind is :restless and @rng.below(4) > 0 {
+    chore.opens = (now() + 30 * (@rng.below(16) - 6)) % day
+    chore.open_for = @pick([chore.estimate, 8 * 60, day])
+    return @declare(name, chore)
+  }
+
   match @rng.below(8) {
     0 | 1 => @set_limit(@pick(@limits.keys()), @rng.below(3 * @chores.size))
     2 | 3 => {
@@ -139,16 +155,23 @@ pub fn World.administer(edit self) {
       expect admin().delete("/chores/{name}").status() == 204
       @assigned.retain((key, _) => key.1 != name)
       @declare(name, Chore { ..chore, estimate: @pick([30, 90, 200]) })
-      for each_machine in fleet { @assign(each_machine, @chores.keys()) }
+      for each_machine in copy @fleet { @assign(each_machine, @chores.keys()) }
     }
   }
 }
 
 // Reports a run, or forgets a chore's reports.
 pub fn World.report(edit self) {
-  (machine, chore) = (@pick(fleet), @pick(@chores.keys()))
+  (machine, chore) = (@any_machine(), @pick(@chores.keys()))
   path = "/machines/{machine}/chores/{chore}/reports"
-  (started, minutes, forgets) = (now() - @rng.below(3_000), 1 + @rng.below(200), @rng.below(6) == 0)
+  (minutes, forgets) = (1 + @rng.below(200), @rng.below(6) == 0)
+  issued = @told.filter(run => run.machine == machine and run.chore == chore).map(run => run.start)
+  started = match (@rng.below(4), issued.last_where(at => at < now() - 70)) {
+    (0, some(at)) => at + @pick([0, 1, 60, 61])
+    (1, _) => now() - @rng.below(200)
+    else => now() - @rng.below(3_000)
+  }
+
   body = json.object()
     .put("started_at", "{Moment.from_seconds(started * 60)}")
     .put("seconds", minutes * 60)
@@ -164,7 +187,11 @@ pub fn World.report(edit self) {
   }
 
   expect status == if forgets { 204 } else { 200 }
-  if forgets { reports.clear() } else { reports[started] = minutes }
+  if forgets { return reports.clear() }
+  reports[started] = minutes
+  if not issued.any(at => at <= started <= at + 60) {
+    @unissued.push(@run(machine, chore, started, 0))
+  }
 }
 
 pub fn World.pass_time(edit self) {
