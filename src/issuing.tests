@@ -326,3 +326,26 @@ test "data from an earlier release is brought up to date, once" {
   catch_up(edit state, 50)
   expect state.unissued.size() == 1
 }
+
+test "agents that check in while the plan changes under them never share the storage" {
+  with_server(() => {
+    set_up_scans("22:00-23:00", ["a", "b"])
+    (first, _, second) = simulate(
+      () => tasks.all(() => check_in("a"), () => put_machine("a", []), () => check_in("b"))
+    )
+
+    _ = put_machine("a", [])
+    power_loss()
+    start([])
+    last = check_in("b")
+    if first.end is :status(200) and run_times(first) != "" {
+      expect run_times(last) == "" and last.text_at("held_back.0.blocked_by") == "san"
+    }
+
+    if second.end is :status(200) and run_times(second) != "" {
+      expect run_times(last) == "01T22:00"
+    }
+
+    expect stored_rows("runs").size == 1
+  })
+}

@@ -181,6 +181,7 @@ fn World.act(edit self) {
     0..=3 => @administer()
     4..=6 => @report()
     7..=9 => @pass_time()
+    10 => for machine in copy @fleet { _ = @check_in(machine, 2) }
     else => _ = @check_in(@any_machine(), 1 + @rng.below(24))
   }
 

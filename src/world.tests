@@ -136,7 +136,7 @@ pub fn World.administer(edit self) {
   match @rng.below(8) {
     0 | 1 => @set_limit(@pick(@limits.keys()), @rng.below(3 * @chores.size))
     2 | 3 => {
-      chore.opens = (20 + @rng.below(7)) % 24 * 60
+      chore.opens = @pick([(20 + @rng.below(7)) * 60, now() + 1 + @rng.below(20)]) % day
       chore.open_for = @pick([3, 6, 8, 24]) * 60
       @declare(name, chore)
     }
@@ -195,7 +195,15 @@ pub fn World.report(edit self) {
 }
 
 pub fn World.pass_time(edit self) {
-  if @rng.below(12) > 0 { return move_clock(1m * @rng.below(500)) }
-  kill()
-  start([])
+  match @rng.below(12) {
+    0 => {
+      kill()
+      start([])
+    }
+    // What happens while runs are under way is easy to get wrong, and would seldom come by chance.
+    1..=6 if @listed.min_by(run => run.start) is some(next) => {
+      move_clock(1m * (next.start + @rng.below(next.minutes) - now()))
+    }
+    else => move_clock(1m * @rng.below(500))
+  }
 }
