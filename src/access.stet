@@ -49,10 +49,22 @@ fn is_agent_of(caller: http.SignedIn<Text>, machine: Str) -> Bool {
   caller.role == agent_role and caller.id == agent_id(machine)
 }
 
+// No two machines' agents have the same id.
+pub proof fn agents_differ(machine: Str, other: Str) {
+  claim if agent_id(machine) == agent_id(other) { machine == other }
+}
+
 pub fn check_may_read(caller: http.SignedIn<Text>, machine: Str) {
+  claim if caller.role == agent_role { succeeds == (caller.id == agent_id(machine)) }
+  claim if caller.role == operator_role or caller.role == admin_role { succeeds }
+
   if not (is_agent_of(caller, machine) or caller.role >= operator_role) { fail error.forbidden() }
 }
 
 pub fn check_may_act_for(caller: http.SignedIn<Text>, machine: Str) {
+  claim if caller.role == agent_role { succeeds == (caller.id == agent_id(machine)) }
+  claim if caller.role == operator_role { fails }
+  claim if caller.role == admin_role { succeeds }
+
   if not (is_agent_of(caller, machine) or caller.role >= admin_role) { fail error.forbidden() }
 }

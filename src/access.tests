@@ -1,5 +1,11 @@
+import server/access_test { Customer }
+import server/request_search
 import server/scenarios { anonymous }
-import ./scenes { admin, bearer, new_agent, operator, put_machine, set_up_scans, with_server }
+import server/two_worlds
+import ./scenes {
+  admin, bearer, check_in, new_agent, operator, put_chore, put_machine, put_resource, report,
+  set_up_scans, with_server,
+}
 
 with scenarios
 
@@ -43,5 +49,60 @@ test "a key lasts until it's replaced or its machine is removed" {
     expect admin().post("/machines/a/key", "").status() == 404
     _ = put_machine("a", [])
     expect second.get("/machines/a/timetable").status() == 401
+  })
+}
+
+// A customer is a machine's agent. Each has storage of its own, since a shared one moves starts.
+fn set_up_machine(name: Str) -> Customer {
+  for resource in ["san", "net"] { _ = put_resource("{name}-{resource}", 2) }
+  _ = put_chore("scan", "22:00-04:00", 60, [])
+  _ = put_chore("{name}-backup", "08:00-11:00", 60, [("{name}-san", 1), ("{name}-net", 2)])
+  _ = put_machine(name, ["scan", "{name}-backup"])
+  agent = new_agent(name)
+  _ = report(agent, name, "2027-03-01T01:00:00Z", 70)
+  _ = agent.post("/machines/{name}/check-in?hours=24", "")
+  Customer {
+    people: [agent],
+    staff: [admin(), operator()],
+    staff_only: [
+      "/* except /healthz /machines/:name/timetable /machines/:name/check-in /machines/:name/chores/:chore/reports",
+      "DELETE /machines/:name/chores/:chore/reports",
+    ],
+    refused: [(operator(), "POST PUT PATCH DELETE /*")],
+  }
+}
+
+test "each route keeps agents to their own machines, and operators from changing anything" {
+  set_time_limit(5m)
+  access_test.run(with_server, set_up_machine)
+}
+
+test "no sequence of requests breaks a rule" (seed: request_search.Seed) {
+  set_time_limit(5m)
+  request_search.run(with_server, seed, set_up_machine)
+}
+
+// It can tell what's done to a resource that it shares, as that moves its starts.
+test "an agent can't tell that another machine exists, has a key, or has run" {
+  set_time_limit(5m)
+  secret = each(0..4)
+  two_worlds.run(with_server, worlds => {
+    set_up_scans("22:00-04:00", ["a"])
+    _ = put_chore("rotate", "22:00-04:00", 10, [])
+    _ = put_machine("b", ["rotate"])
+    (agent, other) = (new_agent("a"), new_agent("b"))
+    _ = worlds.secretly(
+      owner: if secret == 1 { other } else { operator() },
+      outsiders: [agent, anonymous()],
+      () => match secret {
+        0 => put_machine("c", ["rotate"])
+        1 => admin().post("/machines/b/key", "")
+        2 => check_in("b")
+        else => other.post(
+          "/machines/b/chores/rotate/reports",
+          `{"started_at":"2027-03-01T01:00:00Z","seconds":4321}`,
+        )
+      },
+    )
   })
 }

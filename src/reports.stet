@@ -2,13 +2,14 @@
 import error
 import json { Json }
 import server/http { Request, Response, SignedIn }
+import server/saved_state
 import server/verbs { Verbs }
 import ./access { Admin }
 import ./durations { Report }
 import ./issuing
 import ./replan { replan }
 import ./runs
-import ./state { database, Name, State }
+import ./state { database, Assignment, Name, State }
 
 // A report from the future would count as the latest for as long as it stayed there.
 const max_clock_lead = 5m
@@ -26,7 +27,37 @@ fn learned(state: State, machine: Str, chore: Str) -> Learned {
   Learned { minutes: assignment.minutes(state.chore(chore)), reports: assignment.reports }
 }
 
+type Outcome = shown(Learned) | refused(error.Error)
+
+fn outcome(state: State, machine: Str, chore: Str) -> Outcome {
+  :shown(learned(state, machine, chore) catch failure { return :refused(failure) })
+}
+
+// This is here to be proved. Whatever another machine reports, and whether or not it has the chore,
+// an agent is shown the same reports or the same refusal.
+pub fn hides_others_reports(
+  edit state: State,
+  machine: Str,
+  chore: Str,
+  other: (Text, Text),
+  row: Assignment?,
+) -> ProofOnly<Bool> fails nothing {
+  claim result
+
+  if other.0 == machine { return proof_only(true) }
+  before = outcome(state, machine, chore)
+  match row {
+    some(assignment) => state.assignments.put(other, assignment)
+    none => state.assignments.remove(other)
+  }
+
+  after = outcome(state, machine, chore)
+  proof_only(identical(before, after))
+}
+
 fn show(caller: SignedIn<Text>, request: Request, name: Name, chore: Name) -> Learned {
+  claim before saved_state.Database.read(_, _, _) { access.check_may_read(caller, name) returned _ }
+
   access.check_may_read(caller, name)
   database.read(request, state => learned(state, name, chore))
 }
@@ -38,6 +69,10 @@ fn add(
   chore: Name,
   report: Report,
 ) -> Response {
+  claim before saved_state.Database.write(_, _, _, _) {
+    access.check_may_act_for(caller, name) returned _
+  }
+
   access.check_may_act_for(caller, name)
   database.write(request, caller, (state, tx) => {
     if report.started_at > tx.now + max_clock_lead {

@@ -4,12 +4,13 @@ import format
 import json { Json }
 import server/http { Request, Response, SignedIn }
 import server/rules
+import server/saved_state
 import server/verbs { Verbs }
 import ./access { Operator }
 import ./day { clock_text }
 import ./issuing { HeldBack }
 import ./runs { Time }
-import ./state { database, Name, State }
+import ./state { database, Machine, Name, State }
 
 pub fn add_routes(edit router: http.Router<Text>) {
   router.read("GET /machines/:name/timetable", show)
@@ -61,7 +62,32 @@ fn upcoming(state: State, machine: Str, now: Time) -> List<Upcoming> {
   found
 }
 
+type Outcome = shown(Timetable) | refused(error.Error)
+
+fn outcome(state: State, machine: Str, now: Time) -> Outcome {
+  :shown(timetable(state, machine, now) catch failure { return :refused(failure) })
+}
+
+// This is here to be proved. No machine's key makes any difference to a timetable or its refusal.
+pub fn hides_keys(
+  edit state: State,
+  machine: Str,
+  now: Time,
+  holder: Str,
+  key_hash: Text?,
+) -> ProofOnly<Bool> fails nothing {
+  claim result
+
+  if not state.machines.has(holder) { return proof_only(true) }
+  before = outcome(state, machine, now)
+  state.machines.put(holder, Machine { key_hash })
+  after = outcome(state, machine, now)
+  proof_only(identical(before, after))
+}
+
 fn show(caller: SignedIn<Text>, request: Request, name: Name) -> Timetable {
+  claim before saved_state.Database.read(_, _, _) { access.check_may_read(caller, name) returned _ }
+
   access.check_may_read(caller, name)
   now = runs.time_of(Clock.now())
   database.read(request, state => timetable(state, name, now))
@@ -72,6 +98,10 @@ data Wanted is http.Query { hours: HoursAhead = 6 }
 data CheckedIn is Json { timetable: format.Flat<Timetable>, held_back: List<HeldBack> }
 
 fn check_in(caller: SignedIn<Text>, request: Request, name: Name, wanted: Wanted) -> Response {
+  claim before saved_state.Database.write(_, _, _, _) {
+    access.check_may_act_for(caller, name) returned _
+  }
+
   access.check_may_act_for(caller, name)
 
   // A repeat is harmless, and a stored reply could list runs that have since begun.
