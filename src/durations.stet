@@ -22,6 +22,15 @@ pub fn record(edit reports: List<Report>, report: Report) {
 // reports to go below the estimate, since a first run may have failed at once. And once there are
 // several, the very longest is passed over, so that one bad night doesn't move anything.
 pub fn expected_minutes(reports: [Report], estimate: Int) -> Int {
+  // The plan's rule shares this function, so here is the harm: planning for too short a run.
+  claim if reports.size < 3 { result >= estimate }
+  claim reports.count(report => report.seconds > result * 60)
+    <= if reports.size < 5 { 0 } else { 1 }
+
+  // Nor is the length made up.
+  claim (reports.size < 3 and result == estimate)
+    or any report in reports { result == max(report.seconds.ceil_div(60), 1) }
+
   var lengths = reports.map(report => max(report.seconds.ceil_div(60), 1))
   if reports.size < enough_to_shrink { lengths.push(estimate) }
   lengths.sort()

@@ -165,6 +165,7 @@ pub fn catch_up(edit state: State, now: Time) {
 // any that they allow again.
 pub fn review(edit state: State, now: Time) {
   claim every key: RunKey { is_reviewed(state, old state, key, now) }
+  claim every key: RunKey { stays_put(state, old state, key) }
 
   limits = state.limits()
   live = state.live_runs(now)
@@ -174,13 +175,10 @@ pub fn review(edit state: State, now: Time) {
   }
 
   pending = in_order_of_priority(state, live, now)
-  prove every (key, _) in pending { state.runs.row(key) is not none }
+  prove every (key, run) in pending { identical(state.runs.row(key), some(run)) }
   for done, (key, run) in pending {
     invariant identical(state, State { ..old state, runs: state.runs })
-    invariant every other: RunKey {
-      (state.runs.row(other) is none) == ((old state).runs.row(other) is none)
-    }
-
+    invariant every other: RunKey { stays_put(state, old state, other) }
     invariant every other: RunKey {
       is_reviewed(state, old state, other, now)
         or any i in done..pending.size { pending[i].0 == other }
@@ -189,6 +187,14 @@ pub fn review(edit state: State, now: Time) {
     reviewed = review_run(state, key, run, edit ledger)
     if state.runs.get(key) != reviewed { state.runs.put(key, reviewed) }
   }
+}
+
+spec fn stays_put(state: State, before: State, key: RunKey) -> Bool {
+  was = before.runs.row(key) else return state.runs.row(key) is none
+  state.runs.row(key) is some(run)
+    and run.start == was.start
+    and run.minutes == was.minutes
+    and run.cycle == was.cycle
 }
 
 // If this run is in a timetable, then it's for a chore that the machine has, it's inside that
@@ -231,6 +237,9 @@ fn is_as_planned(state: State, key: RunKey, run: Run) -> Bool {
 
 fn review_run(state: State, key: RunKey, take run: Run, edit ledger: Ledger) -> Run {
   claim result.is_withdrawn or may_be_listed(state, key, result)
+  claim result.start == (old run).start
+    and result.minutes == (old run).minutes
+    and result.cycle == (old run).cycle
 
   if not state.assignments.has((key.0, key.1)) { return Run { ..run, is_withdrawn: true } }
 
