@@ -19,13 +19,7 @@ pub fn check(before: State, after: State, edit tx: Tx) {
 
   are_first = listed.all(((key, run)) => is_first_in_cycle(after, key, run))
   tx.guard_rule("no timetable has a chore twice in a cycle of today's hours", are_first)
-
-  are_borne = is_load_borne(after, now, listed, counts_withdrawn: false)
-  tx.guard_rule("the runs in timetables are within every limit", are_borne)
-
-  new_runs = listed.filter(((key, _)) => not before.runs.has(key))
-  have_room = is_load_borne(after, now, new_runs, counts_withdrawn: true)
-  tx.guard_rule("no run is issued into a withdrawn run's room", have_room)
+  if not listed.is_empty() { check_load(before, after, now, listed, edit tx) }
 }
 
 fn no_run_repeats(before: State, after: State) -> Bool {
@@ -132,18 +126,23 @@ fn is_first_in_cycle(state: State, key: RunKey, run: Run) -> Bool {
 
 fn cycle_of(hours: Hours, time: Int) -> Int { (time - hours.opens).floor_div(day_minutes) }
 
-// Whether all the saved runs are within the limits of what these strain, while these last. Other
-// minutes aren't judged, since a lower limit doesn't stop the runs that have begun.
-fn is_load_borne(state: State, now: Time, judged: [(RunKey, Run)], counts_withdrawn: Bool) -> Bool {
-  if judged.is_empty() { return true }
-
-  var strained = Set<Text>(), limits = state.limits()
-  for (_, run) in judged { strained.extend(run.strains.keys()) }
+// Judges the minutes and the resources of these runs. Others may be past a limit, since a lower one
+// doesn't stop the runs that have begun.
+fn check_load(before: State, after: State, now: Time, listed: [(RunKey, Run)], edit tx: Tx) {
+  var strained = Set<Text>(), limits = after.limits()
+  for (_, run) in listed { strained.extend(run.strains.keys()) }
   limits.retain((resource, _) => strained.has(resource))
-  var ledger = Ledger(limits, now)
-  for (_, run) in take state.live_runs(now) {
-    if counts_withdrawn or not run.is_withdrawn { ledger.count(run.only_on(limits)) }
+
+  var ledger = Ledger(limits, now), withdrawn = List<Run>()
+  for (_, run) in take after.live_runs(now) {
+    if run.is_withdrawn { withdrawn.push(run) } else { ledger.count(run.only_on(limits)) }
   }
 
-  judged.all(((_, run)) => ledger.reaches(run) and ledger.bears(run))
+  are_borne = listed.all(((_, run)) => ledger.reaches(run) and ledger.bears(run))
+  tx.guard_rule("the runs in timetables are within every limit", are_borne)
+
+  for run in take withdrawn { ledger.count(run.only_on(limits)) }
+  have_room =
+    listed.all(((key, run)) => before.runs.has(key) or (ledger.reaches(run) and ledger.bears(run)))
+  tx.guard_rule("no run is issued into a withdrawn run's room", have_room)
 }

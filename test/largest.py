@@ -1,6 +1,6 @@
 #!/usr/bin/env python3
-"""Fills the built server to its quotas, calls every route, and checks the plan after a kill."""
-import datetime, http.client, json, os, random, subprocess, sys, time
+"""Fills the built server to its quotas, calls every route, and checks the plan and runs after a kill."""
+import datetime, http.client, itertools, json, os, random, subprocess, sys, time
 
 PORT = int(os.environ["PORT"])
 TOKEN = "a-token-for-the-largest-test"
@@ -91,6 +91,25 @@ def check_plan(chores):
     print(unplaced, "of", MACHINES * CHORES_EACH, "unplaced")
 
 
+def check_runs(chores):
+    """Adds up the dated runs in all the timetables."""
+    limits = {resource["name"]: resource["limit"] for resource in call("GET", "/resources")["resources"]}
+    steps = {resource: [] for resource in limits}
+    count = 0
+    for m in range(MACHINES):
+        for run in call("GET", f"/machines/m{m}/timetable")["runs"]:
+            count += 1
+            first = datetime.datetime.fromisoformat(run["starts_at"].replace("Z", "+00:00")).timestamp()
+            for resource, amount in chores[run["chore"]]["strains"].items():
+                steps[resource] += [(first, amount), (first + 60 * run["minutes"], -amount)]
+
+    for resource, changes in steps.items():
+        used = itertools.accumulate(amount for _, amount in sorted(changes))
+        assert max(used, default=0) <= limits[resource], resource
+    assert count > MACHINES * CHORES_EACH / 2
+    print(count, "runs in timetables")
+
+
 server = start()
 try:
     chores = declare_fleet()
@@ -118,6 +137,7 @@ try:
     server.wait()
     server = start()
     check_plan(chores)
+    check_runs(chores)
 finally:
     server.kill()
     server.wait()
