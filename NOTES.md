@@ -10,13 +10,17 @@
   misses that cycle. So does a run that's withdrawn, one that's held back, and one whose start moves
   to a time that has passed before it was issued. Only held-back runs are listed, and only to the
   agent. Should operators get a list of missed nights?
+- **Should a run that was made by hand cancel tonight's?** It stops one from being issued, but not
+  one that's already in the timetable. The chore then runs twice in that cycle, though no timetable
+  changed.
 - **Which resource blocks a chore that's longer than its allowed hours?** None does, so it's
   reported as `too_long`, with no resource.
 
 ## What must always hold
 1. No resource is planned past its limit in any minute, even by chores that cross midnight, and
    even on the night that the timetable changes.
-2. A changed timetable never makes a chore run twice in one cycle.
+2. A changed timetable never makes a chore run twice in one cycle, by the hours then or now, and
+   even if the first run was never issued.
 3. A chore that can't be placed is reported, with the resource that blocked it.
 4. A chore is planned to start and finish inside its allowed hours.
 5. My start time stays put, unless it no longer fits or moving it lets another chore run.

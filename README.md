@@ -65,19 +65,42 @@ lists any run that has to be missed because runs from an earlier plan still hold
 
 ## What's proved, and what's tested
 
-Proved:
+Proved, given that Stet's store works as it says:
 - Whatever the planner returns keeps every resource within its limit in every minute, across
-  midnight too, and keeps every chore inside its hours. Saving that plan is checked on every change.
-- A dated run is admitted only if, in each of its minutes, it and the runs counted before it are
-  within the limits of what it strains. Finding the runs to count is only tested.
-- A run passes the test for repeats only if it shares no cycle, and no minute, with the earlier runs
-  that it's compared with, by either the old hours or the new. Finding those runs is only tested.
+  midnight too, and keeps every chore inside its hours. What it's given, and saving its answer, are
+  checked on every change.
+- The daily load that operators are shown, and that the checks below go by, is the sum of the saved
+  plan. Picking its peak and writing the reply are only tested.
+- Issuing runs takes no minute past a limit, counting every saved run, withdrawn or not. A minute
+  that's already past one gets no more. The load after a change of limits or strains is checked.
+- A run passes the test for repeats only if it shares no cycle with any saved run of its machine's
+  chore, issued or only reported, by either the old hours or the new, and no minute with an issued
+  one. That each new run passes it, and that each reported run is saved, are checked.
+- Once the issued runs have been reviewed, each one in a timetable is for a chore that its machine
+  has, is inside that chore's hours, and is the first issued in its cycle by those hours. A review
+  moves none. That no change skips a review that it needs is checked.
+- A learned duration is the length of a kept report, or with fewer than three it may be the
+  estimate. It covers every kept report, or all but one once there are five. Which reports are
+  kept is only tested.
+- The four routes that an agent may call reach the data only after a check, which refuses another
+  machine's agent, and refuses operators if the route writes. Signing in is only tested.
+- No key affects a timetable, and no other machine's reports affect those that an agent is shown.
+  That goes for refusals too, but covers just those two reads.
 
-Checked on every change, which saves nothing if the check fails (src/rules.stet): the saved plan is
-within limits and hours, each chore is placed or reported, no issued run repeats another, and none
-is moved or forgotten early.
+Checked on every change, which saves nothing if the check fails. It isn't proved that no route ever
+fails one.
+- src/rules.stet: everything that's named is declared, and each chore is placed or reported.
+- src/plan_rules.stet: the plan is within limits and hours, at the learned durations. A `too_long`
+  chore is longer than its hours. A `blocked` one has no free start, and names a resource that it
+  strains and that rules out as many starts as any other. That check is proved to pass only if
+  every start is ruled out, and at least one by the named resource.
+- src/run_rules.stet: a new run is the plan's, repeats no other, and takes no withdrawn run's room.
+  The runs in timetables are within the limits and hours, and none follows an issued run in its
+  cycle by today's hours. None is added to a reported run's cycle. No run is moved or forgotten early.
 
-Only tested: that a chore is placed if it has a free start, which resource is blamed, how little
-moves, learning durations, withdrawing runs, access, and surviving crashes. src/main.tests plays
-generated histories against the whole server. test/largest.py fills it to its quotas, where a change
-takes up to about a second. With 600 machines of five chores each, one takes 0.1 s or less.
+Only tested: that a run that's due is issued or held back for a true reason, that none is withdrawn
+needlessly, how little moves, the administrators' and operators' routes, that an agent learns nothing
+of a machine with which it shares no resource, and surviving crashes. src/main.tests plays generated
+histories against the whole server and a plain model. test/largest.py fills it to its quotas, where a
+change takes up to about a second and a half. With 600 machines of five chores each, one takes 0.1 s
+or less.
