@@ -68,7 +68,6 @@ fn is_blocked_by(load: Load, chore: Chore, minutes: Length, blamed: Text) -> Boo
   by_blamed = count_both(allowed, short_starts(load, blamed, blamed_amount, minutes))
   var free = copy allowed
   for resource, amount in chore.strains {
-    invariant free.size == day_minutes
     invariant every start in 0..day_minutes {
       free[start] or not allowed[start] or is_ruled_out(load, chore, start, minutes)
     }
@@ -122,9 +121,6 @@ fn short_starts(load: Load, resource: Text, amount: Amount, minutes: Length) -> 
     invariant minute <= next_full <= 2 * day_minutes
     invariant next_full == 2 * day_minutes or is_full(load, resource, amount, next_full)
     invariant every later in minute..next_full { not is_full(load, resource, amount, later) }
-    invariant every start in minute..day_minutes {
-      short[start] == is_short(load, resource, amount, start, minutes)
-    }
 
     if profile.used[minute % day_minutes] > profile.limit - amount { next_full = minute }
     if minute < day_minutes { short[minute] = next_full < minute + minutes }

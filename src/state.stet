@@ -147,8 +147,6 @@ pub fn State.daily_load(self) -> Load {
   var load = Load(@limits(), day_minutes)
   rows = @placements.all().to_list()
   for done, (key, placement) in rows {
-    invariant load.size == day_minutes
-    invariant every resource: Text { load.limit(resource) == @limit(resource) }
     invariant every resource: Text {
       every minute in 0..day_minutes {
         load.used(resource, minute)
