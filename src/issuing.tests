@@ -226,6 +226,22 @@ test "a lower limit withdraws the runs that don't fit, and a higher one brings t
   })
 }
 
+test "a withdrawn run doesn't come back into room that another agent may still use" {
+  with_server(() => {
+    set_up_scans("22:00-23:00", ["a", "b"])
+    _ = put_resource("san", 2)
+    for machine in ["a", "b"] { _ = check_in(machine) }
+    _ = put_resource("san", 1)
+    expect run_times(check_in("a")) == "01T22:00" and run_times(check_in("b")) == ""
+
+    // Its agent can't check in any more, so it keeps to the list that it has.
+    _ = admin().delete("/machines/a")
+    expect run_times(check_in("b")) == ""
+    _ = put_resource("san", 2)
+    expect run_times(check_in("b")) == "01T22:00"
+  })
+}
+
 test "a run that's under way counts against a lower limit" {
   with_server(() => {
     set_up_scans("22:00-23:00", ["b"])
