@@ -235,7 +235,7 @@ test "a withdrawn run doesn't come back into room that another agent may still u
     expect run_times(check_in("a")) == "01T22:00" and run_times(check_in("b")) == ""
 
     // Its agent can't check in any more, so it keeps to the list that it has.
-    _ = admin().delete("/machines/a")
+    expect admin().delete("/machines/a").status() == 204
     expect run_times(check_in("b")) == ""
     _ = put_resource("san", 2)
     expect run_times(check_in("b")) == "01T22:00"

@@ -110,6 +110,12 @@ fn World.check_runs(edit self, timetables: [(Text, Reply)], may_withdraw: Bool) 
     if run.start <= at { @begun.push(run) } else if not may_withdraw { expect listed.has(run) }
   }
 
+  for edit run in @told {
+    if run.start > at and @assigned.has((run.machine, run.chore)) {
+      run.strains = @chores.get(run.chore)?.strains else panic("no such chore")
+    }
+  }
+
   for run in listed {
     expect run.start > at and @assigned.has((run.machine, run.chore)) and @is_inside_hours(run)
     expect @told.any(known => known.is_same(run) and known.minutes == run.minutes)
@@ -118,6 +124,7 @@ fn World.check_runs(edit self, timetables: [(Text, Reply)], may_withdraw: Bool) 
     // `run.opens` is that of today's hours.
     expect not @told.any(known => known.start < run.start and share_cycle(run, known, run.opens))
     was_listed = @listed.any(known => known.is_same(run))
+    expect was_listed or @fits(run, @told)
     for reported in @unissued {
       // A report doesn't cancel a run that's in the timetable, but nothing else may pair the two.
       expect if share_cycle(run, reported, reported.opens) {
@@ -129,11 +136,6 @@ fn World.check_runs(edit self, timetables: [(Text, Reply)], may_withdraw: Bool) 
   }
 
   @listed = listed
-  for edit run in @told {
-    if run.start > at and @assigned.has((run.machine, run.chore)) {
-      run.strains = @chores.get(run.chore)?.strains else panic("no such chore")
-    }
-  }
 }
 
 fn World.check(edit self, may_withdraw: Bool) {

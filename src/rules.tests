@@ -338,3 +338,15 @@ test "a withdrawn run can't come back without room" {
     state => edit_tonight(edit state, run => run.is_withdrawn = false),
   ).contains(rule)
 }
+
+test "a withdrawn run can't come back into another withdrawn run's room" {
+  (start, rule) = each((tonight + 59, "withdrawn run's room"), (tonight + 60, "nothing"))
+  expect broken_after(
+    state => {
+      hold(edit state, start, 1, 1, is_withdrawn: true)
+      issue_tonight(edit state)
+      edit_tonight(edit state, run => run.is_withdrawn = true)
+    },
+    state => edit_tonight(edit state, run => run.is_withdrawn = false),
+  ).contains(rule)
+}

@@ -142,7 +142,9 @@ fn check_load(before: State, after: State, now: Time, listed: [(RunKey, Run)], e
   tx.guard_rule("the runs in timetables are within every limit", are_borne)
 
   for run in take withdrawn { ledger.count(run.only_on(limits)) }
-  have_room =
-    listed.all(((key, run)) => before.runs.has(key) or (ledger.reaches(run) and ledger.bears(run)))
-  tx.guard_rule("no run is issued into a withdrawn run's room", have_room)
+  have_room = listed.all(((key, run)) => {
+    before.runs.get(key)?.is_withdrawn == false or (ledger.reaches(run) and ledger.bears(run))
+  })
+
+  tx.guard_rule("no run is issued or brought back into a withdrawn run's room", have_room)
 }
