@@ -162,7 +162,7 @@ pub fn catch_up(edit state: State, now: Time) {
 }
 
 // Withdraws each run that hasn't begun and that the declarations no longer allow, and brings back
-// any that they allow again.
+// any that they allow again, if it has room as a new run would.
 pub fn review(edit state: State, now: Time) {
   claim every key: RunKey { is_reviewed(state, old state, key, now) }
   claim every key: RunKey { stays_put(state, old state, key) }
@@ -175,6 +175,7 @@ pub fn review(edit state: State, now: Time) {
   }
 
   pending = in_order_of_priority(state, live, now)
+  all_saved = ledger_of_all(state, live, now)
   prove every (key, run) in pending { identical(state.runs.row(key), some(run)) }
   for done, (key, run) in pending {
     invariant identical(state, State { ..old state, runs: state.runs })
@@ -184,9 +185,22 @@ pub fn review(edit state: State, now: Time) {
         or any i in done..pending.size { pending[i].0 == other }
     }
 
-    reviewed = review_run(state, key, run, edit ledger)
+    reviewed = review_run(state, key, run, edit ledger, all_saved)
     if state.runs.get(key) != reviewed { state.runs.put(key, reviewed) }
   }
+}
+
+// The load after a review, if no agent ever hears that a run was withdrawn.
+fn ledger_of_all(state: State, live: [(RunKey, Run)], now: Time) -> Ledger {
+  limits = state.limits()
+  var ledger = Ledger(limits, now)
+  for (key, run) in live {
+    is_updated = run.start > now and state.assignments.has((key.0, key.1))
+    strains = if is_updated { state.chore(key.1).strains } else { run.strains }
+    ledger.count(Run { ..run, strains }.only_on(limits))
+  }
+
+  ledger
 }
 
 spec fn stays_put(state: State, before: State, key: RunKey) -> Bool {
@@ -235,7 +249,13 @@ fn is_as_planned(state: State, key: RunKey, run: Run) -> Bool {
   state.placements.get((key.0, key.1))?.slot()?.start == run.time_of_day()
 }
 
-fn review_run(state: State, key: RunKey, take run: Run, edit ledger: Ledger) -> Run {
+fn review_run(
+  state: State,
+  key: RunKey,
+  take run: Run,
+  edit ledger: Ledger,
+  all_saved: Ledger,
+) -> Run {
   claim result.is_withdrawn or may_be_listed(state, key, result)
   claim result.start == (old run).start
     and result.minutes == (old run).minutes
@@ -249,6 +269,7 @@ fn review_run(state: State, key: RunKey, take run: Run, edit ledger: Ledger) -> 
     and is_first_in_cycle(state, key.0, key.1, run.start, chore.hours)
     and not is_ruled_out_by_reports(state, key.0, key.1, run, chore.hours)
     and ledger.reaches(run)
+    and (not run.is_withdrawn or all_saved.bears(run))
   run.is_withdrawn = not (is_allowed and ledger.admit(run) is none)
   run
 }

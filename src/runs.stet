@@ -18,7 +18,7 @@ pub fn moment_of(time: Int) -> Moment { Moment.from_seconds(time * 60) }
 // `cycle` is when the chore's hours last opened. The cycle lasts for a day from then.
 //
 // A withdrawn run is no longer in the timetable. Its agent may not hear of that in time, so it
-// still uses up its cycle, and no new run is issued into its room.
+// still uses up its cycle, and no run is issued or brought back into its room.
 pub data Run {
   start: Time,
   minutes: Length,
