@@ -242,6 +242,18 @@ test "a withdrawn run doesn't come back into room that another agent may still u
   })
 }
 
+test "a removed machine's run holds as much room as its chore now takes" {
+  with_server(() => {
+    set_up_scans("22:00-23:00", ["a", "b"])
+    _ = check_in("a")
+    expect admin().delete("/machines/a").status() == 204
+    expect put_resource("san", 3).status() == 200
+    expect put_chore("scan", "22:00-23:00", 60, [("san", 2)]).status() == 200
+    tonight = check_in("b")
+    expect run_times(tonight) == "" and tonight.text_at("held_back.0.blocked_by") == "san"
+  })
+}
+
 test "a run that's under way counts against a lower limit" {
   with_server(() => {
     set_up_scans("22:00-23:00", ["b"])
