@@ -111,7 +111,7 @@ fn World.check_runs(edit self, timetables: [(Text, Reply)], may_withdraw: Bool) 
   }
 
   for edit run in @told {
-    if run.start > at and @assigned.has((run.machine, run.chore)) {
+    if run.start > at {
       run.strains = @chores.get(run.chore)?.strains else panic("no such chore")
     }
   }

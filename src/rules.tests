@@ -350,3 +350,13 @@ test "a withdrawn run can't come back into another withdrawn run's room" {
     state => edit_tonight(edit state, run => run.is_withdrawn = false),
   ).contains(rule)
 }
+
+test "a withdrawn run can't keep strains that its chore no longer has" {
+  (amount, rule) = each((Amount(1), "its chore's strains"), (2, "nothing"))
+  expect broken_after(issue_tonight, state => {
+    state.resources.put("san", Resource { limit: 2 })
+    expect state.chores.update("scan", chore => chore.strains = on_san(2))
+    edit_tonight(edit state, run => run.is_withdrawn = true)
+    edit_tonight(edit state, run => run.strains = on_san(amount))
+  }).contains(rule)
+}

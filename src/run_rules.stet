@@ -17,6 +17,10 @@ pub fn check(before: State, after: State, edit tx: Tx) {
   tx.guard_rule("a timetable's runs are its own chores, inside their hours", are_allowed)
   if not are_allowed { return }
 
+  tx.guard_rule(
+    "a run that hasn't begun has its chore's strains",
+    strains_are_current(before, after, now),
+  )
   are_first = listed.all(((key, run)) => is_first_in_cycle(after, key, run))
   tx.guard_rule("no timetable has a chore twice in a cycle of today's hours", are_first)
   if not listed.is_empty() { check_load(before, after, now, listed, edit tx) }
@@ -110,6 +114,18 @@ fn is_allowed(state: State, key: RunKey, run: Run) -> Bool {
   state.assignments.has((key.0, key.1))
     and run.strains == chore.strains
     and chore.hours.allow(run.time_of_day(), run.minutes)
+}
+
+// This covers withdrawn runs too, since they hold their room.
+fn strains_are_current(before: State, after: State, now: Time) -> Bool {
+  if after.chores.all_changes(before.chores, (_, was, chore) => was?.strains == chore?.strains) {
+    return true
+  }
+
+  after.live_runs(now).all(((key, run)) => {
+    chore = after.chores.get(key.1) else return true
+    run.start <= now or run.strains == chore.strains
+  })
 }
 
 // The one exception is a run that was already in the timetable when another was reported in its
