@@ -46,7 +46,7 @@
 - A run that hasn't begun is withdrawn if its chore is taken away, or new hours, strains or limits
   rule it out, and comes back if they allow it again. An agent that doesn't check in first will
   still run it, so no run is issued or brought back into its room. A run that has begun is never
-  stopped, and counts with the strains that it began with.
+  stopped, and counts with the strains that it began with. Any other counts with its chore's latest.
 - If the hours change, the next run has to be outside the last one's cycle by both the old hours and
   the new. Removing a machine or a chore and declaring it again doesn't begin a new cycle.
 - If new hours put two issued runs in one cycle, the later one is withdrawn. That's so even if the

@@ -2,6 +2,7 @@
 import json { Json }
 import ./board { Task }
 import ./day { Hours, Length, day_minutes }
+import ./load { Strains }
 import ./runs { Ledger, Run, Time, Unissued }
 import ./state { RunKey, State, load_of }
 
@@ -195,12 +196,16 @@ fn ledger_of_all(state: State, live: [(RunKey, Run)], now: Time) -> Ledger {
   limits = state.limits()
   var ledger = Ledger(limits, now)
   for (key, run) in live {
-    is_updated = run.start > now and state.assignments.has((key.0, key.1))
-    strains = if is_updated { state.chore(key.1).strains } else { run.strains }
+    strains = if run.start > now { latest_strains(state, key, run) } else { run.strains }
     ledger.count(Run { ..run, strains }.only_on(limits))
   }
 
   ledger
+}
+
+// A run outlasts its chore, and then keeps the last strains that were declared.
+fn latest_strains(state: State, key: RunKey, run: Run) -> Strains {
+  state.chores.get(key.1)?.strains else run.strains
 }
 
 spec fn stays_put(state: State, before: State, key: RunKey) -> Bool {
@@ -261,10 +266,10 @@ fn review_run(
     and result.minutes == (old run).minutes
     and result.cycle == (old run).cycle
 
+  run.strains = latest_strains(state, key, run)
   if not state.assignments.has((key.0, key.1)) { return Run { ..run, is_withdrawn: true } }
 
   chore = state.chore(key.1)
-  run.strains = chore.strains
   is_allowed = chore.hours.allow(run.time_of_day(), run.minutes)
     and is_first_in_cycle(state, key.0, key.1, run.start, chore.hours)
     and not is_ruled_out_by_reports(state, key.0, key.1, run, chore.hours)
