@@ -136,6 +136,21 @@ test "a report doesn't cancel an issued run, but one that's withdrawn doesn't co
   })
 }
 
+test "a machine that moves from its old crontab to a timetable runs once that night" {
+  with_server(() => {
+    set_up_scans("00:00-04:00", ["b", "c", "a"])
+    move_clock(15h + 10m)
+
+    // The crontab started a scan at midnight, which can't be reported until it ends.
+    expect run_times(check_in("a")) == "02T02:00"
+    move_clock(50m)
+    expect report(admin(), "a", "2027-03-02T00:00:00Z", 60).status() == 200
+    expect run_times(check_in("a")) == ""
+    move_clock(2h)
+    expect run_times(check_in("a")) == "03T02:00"
+  })
+}
+
 test "hours that put an issued run in the cycle of a reported one withdraw it" {
   with_server(() => {
     set_up_morning_scan()
