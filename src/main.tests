@@ -103,11 +103,25 @@ fn World.check_plan(self, timetables: [(Text, Reply)]) {
   }
 }
 
+// Whether a run that was never issued is in this one's cycle, by today's hours or those of either.
+fn World.has_run_unissued(self, run: Run) -> Bool {
+  as_told = @told.first_where(known => known.is_same(run)) else panic("the run was never told of")
+  @unissued.any(
+    reported => [run.opens, as_told.opens, reported.opens].any(
+      opens => share_cycle(run, reported, opens)
+    )
+  )
+}
+
 fn World.check_runs(edit self, timetables: [(Text, Reply)], may_withdraw: Bool) {
   listed = timetables.flat_map(((machine, timetable)) => @runs_in(machine, timetable))
   at = now()
   for run in copy @listed {
-    if run.start <= at { @begun.push(run) } else if not may_withdraw { expect listed.has(run) }
+    if run.start <= at {
+      @begun.push(run)
+    } else if not may_withdraw {
+      expect listed.has(run) or @has_run_unissued(run)
+    }
   }
 
   for edit run in @told {
@@ -123,16 +137,8 @@ fn World.check_runs(edit self, timetables: [(Text, Reply)], may_withdraw: Bool) 
 
     // `run.opens` is that of today's hours.
     expect not @told.any(known => known.start < run.start and share_cycle(run, known, run.opens))
-    was_listed = @listed.any(known => known.is_same(run))
-    expect was_listed or @fits(run, @told)
-    for reported in @unissued {
-      // A report doesn't cancel a run that's in the timetable, but nothing else may pair the two.
-      expect if share_cycle(run, reported, reported.opens) {
-        was_listed
-      } else {
-        not share_cycle(run, reported, run.opens)
-      }
-    }
+    expect not @has_run_unissued(run)
+    expect @listed.any(known => known.is_same(run)) or @fits(run, @told)
   }
 
   @listed = listed

@@ -268,6 +268,14 @@ test "a run can't be issued or brought back in a reported run's cycle" {
   ).contains(rule)
 }
 
+test "a report can't leave a timetable's run in its cycle" {
+  (is_withdrawn, rule) = each((false, "reported run's cycle"), (true, "nothing"))
+  expect broken_after(issue_tonight, state => {
+    save_unissued(edit state, "a", -29, -10)
+    edit_tonight(edit state, run => run.is_withdrawn = is_withdrawn)
+  }).contains(rule)
+}
+
 test "new hours can't put a timetable's run in a reported run's cycle" {
   expect broken_after(
     state => {

@@ -10,7 +10,10 @@ pub fn check(before: State, after: State, edit tx: Tx) {
   tx.guard_rule("an issued run stays put", runs_stay_put(before, after, now))
   tx.guard_rule("a new run is the daily plan's", new_runs_are_as_planned(before, after, now))
   tx.guard_rule("a reported run is remembered", reports_are_remembered(before, after, now))
-  tx.guard_rule("no run is added to a reported run's cycle", no_run_joins_a_report(before, after))
+  tx.guard_rule(
+    "no timetable has a run in a reported run's cycle",
+    no_report_is_repeated(before, after, now),
+  )
 
   listed = listed_runs_to_check(before, after, now)
   are_allowed = listed.all(((key, run)) => is_allowed(after, key, run))
@@ -79,14 +82,20 @@ fn reports_are_remembered(before: State, after: State, now: Time) -> Bool {
   })
 }
 
-// This covers a run that's issued, and one that comes back after it was withdrawn.
-fn no_run_joins_a_report(before: State, after: State) -> Bool {
-  after.runs.all_changes(before.runs, ((machine, chore, _), old_run, new_run) => {
-    run = new_run else return true
-    if run.is_withdrawn or old_run?.is_withdrawn == false { return true }
-    after.unissued_of(machine, chore).all(reported => not reported.repeats(run))
+// This holds whichever came first, the run or the report.
+fn no_report_is_repeated(before: State, after: State, now: Time) -> Bool {
+  are_runs_clear = changed_runs(before, after).all(((key, run)) => {
+    not is_listed(run, now)
+      or after.unissued_of(key.0, key.1).all(reported => not reported.repeats(run))
+  })
+
+  are_runs_clear and after.unissued.all_changes(before.unissued, ((machine, chore, _), _, row) => {
+    reported = row else return true
+    after.runs_of(machine, chore).all(run => not (is_listed(run, now) and reported.repeats(run)))
   })
 }
+
+fn is_listed(run: Run, now: Time) -> Bool { run.start > now and not run.is_withdrawn }
 
 // The runs in timetables that this change could have made wrong. A declaration can affect any.
 fn listed_runs_to_check(before: State, after: State, now: Time) -> List<(RunKey, Run)> {
@@ -95,7 +104,7 @@ fn listed_runs_to_check(before: State, after: State, now: Time) -> List<(RunKey,
     and after.assignments.all_changes(before.assignments, (_, _, row) => row is not none)
 
   var found = if are_same_declarations { changed_runs(before, after) } else { after.live_runs(now) }
-  found.retain(((_, run)) => run.start > now and not run.is_withdrawn)
+  found.retain(((_, run)) => is_listed(run, now))
   found
 }
 
@@ -128,14 +137,10 @@ fn strains_are_current(before: State, after: State, now: Time) -> Bool {
   })
 }
 
-// The one exception is a run that was already in the timetable when another was reported in its
-// cycle. `no_run_joins_a_report` sees to it that no other run is in such a report's own cycle.
 fn is_first_in_cycle(state: State, key: RunKey, run: Run) -> Bool {
   hours = state.chore(key.1).hours
   var others = state.starts_of(key.0, key.1).filter(start => start < run.start)
-  for reported in state.unissued_of(key.0, key.1) {
-    if not reported.cycle_has(run.start) { others.extend([reported.first, reported.last]) }
-  }
+  for reported in state.unissued_of(key.0, key.1) { others.extend([reported.first, reported.last]) }
 
   others.all(other => cycle_of(hours, other) != cycle_of(hours, run.start))
 }
