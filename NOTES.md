@@ -10,9 +10,8 @@
   misses that cycle. So does a run that's withdrawn, one that's held back, and one whose start moves
   to a time that has passed before it was issued. Only held-back runs are listed, and only to the
   agent. Should operators get a list of missed nights?
-- **Should a run that was made by hand cancel tonight's?** It stops one from being issued, but not
-  one that's already in the timetable. The chore then runs twice in that cycle, though no timetable
-  changed.
+- **Should a run that was made by hand cancel tonight's?** It does, if it's reported and is in the
+  same cycle, since a report doesn't say whether it came from a person or from an old crontab.
 - **Which resource blocks a chore that's longer than its allowed hours?** None does, so it's
   reported as `too_long`, with no resource.
 
@@ -39,8 +38,7 @@
   are three. Taking the chore from the machine forgets them.
 - A report is refused if its run starts more than five minutes from now.
 - A reported run uses up its cycle even if it was never issued, and forgetting the reports doesn't
-  undo that. It doesn't cancel a run that's already in the timetable, but it keeps a withdrawn one
-  from coming back, and new hours that put the two in one cycle withdraw the issued one.
+  undo that. An issued run in that cycle is withdrawn, and so is one that new hours put there.
 - A run that's reported up to an hour after an issued start is taken to be that issued run.
 - An issued run keeps its start and its length, even if a longer duration is learned meanwhile.
 - A run that hasn't begun is withdrawn if its chore is taken away, or new hours, strains or limits

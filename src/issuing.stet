@@ -129,8 +129,17 @@ fn is_cycle_free(state: State, machine: Str, chore: Str, run: Run) -> Bool {
     and not state.unissued_of(machine, chore).any(earlier => earlier.repeats(run))
 }
 
-// Has a reported run use up its cycle, if no issued run already does.
+// Has a reported run use up its cycle, and withdraws any run that would be a second one there.
 pub fn count_reported(edit state: State, machine: Str, chore: Str, started: Time, now: Time) {
+  save_if_unissued(edit state, machine, chore, started, now)
+  hours = state.chore(chore).hours
+  listed = state.runs_of(machine, chore).filter(run => run.start > now and not run.is_withdrawn)
+  if listed.any(run => is_ruled_out_by_reports(state, machine, chore, run, hours)) {
+    review(edit state, now)
+  }
+}
+
+fn save_if_unissued(edit state: State, machine: Str, chore: Str, started: Time, now: Time) {
   forget_old_runs(edit state, now)
   was_issued =
     state.starts_of(machine, chore).any(start => 0 <= started - start <= runs.max_lateness)
@@ -154,7 +163,7 @@ pub fn catch_up(edit state: State, now: Time) {
       if started + day_minutes > now
           and not state.unissued_of(machine, chore)
             .any(saved => saved.first <= started <= saved.last) {
-        count_reported(edit state, machine, chore, started, now)
+        save_if_unissued(edit state, machine, chore, started, now)
       }
     }
   }
@@ -292,15 +301,10 @@ fn is_first_in_cycle(state: State, machine: Str, chore: Str, start: Time, hours:
   not state.starts_of(machine, chore).any(other => cycle <= other < start)
 }
 
-// A report doesn't cancel a run that's in the timetable, but no change may add to that: a withdrawn
-// run doesn't come back into a cycle that's used up, and new hours don't put a run into one.
+// Whether a run that was never issued is in this one's cycle, by these hours or those of either.
 fn is_ruled_out_by_reports(state: State, machine: Str, chore: Str, run: Run, hours: Hours) -> Bool {
   cycle = runs.cycle_start(hours, run.start)
-  state.unissued_of(machine, chore).any(reported => if run.is_withdrawn {
-    reported.is_in(cycle) or reported.repeats(run)
-  } else {
-    reported.is_in(cycle) and not reported.cycle_has(run.start)
-  })
+  state.unissued_of(machine, chore).any(reported => reported.is_in(cycle) or reported.repeats(run))
 }
 
 // This removes more than a check-in or a report can add, so the tables don't grow.

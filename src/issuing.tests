@@ -123,13 +123,13 @@ test "new hours don't begin a new cycle after a reported run" {
   })
 }
 
-test "a report doesn't cancel an issued run, but one that's withdrawn doesn't come back" {
+test "a report withdraws an issued run in its cycle, which then doesn't come back" {
   with_server(() => {
     set_up_morning_scan()
     _ = check_in("a")
     report_early_scan()
     expect put_resource("san", 2).status() == 200
-    expect run_times(check_in("a")) == "02T07:36"
+    expect run_times(check_in("a")) == ""
     _ = put_resource("san", 0)
     expect put_resource("san", 2).status() == 200
     expect run_times(check_in("a", hours: 6)) == ""
