@@ -68,3 +68,16 @@ test "a report with an odd time survives a restart, and still counts once" {
     expect report(admin(), "a", started_at, 90).int_at("reports.size") == 1
   })
 }
+
+test "a report is saved even if a removed machine of that name used its idempotency key" {
+  with_server(() => {
+    set_up_scans("00:00-04:00", [])
+    for _ in 0..2 {
+      _ = put_machine("a", ["scan"])
+      agent = new_agent("a").with_header("idempotency-key", "scan-2027-03-01T00:00")
+      expect report(agent, "a", "2027-03-01T00:00:00Z", 90).int_at("minutes") == 90
+      expect operator().get("/machines/a/timetable").int_at("daily.0.minutes") == 90
+      expect admin().delete("/machines/a").status() == 204
+    }
+  })
+}
