@@ -36,6 +36,7 @@
 - A duration is learned for each machine and chore: the longest of its last seven runs, rounded up to
   a minute, or the second longest once there are five. It can't go below the estimate until there
   are three. Taking the chore from the machine forgets them.
+- Reports and check-ins ignore an `idempotency-key` header, and take effect each time they're sent.
 - A report is refused if its run starts more than five minutes from now.
 - A reported run uses up its cycle even if it was never issued, and forgetting the reports doesn't
   undo that. An issued run in that cycle is withdrawn, and so is one that new hours put there.

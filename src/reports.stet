@@ -2,6 +2,7 @@
 import error
 import json { Json }
 import server/http { Request, Response, SignedIn }
+import server/rules
 import server/saved_state
 import server/verbs { Verbs }
 import ./access { Admin }
@@ -74,7 +75,9 @@ fn add(
   }
 
   access.check_may_act_for(caller, name)
-  database.write(request, caller, (state, tx) => {
+
+  // A run is known by its start, so a repeat is harmless. A stored reply would outlast the reports.
+  database.write(request, rules.caller(caller).ignore_idempotency_key(), (state, tx) => {
     if report.started_at > tx.now + max_clock_lead {
       fail error.with_field(
         error.bad_request("That's in the future.", code: "future_run"),
