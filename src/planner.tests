@@ -82,6 +82,13 @@ test "at most eight tasks move to place one" {
   expect starts(gappy + [wish("00:00-02:00", 10)]) == "{starts(gappy)} san"
 }
 
+test "the moves that one resource needs aren't charged to another" {
+  one_move = [wish("00:00-04:00", 60, held: 0), wish("00:00-01:00", 60)]
+  gappy = List.filled_by(24, i => wish("00:00-04:00", 9, [("uplink", 1)], held: i * 10))
+  too_many_moves = wish("00:00-04:00", each(20, 14), [("uplink", 1)])
+  expect starts(one_move + gappy + [too_many_moves]) == "01:00 00:00 {starts(gappy)} uplink"
+}
+
 test "nothing moves for a task that still wouldn't fit" {
   gappy = List.filled_by(2, i => wish("00:00-01:00", 20, held: 5 + i * 30))
   expect starts(gappy + [wish("00:00-01:00", 21)]) == "00:05 00:35 san"
