@@ -190,3 +190,23 @@ test "newcomers cost nobody their place, and nothing moves unless that places mo
     if placed_count(second) == placed_count(first) { expect second.entries[i] == entry }
   }
 }
+
+type Count = Int where 1 <= it <= 24
+type Counts = List<Count> where 1 <= it.size <= 3
+
+// Half-hour places that are each held but for a gap, and the lengths of tasks that want those gaps.
+data Crowd { places: Count, gap: Steps, newcomers: Counts }
+
+fn Crowd.wishes(self, resource: Text) -> List<Wish> {
+  hours = "00:00-{day.clock_text(@places * 30)}"
+  List.filled_by(@places, i => wish(hours, 30 - @gap, [(resource, 1)], held: i * 30))
+    + @newcomers.map(minutes => wish(hours, minutes, [(resource, 1)]))
+}
+
+test "tasks that share no resource get the starts that they would get alone" (
+  first: Crowd,
+  second: Crowd,
+) {
+  (on_san, on_uplink) = (first.wishes("san"), second.wishes("uplink"))
+  expect starts(on_san + on_uplink) == "{starts(on_san)} {starts(on_uplink)}"
+}
