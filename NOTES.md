@@ -29,7 +29,9 @@
 - A new chore starts where its resources are least busy. One that no longer fits takes the nearest
   free start. A chore that has grown, or whose strains were edited, gives way to the others.
 - To place a chore that has no free start, others may be moved, up to eight for each one placed, but
-  none loses its place. The search can miss an arrangement that exists.
+  none loses its place. The search can miss an arrangement that exists. Chores that are linked by
+  shared resources are judged as one lot, so one that needs too many moves can keep out another
+  that needs few. Chores that aren't linked never affect each other's starts.
 - When a limit is lowered, the chores with the least slack in their hours keep their starts first.
 - A blocked chore is reported with the resource that rules out the most starts, and is tried again
   whenever the plan changes.

@@ -1,4 +1,5 @@
 // Fits tasks into the day, and moves the starts that they already hold only when it has to.
+import graph
 import ./board { Board, Task }
 import ./day { Minute }
 import ./load { Limits }
@@ -14,16 +15,54 @@ pub fn plan(wishes: [Wish], limits: Limits) -> Board {
   claim result.is_for(wishes.map(wish => wish.task), limits)
 
   var board = Board(wishes.map(wish => wish.task), limits)
+  for group in independent_groups(wishes) {
+    planned = plan_group(group.map(i => wishes[i]), limits)
+    for at, entry in planned.entries {
+      if entry.start is some(start) { board.place_found(group[at], start) }
+    }
+  }
+
+  board
+}
+
+// The wishes' positions, in groups that share no resource. Each is planned by itself, so that what
+// it costs to make room in one has no bearing on another.
+fn independent_groups(wishes: [Wish]) -> List<List<Size>> {
+  var linked = graph.UnionFind(), first_to_strain = Map<Text, Size>()
+  for i, wish in wishes {
+    for resource, _ in wish.task.strains {
+      _ = linked.union(i, first_to_strain.get_or_insert(resource, i))
+    }
+  }
+
+  labels = linked.labels(wishes.size)
+  List.filled_by(wishes.size, i => Size(i)).group_by(i => labels[i]).values()
+}
+
+// A board has a day's profile for each of its limits, so a group's gets only those that it needs.
+fn strained_limits(wishes: [Wish], limits: Limits) -> Limits {
+  var strained = Limits()
+  for wish in wishes {
+    for resource, _ in wish.task.strains {
+      strained[resource] = limits.get(resource) else panic("only declared resources are strained")
+    }
+  }
+
+  strained
+}
+
+fn plan_group(wishes: [Wish], limits: Limits) -> Board {
+  var board = Board(wishes.map(wish => wish.task), strained_limits(wishes, limits))
   order = placing_order(wishes)
   keep_held_starts(edit board, wishes, order)
 
   // Those that were running get what room there is before those that weren't.
-  for group in [
+  for turn in [
     order.filter(i => wishes[i].held is not none),
     order.filter(i => wishes[i].held is none),
   ] {
-    fit_in(edit board, wishes, group)
-    packing.make_room(edit board, group)
+    fit_in(edit board, wishes, turn)
+    packing.make_room(edit board, turn)
   }
 
   return_to_held_starts(edit board, wishes)
