@@ -226,7 +226,8 @@ spec fn stays_put(state: State, before: State, key: RunKey) -> Bool {
 }
 
 // If this run is in a timetable, then it's for a chore that the machine has, it's inside that
-// chore's hours, and by those hours no run was issued for earlier in its cycle.
+// chore's hours, and by those hours no run was issued for earlier in its cycle. Nor does it share a
+// cycle with a run that was only reported.
 spec fn is_reviewed(state: State, before: State, key: RunKey, now: Time) -> Bool {
   run = state.runs.row(key) else return true
   run.start <= now or run.is_withdrawn or may_be_listed(before, key, run)
@@ -236,11 +237,28 @@ spec fn may_be_listed(state: State, key: RunKey, run: Run) -> Bool {
   hours = state.chores.row(key.1)?.hours else return false
   state.assignments.row((key.0, key.1)) is not none
     and hours.allow(run.time_of_day(), run.minutes)
+    and is_clear_of_reports(state, key.0, key.1, run, hours)
     and every earlier: Int {
       if earlier < run.start and state.runs.row((key.0, key.1, earlier)) is not none {
         runs.cycle_number(hours, earlier) != runs.cycle_number(hours, run.start)
       }
     }
+}
+
+spec fn is_clear_of_reports(
+  state: State,
+  machine: Str,
+  chore: Str,
+  run: Run,
+  hours: Hours,
+) -> Bool {
+  every cycle: Int, time: Int {
+    if state.unissued.row((machine, chore, cycle)) is some(reported)
+        and reported.first <= time <= reported.last {
+      not reported.repeats(run)
+        and runs.cycle_number(hours, time) != runs.cycle_number(hours, run.start)
+    }
+  }
 }
 
 // The runs that haven't begun. Where there isn't room for all, it goes to those that are in a
@@ -303,6 +321,8 @@ fn is_first_in_cycle(state: State, machine: Str, chore: Str, start: Time, hours:
 
 // Whether a run that was never issued is in this one's cycle, by these hours or those of either.
 fn is_ruled_out_by_reports(state: State, machine: Str, chore: Str, run: Run, hours: Hours) -> Bool {
+  claim result or is_clear_of_reports(state, machine, chore, run, hours)
+
   cycle = runs.cycle_start(hours, run.start)
   state.unissued_of(machine, chore).any(reported => reported.is_in(cycle) or reported.repeats(run))
 }

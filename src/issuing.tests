@@ -392,3 +392,18 @@ test "agents that check in while the plan changes under them never share the sto
     expect stored_rows("runs").size == 1
   })
 }
+
+test "a report that races with a check-in uses up the cycle either way" {
+  with_server(() => {
+    set_up_scans("08:00-12:00", ["b", "c", "a"])
+    (_, reported) = simulate(
+      () => tasks.all(() => check_in("a"), () => report(admin(), "a", "2027-03-01T08:00:00Z", 60))
+    )
+
+    if reported.end is not :status(200) {
+      expect report(admin(), "a", "2027-03-01T08:00:00Z", 60).status() == 200
+    }
+
+    expect run_times(check_in("a")) == ""
+  })
+}
