@@ -12,14 +12,28 @@
   agent. Should operators get a list of missed nights?
 - **Should a run that was made by hand cancel tonight's?** It does, if it's reported and is in the
   same cycle, since a report doesn't say whether it came from a person or from an old crontab.
+- **May a tighter limit rely on agents checking in?** A lower limit or heavier strains withdraw only
+  enough runs for the timetables to fit. An agent that doesn't hear of a withdrawal, as a removed
+  machine's can't, then overloads the resource that night. The alternative is to withdraw every run
+  in those minutes. Bringing runs back is that strict already: if a limit goes from 100 to 0 to 80,
+  no run comes back in a minute where they add up to more than 80.
+- **Should a longer duration withdraw issued runs?** It doesn't, and the next machine's run can be
+  issued for where the old length ends, so the two may overlap for one night. The alternative is that
+  one of them misses that night.
+- **Should a chore's earlier hours be remembered?** They aren't, so a run that was never issued is
+  judged by the hours when it's reported. If they changed since it began, the chore may run again in
+  what was its cycle by the old ones.
+- **Should reports expire?** They don't. Until there are five, one very long run, even one that can't
+  have ended yet, can leave a chore unplaced. It then never runs to learn better, so an administrator
+  has to forget its reports.
 - **Which resource blocks a chore that's longer than its allowed hours?** None does, so it's
   reported as `too_long`, with no resource.
 
 ## What must always hold
 1. No resource is planned past its limit in any minute, even by chores that cross midnight, and
    even on the night that the timetable changes.
-2. A changed timetable never makes a chore run twice in one cycle, by the hours then or now, and
-   even if the first run was never issued.
+2. A changed timetable never makes a chore run twice in one cycle, by today's hours or those when
+   the first run was issued or reported, and even if it was never issued.
 3. A chore that can't be placed is reported, with the resource that blocked it.
 4. A chore is planned to start and finish inside its allowed hours.
 5. My start time stays put, unless it no longer fits or moving it lets another chore run.
@@ -31,7 +45,7 @@
 - To place a chore that has no free start, others may be moved, up to eight for each one placed, but
   none loses its place. The search can miss an arrangement that exists. Chores that are linked by
   shared resources are judged as one lot, so one that needs too many moves can keep out another
-  that needs few. Chores that aren't linked never affect each other's starts.
+  that needs few. Chores that aren't linked are planned apart.
 - When a limit is lowered, the chores with the least slack in their hours keep their starts first.
 - A blocked chore is reported with the resource that rules out the most starts, and is tried again
   whenever the plan changes.

@@ -72,18 +72,22 @@ Proved, given that Stet's store works as it says:
 - The daily load that operators are shown, and that the checks below go by, is the sum of the saved
   plan. Picking its peak and writing the reply are only tested.
 - Issuing runs takes no minute past a limit, counting every saved run, withdrawn or not. A minute
-  that's already past one gets no more. The load after a change of limits or strains is checked.
+  that's already past one gets no more. A run counts for the length that it was issued with, even if
+  a longer one has been learned since. Its strains, and the load after a change of limits or strains,
+  are checked.
 - A run passes the test for repeats only if it shares no cycle with any saved run of its machine's
-  chore, issued or only reported, by either the old hours or the new, and no minute with an issued
-  one. That each new run passes it, and that each reported run is saved, are checked.
+  chore, by today's hours or those when that one was issued or reported, and no minute with an
+  issued one. That each new run passes it, and that each reported run is saved, are checked.
 - Once the issued runs have been reviewed, each one in a timetable is for a chore that its machine
-  has, is inside that chore's hours, and is the first issued in its cycle by those hours. A review
-  moves none. That no change skips a review that it needs is checked.
+  has, is inside that chore's hours, is the first issued in its cycle by those hours, and shares no
+  cycle with a saved run that was only reported. A review moves none. That no change skips a review
+  that it needs is checked.
 - A learned duration is the length of a kept report, or with fewer than three it may be the
   estimate. It covers every kept report, or all but one once there are five. Which reports are
   kept is only tested.
-- The four routes that an agent may call reach the data only after a check, which refuses another
-  machine's agent, and refuses operators if the route writes. Signing in is only tested.
+- The four routes that an agent may call begin their read or write only after a check, which refuses
+  another machine's agent, and refuses operators if the route writes. That they reach the data in no
+  other way and use the machine that was checked, and signing in, are only tested.
 - No key affects a timetable, and no other machine's reports affect those that an agent is shown.
   That goes for refusals too, but covers just those two reads.
 
@@ -94,13 +98,14 @@ fails one.
   chore is longer than its hours. A `blocked` one has no free start, and names a resource that it
   strains and that rules out as many starts as any other. That check is proved to pass only if
   every start is ruled out, and at least one by the named resource.
-- src/run_rules.stet: a new run is the plan's, repeats no other, and takes no withdrawn run's room.
-  The runs in timetables are within the limits and hours, and none follows an issued run in its
-  cycle by today's hours. None is added to a reported run's cycle. No run is moved or forgotten early.
+- src/run_rules.stet: a new run is the plan's, and repeats no other. No run is issued or brought
+  back into a withdrawn run's room, and each that hasn't begun has its chore's strains. The runs in
+  timetables are within the limits and hours, none follows an issued run in its cycle by today's
+  hours, and none is in the cycle of a run that was only reported. No run is moved or forgotten early.
 
 Only tested: that a run that's due is issued or held back for a true reason, that none is withdrawn
-needlessly, how little moves, the administrators' and operators' routes, that an agent learns nothing
-of a machine with which it shares no resource, and surviving crashes. src/main.tests plays generated
-histories against the whole server and a plain model. test/largest.py fills it to its quotas, where a
-change takes up to about a second and a half. With 600 machines of five chores each, one takes 0.1 s
-or less.
+needlessly, how little moves, that chores on unrelated resources are planned apart, the
+administrators' and operators' routes, that an agent learns nothing of a machine whose chores strain
+nothing, and surviving crashes. src/main.tests plays generated histories against the whole server and
+a plain model. test/largest.py fills it to its quotas, where a change takes up to about two seconds.
+With 600 machines of five chores each, one takes 0.1 s or less.
