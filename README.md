@@ -107,5 +107,5 @@ Only tested: that a run that's due is issued or held back for a true reason, tha
 needlessly, how little moves, that chores on unrelated resources are planned apart, the
 administrators' and operators' routes, that an agent learns nothing of a machine whose chores strain
 nothing, and surviving crashes. src/main.tests plays generated histories against the whole server and
-a plain model. test/largest.py fills it to its quotas, where a change takes up to about two seconds.
+a plain model. slow/largest.py fills it to its quotas, where a change takes up to about two seconds.
 With 600 machines of five chores each, one takes 0.1 s or less.
