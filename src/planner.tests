@@ -116,10 +116,10 @@ fn Drawn.wish(self) -> Wish {
   Wish { task, held: @held.map(step => Minute(step * step_minutes)) }
 }
 
-// Whether some step of a run at `start` would find too little of the resource left by the others.
+// Whether some minute of a run at `start` would find too little of the resource left by the others.
 fn is_short(board: Board, i: Int, start: Int, resource: Text, limit: Int) -> Bool {
   task = board.entries[i].task
-  for minute in start..start + task.minutes by step_minutes {
+  for minute in start..start + task.minutes {
     var used: Int = task.strains.get(resource) else return false
     for j, other in board.entries {
       if j != i
@@ -173,6 +173,20 @@ test "a task is moved only from a start that it couldn't have now" (draws: Draws
     if entry.start == held or not entry.task.hours.allow(held, entry.task.minutes) { continue }
     expect limits(san).any((name, limit) => is_short(board, i, held, name, limit))
   }
+}
+
+test "a start that's off the grid can be what moves a task" {
+  draws = [
+    Drawn { opens: 6, slack: 8, length: 4, san: 1, uplink: false, held: 2 },
+    Drawn { opens: 1, slack: 8, length: 4, san: 0, uplink: true, held: 6 },
+    Drawn { opens: 0, slack: 9, length: 3, san: 1, uplink: true, held: none },
+    Drawn { opens: 0, slack: 1, length: 1, san: 1, uplink: false, held: none },
+  ]
+
+  board = plan(draws.map(drawn => drawn.wish()), limits(1))
+  expect board.entries.any(entry => entry.start is some(start) and start % step_minutes != 0)
+  expect board.entries[0].start == 240 or is_short(board, 0, 240, "san", 1)
+  expect board.entries[1].start == 720 or is_short(board, 1, 720, "uplink", 1)
 }
 
 fn placed_count(board: Board) -> Int { board.entries.count(entry => entry.start is not none) }
