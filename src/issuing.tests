@@ -161,6 +161,77 @@ test "hours that put an issued run in the cycle of a reported one withdraw it" {
   })
 }
 
+fn set_scan_hours(hours: Str) {
+  expect put_chore("scan", hours, 60, [("san", 1)]).status() < 300
+}
+
+fn report_crontab_scan(began: Str = "09:10:00") {
+  expect report(admin(), "a", "2027-03-01T{began}Z", 50).status() == 200
+}
+
+test "a reported run uses up its cycle by the hours when it began" {
+  with_server(() => {
+    set_up_scans("08:00-20:00", ["a"])
+    move_clock(30m)
+    if each(false, true) { set_scan_hours("11:00-20:00") }
+    set_scan_hours("12:00-20:00")
+    move_clock(30m)
+    report_crontab_scan()
+    expect run_times(check_in("a")) == ""
+    move_clock(3h)
+    expect run_times(check_in("a")) == "02T12:00"
+  })
+}
+
+test "the hours when a run began outlast their chore, and a restart" {
+  with_server(() => {
+    set_up_scans("08:00-20:00", ["a"])
+    move_clock(30m)
+    expect admin().delete("/chores/scan").status() == 204
+    set_scan_hours("12:00-20:00")
+    _ = put_machine("a", ["scan"])
+    expect run_times(check_in("a")) == "01T12:00"
+    power_loss()
+    start([])
+    move_clock(30m)
+    report_crontab_scan()
+    expect run_times(operator().get("/machines/a/timetable")) == ""
+  })
+}
+
+test "hours that had been replaced when a run began don't judge it, to the second" {
+  with_server(() => {
+    (changed, began, next) = each(
+      (5m, "09:10:00", "01T12:00"),
+      (10m + 30s, "09:10:29", ""),
+      (10m + 30s, "09:10:31", "01T12:00"),
+    )
+
+    set_up_scans("08:00-20:00", ["a"])
+    move_clock(changed)
+    set_scan_hours("12:00-20:00")
+    move_clock(1h - changed)
+    report_crontab_scan(began)
+    expect run_times(check_in("a")) == next
+  })
+}
+
+test "a run that began while its chore wasn't declared is judged by the hours when it's reported" {
+  with_server(() => {
+    set_up_scans("08:00-20:00", ["a"])
+    move_clock(5m)
+    expect admin().delete("/chores/scan").status() == 204
+    move_clock(15m)
+    set_scan_hours("08:00-20:00")
+    move_clock(10m)
+    set_scan_hours("12:00-20:00")
+    _ = put_machine("a", ["scan"])
+    move_clock(30m)
+    report_crontab_scan(each("08:30:00", "09:10:00"))
+    expect run_times(check_in("a")) == "01T12:00"
+  })
+}
+
 test "reported runs take a row for each cycle, and old ones are forgotten" {
   with_server(() => {
     set_up_scans("00:00-08:00", ["a"])
