@@ -14,6 +14,9 @@ pub type Kind = simple | varied | restless
 // `opens` is a minute of the day.
 pub data Chore { opens: Int, open_for: Int, estimate: Int, strains: Map<Text, Int> }
 
+// A chore was declared with hours that open at this minute, or with none it was removed.
+pub data Declaration { at_ms: Int, chore: Text, opens: Int? }
+
 // `opens` is that of the chore's hours when the server first told of the run, or was told of it.
 pub data Run {
   machine: Text,
@@ -38,6 +41,7 @@ pub data World {
   fleet: List<Text> = [],
   limits: Map<Text, Int> = Map(),
   chores: Map<Text, Chore> = Map(),
+  declarations: List<Declaration> = [],
 
   // For each machine and chore that's assigned, the minutes of each reported run, by its start.
   assigned: Map<(Text, Text), Map<Int, Int>> = Map(),
@@ -45,7 +49,7 @@ pub data World {
   // Every run that an agent was once told of, and so may carry out.
   told: List<Run> = [],
 
-  // The reported runs that were never issued.
+  // The reported runs that were never issued. Each is here again with the hours when it began.
   unissued: List<Run> = [],
 
   // The runs in timetables at the last look, and those that were in one until they began.
@@ -88,6 +92,7 @@ fn World.declare(edit self, name: Text, chore: Chore) {
   hours = "{clock(chore.opens)}-{clock(chore.opens + chore.open_for)}"
   strains = chore.strains.map((resource, amount) => (resource, amount))
   expect put_chore(name, hours, chore.estimate, strains).status() < 300
+  @declarations.push(Declaration { at_ms: checkpoint().at, chore: name, opens: chore.opens })
 }
 
 fn World.assign(edit self, machine: Text, chores: List<Text>) {
@@ -153,6 +158,7 @@ pub fn World.administer(edit self) {
     }
     else => {
       expect admin().delete("/chores/{name}").status() == 204
+      @declarations.push(Declaration { at_ms: checkpoint().at, chore: name, opens: none })
       @assigned.retain((key, _) => key.1 != name)
       @declare(name, Chore { ..chore, estimate: @pick([30, 90, 200]) })
       for each_machine in copy @fleet { @assign(each_machine, @chores.keys()) }
@@ -190,8 +196,15 @@ pub fn World.report(edit self) {
   if forgets { return reports.clear() }
   reports[started] = minutes
   if not issued.any(at => at <= started <= at + 60) {
-    @unissued.push(@run(machine, chore, started, 0))
+    @add_unissued(@run(machine, chore, started, 0))
   }
+}
+
+fn World.add_unissued(edit self, run: Run) {
+  @unissued.push(run)
+  then =
+    @declarations.last_where(made => made.chore == run.chore and made.at_ms <= run.start * 60_000)
+  if then?.opens is some(opens) { @unissued.push(Run { ..run, opens }) }
 }
 
 pub fn World.pass_time(edit self) {
