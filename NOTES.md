@@ -20,9 +20,6 @@
 - **Should a longer duration withdraw issued runs?** It doesn't, and the next machine's run can be
   issued for where the old length ends, so the two may overlap for one night. The alternative is that
   one of them misses that night.
-- **Should a chore's earlier hours be remembered?** They aren't, so a run that was never issued is
-  judged by the hours when it's reported. If they changed since it began, the chore may run again in
-  what was its cycle by the old ones.
 - **Should reports expire?** They don't. Until there are five, one very long run, even one that can't
   have ended yet, can leave a chore unplaced. It then never runs to learn better, so an administrator
   has to forget its reports.
@@ -32,8 +29,9 @@
 ## What must always hold
 1. No resource is planned past its limit in any minute, even by chores that cross midnight, and
    even on the night that the timetable changes.
-2. A changed timetable never makes a chore run twice in one cycle, by today's hours or those when
-   the first run was issued or reported, and even if it was never issued.
+2. A changed timetable never makes a chore run twice in one cycle, even if the hours change between
+   a run and its report. That goes by today's hours and by those when the first run was issued, or
+   if it never was, both those when it began and those when it was reported.
 3. A chore that can't be placed is reported, with the resource that blocked it.
 4. A chore is planned to start and finish inside its allowed hours.
 5. My start time stays put, unless it no longer fits or moving it lets another chore run.
@@ -56,6 +54,9 @@
 - A report is refused if its run starts more than five minutes from now.
 - A reported run uses up its cycle even if it was never issued, and forgetting the reports doesn't
   undo that. An issued run in that cycle is withdrawn, and so is one that new hours put there.
+- A run that was never issued, and began while its chore wasn't declared, is judged without earlier
+  hours. Data from before earlier hours were kept doesn't say when its hours were set, so they count
+  for any run that began before they were next changed.
 - A run that's reported up to an hour after an issued start is taken to be that issued run.
 - An issued run keeps its start and its length, even if a longer duration is learned meanwhile.
 - A run that hasn't begun is withdrawn if its chore is taken away, or new hours, strains or limits
@@ -66,8 +67,9 @@
   the new. Removing a machine or a chore and declaring it again doesn't begin a new cycle.
 - If new hours put two issued runs in one cycle, the later one is withdrawn. That's so even if the
   earlier one is withdrawn too, since an agent with an old list may still make it.
-- Issued and reported runs are remembered for three days, so the server's clock mustn't jump ahead
-  by more than that and then back.
+- Issued and reported runs, and earlier hours, are remembered for three days, so the server's clock
+  mustn't jump ahead by more than that and then back. If it's set back past a change of hours, the
+  time before that change keeps the hours that it had.
 - Hours that open and close at the same time, or are 00:00-24:00, allow a run at any time.
 - Removing a chore takes it from every machine. A resource can't be removed while a chore strains it.
 - A name has up to 253 of a-z, 0-9, ".", "_" and "-". A path with any other name gets 404.

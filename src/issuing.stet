@@ -3,11 +3,9 @@ import json { Json }
 import ./board { Task }
 import ./day { Hours, Length, day_minutes }
 import ./load { Strains }
-import ./runs { Ledger, Run, Time, Unissued }
+import ./past_hours
+import ./runs { Ledger, Run, Time, Unissued, remembered_minutes }
 import ./state { RunKey, State, load_of }
-
-// A run stops mattering a day after it starts. It's kept longer in case the clock is set back.
-const remembered_minutes = 3 * day_minutes
 
 // A run that the daily plan has, but that would collide with runs issued under an earlier plan.
 pub data HeldBack is Json { chore: Text, starts_at: Moment, blocked_by: Text }
@@ -130,8 +128,8 @@ fn is_cycle_free(state: State, machine: Str, chore: Str, run: Run) -> Bool {
 }
 
 // Has a reported run use up its cycle, and withdraws any run that would be a second one there.
-pub fn count_reported(edit state: State, machine: Str, chore: Str, started: Time, now: Time) {
-  save_if_unissued(edit state, machine, chore, started, now)
+pub fn count_reported(edit state: State, machine: Str, chore: Str, started_at: Moment, now: Time) {
+  save_if_unissued(edit state, machine, chore, started_at, now)
   hours = state.chore(chore).hours
   listed = state.runs_of(machine, chore).filter(run => run.start > now and not run.is_withdrawn)
   if listed.any(run => is_ruled_out_by_reports(state, machine, chore, run, hours)) {
@@ -139,13 +137,21 @@ pub fn count_reported(edit state: State, machine: Str, chore: Str, started: Time
   }
 }
 
-fn save_if_unissued(edit state: State, machine: Str, chore: Str, started: Time, now: Time) {
+fn save_if_unissued(edit state: State, machine: Str, chore: Str, started_at: Moment, now: Time) {
   forget_old_runs(edit state, now)
+  started = runs.time_of(started_at)
   was_issued =
     state.starts_of(machine, chore).any(start => 0 <= started - start <= runs.max_lateness)
   if was_issued or started < now - remembered_minutes { return }
 
-  cycle = runs.cycle_start(state.chore(chore).hours, started)
+  use_up_cycle(edit state, machine, chore, started, state.chore(chore).hours)
+  if past_hours.at(state, chore, started_at) is some(hours) {
+    use_up_cycle(edit state, machine, chore, started, hours)
+  }
+}
+
+fn use_up_cycle(edit state: State, machine: Str, chore: Str, started: Time, hours: Hours) {
+  cycle = runs.cycle_start(hours, started)
   known = state.unissued.get((machine, chore, cycle))
   state.unissued.put((machine, chore, cycle), Unissued {
     cycle,
@@ -163,7 +169,7 @@ pub fn catch_up(edit state: State, now: Time) {
       if started + day_minutes > now
           and not state.unissued_of(machine, chore)
             .any(saved => saved.first <= started <= saved.last) {
-        save_if_unissued(edit state, machine, chore, started, now)
+        save_if_unissued(edit state, machine, chore, report.started_at, now)
       }
     }
   }

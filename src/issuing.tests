@@ -478,3 +478,21 @@ test "a report that races with a check-in uses up the cycle either way" {
     expect run_times(check_in("a")) == ""
   })
 }
+
+test "a report that races with new hours and a check-in uses up the cycle in any order" {
+  with_server(() => {
+    set_up_scans("08:00-20:00", ["a"])
+    move_clock(1h)
+    (_, reported, _) = simulate(
+      () => tasks.all(
+        () => put_chore("scan", "12:00-20:00", 60, [("san", 1)]),
+        () => report(admin(), "a", "2027-03-01T09:10:00Z", 50),
+        () => check_in("a", hours: 6),
+      )
+    )
+
+    set_scan_hours("12:00-20:00")
+    if reported.end is not :status(200) { report_crontab_scan() }
+    expect run_times(check_in("a")) == ""
+  })
+}

@@ -86,8 +86,7 @@ fn add(
     }
 
     if not state.assignments.has((name, chore)) { fail error.not_found() }
-    started = runs.time_of(report.started_at)
-    issuing.count_reported(edit state, name, chore, started, runs.time_of(tx.now))
+    issuing.count_reported(edit state, name, chore, report.started_at, runs.time_of(tx.now))
     change_reports(
       edit state,
       name,

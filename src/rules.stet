@@ -15,6 +15,7 @@ pub fn check(before: State, after: State, edit tx: Tx) {
     placements: _,
     runs: _,
     unissued: _,
+    past_hours: _,
   } = after
 
   are_declared = strains_are_declared(before, after) and assignments_are_declared(before, after)

@@ -4,7 +4,7 @@ import ./day { Hours, Length, Minute, day_minutes }
 import ./load { Amount, Strains }
 import ./durations { Report }
 import ./runs { Run, Time, Unissued }
-import ./state { Assignment, Chore, Machine, Placement, Resource, Slot }
+import ./state { Assignment, Chore, Machine, PastHours, Placement, Resource, Slot }
 
 fn hour_at(start: Minute) -> Placement { :placed(Slot { start, minutes: 60 }) }
 
@@ -251,6 +251,19 @@ test "a reported run can't go uncounted, or be forgotten" {
       else => save_unissued(edit state, "a", -60, -30)
     },
   ).contains("remembered")
+}
+
+test "a reported run has to be counted by today's hours, and by those when it began" {
+  (by_today, by_earlier) = (each(false, true), each(false, true))
+  earlier = PastHours { hours: Hours { opens: 22 * 60, closes: 2 * 60 } }
+  expect broken_after(
+    state => state.past_hours.put(("scan", runs.moment_of(-10)), earlier),
+    state => {
+      add_report(edit state, -31)
+      if by_today { save_unissued(edit state, "a", -60, -31) }
+      if by_earlier { save_unissued(edit state, "a", -120, -31) }
+    },
+  ).contains(if by_today and by_earlier { "nothing" } else { "remembered" })
 }
 
 test "a run can't be issued or brought back in a reported run's cycle" {

@@ -1,6 +1,7 @@
 // The rules about dated runs. They judge what src/issuing.stet saves, so they use none of its code.
 import server/saved_state { Tx }
 import ./day { Hours, day_minutes }
+import ./past_hours
 import ./runs { Ledger, Run, Time }
 import ./state { RunKey, State }
 
@@ -71,7 +72,7 @@ fn reports_are_remembered(before: State, after: State, now: Time) -> Bool {
         or started + day_minutes <= now
         or after.starts_of(machine, chore)
           .any(start => start <= started <= start + runs.max_lateness)
-        or after.unissued_of(machine, chore).any(saved => saved.first <= started <= saved.last)
+        or is_saved_as_unissued(after, machine, chore, report.started_at)
     })
   })
 
@@ -80,6 +81,16 @@ fn reports_are_remembered(before: State, after: State, now: Time) -> Bool {
     row = new_row else return was.last + day_minutes <= now
     row.cycle == was.cycle and row.first <= was.first and was.last <= row.last
   })
+}
+
+// Its cycle has to be used up by today's hours, and by any that its chore had when it began.
+fn is_saved_as_unissued(state: State, machine: Str, chore: Str, started_at: Moment) -> Bool {
+  started = runs.time_of(started_at)
+  saved = state.unissued_of(machine, chore).filter(row => row.first <= started <= row.last)
+  today = state.chore(chore).hours
+  [today, past_hours.at(state, chore, started_at) else today].all(
+    hours => saved.any(row => row.cycle.floor_mod(day_minutes) == hours.opens)
+  )
 }
 
 // This holds whichever came first, the run or the report.

@@ -9,6 +9,9 @@ import ./load { Limits, Load, Span, Strains, amount_of }
 // in.
 pub const max_lateness = 60
 
+// A run stops mattering a day after it starts. It's kept longer in case the clock is set back.
+pub const remembered_minutes = 3 * day_minutes
+
 // Minutes since 1970, in UTC.
 pub type Time = Int where -(1 << 40) <= it <= 1 << 40
 
@@ -82,8 +85,9 @@ pub fn Run.repeats(self, other: Run) -> Bool {
 }
 
 // The reported runs of one machine's chore that were never issued, such as the last ones from an
-// old crontab. It stands for all of those in one cycle, by the hours when they were reported, so an
-// agent can't fill the store with them.
+// old crontab. It stands for all of those in one cycle, so an agent can't fill the store with them.
+// A run is in two of these if its cycle by the hours when it began isn't that by those at its
+// report.
 pub data Unissued { cycle: Time, first: Time, last: Time }
   where cycle <= first <= last < cycle + day_minutes
 

@@ -6,6 +6,7 @@ import ./board
 import ./day { Hours, Length, Minute, day_minutes }
 import ./durations { Report }
 import ./load { Limit, Limits, Load, Strains, amount_of }
+import ./past_hours
 import ./rules
 import ./runs { Run, Time, Unissued }
 
@@ -62,6 +63,14 @@ UnissuedIndexes is store.Indexes<RunKey, Unissued> {
   fn add_keys(edit self, _key: RunKey, unissued: Unissued) { @last.add(unissued.last) }
 }
 
+// `hours` is none for a time when the chore wasn't declared.
+pub data PastHours { hours: Hours? }
+pub data PastHoursIndexes { until: store.Index<Moment> }
+
+PastHoursIndexes is store.Indexes<(Text, Moment), PastHours> {
+  fn add_keys(edit self, key: (Text, Moment), _past: PastHours) { @until.add(key.1) }
+}
+
 pub type State {
   pub resources: store.Table<Text, Resource> = store.Table(),
   pub chores: store.Table<Text, Chore> = store.Table(),
@@ -77,6 +86,10 @@ pub type State {
 
   // By machine, chore and cycle. These outlast the reports that told of them, for the same reason.
   pub unissued: store.Table<RunKey, Unissued, store.InMemory, UnissuedIndexes> = store.Table(),
+
+  // By chore, and the moment until which it had them. These outlast their chore too.
+  pub past_hours: store.Table<(Text, Moment), PastHours, store.InMemory, PastHoursIndexes> =
+    store.Table(),
 }
 
 pub State is store.Tables
@@ -84,6 +97,10 @@ pub State is store.Tables
 pub const database = saved_state.Database<State>.new()
 
 pub State is saved_state.Stored {
+  fn add_to_change(before: State, edit after: State, edit tx: Tx) {
+    past_hours.remember(before, edit after, tx.now)
+  }
+
   fn rules(before: State, after: State, edit tx: Tx) { rules.check(before, after, edit tx) }
 
   fn check_caller(self, user: saved_state.AppUser, _now: Moment) {
