@@ -1,6 +1,7 @@
 import server/scenarios { power_loss, start }
 import ./scenes {
-  admin, new_agent, operator, put_machine, report, set_up_scans, starts, with_server,
+  admin, check_in, new_agent, operator, put_chore, put_machine, report, report_seconds, run_times,
+  set_up_scans, starts, with_server,
 }
 
 with scenarios
@@ -33,6 +34,56 @@ test "a chore that outgrows its hours is reported, until its runs are forgotten"
     expect starts(["a"]) == "too_long"
     expect admin().delete("/machines/a/chores/scan/reports").status() == 204
     expect starts(["a"]) == "00:00"
+  })
+}
+
+test "one hung run doesn't cost a chore its place, and counts toward the five" {
+  with_server(() => {
+    set_up_scans("22:00-04:00", ["a"])
+    for i, (minutes, planned) in [(600, 60), (20, 60), (20, 60), (20, 20), (30, 30)] {
+      reply = report(admin(), "a", "2027-02-2{i}T22:00:00Z", minutes)
+      expect reply.int_at("minutes") == planned and reply.int_at("reports.size") == i + 1
+      expect starts(["a"]) == "22:00"
+    }
+  })
+}
+
+test "a run is taken to have hung only if it alone is longer than the hours" {
+  with_server(() => {
+    set_up_scans("22:00-04:00", ["a"])
+    (seconds, next_minutes, planned, outcome) = each(
+      (21_600, none, 360, "22:00"),
+      (21_601, none, 60, "22:00"),
+      (36_000, some(500), 600, "too_long"),
+    )
+
+    var reply = report_seconds(admin(), "a", "2027-02-20T22:00:00Z", seconds)
+    if next_minutes is some(minutes) {
+      reply = report(admin(), "a", "2027-02-21T22:00:00Z", minutes)
+    }
+
+    expect reply.int_at("minutes") == planned and starts(["a"]) == outcome
+  })
+}
+
+test "whether a run hung goes by the present hours" {
+  with_server(() => {
+    set_up_scans("22:00-04:00", ["a"])
+    _ = report(admin(), "a", "2027-02-20T22:00:00Z", 600)
+    for (hours, planned) in [("20:00-08:00", 600), ("22:00-04:00", 60)] {
+      expect put_chore("scan", hours, 60, [("san", 1)]).status() == 200
+      expect operator().get("/machines/a/timetable").int_at("daily.0.minutes") == planned
+      expect starts(["a"]) == "22:00"
+    }
+  })
+}
+
+test "a hung run still uses up its cycle" {
+  with_server(() => {
+    set_up_scans("22:00-04:00", ["a"])
+    expect report(admin(), "a", "2027-02-28T22:00:00Z", 600).status() == 200
+    _ = put_chore("scan", "12:00-18:00", 60, [("san", 1)])
+    expect starts(["a"]) == "17:00" and run_times(check_in("a")) == ""
   })
 }
 

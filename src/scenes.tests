@@ -6,10 +6,11 @@ import ./main
 const admin_token = "admin-token-for-the-tests"
 const operator_token = "operator-token-for-the-tests"
 
-pub fn with_server(scene: fn()) {
-  settings: List<Text> = ["ADMIN_TOKENS=ada:{admin_token}", "OPERATOR_TOKENS=otto:{operator_token}"]
-  scenarios.run(main.main, settings: settings, scene)
+pub fn token_settings() -> List<Text> {
+  ["ADMIN_TOKENS=ada:{admin_token}", "OPERATOR_TOKENS=otto:{operator_token}"]
 }
+
+pub fn with_server(scene: fn()) { scenarios.run(main.main, settings: token_settings(), scene) }
 
 pub fn bearer(name: Str, token: Str) -> TestClient {
   as_user(name).with_header("authorization", "Bearer {token}")
@@ -59,7 +60,11 @@ pub fn new_agent(machine: Str) -> TestClient {
 }
 
 pub fn report(agent: TestClient, machine: Str, started_at: Str, minutes: Int) -> Reply {
-  body = json.object().put("started_at", started_at).put("seconds", minutes * 60)
+  report_seconds(agent, machine, started_at, minutes * 60)
+}
+
+pub fn report_seconds(agent: TestClient, machine: Str, started_at: Str, seconds: Int) -> Reply {
+  body = json.object().put("started_at", started_at).put("seconds", seconds)
   agent.post("/machines/{machine}/chores/scan/reports", body.finish())
 }
 

@@ -1,0 +1,66 @@
+import server/rules
+import server/saved_state { Tx }
+import server/scenarios { run_command, start }
+import server/store
+import ./day { Hours }
+import ./durations { Report }
+import ./load { Amount }
+import ./main
+import ./scenes { check_in, operator, run_times, starts, token_settings }
+import ./state { Assignment, Chore, Machine, Resource }
+
+with scenarios
+
+// The tables of an earlier release, which saved what today's rules would refuse.
+type EarlierState {
+  resources: store.Table<Text, Resource> = store.Table(),
+  chores: store.Table<Text, Chore> = store.Table(),
+  machines: store.Table<Text, Machine> = store.Table(),
+  assignments: store.Table<(Text, Text), Assignment> = store.Table(),
+  placements: store.Table<(Text, Text), Placement> = store.Table(),
+}
+
+EarlierState is store.Tables
+
+EarlierState is saved_state.Stored {
+  fn rules(_before: EarlierState, _after: EarlierState, edit _tx: Tx) {}
+}
+
+const earlier_database = saved_state.Database<EarlierState>.new()
+
+fn add_stuck_scan(edit state: EarlierState, now: Moment) {
+  hours = Hours { opens: 22 * 60, closes: 4 * 60 }
+  hung = Report { started_at: now - 24h * 8 - 11h, seconds: 600 * 60 }
+  state.resources.put("san", Resource { limit: 1 })
+  state.chores.put("scan", Chore {
+    hours,
+    minutes: 60,
+    strains: Map.of_pairs([("san", Amount(1))]),
+  })
+
+  state.machines.put("a", Machine {})
+  state.assignments.put(("a", "scan"), Assignment { reports: [hung] })
+  state.placements.put(("a", "scan"), :too_long)
+}
+
+fn earlier_main() {
+  with saved_state.Store = earlier_database.open() {
+    earlier_database.change(rules.no_caller(), (state, tx) => add_stuck_scan(edit state, tx.now))
+  }
+}
+
+fn either_release() -> u8 {
+  if Env.args().is_empty() { return main.main() }
+  earlier_main() catch _ { return 1 }
+  0
+}
+
+test "a chore that one hung run stopped under an earlier release is planned at the start" {
+  scenarios.run(either_release, autostart: false, settings: token_settings(), () => {
+    expect run_command("earlier").exit_code == 0
+    start([])
+    expect operator().get("/unplaced").int_at("unplaced.size") == 0
+    expect operator().get("/machines/a/timetable").int_at("daily.0.minutes") == 60
+    expect starts(["a"]) == "22:00" and run_times(check_in("a")) == "01T22:00"
+  })
+}
