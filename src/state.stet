@@ -36,6 +36,11 @@ MachineIndexes is store.Indexes<Text, Machine> {
 pub data Assignment { reports: List<Report> = [] }
 
 pub fn Assignment.minutes(self, chore: Chore) -> Int {
+  // One report alone never makes a chore too long for its hours.
+  claim result <= chore.hours.length()
+    or chore.minutes > chore.hours.length()
+    or @reports.count(report => report.seconds > chore.hours.length() * 60) >= 2
+
   durations.expected_minutes(@reports, chore.minutes)
 }
 
