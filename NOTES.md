@@ -20,9 +20,6 @@
 - **Should a longer duration withdraw issued runs?** It doesn't, and the next machine's run can be
   issued for where the old length ends, so the two may overlap for one night. The alternative is that
   one of them misses that night.
-- **Should reports expire?** They don't. Until there are five, one very long run, even one that can't
-  have ended yet, can leave a chore unplaced. It then never runs to learn better, so an administrator
-  has to forget its reports.
 - **Which resource blocks a chore that's longer than its allowed hours?** None does, so it's
   reported as `too_long`, with no resource.
 
@@ -36,6 +33,7 @@
 4. A chore is planned to start and finish inside its allowed hours.
 5. My start time stays put, unless it no longer fits or moving it lets another chore run.
 6. An agent can read and report only for its own machine, and only administrators declare things.
+7. One report alone never makes a chore `too_long`.
 
 ## Other rules
 - A new chore starts where its resources are least busy. One that no longer fits takes the nearest
@@ -49,7 +47,10 @@
   whenever the plan changes.
 - A duration is learned for each machine and chore: the longest of its last seven runs, rounded up to
   a minute, or the second longest once there are five. It can't go below the estimate until there
-  are three. Taking the chore from the machine forgets them.
+  are three. Reports don't expire, but taking the chore from the machine forgets them.
+- While there are fewer than five reports, if exactly one, rounded up to a minute, is longer than
+  the chore's present hours, the duration is learned without it. It's still kept and shown, counts
+  toward the five and uses up its cycle. Saved chores that this frees are planned at startup.
 - Reports and check-ins ignore an `idempotency-key` header, and take effect each time they're sent.
 - A report is refused if its run starts more than five minutes from now.
 - A reported run uses up its cycle even if it was never issued, and forgetting the reports doesn't

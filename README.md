@@ -51,6 +51,13 @@ and an agent the marked routes of its own machine.
 | `DELETE /machines/:name/chores/:chore/reports` | | Forgets those, and goes back to the estimate |
 | `GET /healthz` | | Needs no token |
 
+## Hung runs
+
+While a machine's chore has fewer than five reports, one that alone is longer than the chore's hours
+is taken to have hung, and isn't learned from. From five on, the longest is passed over anyway. Two
+such reports, or one that fits the hours but finds no room, can still leave a chore unplaced until an
+administrator forgets them, by `DELETE /machines/:name/chores/:chore/reports`.
+
 ## Writing an agent
 
 A timetable's `daily` is the plan as it stands, and can change at any moment. **Act only on `runs`.**
@@ -82,9 +89,10 @@ Proved, given that Stet's store works as it says:
   has, is inside that chore's hours, is the first issued in its cycle by those hours, and shares no
   cycle with a saved run that was only reported. A review moves none. That no change skips a review
   that it needs is checked.
-- A learned duration is the length of a kept report, or with fewer than three it may be the
-  estimate. It covers every kept report, or all but one once there are five. Which reports are
-  kept is only tested.
+- A learned duration is the length of a kept report, or it may be the estimate while there are
+  fewer than three besides a hung run. It covers every kept report, or all but one if a run hung or
+  there are five. It fits the chore's hours if the estimate does and at most one kept report
+  doesn't. Which reports are kept is only tested.
 - The four routes that an agent may call begin their read or write only after a check, which refuses
   another machine's agent, and refuses operators if the route writes. That they reach the data in no
   other way and use the machine that was checked, and signing in, are only tested.

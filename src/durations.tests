@@ -3,10 +3,10 @@ fn on_day(day: Int, seconds: Seconds) -> Report {
 }
 
 // What's planned after runs of these lengths on one day after another, from an estimate of 30.
-fn learned(seconds: [Seconds]) -> Int {
+fn learned(seconds: [Seconds], open_for: Length = 360) -> Int {
   var reports = List<Report>()
   for day, length in seconds { record(edit reports, on_day(day, length)) }
-  expected_minutes(reports, 30)
+  planned_minutes(reports, 30, open_for)
 }
 
 test "the estimate holds until three runs are shorter" {
@@ -21,6 +21,13 @@ test "even the quickest chore takes a minute" { expect learned([0, 0, 0]) == 1 }
 test "one bad night among several is passed over, and two aren't" {
   expect learned([600, 600, 600, 600, 9_000]) == 10
   expect learned([600, 600, 600, 9_000, 6_000]) == 100
+}
+
+test "a run that alone outlasts the hours is left out, until there are five" {
+  expect learned([3_600], open_for: 60) == 60 and learned([3_601], open_for: 60) == 30
+  expect learned([2_400, 3_601], open_for: 60) == 40
+  expect learned([600, 3_601, 600, 3_601], open_for: 60) == 61
+  expect learned([60, 120, 3_601, 180, 240], open_for: 60) == 4
 }
 
 test "only the last seven runs count" {

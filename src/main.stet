@@ -12,6 +12,7 @@ import ./access
 import ./chores
 import ./issuing
 import ./machines
+import ./replan
 import ./reports
 import ./resources
 import ./runs
@@ -46,10 +47,11 @@ fn main() {
   // Opening the data may upgrade it, which can't be undone, so the settings are checked first.
   http_config.validate(host)
   with saved_state.Store = database.open() {
-    database.change(
-      rules.no_caller(),
-      (state, tx) => issuing.catch_up(edit state, runs.time_of(tx.now)),
-    )
+    database.change(rules.no_caller(), (state, tx) => {
+      issuing.catch_up(edit state, runs.time_of(tx.now))
+      replan.plan_stuck_chores(edit state, tx.now)
+    })
+
     cores.each(config.core_count(port), _ => {
       http.serve(
         host,

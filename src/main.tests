@@ -43,11 +43,13 @@ fn share_cycle(a: Run, b: Run, opens: Int) -> Bool {
 
 fn World.learned_minutes(self, machine: Text, chore: Text) -> Int {
   reports = @assigned.get((machine, chore)) else panic("the machine doesn't have this chore")
-  recent = reports
+  kept = reports
     .map((started, minutes) => (started, minutes))
     .sorted()
     .last_items(7)
     .map(report => report.1)
+  fitting = kept.filter(minutes => minutes <= @chore(chore).open_for)
+  recent = if kept.size < 5 and fitting.size == kept.size - 1 { fitting } else { kept }
   longest_first = recent.sorted().reversed()
   match recent.size {
     0..=2 => max(recent.max() else 0, @chore(chore).estimate)

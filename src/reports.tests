@@ -30,7 +30,11 @@ test "a chore that turns out short keeps its start, and makes room for a blocked
 test "a chore that outgrows its hours is reported, until its runs are forgotten" {
   with_server(() => {
     set_up_scans("00:00-04:00", ["a"])
-    _ = report(admin(), "a", "2027-02-01T00:00:00Z", each(241, 366 * 1_440))
+    minutes = each(241, 366 * 1_440)
+    for day in 1..=2 {
+      _ = report(admin(), "a", "2026-02-0{day}T00:00:00Z", minutes)
+    }
+
     expect starts(["a"]) == "too_long"
     expect admin().delete("/machines/a/chores/scan/reports").status() == 204
     expect starts(["a"]) == "00:00"

@@ -41,7 +41,7 @@ pub fn Assignment.minutes(self, chore: Chore) -> Int {
     or chore.minutes > chore.hours.length()
     or @reports.count(report => report.seconds > chore.hours.length() * 60) >= 2
 
-  durations.expected_minutes(@reports, chore.minutes)
+  durations.planned_minutes(@reports, chore.minutes, chore.hours.length())
 }
 
 pub data Slot { start: Minute, minutes: Length }

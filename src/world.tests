@@ -170,7 +170,8 @@ pub fn World.administer(edit self) {
 pub fn World.report(edit self) {
   (machine, chore) = (@any_machine(), @pick(@chores.keys()))
   path = "/machines/{machine}/chores/{chore}/reports"
-  (minutes, forgets) = (1 + @rng.below(200), @rng.below(6) == 0)
+  (is_long, forgets) = (@rng.below(5) == 0, @rng.below(6) == 0)
+  minutes = if is_long { @pick([0, 1, 240]) + @chore(chore).open_for } else { 1 + @rng.below(200) }
   issued = @told.filter(run => run.machine == machine and run.chore == chore).map(run => run.start)
   started = match (@rng.below(4), issued.last_where(at => at < now() - 70)) {
     (0, some(at)) => at + @pick([0, 1, 60, 61])
