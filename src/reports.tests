@@ -1,4 +1,4 @@
-import server/scenarios { power_loss, start }
+import server/scenarios { power_loss, start, stored_rows }
 import ./scenes {
   admin, check_in, new_agent, operator, put_chore, put_machine, report, report_seconds, run_times,
   set_up_scans, starts, with_server,
@@ -98,6 +98,25 @@ test "a report that can't be true is refused" {
     expect report(admin(), "a", "2027-03-01T09:10:00Z", 1).text_at("error") == "future_run"
     expect report(admin(), "a", "2027-03-01T00:00:00Z", -1).status() == 400
     expect report(admin(), "idle", "2027-03-01T00:00:00Z", 1).status() == 404
+  })
+}
+
+test "a report of a run that can't have ended is refused, and saves nothing" {
+  with_server(() => {
+    set_up_scans("22:00-04:00", ["a"])
+    (started_at, seconds, field) = each(
+      ("2027-02-28T22:00:00Z", 1_500_000, "seconds"),
+      ("2027-03-01T08:00:00Z", 3_901, "seconds"),
+      ("2027-03-01T09:05:00Z", 1, "seconds"),
+      ("2027-03-01T09:06:00Z", 60, "started_at"),
+    )
+
+    refused = report_seconds(admin(), "a", started_at, seconds)
+    expect refused.status() == 400 and refused.text_at("error") == "future_run"
+    expect refused.text_at("field") == field
+    expect operator().get("/machines/a/chores/scan/reports").int_at("reports.size") == 0
+    expect stored_rows("unissued").is_empty()
+    expect report_seconds(admin(), "a", "2027-03-01T08:00:00Z", 3_900).status() == 200
   })
 }
 
