@@ -186,12 +186,13 @@ fn World.check_in(edit self, machine: Text, hours: Int) -> Reply {
 }
 
 fn World.act(edit self) {
-  action = @rng.below(14)
+  action = @rng.below(15)
   match action {
     0..=3 => @administer()
     4..=6 => @report()
     7..=9 => @pass_time()
     10 => for machine in copy @fleet { _ = @check_in(machine, 2) }
+    11 => @report_unended()
     else => _ = @check_in(@any_machine(), 1 + @rng.below(24))
   }
 

@@ -2,7 +2,7 @@
 import server/saved_state
 import ./day { Hours, Length, Minute, day_minutes }
 import ./load { Amount, Strains }
-import ./durations { Report }
+import ./durations { Report, Seconds }
 import ./runs { Run, Time, Unissued }
 import ./state { Assignment, Chore, Machine, PastHours, Placement, Resource, Slot }
 
@@ -229,9 +229,18 @@ fn save_unissued(edit state: State, machine: Str, cycle: Time, started: Time) {
   state.unissued.put((machine, "scan", cycle), Unissued { cycle, first: started, last: started })
 }
 
-fn add_report(edit state: State, started: Time) {
-  report = Report { started_at: runs.moment_of(started), seconds: 60 }
+fn add_report(edit state: State, started: Time, seconds: Seconds = 60) {
+  report = Report { started_at: runs.moment_of(started), seconds }
   expect state.assignments.update(("a", "scan"), row => row.reports.push(report))
+}
+
+test "a run that can't have ended can't be saved, but one that was may stay" {
+  expect broken_by(state => add_report(edit state, -30, 35 * 60)) == "nothing"
+  expect broken_by(state => add_report(edit state, -30, 35 * 60 + 1)).contains("ended")
+  expect broken_after(
+    state => add_report(edit state, -30, 35 * 60 + 1),
+    state => add_report(edit state, -day_minutes),
+  ) == "nothing"
 }
 
 test "a reported run can't go uncounted, or be forgotten" {

@@ -10,6 +10,7 @@ pub fn check(before: State, after: State, edit tx: Tx) {
   tx.guard_rule("no chore is issued twice in a cycle", no_run_repeats(before, after))
   tx.guard_rule("an issued run stays put", runs_stay_put(before, after, now))
   tx.guard_rule("a new run is the daily plan's", new_runs_are_as_planned(before, after, now))
+  tx.guard_rule("a reported run can have ended", new_reports_have_ended(before, after, tx.now))
   tx.guard_rule("a reported run is remembered", reports_are_remembered(before, after, now))
   tx.guard_rule(
     "no timetable has a run in a reported run's cycle",
@@ -59,6 +60,16 @@ fn new_runs_are_as_planned(before: State, after: State, now: Time) -> Bool {
       and run.time_of_day() == slot.start
       and run.minutes == slot.minutes
       and run.cycle.floor_mod(day_minutes) == chore.hours.opens
+  })
+}
+
+// An agent's clock may be five minutes fast. Reports that were already saved aren't judged.
+fn new_reports_have_ended(before: State, after: State, now: Moment) -> Bool {
+  after.assignments.all_changes(before.assignments, (_, was, row) => {
+    assignment = row else return true
+    assignment.reports.all(report => {
+      was?.reports.has(report) == true or report.started_at + 1s * report.seconds <= now + 5m
+    })
   })
 }
 

@@ -166,12 +166,26 @@ pub fn World.administer(edit self) {
   }
 }
 
-// Reports a run, or forgets a chore's reports.
+fn report_body(started: Int, minutes: Int) -> Text {
+  started_at = Moment.from_seconds(started * 60)
+  json.object().put("started_at", "{started_at}").put("seconds", minutes * 60).finish()
+}
+
+// Reports a run that ends more than five minutes from now. The model learns nothing from it.
+pub fn World.report_unended(edit self) {
+  path = "/machines/{@any_machine()}/chores/{@pick(@chores.keys())}/reports"
+  (started, ended) = (now() + 6 - @rng.below(@pick([3, 3_000])), now() + @pick([6, 200, 25_000]))
+  refused = admin().post(path, report_body(started, ended - started))
+  expect refused.status() == 400 and refused.text_at("error") == "future_run"
+  expect refused.text_at("field") == if started > now() + 5 { "started_at" } else { "seconds" }
+}
+
+// Reports a run that ends at most five minutes from now, or forgets a chore's reports.
 pub fn World.report(edit self) {
   (machine, chore) = (@any_machine(), @pick(@chores.keys()))
   path = "/machines/{machine}/chores/{chore}/reports"
   (is_long, forgets) = (@rng.below(5) == 0, @rng.below(6) == 0)
-  minutes = if is_long { @pick([0, 1, 240]) + @chore(chore).open_for } else { 1 + @rng.below(200) }
+  drawn = if is_long { @pick([0, 1, 240]) + @chore(chore).open_for } else { 1 + @rng.below(200) }
   issued = @told.filter(run => run.machine == machine and run.chore == chore).map(run => run.start)
   started = match (@rng.below(4), issued.last_where(at => at < now() - 70)) {
     (0, some(at)) => at + @pick([0, 1, 60, 61])
@@ -179,13 +193,11 @@ pub fn World.report(edit self) {
     else => now() - @rng.below(3_000)
   }
 
-  body = json.object()
-    .put("started_at", "{Moment.from_seconds(started * 60)}")
-    .put("seconds", minutes * 60)
+  minutes = min(drawn, now() + 5 - started)
   status = if forgets {
     admin().delete(path).status()
   } else {
-    admin().post(path, body.finish()).status()
+    admin().post(path, report_body(started, minutes)).status()
   }
 
   edit reports = @assigned.get((machine, chore)) else {
