@@ -52,7 +52,9 @@
   the chore's present hours, the duration is learned without it. It's still kept and shown, counts
   toward the five and uses up its cycle. Saved chores that this frees are planned at startup.
 - Reports and check-ins ignore an `idempotency-key` header, and take effect each time they're sent.
-- A report is refused if its run starts more than five minutes from now.
+- A report is refused as `future_run` if its run starts or ends more than five minutes from now. The
+  field is `started_at` if it starts that late, and otherwise `seconds`. Such reports that are already
+  saved stay. A `seconds` of over 366 days is refused before that, as any field out of range is.
 - A reported run uses up its cycle even if it was never issued, and forgetting the reports doesn't
   undo that. An issued run in that cycle is withdrawn, and so is one that new hours put there.
 - A run that was never issued, and began while its chore wasn't declared, is judged without earlier

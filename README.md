@@ -64,7 +64,8 @@ A timetable's `daily` is the plan as it stands, and can change at any moment. **
 
 1. Check in every few minutes. Start any run that's due, and then replace your list with `runs`.
 2. Start each run once, at its `starts_at`. If a check-in fails, keep to the list that you have.
-3. Report each run when it ends. Sending a report again is harmless.
+3. Report each run when it ends. Sending a report again is harmless. One whose run ends more than
+   five minutes from now gets 400, `future_run`.
 
 An issued run is never moved, which is why an old list can't cause a second run. Asking for more
 `hours` rides out a longer outage, but changes then take longer to reach the machine. `held_back`
@@ -110,6 +111,7 @@ fails one.
   back into a withdrawn run's room, and each that hasn't begun has its chore's strains. The runs in
   timetables are within the limits and hours, none follows an issued run in its cycle by today's
   hours, and none is in the cycle of a run that was only reported. No run is moved or forgotten early.
+  No report is saved whose run ends more than five minutes from now.
 
 Only tested: that a run that's due is issued or held back for a true reason, that none is withdrawn
 needlessly, how little moves, that chores on unrelated resources are planned apart, the

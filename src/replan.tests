@@ -3,10 +3,10 @@ import server/saved_state { Tx }
 import server/scenarios { run_command, start }
 import server/store
 import ./day { Hours }
-import ./durations { Report }
+import ./durations { Report, Seconds }
 import ./load { Amount }
 import ./main
-import ./scenes { check_in, operator, run_times, starts, token_settings }
+import ./scenes { admin, check_in, operator, report, run_times, starts, token_settings }
 import ./state { Assignment, Chore, Machine, Resource }
 
 with scenarios
@@ -28,9 +28,9 @@ EarlierState is saved_state.Stored {
 
 const earlier_database = saved_state.Database<EarlierState>.new()
 
-fn add_stuck_scan(edit state: EarlierState, now: Moment) {
+fn add_stuck_scan(edit state: EarlierState, now: Moment, seconds: Seconds) {
   hours = Hours { opens: 22 * 60, closes: 4 * 60 }
-  hung = Report { started_at: now - 24h * 8 - 11h, seconds: 600 * 60 }
+  hung = Report { started_at: now - 24h * 8 - 11h, seconds }
   state.resources.put("san", Resource { limit: 1 })
   state.chores.put("scan", Chore {
     hours,
@@ -43,24 +43,37 @@ fn add_stuck_scan(edit state: EarlierState, now: Moment) {
   state.placements.put(("a", "scan"), :too_long)
 }
 
-fn earlier_main() {
+fn earlier_main(seconds: Seconds) {
   with saved_state.Store = earlier_database.open() {
-    earlier_database.change(rules.no_caller(), (state, tx) => add_stuck_scan(edit state, tx.now))
+    earlier_database.change(
+      rules.no_caller(),
+      (state, tx) => add_stuck_scan(edit state, tx.now, seconds),
+    )
   }
 }
 
+// Given the seconds of a run, this saves its report as the earlier release did, and exits.
 fn either_release() -> u8 {
-  if Env.args().is_empty() { return main.main() }
-  earlier_main() catch _ { return 1 }
+  [seconds] = Env.args() else return main.main()
+  earlier_main(seconds.to_int() else panic("not a number")) catch _ { return 1 }
   0
 }
 
 test "a chore that one hung run stopped under an earlier release is planned at the start" {
   scenarios.run(either_release, autostart: false, settings: token_settings(), () => {
-    expect run_command("earlier").exit_code == 0
+    expect run_command("36000").exit_code == 0
     start([])
     expect operator().get("/unplaced").int_at("unplaced.size") == 0
     expect operator().get("/machines/a/timetable").int_at("daily.0.minutes") == 60
     expect starts(["a"]) == "22:00" and run_times(check_in("a")) == "01T22:00"
+  })
+}
+
+test "a saved report of a run that can't have ended stays, and others are still taken" {
+  scenarios.run(either_release, autostart: false, settings: token_settings(), () => {
+    expect run_command("1500000").exit_code == 0
+    start([])
+    reply = report(admin(), "a", "2027-02-28T22:00:00Z", 90)
+    expect reply.int_at("reports.0.seconds") == 1_500_000 and reply.int_at("minutes") == 90
   })
 }

@@ -12,7 +12,8 @@ import ./replan { replan }
 import ./runs
 import ./state { database, Assignment, Name, State }
 
-// A report from the future would count as the latest for as long as it stayed there.
+// A run that starts in the future would count as the latest for as long as it stayed there, and one
+// that ends there would teach a length that nobody measured.
 const max_clock_lead = 5m
 
 pub fn add_routes(edit router: http.Router<Text>) {
@@ -78,13 +79,8 @@ fn add(
 
   // A run is known by its start, so a repeat is harmless. A stored reply would outlast the reports.
   database.write(request, rules.caller(caller).ignore_idempotency_key(), (state, tx) => {
-    if report.started_at > tx.now + max_clock_lead {
-      fail error.with_field(
-        error.bad_request("That's in the future.", code: "future_run"),
-        "started_at",
-      )
-    }
-
+    check_has_passed(report.started_at, tx.now, "started_at")
+    check_has_passed(report.started_at + 1s * report.seconds, tx.now, "seconds")
     if not state.assignments.has((name, chore)) { fail error.not_found() }
     issuing.count_reported(edit state, name, chore, report.started_at, runs.time_of(tx.now))
     change_reports(
@@ -96,6 +92,12 @@ fn add(
     )
     http.json_of(200, learned(state, name, chore))
   })
+}
+
+fn check_has_passed(moment: Moment, now: Moment, field: Str) {
+  if moment > now + max_clock_lead {
+    fail error.with_field(error.bad_request("That's in the future.", code: "future_run"), field)
+  }
 }
 
 // A chore that has learned to be too long never runs, so it can't learn better by itself.
