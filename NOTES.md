@@ -1,27 +1,9 @@
 # Notes
 
 ## Open questions for the owner
-- **What is a cycle?** The spec doesn't say. Here it's the 24 hours from when a chore's allowed
-  hours open, so 23:00 and 01:00 are one cycle of a chore that's allowed from 22:00 to 04:00. Every
-  chore is daily.
-- **Whose midnight?** All times are UTC, so every day has the same 1,440 minutes. Allowed hours
-  don't follow daylight saving time.
-- **Twice, or not at all?** Where a change leaves only those two choices for a cycle, the chore
-  misses that cycle. So does a run that's withdrawn, one that's held back, and one whose start moves
-  to a time that has passed before it was issued. Only held-back runs are listed, and only to the
-  agent. Should operators get a list of missed nights?
-- **Should a run that was made by hand cancel tonight's?** It does, if it's reported and is in the
-  same cycle, since a report doesn't say whether it came from a person or from an old crontab.
-- **May a tighter limit rely on agents checking in?** A lower limit or heavier strains withdraw only
-  enough runs for the timetables to fit. An agent that doesn't hear of a withdrawal, as a removed
-  machine's can't, then overloads the resource that night. The alternative is to withdraw every run
-  in those minutes. Bringing runs back is that strict already: if a limit goes from 100 to 0 to 80,
-  no run comes back in a minute where they add up to more than 80.
-- **Should a longer duration withdraw issued runs?** It doesn't, and the next machine's run can be
-  issued for where the old length ends, so the two may overlap for one night. The alternative is that
-  one of them misses that night.
-- **Which resource blocks a chore that's longer than its allowed hours?** None does, so it's
-  reported as `too_long`, with no resource.
+- **Do the hours in older data count for a run from before the upgrade?** That data doesn't say when
+  they were set. Here they count for any run that began before they were next changed, since a chore
+  misses a night sooner than run twice. That matters only on the first day after the upgrade.
 
 ## What must always hold
 1. No resource is planned past its limit in any minute, even by chores that cross midnight, and
@@ -29,13 +11,19 @@
 2. A changed timetable never makes a chore run twice in one cycle, even if the hours change between
    a run and its report. That goes by today's hours and by those when the first run was issued, or
    if it never was, both those when it began and those when it was reported.
-3. A chore that can't be placed is reported, with the resource that blocked it.
+3. A chore that can't be placed is reported, with the resource that blocked it. One that's longer
+   than its hours is `too_long`, which names no resource.
 4. A chore is planned to start and finish inside its allowed hours.
 5. My start time stays put, unless it no longer fits or moving it lets another chore run.
 6. An agent can read and report only for its own machine, and only administrators declare things.
 7. One report alone never makes a chore `too_long`.
 
 ## Other rules
+- Every chore is daily. A cycle is the 24 hours from when its hours open, so 23:00 and 01:00 are one
+  cycle of a chore that's allowed from 22:00 to 04:00. Times are UTC, with no daylight saving.
+- A chore misses a night sooner than run twice. It also misses one if its run is withdrawn or held
+  back, or its start moves to a time that has passed before it was issued. Only held-back runs are
+  listed, and only to the agent.
 - A new chore starts where its resources are least busy. One that no longer fits takes the nearest
   free start. A chore that has grown, or whose strains were edited, gives way to the others.
 - To place a chore that has no free start, others may be moved, up to eight for each one placed, but
@@ -56,16 +44,20 @@
   field is `started_at` if it starts that late, and otherwise `seconds`. Such reports that are already
   saved stay. A `seconds` of over 366 days is refused before that, as any field out of range is.
 - A reported run uses up its cycle even if it was never issued, and forgetting the reports doesn't
-  undo that. An issued run in that cycle is withdrawn, and so is one that new hours put there.
-- A run that was never issued, and began while its chore wasn't declared, is judged without earlier
-  hours. Data from before earlier hours were kept doesn't say when its hours were set, so they count
-  for any run that began before they were next changed.
+  undo that. An issued run in that cycle is withdrawn, even for a run that was made by hand, and so
+  is one that new hours put there.
+- A run that was never issued is judged without earlier hours if its chore wasn't declared when it
+  began, or if they were replaced under a release that didn't keep them.
 - A run that's reported up to an hour after an issued start is taken to be that issued run.
-- An issued run keeps its start and its length, even if a longer duration is learned meanwhile.
+- An issued run keeps its start and its length, even if a longer duration is learned meanwhile. That
+  withdraws no run, so it may overlap the next machine's for one night, sooner than one be lost.
 - A run that hasn't begun is withdrawn if its chore is taken away, or new hours, strains or limits
   rule it out, and comes back if they allow it again. An agent that doesn't check in first will
   still run it, so no run is issued or brought back into its room. A run that has begun is never
   stopped, and counts with the strains that it began with. Any other counts with its chore's latest.
+- A tighter limit relies on agents checking in: a lower limit or heavier strains withdraw only enough
+  runs for the timetables to fit. If a limit goes from 100 to 0 to 80, though, no run comes back in a
+  minute where they all add up to more than 80.
 - If the hours change, the next run has to be outside the last one's cycle by both the old hours and
   the new. Removing a machine or a chore and declaring it again doesn't begin a new cycle.
 - If new hours put two issued runs in one cycle, the later one is withdrawn. That's so even if the

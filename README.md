@@ -64,12 +64,17 @@ A timetable's `daily` is the plan as it stands, and can change at any moment. **
 
 1. Check in every few minutes. Start any run that's due, and then replace your list with `runs`.
 2. Start each run once, at its `starts_at`. If a check-in fails, keep to the list that you have.
+   **But if it gets 401, drop your list,** since your machine may have been removed.
 3. Report each run when it ends. Sending a report again is harmless. One whose run ends more than
    five minutes from now gets 400, `future_run`.
 
 An issued run is never moved, which is why an old list can't cause a second run. Asking for more
 `hours` rides out a longer outage, but changes then take longer to reach the machine. `held_back`
 lists any run that has to be missed because runs from an earlier plan still hold its resource.
+
+A tighter limit relies on agents checking in. Lowering a limit, or raising a chore's strains,
+withdraws only enough runs for the timetables to fit. An agent that doesn't hear of that still makes
+its run, and can overload the resource that night.
 
 ## What's proved, and what's tested
 
