@@ -101,14 +101,28 @@ test "a report that can't be true is refused" {
   })
 }
 
+test "a run that has ended can't be longer than 366 days, or less than nothing" {
+  with_server(() => {
+    set_up_scans("00:00-04:00", ["a"])
+    seconds = each(366 * 86_400 + 1, -1, Int.min_value())
+    refused = report_seconds(admin(), "a", "2020-01-01T00:00:00Z", seconds)
+    expect refused.status() == 400 and refused.text_at("error") == "bad_request"
+    expect refused.text_at("field") == "seconds"
+    expect refused.text_at("message") == "seconds: must be 0 to 31622400"
+  })
+}
+
 test "a report of a run that can't have ended is refused, and saves nothing" {
   with_server(() => {
     set_up_scans("22:00-04:00", ["a"])
     (started_at, seconds, field) = each(
       ("2027-02-28T22:00:00Z", 1_500_000, "seconds"),
+      ("2027-02-28T22:00:00Z", 36_000_000, "seconds"),
+      ("2027-02-28T22:00:00Z", Int.max_value(), "seconds"),
       ("2027-03-01T08:00:00Z", 3_901, "seconds"),
       ("2027-03-01T09:05:00Z", 1, "seconds"),
       ("2027-03-01T09:06:00Z", 60, "started_at"),
+      ("2027-03-01T09:06:00Z", 36_000_000, "started_at"),
     )
 
     refused = report_seconds(admin(), "a", started_at, seconds)

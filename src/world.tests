@@ -174,7 +174,7 @@ fn report_body(started: Int, minutes: Int) -> Text {
 // Reports a run that ends more than five minutes from now. The model learns nothing from it.
 pub fn World.report_unended(edit self) {
   path = "/machines/{@any_machine()}/chores/{@pick(@chores.keys())}/reports"
-  (started, ended) = (now() + 6 - @rng.below(@pick([3, 3_000])), now() + @pick([6, 200, 25_000]))
+  (started, ended) = (now() + 6 - @rng.below(@pick([3, 3_000])), now() + @pick([6, 200, 600_000]))
   refused = admin().post(path, report_body(started, ended - started))
   expect refused.status() == 400 and refused.text_at("error") == "future_run"
   expect refused.text_at("field") == if started > now() + 5 { "started_at" } else { "seconds" }
