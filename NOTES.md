@@ -42,7 +42,7 @@
 - Reports and check-ins ignore an `idempotency-key` header, and take effect each time they're sent.
 - A report is refused as `future_run` if its run starts or ends more than five minutes from now. The
   field is `started_at` if it starts that late, and otherwise `seconds`. Such reports that are already
-  saved stay. A `seconds` of over 366 days is refused before that, as any field out of range is.
+  saved stay. Any other run of over 366 days is refused as `bad_request`.
 - A reported run uses up its cycle even if it was never issued, and forgetting the reports doesn't
   undo that. An issued run in that cycle is withdrawn, even for a run that was made by hand, and so
   is one that new hours put there.

@@ -6,7 +6,7 @@ import server/rules
 import server/saved_state
 import server/verbs { Verbs }
 import ./access { Admin }
-import ./durations { Report }
+import ./durations { Report, Seconds }
 import ./issuing
 import ./replan { replan }
 import ./runs
@@ -64,13 +64,23 @@ fn show(caller: SignedIn<Text>, request: Request, name: Name, chore: Name) -> Le
   database.read(request, state => learned(state, name, chore))
 }
 
-fn add(
-  caller: SignedIn<Text>,
-  request: Request,
-  name: Name,
-  chore: Name,
-  report: Report,
-) -> Response {
+// `seconds` may be out of range here, so that a run of any length is refused for not having ended.
+data Sent is Json { started_at: Moment, seconds: Int }
+
+fn Sent.checked(self, now: Moment) -> Report {
+  latest = now + max_clock_lead
+  if @started_at > latest { fail future_run("started_at") }
+  if @started_at + 1s * @seconds > latest { fail future_run("seconds") }
+  seconds = Seconds.of(@seconds)
+    else fail error.with_field(error.bad_request("must be 0 to 31622400"), "seconds")
+  Report { started_at: @started_at, seconds }
+}
+
+fn future_run(field: Str) -> error.Error {
+  error.with_field(error.bad_request("That's in the future.", code: "future_run"), field)
+}
+
+fn add(caller: SignedIn<Text>, request: Request, name: Name, chore: Name, sent: Sent) -> Response {
   claim before saved_state.Database.write(_, _, _, _) {
     access.check_may_act_for(caller, name) returned _
   }
@@ -79,8 +89,7 @@ fn add(
 
   // A run is known by its start, so a repeat is harmless. A stored reply would outlast the reports.
   database.write(request, rules.caller(caller).ignore_idempotency_key(), (state, tx) => {
-    check_has_passed(report.started_at, tx.now, "started_at")
-    check_has_passed(report.started_at + 1s * report.seconds, tx.now, "seconds")
+    report = sent.checked(tx.now)
     if not state.assignments.has((name, chore)) { fail error.not_found() }
     issuing.count_reported(edit state, name, chore, report.started_at, runs.time_of(tx.now))
     change_reports(
@@ -92,12 +101,6 @@ fn add(
     )
     http.json_of(200, learned(state, name, chore))
   })
-}
-
-fn check_has_passed(moment: Moment, now: Moment, field: Str) {
-  if moment > now + max_clock_lead {
-    fail error.with_field(error.bad_request("That's in the future.", code: "future_run"), field)
-  }
 }
 
 // A chore that has learned to be too long never runs, so it can't learn better by itself.
