@@ -90,7 +90,8 @@ Proved, given that Stet's store works as it says:
   are checked.
 - A run passes the test for repeats only if it shares no cycle with any saved run of its machine's
   chore, by today's hours or those when that one was issued or reported, and no minute with an
-  issued one. That each new run passes it, and that each reported run is saved, are checked.
+  issued one. That each new run passes it, and that a reported run that was never issued is saved
+  by the hours when it began as well, are checked. Remembering and finding those is only tested.
 - Once the issued runs have been reviewed, each one in a timetable is for a chore that its machine
   has, is inside that chore's hours, is the first issued in its cycle by those hours, and shares no
   cycle with a saved run that was only reported. A review moves none. That no change skips a review
@@ -121,6 +122,7 @@ fails one.
 Only tested: that a run that's due is issued or held back for a true reason, that none is withdrawn
 needlessly, how little moves, that chores on unrelated resources are planned apart, the
 administrators' and operators' routes, that an agent learns nothing of a machine whose chores strain
-nothing, and surviving crashes. src/main.tests plays generated histories against the whole server and
-a plain model. slow/largest.py fills it to its quotas, where a change takes up to about two seconds.
-With 600 machines of five chores each, one takes 0.1 s or less.
+nothing, that chores stuck in older data are planned at startup, and surviving crashes.
+src/main.tests plays generated histories against the whole server and a plain model. slow/largest.py
+fills it to its quotas, where a change takes up to about two seconds. With 600 machines of five
+chores each, one takes 0.1 s or less.
