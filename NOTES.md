@@ -1,38 +1,58 @@
 # Notes
 
 ## Open questions for the owner
-- **Do the hours in older data count for a run from before the upgrade?** That data doesn't say when
-  they were set. Here they count for any run that began before they were next changed, since a chore
-  misses a night sooner than run twice. That matters only on the first day after the upgrade.
+- **Which is a weekly chore's day when its hours change?** Here it stays where it is on the calendar
+  if the new hours and days allow that. Otherwise its day is the one whose old hours it ran in. So
+  01:00 on Saturday, in Friday's 22:00-04:00, stays put under 00:00-04:00, but under 02:00-05:00 it
+  becomes 02:00 on Friday.
+- **May a chore turn weekly in the week of the upgrade?** The last release forgot runs after three
+  days. Here an older one still uses up its week if its report is kept. One with no report doesn't,
+  so a chore that hasn't been issued since can run again that week.
 
 ## What must always hold
-1. No resource is planned past its limit in any minute, even by chores that cross midnight, and
-   even on the night that the timetable changes.
+1. No resource is planned past its limit in any minute of the week, even by chores that cross midnight
+   or go from Sunday into Monday, and even on the night that the timetable changes.
 2. A changed timetable never makes a chore run twice in one cycle, even if the hours change between
    a run and its report. That goes by today's hours and by those when the first run was issued, or
-   if it never was, both those when it began and those when it was reported.
+   if it never was, both those when it began and those when it was reported. A weekly chore
+   never runs twice in its week, whatever is changed.
 3. A chore that can't be placed is reported, with the resource that blocked it. One that's longer
    than its hours is `too_long`, which names no resource.
-4. A chore is planned to start and finish inside its allowed hours.
-5. My start time stays put, unless it no longer fits or moving it lets another chore run.
+4. A chore is planned to start and finish inside its allowed hours, and no timetable has a run outside
+   its chore's days.
+5. My start time, and a weekly chore's day, stay put unless they no longer fit or moving them lets
+   another chore run.
 6. An agent can read and report only for its own machine, and only administrators declare things.
 7. One report alone never makes a chore `too_long`.
 
 ## Other rules
-- Every chore is daily. A cycle is the 24 hours from when its hours open, so 23:00 and 01:00 are one
-  cycle of a chore that's allowed from 22:00 to 04:00. Times are UTC, with no daylight saving.
-- A chore misses a night sooner than run twice. It also misses one if its run is withdrawn or held
-  back, or its start moves to a time that has passed before it was issued. Only held-back runs are
-  listed, and only to the agent.
-- A new chore starts where its resources are least busy. One that no longer fits takes the nearest
-  free start. A chore that has grown, or whose strains were edited, gives way to the others.
+- A daily chore runs on each of its days, at one start time, and a weekly one on one of them. A day
+  means the hours that open on it. With all-day hours, a run may go on into the next day's only if
+  that's one of its days too. Chores that were saved without days are daily on all seven.
+- A daily chore's cycle is the 24 hours from when its hours open, so 23:00 and 01:00 are one cycle of
+  a chore that's allowed from 22:00 to 04:00. Times are UTC, with no daylight saving.
+- A weekly chore's cycle is the seven days from when its hours open on Monday. While it's weekly, any
+  issued or reported run uses that up, even one from when it was daily, and every rule below about
+  cycles goes by the week. Once it's daily again, only 24-hour cycles count.
+- A chore misses a night, or a week, sooner than run twice. It also misses one if its run is withdrawn
+  or held back, or its start moves to a time that has passed before it was issued. Only held-back runs
+  are listed, and only to the agent.
+- A new chore starts where its resources are least busy, on any of its days if it's weekly. Of equals,
+  it takes the earliest from Monday's opening. One that no longer fits takes the nearest free start.
+  A chore that has grown, or whose strains, `days` or `every` were edited, gives way to the others.
+- A weekly chore that no longer fits takes the nearest free time on its day, or else on the next of
+  its days that has one, going forward round the week. The two ends of one day's hours aren't near
+  each other, even if they last all day.
+- A chore that turns weekly keeps its time, or else takes the nearest that's free on any of its days,
+  on the day when that time is quietest. One that turns daily keeps its time if it fits.
 - To place a chore that has no free start, others may be moved, up to eight for each one placed, but
-  none loses its place. The search can miss an arrangement that exists. Chores that are linked by
-  shared resources are judged as one lot, so one that needs too many moves can keep out another
-  that needs few. Chores that aren't linked are planned apart.
+  none loses its place. A weekly one may be moved to another day. The search can miss an arrangement
+  that exists. Chores that are linked by shared resources are judged as one lot, so one that needs too
+  many moves can keep out another that needs few. Chores that aren't linked are planned apart.
 - When a limit is lowered, the chores with the least slack in their hours keep their starts first.
-- A blocked chore is reported with the resource that rules out the most starts, and is tried again
-  whenever the plan changes.
+- A weekly chore is blocked only if none of its days has a free start, and a daily one if no start is
+  free on all its days. It's reported with the resource that rules out the most starts, where a weekly
+  chore's count for each day, and is tried again whenever the plan changes.
 - A duration is learned for each machine and chore: the longest of its last seven runs, rounded up to
   a minute, or the second longest once there are five. It can't go below the estimate until there
   are three. Reports don't expire, but taking the chore from the machine forgets them.
@@ -47,25 +67,27 @@
   undo that. An issued run in that cycle is withdrawn, even for a run that was made by hand, and so
   is one that new hours put there.
 - A run that was never issued is judged without earlier hours if its chore wasn't declared when it
-  began, or if they were replaced under a release that didn't keep them.
+  began, or if they were replaced under a release that didn't keep them. Hours in data that doesn't
+  say when they were set count for any run that began before they were next changed.
 - A run that's reported up to an hour after an issued start is taken to be that issued run.
 - An issued run keeps its start and its length, even if a longer duration is learned meanwhile. That
   withdraws no run, so it may overlap the next machine's for one night, sooner than one be lost.
-- A run that hasn't begun is withdrawn if its chore is taken away, or new hours, strains or limits
-  rule it out, and comes back if they allow it again. An agent that doesn't check in first will
-  still run it, so no run is issued or brought back into its room. A run that has begun is never
+- A run that hasn't begun is withdrawn if its chore is taken away, or new hours, days, strains or
+  limits rule it out, and comes back if they allow it again. An agent that doesn't check in first
+  will still run it, so no run is issued or brought back into its room. A run that has begun is never
   stopped, and counts with the strains that it began with. Any other counts with its chore's latest.
 - A tighter limit relies on agents checking in: a lower limit or heavier strains withdraw only enough
   runs for the timetables to fit. If a limit goes from 100 to 0 to 80, though, no run comes back in a
   minute where they all add up to more than 80.
 - If the hours change, the next run has to be outside the last one's cycle by both the old hours and
   the new. Removing a machine or a chore and declaring it again doesn't begin a new cycle.
-- If new hours put two issued runs in one cycle, the later one is withdrawn. That's so even if the
-  earlier one is withdrawn too, since an agent with an old list may still make it.
-- Issued and reported runs, and earlier hours, are remembered for three days, so the server's clock
-  mustn't jump ahead by more than that and then back. If it's set back past a change of hours, the
-  time before that change keeps the hours that it had.
-- Hours that open and close at the same time, or are 00:00-24:00, allow a run at any time.
+- If new hours, or turning weekly, put two issued runs in one cycle, the later one is withdrawn.
+  That's so even if the earlier one is withdrawn too, since an agent with an old list may still make it.
+- Issued and reported runs, and earlier hours, are remembered for a week and three days, so the
+  server's clock mustn't jump ahead by more than three days and then back. If it's set back past a
+  change of hours, the time before that change keeps the hours that it had.
+- Hours that open and close at the same time, or are 00:00-24:00, allow a run at any time of their
+  days.
 - Removing a chore takes it from every machine. A resource can't be removed while a chore strains it.
 - A name has up to 253 of a-z, 0-9, ".", "_" and "-". A path with any other name gets 404.
 - The quotas are 500 resources, 2,000 chores, 5,000 machines, 8 resources for a chore, 100 chores for
