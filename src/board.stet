@@ -1,36 +1,40 @@
-// The daily plan while it's being made. A board refuses any start that would break a limit or a
-// chore's hours, so whatever the planner does with one, those rules hold.
-import ./day { Hours, Length, Minute, day_minutes }
-import ./load { Limits, Load, Span, Strains, amount_of }
+// The week's plan while it's being made. A board refuses any start that would break a limit or a
+// chore's schedule, so whatever the planner does with one, those rules hold.
+import ./day { Length, day_minutes }
+import ./load { Limits, Load, Strains, amount_of }
+import ./slots { Slot, used_at }
+import ./week { Schedule, Start, week_minutes }
 
-// One machine's need to run one chore each day.
-pub data Task { hours: Hours, minutes: Length, strains: Strains }
+// One machine's need to run one chore.
+pub data Task { schedule: Schedule, minutes: Length, strains: Strains }
 
-pub data Entry { task: Task, start: Minute? = none }
+pub fn Task.slot(self, start: Start) -> Slot {
+  Slot { start: start.minute, minutes: @minutes, days: @schedule.calendar_days(start) }
+}
 
-// What this entry takes of a resource in one minute of the day.
+pub data Entry { task: Task, start: Start? = none }
+
+// What this entry takes of a resource in one minute of the week.
 pub spec fn Entry.takes(self, resource: Text, minute: Int) -> Int {
   start = @start else return 0
-  is_running =
-    start <= minute < start + @task.minutes or minute + day_minutes < start + @task.minutes
-  if is_running { amount_of(@task.strains, resource) } else { 0 }
+  if @task.slot(start).covers(minute) { amount_of(@task.strains, resource) } else { 0 }
 }
 
 pub type Board { pub readonly entries: List<Entry>, pub readonly load: Load }
-  claim @load.size == day_minutes
+  claim @load.size == day_minutes or @load.size == week_minutes
   // The profile is exactly the sum of what's been placed.
   claim every resource: Text {
-    every minute in 0..day_minutes {
-      @load.used(resource, minute) == @entries.sum(entry => entry.takes(resource, minute))
+    every minute in 0..week_minutes {
+      used_at(@load, resource, minute) == @entries.sum(entry => entry.takes(resource, minute))
     }
   }
   // No resource is over its limit in any minute.
   claim every resource: Text {
-    every minute in 0..day_minutes { @load.used(resource, minute) <= @load.limit(resource) }
+    every minute in 0..week_minutes { used_at(@load, resource, minute) <= @load.limit(resource) }
   }
-  // Every run is inside its hours.
+  // Every run is inside its hours and days.
   claim every entry in @entries {
-    if entry.start is some(start) { entry.task.hours.allow(start, entry.task.minutes) }
+    if entry.start is some(start) { entry.task.schedule.allows(start, entry.task.minutes) }
   }
 
 // Whether this is a board for these tasks and limits, wherever the tasks are placed.
@@ -50,37 +54,17 @@ pub fn Board.new(tasks: [Task], limits: Limits) -> Board {
   claim result.is_for(tasks, limits)
   claim every entry in result.entries { entry.start is none }
 
-  Board { entries: tasks.map(task => Entry { task }), load: Load(limits, day_minutes) }
+  load = slots.empty_load(limits, tasks.all(task => task.schedule.is_every_day()))
+  Board { entries: tasks.map(task => Entry { task }), load }
 }
 
-// A daily run covers two spans of the day: its own, and what's left of yesterday's after midnight.
-fn today(start: Minute, minutes: Length) -> Span { Span { from: start, to: start + minutes } }
-
-fn yesterday(start: Minute, minutes: Length) -> Span {
-  Span { from: start - day_minutes, to: start + minutes - day_minutes }
-}
-
-pub fn add_daily(
-  edit load: Load,
-  strains: Strains,
-  start: Minute,
-  minutes: Length,
-  times: Int = 1,
-) {
-  load.add(strains, today(start, minutes), times)
-  load.add(strains, yesterday(start, minutes), times)
-}
-
-// Whether a task that isn't on the board could start at this minute.
-pub spec fn Board.could_take(self, task: Task, start: Minute) -> Bool {
-  task.hours.allow(start, task.minutes) and every resource, amount in task.strains {
-    @load.has_room(resource, amount, today(start, task.minutes))
-      and @load.has_room(resource, amount, yesterday(start, task.minutes))
-  }
+// Whether a task that isn't on the board could have this start.
+pub spec fn Board.could_take(self, task: Task, start: Start) -> Bool {
+  task.schedule.allows(start, task.minutes) and task.slot(start).has_room(@load, task.strains)
 }
 
 // Returns false, and changes nothing, if the task doesn't fit there.
-pub fn Board.place(edit self, i: Size, start: Minute) -> Bool {
+pub fn Board.place(edit self, i: Size, start: Start) -> Bool {
   require i < @entries.size and @entries[i].start is none
   claim @is_like(old self)
   claim result == (old self).could_take(@entries[i].task, start)
@@ -90,27 +74,24 @@ pub fn Board.place(edit self, i: Size, start: Minute) -> Bool {
   }
 
   task = @entries[i].task
-  if not task.hours.allow(start, task.minutes)
-      or @load.blocker(task.strains, today(start, task.minutes)) is not none
-      or @load.blocker(task.strains, yesterday(start, task.minutes)) is not none {
+  slot = task.slot(start)
+  if not task.schedule.allows(start, task.minutes) or not slot.fits(@load, task.strains) {
     return false
   }
 
-  add_daily(edit @load, task.strains, start, task.minutes)
+  slot.add_to(edit @load, task.strains)
   @entries[i].start = start
   true
 }
 
 // For a start that's known to fit.
-pub fn Board.place_found(edit self, i: Size, start: Minute) {
+pub fn Board.place_found(edit self, i: Size, start: Start) {
   claim @is_like(old self)
 
   if not @place(i, start) { panic("a search finds only starts that fit") }
 }
 
-pub fn Board.start_of(self, i: Size) -> Minute {
-  @entries[i].start else panic("the task is placed")
-}
+pub fn Board.start_of(self, i: Size) -> Start { @entries[i].start else panic("the task is placed") }
 
 pub fn Board.lift(edit self, i: Size) {
   require i < @entries.size
@@ -118,6 +99,6 @@ pub fn Board.lift(edit self, i: Size) {
 
   start = @entries[i].start else return
   task = @entries[i].task
-  add_daily(edit @load, task.strains, start, task.minutes, times: -1)
+  task.slot(start).add_to(edit @load, task.strains, times: -1)
   @entries[i].start = none
 }

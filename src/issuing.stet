@@ -98,7 +98,7 @@ fn due_runs(state: State, machine: Str, now: Time, ahead: Length) -> List<(Text,
   for name in state.chores_of(machine) {
     slot = state.placement(machine, name).slot() else continue
     chore = state.chore(name)
-    task = Task { hours: chore.hours, minutes: slot.minutes, strains: chore.strains }
+    task = Task { schedule: chore.schedule(), minutes: slot.minutes, strains: chore.strains }
     run = runs.next_run(task, slot.start, now)
     if run.start <= now + ahead and is_cycle_free(state, machine, name, run) {
       due.push((name, run))

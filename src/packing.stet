@@ -2,8 +2,8 @@
 // full of gaps too small to use, and a task with wide hours may hold the only place that one with
 // narrow hours could have. This is a heuristic, and can miss an arrangement that exists.
 import ./board { Board }
-import ./day { Minute }
 import ./search { Edge }
+import ./week { Start }
 
 // On a crowded night, a minute or two can be scraped together by nudging half the fleet. That isn't
 // worth it.
@@ -52,7 +52,7 @@ fn push_aside(
   edit board: Board,
   original: Board,
   rivals: [Size],
-  newcomers: [(Size, Minute)],
+  newcomers: [(Size, Start)],
 ) -> Bool {
   claim board.is_like(old board)
 
@@ -82,12 +82,7 @@ fn rivals_of(board: Board, waiting: [Size], edge: Edge) -> List<Size> {
     }
   }
 
-  rivals.sort_by(i => {
-    hours = board.entries[i].task.hours
-    offset = hours.since_opening(board.start_of(i))
-    if edge is :opening { offset } else { hours.length() - offset }
-  })
-
+  rivals.sort_by(i => edge.distance(board.entries[i].task, board.start_of(i)))
   rivals
 }
 
@@ -95,13 +90,17 @@ fn rivals_of(board: Board, waiting: [Size], edge: Edge) -> List<Size> {
 fn place_at_edge(edit board: Board, i: Size, edge: Edge) -> Bool {
   claim board.is_like(old board)
 
+  // A weekly task keeps its day, unless it can get nearer the edge on another.
+  days = board.entries[i].task.schedule.choices(first: board.entries[i].start?.day else 0)
   board.lift(i)
-  start = search.start_at_edge(board.load, board.entries[i].task, edge) else return false
+  task = board.entries[i].task
+  found = days.filter_map(day => search.start_at_edge(board.load, task, day, edge))
+  start = found.min_by(each_start => edge.distance(task, each_start)) else return false
   board.place_found(i, start)
   true
 }
 
-fn place_near(edit board: Board, i: Size, wanted: Minute) -> Bool {
+fn place_near(edit board: Board, i: Size, wanted: Start) -> Bool {
   claim board.is_like(old board)
 
   board.lift(i)

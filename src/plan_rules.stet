@@ -9,7 +9,7 @@ import ./state { Chore, State }
 pub fn check(before: State, after: State, edit tx: Tx) {
   if is_same_plan(before, after) { return }
 
-  load = after.daily_load()
+  load = after.planned_load()
   is_within_limits = load.profiles.all((_, profile) => profile.peak() <= profile.limit)
   tx.guard_rule("the daily plan is within every limit", is_within_limits)
 

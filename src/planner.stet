@@ -1,14 +1,15 @@
-// Fits tasks into the day, and moves the starts that they already hold only when it has to.
+// Fits tasks into the week, and moves the starts that they already hold only when it has to.
 import graph
 import ./board { Board, Task }
-import ./day { Minute }
 import ./load { Limits }
 import ./packing
 import ./search
+import ./week { Start }
 
-// `has_grown` says that the task now needs more than it did when it got the start that it holds.
-pub data Wish { task: Task, held: Minute? = none, has_grown: Bool = false }
-  where task.minutes <= task.hours.length()
+// A task that has just turned weekly holds a time, but no day. `has_grown` says that the task now
+// needs more than it did when it got the start that it holds, or something else.
+pub data Wish { task: Task, held: Start? = none, has_grown: Bool = false }
+  where task.minutes <= task.schedule.hours.length()
 
 // Returns a board with an entry for each wish, in the same order.
 pub fn plan(wishes: [Wish], limits: Limits) -> Board {
@@ -39,7 +40,7 @@ fn independent_groups(wishes: [Wish]) -> List<List<Size>> {
   List.filled_by(wishes.size, i => Size(i)).group_by(i => labels[i]).values()
 }
 
-// A board has a day's profile for each of its limits, so a group's gets only those that it needs.
+// A board has a profile for each of its limits, so a group's gets only those that it needs.
 fn strained_limits(wishes: [Wish], limits: Limits) -> Limits {
   var strained = Limits()
   for wish in wishes {
@@ -78,7 +79,7 @@ fn placing_order(wishes: [Wish]) -> List<Size> {
   var order = List.filled_by(wishes.size, i => Size(i))
   order.sort_by(i => {
     task = wishes[i].task
-    (wishes[i].has_grown, task.hours.length() - task.minutes, -task.minutes)
+    (wishes[i].has_grown, task.schedule.hours.length() - task.minutes, -task.minutes)
   })
 
   order
@@ -88,8 +89,18 @@ fn keep_held_starts(edit board: Board, wishes: [Wish], order: [Size]) {
   claim board.is_like(old board)
 
   for i in order {
-    if wishes[i].held is some(start) { _ = board.place(i, start) }
+    if wishes[i].held is some(held) { _ = keep(edit board, i, held) }
   }
+}
+
+// Returns false if the task can't have what it held.
+fn keep(edit board: Board, i: Size, held: Start) -> Bool {
+  claim board.is_like(old board)
+
+  task = board.entries[i].task
+  if held.day is not none or task.schedule.period is :day { return board.place(i, held) }
+  board.place_found(i, search.quietest_day(board.load, task, held.minute) else return false)
+  true
 }
 
 // Gives a start to each of these tasks that has none, wherever there's room.
@@ -115,10 +126,11 @@ fn return_to_held_starts(edit board: Board, wishes: [Wish]) {
   while has_changed {
     has_changed = false
     for i, wish in wishes {
-      if wish.held is some(held) and board.entries[i].start is some(start) and start != held {
-        board.lift(i)
-        if board.place(i, held) { has_changed = true } else { board.place_found(i, start) }
-      }
+      held = wish.held else continue
+      start = board.entries[i].start else continue
+      if start.minute == held.minute and (held.day is none or start.day == held.day) { continue }
+      board.lift(i)
+      if keep(edit board, i, held) { has_changed = true } else { board.place_found(i, start) }
     }
   }
 }

@@ -1,4 +1,5 @@
-import ./day { Hours }
+import ./day { Hours, Minute }
+import ./week { Days, Schedule, day_names, every_day }
 
 fn wish(
   hours: Str,
@@ -7,21 +8,21 @@ fn wish(
   held: Minute? = none,
 ) -> Wish {
   task = Task {
-    hours: Hours.read(hours) else panic("bad hours"),
+    schedule: Schedule { hours: Hours.read(hours) else panic("bad hours") },
     minutes,
     strains: Map.of_pairs(strains.map(((name, amount)) => (name, load.Amount(amount)))),
   }
 
-  Wish { task, held }
+  Wish { task, held: held.map(minute => Start { minute }) }
 }
 
 fn limits(san: load.Limit) -> Limits { Map.of_pairs([("san", san), ("uplink", load.Limit(1))]) }
 
-// Each task's start, or else the resource that blocked it.
+// Each task's start, with its day if it's weekly, or else the resource that blocked it.
 fn starts(wishes: [Wish], san: load.Limit = 1) -> Text {
   board = plan(wishes, limits(san))
   outcomes = board.entries.map(entry => match entry.start {
-    some(start) => day.clock_text(start)
+    some(start) => (start.day.map(on => "{day_names[on]}@") else "") + day.clock_text(start.minute)
     none => search.main_blocker(board.load, entry.task) else "nothing"
   })
 
@@ -94,6 +95,63 @@ test "nothing moves for a task that still wouldn't fit" {
   expect starts(gappy + [wish("00:00-01:00", 21)]) == "00:05 00:35 san"
 }
 
+fn Wish.on(take self, days: [Text]) -> Wish {
+  @task.schedule.days = Days.named(days)
+  self
+}
+
+// It holds its time on this day, or with none it has just turned weekly.
+fn Wish.weekly(take self, day: Str? = none) -> Wish {
+  @task.schedule.period = :week
+  if edit @held is some(held) and day is some(name) {
+    held.day = day_names.find_where(known => known == name) else panic("bad day")
+  }
+
+  self
+}
+
+test "tasks on different nights share a time, unless one goes on into the other's" {
+  late = wish("23:30-00:30", 60).on(["sun"])
+  expect starts([late, late.on(["mon", "sat"])]) == "23:30 23:30"
+  expect starts([late, wish("00:00-02:00", 60).on(["mon"])]) == "23:30 00:30"
+}
+
+test "a daily task needs a start that's free on all its days, and goes by the busiest" {
+  others = [wish("01:00-02:00", 60).on(["mon"]), wish("02:00-03:00", 60).on(["tue"])]
+  expect starts(others + [wish("01:00-03:00", 60)]) == "01:00 02:00 san"
+  expect starts(others + [wish("01:00-04:00", 60)], san: each(1, 5)) == "01:00 02:00 03:00"
+}
+
+test "new weekly tasks take the quietest start, and of equals the earliest from Monday's opening" {
+  scan = wish("23:00-01:00", 60).on(["tue", "sun"]).weekly()
+  expect starts(List.filled(5, scan), san: 9) == "tue@23:00 tue@00:00 sun@23:00 sun@00:00 tue@23:00"
+}
+
+test "a weekly task that no longer fits stays on its day if it can, or goes forward round the week" {
+  scan = wish("01:00-04:00", 60, held: 120).on(["tue", "thu", "fri"]).weekly("fri")
+  moving = Wish { ..scan, has_grown: true }
+  expect starts([moving, wish("01:30-03:00", 90, held: 90).on(["fri"])]) == "fri@03:00 01:30"
+  expect starts([moving, wish("01:00-04:00", 180, held: 60).on(["fri"])]) == "tue@02:00 01:00"
+}
+
+test "the two ends of a weekly task's day aren't near each other" {
+  scan = Wish { ..wish("00:00-00:00", 60, held: 23 * 60).weekly("wed"), has_grown: true }
+  expect starts([scan, wish("21:00-01:00", 240, held: 21 * 60).on(["wed"])]) == "wed@20:00 21:00"
+}
+
+test "a task that turns weekly keeps its time, or else the nearest, on the quietest day" {
+  scan = Wish { ..wish("01:00-05:00", 60, held: each(60, 30)).weekly(), has_grown: true }
+  busy = wish("01:00-02:00", 60, held: 60).on(["mon", "wed"])
+  expect starts([scan, scan, busy], san: each(1, 5)) == "tue@01:00 thu@01:00 01:00"
+}
+
+test "a weekly task is blocked by the resource that rules out the most starts on all its days" {
+  hour = wish("01:00-02:00", 60, held: 60)
+  others = [hour.on(["mon"]), wish("01:00-02:00", 60, [("uplink", 1)], held: 60).on(["tue", "wed"])]
+  both = wish("01:00-02:00", 60, [("san", 1), ("uplink", 1)]).on(["mon", "tue", "wed"]).weekly()
+  expect starts(others + [both]) == "01:00 01:00 uplink"
+}
+
 // The rest is checked against a plain model, on a coarse grid so that tasks often collide.
 type Step = Int where 0 <= it < 12
 type Steps = Int where 1 <= it <= 4
@@ -112,8 +170,8 @@ fn Drawn.wish(self) -> Wish {
     closes: (@opens + min(@length + @slack, 12)) % 12 * step_minutes,
   }
 
-  task = Task { hours, minutes: @length * step_minutes, strains }
-  Wish { task, held: @held.map(step => Minute(step * step_minutes)) }
+  task = Task { schedule: Schedule { hours }, minutes: @length * step_minutes, strains }
+  Wish { task, held: @held.map(step => Start { minute: step * step_minutes }) }
 }
 
 // Whether some minute of a run at `start` would find too little of the resource left by the others.
@@ -124,7 +182,7 @@ fn is_short(board: Board, i: Int, start: Int, resource: Text, limit: Int) -> Boo
     for j, other in board.entries {
       if j != i
           and other.start is some(from)
-          and (minute - from).floor_mod(1_440) < other.task.minutes {
+          and (minute - from.minute).floor_mod(1_440) < other.task.minutes {
         used += other.task.strains.get(resource) else 0
       }
     }
@@ -138,7 +196,7 @@ fn is_short(board: Board, i: Int, start: Int, resource: Text, limit: Int) -> Boo
 fn allowed_starts(task: Task) -> List<Minute> {
   List
     .filled_by(12, i => Minute(i * step_minutes))
-    .filter(start => task.hours.allow(start, task.minutes))
+    .filter(start => task.schedule.hours.allow(start, task.minutes))
 }
 
 test "a task is left out only if no start fits, and its blocker is short" (
@@ -170,8 +228,8 @@ test "a task is moved only from a start that it couldn't have now" (draws: Draws
   board = plan(wishes, limits(san))
   for i, entry in board.entries {
     held = wishes[i].held else continue
-    if entry.start == held or not entry.task.hours.allow(held, entry.task.minutes) { continue }
-    expect limits(san).any((name, limit) => is_short(board, i, held, name, limit))
+    if entry.start == held or not entry.task.schedule.allows(held, entry.task.minutes) { continue }
+    expect limits(san).any((name, limit) => is_short(board, i, held.minute, name, limit))
   }
 }
 
@@ -184,9 +242,9 @@ test "a start that's off the grid can be what moves a task" {
   ]
 
   board = plan(draws.map(drawn => drawn.wish()), limits(1))
-  expect board.entries.any(entry => entry.start is some(start) and start % step_minutes != 0)
-  expect board.entries[0].start == 240 or is_short(board, 0, 240, "san", 1)
-  expect board.entries[1].start == 720 or is_short(board, 1, 720, "uplink", 1)
+  expect board.entries.any(entry => entry.start is some(start) and start.minute % step_minutes != 0)
+  expect board.entries[0].start?.minute == 240 or is_short(board, 0, 240, "san", 1)
+  expect board.entries[1].start?.minute == 720 or is_short(board, 1, 720, "uplink", 1)
 }
 
 fn placed_count(board: Board) -> Int { board.entries.count(entry => entry.start is not none) }

@@ -4,12 +4,13 @@ import ./issuing
 import ./planner { Wish }
 import ./runs
 import ./search
-import ./state { Placement, Slot, State }
+import ./state { Placement, State }
+import ./week { Start }
 
 // Every change that affects the plan ends with this. `restrained` is a chore whose strains have
 // just been edited, which gives way to the others.
 pub fn replan(edit state: State, now: Moment, restrained: Str? = none) {
-  plan_day(edit state, restrained)
+  plan_week(edit state, restrained)
   issuing.review(edit state, runs.time_of(now))
 }
 
@@ -25,7 +26,7 @@ pub fn plan_stuck_chores(edit state: State, now: Moment) {
   if is_any_stuck { replan(edit state, now) }
 }
 
-fn plan_day(edit state: State, restrained: Str?) {
+fn plan_week(edit state: State, restrained: Str?) {
   var keys = List<(Text, Text)>(), wishes = List<Wish>()
   for (key, assignment) in state.assignments.all().to_list() {
     chore = state.chore(key.1)
@@ -37,8 +38,8 @@ fn plan_day(edit state: State, restrained: Str?) {
 
     held = state.placements.get(key)?.slot()
     wishes.push(Wish {
-      task: Task { hours: chore.hours, minutes, strains: chore.strains },
-      held: held?.start,
+      task: Task { schedule: chore.schedule(), minutes, strains: chore.strains },
+      held: held.map(slot => Start { minute: slot.start }),
       has_grown: held is some(slot) and (minutes > slot.minutes or restrained == key.1[..]),
     })
 
@@ -48,7 +49,7 @@ fn plan_day(edit state: State, restrained: Str?) {
   planned = planner.plan(wishes, state.limits())
   for i, entry in planned.entries {
     placement: Placement = match entry.start {
-      some(start) => :placed(Slot { start, minutes: entry.task.minutes })
+      some(start) => :placed(entry.task.slot(start))
       none => :blocked(
         search.main_blocker(planned.load, entry.task) else panic("a task that fits is placed")
       )

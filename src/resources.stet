@@ -33,14 +33,14 @@ fn summary(name: Str, profile: Profile) -> Summary {
 fn list(_: Operator, request: Request) -> Summaries {
   database.read(request, state => {
     Summaries {
-      resources: state.daily_load().profiles.map((name, profile) => summary(name, profile)),
+      resources: state.planned_load().profiles.map((name, profile) => summary(name, profile)),
     }
   })
 }
 
 fn show(_: Operator, request: Request, name: Name) -> Detail {
   database.read(request, state => {
-    load = state.daily_load()
+    load = state.planned_load()
     profile = error.found(load.profiles.get(name))
     Detail { summary: format.Flat(summary(name, profile)), load_by_minute: profile.used }
   })
@@ -54,7 +54,7 @@ fn declare(admin: Admin, request: Request, name: Name, declared: Declared) -> Re
     state.resources.put(name, Resource { limit: declared.limit })
     if state.resources.size() > max_resources { fail error.conflict(code: "too_many_resources") }
     replan(edit state, tx.now)
-    http.json_of(if is_new { 201 } else { 200 }, summary(name, state.daily_load().profile(name)))
+    http.json_of(if is_new { 201 } else { 200 }, summary(name, state.planned_load().profile(name)))
   })
 }
 

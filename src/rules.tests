@@ -4,7 +4,8 @@ import ./day { Hours, Length, Minute, day_minutes }
 import ./load { Amount, Strains }
 import ./durations { Report, Seconds }
 import ./runs { Run, Time, Unissued }
-import ./state { Assignment, Chore, Machine, PastHours, Placement, Resource, Slot }
+import ./slots { Slot }
+import ./state { Assignment, Chore, Machine, PastHours, Placement, Resource }
 
 fn hour_at(start: Minute) -> Placement { :placed(Slot { start, minutes: 60 }) }
 

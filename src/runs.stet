@@ -40,10 +40,10 @@ pub fn Run.cycle_has(self, time: Int) -> Bool { @cycle <= time < @cycle + day_mi
 pub fn next_run(task: Task, start: Minute, now: Time) -> Run {
   claim now < result.start <= now + day_minutes and result.time_of_day() == start
   claim result.minutes == task.minutes and result.strains == task.strains
-  claim result.is_under(task.hours)
+  claim result.is_under(task.schedule.hours)
 
   time = now + 1 + (start - now - 1).floor_mod(day_minutes)
-  cycle = cycle_start(task.hours, time)
+  cycle = cycle_start(task.schedule.hours, time)
   Run { start: time, minutes: task.minutes, cycle, strains: task.strains }
 }
 

@@ -1,9 +1,10 @@
 import ./load { Amount, Limit }
+import ./week { Schedule }
 
 // An hour's run on the storage, on this day since 1970.
 fn run_on(day: Int, hour: Int, minute: Int, hours: Str = "22:00-04:00") -> Run {
   task = Task {
-    hours: Hours.read(hours) else panic("bad hours"),
+    schedule: Schedule { hours: Hours.read(hours) else panic("bad hours") },
     minutes: 60,
     strains: Map.of_pairs([("san", Amount(1))]),
   }

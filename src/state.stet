@@ -2,13 +2,14 @@
 import error
 import server/saved_state { Tx }
 import server/store
-import ./board
-import ./day { Hours, Length, Minute, day_minutes }
+import ./day { Hours, Length, day_minutes }
 import ./durations { Report }
 import ./load { Limit, Limits, Load, Strains, amount_of }
 import ./past_hours
 import ./rules
 import ./runs { Run, Time, Unissued }
+import ./slots { Slot, used_at }
+import ./week { Schedule, every_day, week_minutes }
 
 const name_bytes = ascii_set_where(c => c is 'a'..='z' | '0'..='9' | '.' | '_' | '-')
 
@@ -21,6 +22,8 @@ pub data Resource { limit: Limit }
 
 // `minutes` is the administrator's estimate. `strains` is how much of each resource a run takes.
 pub data Chore { hours: Hours, minutes: Length, strains: Strains }
+
+pub fn Chore.schedule(self) -> Schedule { Schedule { hours: @hours } }
 
 // `key_hash` is the hash of its agent's key, once one has been issued.
 pub data Machine { key_hash: Text? = none }
@@ -43,8 +46,6 @@ pub fn Assignment.minutes(self, chore: Chore) -> Int {
 
   durations.planned_minutes(@reports, chore.minutes, chore.hours.length())
 }
-
-pub data Slot { start: Minute, minutes: Length }
 
 // `blocked` names a resource, and `too_long` means longer than the chore's hours.
 pub type Placement = placed(Slot) | blocked(Text) | too_long
@@ -156,39 +157,39 @@ pub fn State.unassign(edit self, machine: Str, chore: Str) {
 }
 
 // The load that the saved plan puts on each resource.
-pub fn State.daily_load(self) -> Load {
-  claim result.size == day_minutes
+pub fn State.planned_load(self) -> Load {
+  claim result.size == day_minutes or result.size == week_minutes
   claim every resource: Text { result.limit(resource) == @limit(resource) }
   claim every resource: Text {
-    every minute in 0..day_minutes {
-      result.used(resource, minute)
+    every minute in 0..week_minutes {
+      used_at(result, resource, minute)
         == @placements.entries().sum(row => @takes(row.0.1, row.1, resource, minute))
     }
   }
 
-  var load = Load(@limits(), day_minutes)
   rows = @placements.all().to_list()
+  are_days_alike = rows.all(row => (row.1.slot()?.days else every_day) == every_day)
+  var load = slots.empty_load(@limits(), are_days_alike)
   for done, (key, placement) in rows {
     invariant every resource: Text {
-      every minute in 0..day_minutes {
-        load.used(resource, minute)
+      every minute in 0..week_minutes {
+        used_at(load, resource, minute)
           == rows[..done].sum(row => @takes(row.0.1, row.1, resource, minute))
       }
     }
 
-    if placement is :placed(slot) {
-      board.add_daily(edit load, @chore(key.1).strains, slot.start, slot.minutes)
-    }
+    if placement is :placed(slot) { slot.add_to(edit load, @chore(key.1).strains) }
   }
 
   load
 }
 
-// What a chore that's placed like this takes of a resource in one minute of the day.
+// What a chore that's placed like this takes of a resource in one minute of the week.
 spec fn State.takes(self, chore: Text, placement: Placement, resource: Text, minute: Int) -> Int {
   :placed(slot) = placement else return 0
   strains = @chores.row(chore)?.strains else return 0
   is_running = (minute - slot.start).floor_mod(day_minutes) < slot.minutes
+    and slot.days.flags[(minute - slot.start).floor_div(day_minutes).floor_mod(7)]
   if is_running { amount_of(strains, resource) } else { 0 }
 }
 
