@@ -1,9 +1,10 @@
 // Makes room for tasks that fit nowhere, by moving others. Durations that shrink leave the night
 // full of gaps too small to use, and a task with wide hours may hold the only place that one with
 // narrow hours could have. This is a heuristic, and can miss an arrangement that exists.
-import ./board { Board }
+import ./board { Board, Task }
+import ./day { day_minutes }
 import ./search { Edge }
-import ./week { Start }
+import ./week { Day, Start, week_minutes }
 
 // On a crowded night, a minute or two can be scraped together by nudging half the fleet. That isn't
 // worth it.
@@ -27,11 +28,17 @@ fn pack_toward(edit board: Board, wanted: [Size], edge: Edge) {
   // Push the rivals to one end of their hours, and fill the other end.
   var packed = copy board
   for i in rivals { _ = place_at_edge(edit packed, i, edge) }
-  var gained = List<Size>()
-  for i in waiting {
-    if place_at_edge(edit packed, i, edge.opposite()) { gained.push(i) }
+  for i in waiting { _ = place_at_edge(edit packed, i, edge.opposite()) }
+
+  // That leaves every day about as full, so for those still waiting, empty the days that they want.
+  left_out = waiting.filter(i => packed.entries[i].start is none)
+  weekly = rivals.filter(i => packed.start_of(i).day is not none)
+  if not left_out.is_empty() and not weekly.is_empty() {
+    clear_days(edit packed, weekly, demand_of(packed, left_out), edge)
+    for i in left_out { _ = place_at_edge(edit packed, i, edge.opposite()) }
   }
 
+  gained = waiting.filter(i => packed.entries[i].start is not none)
   if gained.is_empty() { return }
 
   // That moved far more than it had to. It's often enough to move those that are in the way, and
@@ -44,6 +51,40 @@ fn pack_toward(edit board: Board, wanted: [Size], edge: Edge) {
 
   moves = rivals.count(i => proposed.start_of(i) != board.start_of(i))
   if moves <= gained.size * max_moves_per_gain { board = proposed }
+}
+
+// For each minute from Monday 00:00, how many of these tasks have it in their hours. It goes on for
+// an eighth day, so that Sunday's hours are in one piece.
+fn demand_of(board: Board, tasks: [Size]) -> List<Int> {
+  var demand = List.filled(week_minutes, 0)
+  for i in tasks {
+    schedule = board.entries[i].task.schedule
+    for day in schedule.days.list() {
+      opens = day * day_minutes + schedule.hours.opens
+      for minute in opens..opens + schedule.hours.length() { demand[minute % week_minutes] += 1 }
+    }
+  }
+
+  demand + demand[..day_minutes]
+}
+
+fn demand_on(demand: [Int], task: Task, day: Day) -> Int {
+  hours = task.schedule.hours
+  demand[day * day_minutes + hours.opens..][..hours.length()].sum()
+}
+
+// Moves each of these weekly tasks to the least wanted of its days that has room.
+fn clear_days(edit board: Board, weekly: [Size], demand: [Int], edge: Edge) {
+  claim board.is_like(old board)
+
+  for i in reverse weekly {
+    board.lift(i)
+    task = board.entries[i].task
+    for day in task.schedule.days.list().sorted_by(each_day => demand_on(demand, task, each_day)) {
+      board.place_found(i, search.start_at_edge(board.load, task, day, edge) else continue)
+      break
+    }
+  }
 }
 
 // Gives the newcomers these starts, and moves just the rivals that they displace. Returns false if

@@ -152,6 +152,33 @@ test "a weekly task is blocked by the resource that rules out the most starts on
   expect starts(others + [both]) == "01:00 01:00 uplink"
 }
 
+test "a weekly task gives up its day for one that needs it, and no other moves" {
+  (needed, free) = (each(0..7), each(0..7))
+  if needed == free { return }
+
+  taken = day_names.filter(name => name != day_names[free])
+  scans = taken.map(name => wish("22:00-23:00", 60, held: 22 * 60).weekly(name))
+  dump = wish("22:00-23:00", 60).on([day_names[needed]])
+  expect starts(scans + [dump])
+    == "{starts(scans).replace(day_names[needed], day_names[free])} 22:00"
+}
+
+test "a weekly task gives up a night by the calendar, whichever day's hours that's in" {
+  scan = wish("23:00-01:00", 120, held: 23 * 60).on(["mon", "sun"]).weekly("sun")
+  expect starts([scan, wish("00:00-01:00", 60).on(["mon"])]) == "mon@23:00 00:00"
+}
+
+test "weekly tasks that fill one night spread out for a daily one" {
+  scans = List.filled_by(3, i => wish("00:00-03:00", 60, held: i * 60).weekly("mon"))
+  expect starts(scans + [wish("00:00-03:00", 60)]) == "mon@00:00 mon@01:00 tue@01:00 02:00"
+}
+
+test "short weekly tasks share a night to leave one for a long task" {
+  scans = day_names.map(name => wish("00:00-02:00", 60, held: 0).weekly(name))
+  expect starts(scans + [wish("00:00-02:00", 120).weekly()])
+    == "{starts(scans).replace("fri@00:00", "sat@01:00")} fri@00:00"
+}
+
 // The rest is checked against a plain model, on a coarse grid so that tasks often collide.
 type Step = Int where 0 <= it < 12
 type Steps = Int where 1 <= it <= 4
