@@ -1,5 +1,5 @@
 import ./day { Hours, Minute }
-import ./week { Days, Schedule, day_names, every_day }
+import ./week { Day, Days, Schedule, day_names, every_day }
 
 fn wish(
   hours: Str,
@@ -185,7 +185,20 @@ type Steps = Int where 1 <= it <= 4
 type Units = Int where 0 <= it <= 2
 const step_minutes = 120
 
-data Drawn { opens: Step, slack: Step, length: Steps, san: Units, uplink: Bool, held: Step? }
+// With no `days` it has all seven. A weekly task may hold a day as well as a time.
+data Drawn {
+  opens: Step,
+  slack: Step,
+  length: Steps,
+  san: Units,
+  uplink: Bool,
+  held: Step?,
+  days: FewDays? = none,
+  is_weekly: Bool = false,
+  held_day: Day? = none,
+}
+
+type FewDays = List<Day> where 1 <= it.size <= 4
 type Draws = List<Drawn> where it.size <= 8
 
 fn Drawn.wish(self) -> Wish {
@@ -197,33 +210,46 @@ fn Drawn.wish(self) -> Wish {
     closes: (@opens + min(@length + @slack, 12)) % 12 * step_minutes,
   }
 
-  task = Task { schedule: Schedule { hours }, minutes: @length * step_minutes, strains }
-  Wish { task, held: @held.map(step => Start { minute: step * step_minutes }) }
+  days = @days.map(few => Days.named(few.map(on => day_names[on]))) else every_day
+  schedule = Schedule { hours, days, period: if @is_weekly { :week } else { :day } }
+  held_day = if @is_weekly { @held_day } else { none }
+  Wish {
+    task: Task { schedule, minutes: @length * step_minutes, strains },
+    held: @held.map(step => Start { minute: step * step_minutes, day: held_day }),
+  }
 }
 
-// Whether some minute of a run at `start` would find too little of the resource left by the others.
-fn is_short(board: Board, i: Int, start: Int, resource: Text, limit: Int) -> Bool {
-  task = board.entries[i].task
-  for minute in start..start + task.minutes {
-    var used: Int = task.strains.get(resource) else return false
-    for j, other in board.entries {
-      if j != i
-          and other.start is some(from)
-          and (minute - from.minute).floor_mod(1_440) < other.task.minutes {
-        used += other.task.strains.get(resource) else 0
-      }
-    }
+// The minutes from Monday 00:00 at which the task's runs begin.
+fn run_starts(task: Task, start: Start) -> List<Int> {
+  opens = task.schedule.hours.opens
+  days = start.day.map(on => List.filled(1, on)) else task.schedule.days.list()
+  days.map(on => on * 1_440 + opens + (start.minute - opens).floor_mod(1_440))
+}
 
-    if used > limit { return true }
+// Whether some minute of a run from `start` would find too little of the resource left by the
+// others.
+fn is_short(board: Board, i: Int, start: Start, resource: Text, limit: Int) -> Bool {
+  task = board.entries[i].task
+  amount = task.strains.get(resource) else return false
+  var others = List<(Int, Int, Int)>()
+  for j, other in board.entries {
+    if j == i { continue }
+    for from in run_starts(other.task, other.start else continue) {
+      others.push((from, other.task.minutes, other.task.strains.get(resource) else 0))
+    }
   }
 
-  false
+  run_starts(task, start).any(begins => any minute in begins..begins + task.minutes {
+    amount + others.sum(((from, minutes, used)) => {
+      if (minute - from).floor_mod(10_080) < minutes { used } else { 0 }
+    }) > limit
+  })
 }
 
-fn allowed_starts(task: Task) -> List<Minute> {
-  List
-    .filled_by(12, i => Minute(i * step_minutes))
-    .filter(start => task.schedule.hours.allow(start, task.minutes))
+fn allowed_starts(task: Task) -> List<Start> {
+  task.schedule.choices()
+    .flat_map(on => List.filled_by(12, i => Start { minute: i * step_minutes, day: on }))
+    .filter(start => task.schedule.allows(start, task.minutes))
 }
 
 test "a task is left out only if no start fits, and its blocker is short" (
@@ -255,8 +281,12 @@ test "a task is moved only from a start that it couldn't have now" (draws: Draws
   board = plan(wishes, limits(san))
   for i, entry in board.entries {
     held = wishes[i].held else continue
-    if entry.start == held or not entry.task.schedule.allows(held, entry.task.minutes) { continue }
-    expect limits(san).any((name, limit) => is_short(board, i, held.minute, name, limit))
+    kept = allowed_starts(entry.task)
+      .filter(start => start.minute == held.minute and (held.day is none or start.day == held.day))
+    if entry.start is some(start) and kept.has(start) { continue }
+    expect kept.all(
+      start => limits(san).any((name, limit) => is_short(board, i, start, name, limit))
+    )
   }
 }
 
@@ -270,8 +300,10 @@ test "a start that's off the grid can be what moves a task" {
 
   board = plan(draws.map(drawn => drawn.wish()), limits(1))
   expect board.entries.any(entry => entry.start is some(start) and start.minute % step_minutes != 0)
-  expect board.entries[0].start?.minute == 240 or is_short(board, 0, 240, "san", 1)
-  expect board.entries[1].start?.minute == 720 or is_short(board, 1, 720, "uplink", 1)
+  expect board.entries[0].start?.minute == 240
+    or is_short(board, 0, Start { minute: 240 }, "san", 1)
+  expect board.entries[1].start?.minute == 720
+    or is_short(board, 1, Start { minute: 720 }, "uplink", 1)
 }
 
 fn placed_count(board: Board) -> Int { board.entries.count(entry => entry.start is not none) }
