@@ -1,11 +1,12 @@
 // Turns the daily plan into the dated runs that agents carry out.
 import json { Json }
 import ./board { Task }
-import ./day { Hours, Length, day_minutes }
+import ./day { Hours, Length }
 import ./load { Strains }
 import ./past_hours
 import ./runs { Ledger, Run, Time, Unissued, remembered_minutes }
 import ./state { RunKey, State, load_of }
+import ./week { week_minutes }
 
 // A run that the daily plan has, but that would collide with runs issued under an earlier plan.
 pub data HeldBack is Json { chore: Text, starts_at: Moment, blocked_by: Text }
@@ -160,13 +161,13 @@ fn use_up_cycle(edit state: State, machine: Str, chore: Str, started: Time, hour
   })
 }
 
-// Data from an earlier release may have reports that were never counted, or two runs in a cycle.
-// This changes nothing in data that's up to date.
+// Data from an earlier release may have reports that were never counted or whose runs it forgot
+// within the week, or two runs in a cycle. This changes nothing in data that's up to date.
 pub fn catch_up(edit state: State, now: Time) {
   for ((machine, chore), assignment) in state.assignments.all().to_list() {
     for report in assignment.reports {
       started = runs.time_of(report.started_at)
-      if started + day_minutes > now
+      if started + week_minutes > now
           and not state.unissued_of(machine, chore)
             .any(saved => saved.first <= started <= saved.last) {
         save_if_unissued(edit state, machine, chore, report.started_at, now)

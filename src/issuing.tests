@@ -235,15 +235,15 @@ test "a run that began while its chore wasn't declared is judged by the hours wh
 test "reported runs take a row for each cycle, and old ones are forgotten" {
   with_server(() => {
     set_up_scans("00:00-08:00", ["a"])
-    for day in 1..=9 {
+    for day in 1..=16 {
       for hour in [3, 1, 5] {
-        _ = report(admin(), "a", "2027-03-0{day}T0{hour}:00:00Z", 30)
+        _ = report(admin(), "a", "2027-03-{day.zero_pad(2)}T0{hour}:00:00Z", 30)
       }
 
       move_clock(24h)
     }
 
-    expect stored_rows("unissued").size == 3
+    expect stored_rows("unissued").size == 10
   })
 }
 
@@ -273,12 +273,12 @@ test "an issued run on a resource that has been removed is no obstacle" {
 test "old runs are forgotten" {
   with_server(() => {
     set_up_scans("22:00-04:00", ["a"])
-    for _ in 0..10 {
+    for _ in 0..17 {
       expect check_in("a").int_at("runs.size") == 1
       move_clock(24h)
     }
 
-    expect stored_rows("runs").size == 4
+    expect stored_rows("runs").size == 11
   })
 }
 
@@ -439,6 +439,20 @@ test "data from an earlier release is brought up to date, once" {
   _ = state.chores.update("scan", chore => chore.hours.opens = 5)
   catch_up(edit state, 50)
   expect state.unissued.size() == 1
+}
+
+test "a report whose run an earlier release forgot still uses up its week" {
+  var state = State {}
+  state.chores.put("scan", Chore {
+    hours: Hours { opens: 0, closes: 600 },
+    minutes: 30,
+    strains: Map(),
+  })
+
+  reports = [9, 10].map(time => Report { started_at: runs.moment_of(time), seconds: 60 })
+  state.assignments.put(("a", "scan"), Assignment { reports })
+  catch_up(edit state, week_minutes + 9)
+  expect state.unissued_of("a", "scan") == [Unissued { cycle: 0, first: 10, last: 10 }]
 }
 
 test "agents that check in while the plan changes under them never share the storage" {

@@ -48,11 +48,11 @@ test "no change alters the past, even if the clock stands still or goes back" (
 
 test "only other hours take a row, and old rows are forgotten" {
   var state = State {}
-  for day in 0..10 {
+  for day in 0..17 {
     for minute in 0..3 {
       declare(edit state, "scan", Minute(day), now: day * 1_440 + minute)
     }
   }
 
-  expect state.past_hours.size() == 4
+  expect state.past_hours.size() == 11
 }

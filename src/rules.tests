@@ -6,6 +6,7 @@ import ./durations { Report, Seconds }
 import ./runs { Run, Time, Unissued }
 import ./slots { Slot }
 import ./state { Assignment, Chore, Machine, PastHours, Placement, Resource }
+import ./week { week_minutes }
 
 fn hour_at(start: Minute) -> Placement { :placed(Slot { start, minutes: 60 }) }
 
@@ -59,7 +60,7 @@ fn add_c(edit state: State, placement: Placement = :blocked("san")) {
 // Has the machine learn this duration, from runs of long ago.
 fn teach(edit state: State, machine: Str, minutes: Int) {
   reports = List.filled_by(3, i => Report {
-    started_at: runs.moment_of((i - 9) * day_minutes),
+    started_at: runs.moment_of((i - 10) * day_minutes),
     seconds: minutes * 60,
   })
 
@@ -177,6 +178,14 @@ test "an issued run can't be changed or forgotten" {
     .contains("stays put")
 }
 
+test "a run is remembered for a week, even a daily chore's" {
+  (start, rule) = each((Time(1 - week_minutes), "stays put"), (-week_minutes, "nothing"))
+  expect broken_after(
+    state => issue_at(edit state, start),
+    state => state.runs.remove(("a", "scan", start)),
+  ).contains(rule)
+}
+
 test "a new run can't differ from the plan" {
   expect broken_by(state => issue_at(edit state, tonight + each(-1, 1, day_minutes)))
     .contains("plan's")
@@ -240,13 +249,13 @@ test "a run that can't have ended can't be saved, but one that was may stay" {
   expect broken_by(state => add_report(edit state, -30, 35 * 60 + 1)).contains("ended")
   expect broken_after(
     state => add_report(edit state, -30, 35 * 60 + 1),
-    state => add_report(edit state, -day_minutes),
+    state => add_report(edit state, -week_minutes),
   ) == "nothing"
 }
 
 test "a reported run can't go uncounted, or be forgotten" {
-  expect broken_by(state => add_report(edit state, each(-30, 0, -day_minutes))) == "nothing"
-  expect broken_by(state => add_report(edit state, each(-31, 1 - day_minutes)))
+  expect broken_by(state => add_report(edit state, each(-30, 0, -week_minutes))) == "nothing"
+  expect broken_by(state => add_report(edit state, each(-31, 1 - day_minutes, 1 - week_minutes)))
     .contains("remembered")
   expect broken_by(state => {
     add_report(edit state, -31)

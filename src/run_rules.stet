@@ -4,6 +4,7 @@ import ./day { Hours, day_minutes }
 import ./past_hours
 import ./runs { Ledger, Run, Time }
 import ./state { RunKey, State }
+import ./week { week_minutes }
 
 pub fn check(before: State, after: State, edit tx: Tx) {
   now = runs.time_of(tx.now)
@@ -39,11 +40,11 @@ fn no_run_repeats(before: State, after: State) -> Bool {
   })
 }
 
-// An agent may hold any issued run, so none is moved, or forgotten before its cycle is over.
+// An agent may hold any issued run, so none is moved, or forgotten before its week is over.
 fn runs_stay_put(before: State, after: State, now: Time) -> Bool {
   after.runs.all_changes(before.runs, (_, old_run, new_run) => {
     was = old_run else return true
-    run = new_run else return was.start + day_minutes <= now
+    run = new_run else return was.start + week_minutes <= now
     run.minutes == was.minutes and run.cycle == was.cycle
   })
 }
@@ -73,14 +74,14 @@ fn new_reports_have_ended(before: State, after: State, now: Moment) -> Bool {
   })
 }
 
-// A run that's reported is an issued one or is saved as unissued, for as long as its cycle lasts.
+// A run that's reported is an issued one or is saved as unissued, for as long as its week lasts.
 fn reports_are_remembered(before: State, after: State, now: Time) -> Bool {
   are_saved = after.assignments.all_changes(before.assignments, ((machine, chore), was, row) => {
     assignment = row else return true
     assignment.reports.all(report => {
       started = runs.time_of(report.started_at)
       was?.reports.has(report) == true
-        or started + day_minutes <= now
+        or started + week_minutes <= now
         or after.starts_of(machine, chore)
           .any(start => start <= started <= start + runs.max_lateness)
         or is_saved_as_unissued(after, machine, chore, report.started_at)
@@ -89,7 +90,7 @@ fn reports_are_remembered(before: State, after: State, now: Time) -> Bool {
 
   are_saved and after.unissued.all_changes(before.unissued, (_, old_row, new_row) => {
     was = old_row else return true
-    row = new_row else return was.last + day_minutes <= now
+    row = new_row else return was.last + week_minutes <= now
     row.cycle == was.cycle and row.first <= was.first and was.last <= row.last
   })
 }

@@ -4,13 +4,15 @@
 import ./board { Task }
 import ./day { Hours, Length, Minute, day_minutes }
 import ./load { Limits, Load, Span, Strains, amount_of }
+import ./week { week_minutes }
 
 // How late an agent may start an issued run, and still have it count for the cycle it was issued
 // in.
 pub const max_lateness = 60
 
-// A run stops mattering a day after it starts. It's kept longer in case the clock is set back.
-pub const remembered_minutes = 3 * day_minutes
+// A run stops mattering a week after it starts, even a daily chore's, which may turn weekly. It's
+// kept longer in case the clock is set back.
+pub const remembered_minutes = week_minutes + 3 * day_minutes
 
 // Minutes since 1970, in UTC.
 pub type Time = Int where -(1 << 40) <= it <= 1 << 40
