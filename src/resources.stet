@@ -5,10 +5,12 @@ import json { Json }
 import server/http { Request, Response }
 import server/verbs { Verbs }
 import ./access { Admin, Operator }
-import ./day { Minute, clock_text }
-import ./load { Limit, Profile }
+import ./day { clock_text, day_minutes }
+import ./load { Limit, Load }
 import ./replan { replan }
+import ./slots
 import ./state { database, Name, Resource }
+import ./week { Days, day_names, every_day }
 
 const max_resources = 500
 
@@ -19,30 +21,72 @@ pub fn add_routes(edit router: http.Router<Text>) {
   router.write("DELETE /resources/:name", remove)
 }
 
-// `peak_at` is the first minute at the peak, and is left out if nothing strains the resource.
-data Summary is Json { name: Text, limit: Int, peak: Int, peak_at: Text? }
+// `peak_at` and `peak_day` give the first minute at the peak, and are left out if that's 0.
+data Summary is Json {
+  name: Text,
+  limit: Int,
+  peak: Int,
+  peak_at: Text? = none,
+  peak_day: Text? = none,
+}
+
 data Summaries is Json { resources: List<Summary> }
 data Detail is Json { summary: format.Flat<Summary>, load_by_minute: List<Int> }
 
-fn summary(name: Str, profile: Profile) -> Summary {
-  peak = profile.peak()
-  peak_at = if peak > 0 { profile.used.find(peak).map(at => clock_text(Minute(at))) } else { none }
-  Summary { name, limit: profile.limit, peak, peak_at }
+// Goes by these days of the calendar.
+fn summary(load: Load, name: Str, days: Days = every_day) -> Summary {
+  profile = load.profile(name)
+  var found = Summary { name, limit: profile.limit, peak: 0 }
+  for day in days.list() {
+    for minute, used in profile.used[slots.position(load, day * day_minutes)..][..day_minutes] {
+      if used > found.peak {
+        found = Summary {
+          ..found,
+          peak: used,
+          peak_at: clock_text(minute),
+          peak_day: day_names[day],
+        }
+      }
+    }
+  }
+
+  found
+}
+
+// For each minute of the day, the highest load on any of these days.
+fn load_by_minute(load: Load, name: Str, days: Days) -> List<Int> {
+  profile = load.profile(name)
+  var highest = List.filled(day_minutes, 0)
+  for day in days.list() {
+    for minute, used in profile.used[slots.position(load, day * day_minutes)..][..day_minutes] {
+      highest[minute] = max(highest[minute], used)
+    }
+  }
+
+  highest
 }
 
 fn list(_: Operator, request: Request) -> Summaries {
   database.read(request, state => {
-    Summaries {
-      resources: state.planned_load().profiles.map((name, profile) => summary(name, profile)),
-    }
+    load = state.planned_load()
+    Summaries { resources: load.profiles.map((name, _) => summary(load, name)) }
   })
 }
 
-fn show(_: Operator, request: Request, name: Name) -> Detail {
+type DayName = Text where day_names.has(it), "must be one of mon to sun"
+
+data Wanted { day: DayName? }
+Wanted is http.Query { null_is_none = false }
+
+fn show(_: Operator, request: Request, name: Name, wanted: Wanted) -> Detail {
+  days = wanted.day.map(day => Days.named([day])) else every_day
   database.read(request, state => {
+    if not state.resources.has(name) { fail error.not_found() }
     load = state.planned_load()
-    profile = error.found(load.profiles.get(name))
-    Detail { summary: format.Flat(summary(name, profile)), load_by_minute: profile.used }
+    Detail {
+      summary: format.Flat(summary(load, name, days)),
+      load_by_minute: load_by_minute(load, name, days),
+    }
   })
 }
 
@@ -54,7 +98,7 @@ fn declare(admin: Admin, request: Request, name: Name, declared: Declared) -> Re
     state.resources.put(name, Resource { limit: declared.limit })
     if state.resources.size() > max_resources { fail error.conflict(code: "too_many_resources") }
     replan(edit state, tx.now)
-    http.json_of(if is_new { 201 } else { 200 }, summary(name, state.planned_load().profile(name)))
+    http.json_of(if is_new { 201 } else { 200 }, summary(state.planned_load(), name))
   })
 }
 

@@ -1,5 +1,5 @@
 import server/scenarios { anonymous, power_loss, start }
-import ./scenes { admin, operator, put_chore, put_machine, put_resource, with_server }
+import ./scenes { admin, operator, put_chore, put_machine, put_resource, set_up_scans, with_server }
 
 with scenarios
 
@@ -38,7 +38,7 @@ test "operators see the peak, and the load in each minute" {
     _ = put_chore("rotate", "00:20-00:40", 20, [("san", 4)])
     _ = put_machine("a", ["scan", "rotate"])
     expect operator().get("/resources").json_at("resources")
-      == `[{"name":"san","limit":10,"peak":7,"peak_at":"00:20"},{"name":"uplink","limit":10,"peak":0}]`
+      == `[{"name":"san","limit":10,"peak":7,"peak_at":"00:20","peak_day":"mon"},{"name":"uplink","limit":10,"peak":0}]`
 
     san = operator().get("/resources/san")
     expect san.int_at("peak") == 7 and san.int_at("load_by_minute.size") == 1_440
@@ -47,5 +47,21 @@ test "operators see the peak, and the load in each minute" {
     }
 
     expect operator().get("/resources/nas").status() == 404
+  })
+}
+
+test "operators can ask for one day, by its name" {
+  with_server(() => {
+    set_up_scans("22:00-23:00", ["a"])
+    expect operator()
+      .get("/resources/san?day=sat").body
+      .starts_with(
+        `{"name":"san","limit":1,"peak":1,"peak_at":"22:00","peak_day":"sat","load_by_minute":[0,`
+      )
+
+    for unknown in ["saturday", "Sat", "5", ""] {
+      refused = operator().get("/resources/san?day={unknown}")
+      expect refused.status() == 400 and refused.text_at("field") == "day"
+    }
   })
 }
