@@ -6,8 +6,9 @@ import server/verbs { Verbs }
 import ./access { Admin, Operator }
 import ./day { Hours, Length }
 import ./load { Strains }
-import ./replan { replan }
+import ./replan { Edited, replan }
 import ./state { database, Chore, Name }
+import ./week { Days, day_names }
 
 const max_chores = 2_000
 
@@ -18,11 +19,17 @@ pub fn add_routes(edit router: http.Router<Text>) {
   router.write("DELETE /chores/:name", remove)
 }
 
-data View is Json { name: Text, hours: Hours, minutes: Length, strains: Strains }
+data View is Json { name: Text, hours: Hours, minutes: Length, strains: Strains, days: List<Text> }
 data Views is Json { chores: List<View> }
 
 fn view(name: Str, chore: Chore) -> View {
-  View { name, hours: chore.hours, minutes: chore.minutes, strains: chore.strains }
+  View {
+    name,
+    hours: chore.hours,
+    minutes: chore.minutes,
+    strains: chore.strains,
+    days: chore.days.names(),
+  }
 }
 
 fn list(_: Operator, request: Request) -> Views {
@@ -37,10 +44,24 @@ fn show(_: Operator, request: Request, name: Name) -> View {
 
 type FewStrains = Strains where it.size <= 8, "can name at most 8 resources"
 
-data Declared is Json { hours: Hours, minutes: Length, strains: FewStrains }
+type DayNames = List<Text>
+  where not it.is_empty() and it.all(name => day_names.has(name)), "must list some of mon to sun"
+
+data Declared is Json {
+  hours: Hours,
+  minutes: Length,
+  strains: FewStrains,
+  days: DayNames = day_names,
+}
 
 fn declare(admin: Admin, request: Request, name: Name, declared: Declared) -> Response {
-  chore = Chore { hours: declared.hours, minutes: declared.minutes, strains: declared.strains }
+  chore = Chore {
+    hours: declared.hours,
+    minutes: declared.minutes,
+    strains: declared.strains,
+    days: Days.named(declared.days),
+  }
+
   database.write(request, admin, (state, tx) => {
     for resource, _ in chore.strains {
       if Name.of(resource) is none or not state.resources.has(resource) {
@@ -52,11 +73,7 @@ fn declare(admin: Admin, request: Request, name: Name, declared: Declared) -> Re
     previous = state.chores.get(name)
     state.chores.put(name, chore)
     if state.chores.size() > max_chores { fail error.conflict(code: "too_many_chores") }
-    replan(
-      edit state,
-      tx.now,
-      restrained: if previous?.strains == chore.strains { none } else { name },
-    )
+    replan(edit state, tx.now, edited: previous.map(was => Edited { name, was }))
     http.json_of(if previous is none { 201 } else { 200 }, view(name, chore))
   })
 }

@@ -9,7 +9,7 @@ test "a chore is declared, changed and removed" {
     expect put_chore("scan", "22:00-04:00", 30, [("san", 1)]).status() == 201
     expect put_chore("scan", "23:00-24:00", 45, [("san", 2)]).status() == 200
     expect operator().get("/chores/scan").body
-      == `{"name":"scan","hours":"23:00-00:00","minutes":45,"strains":{"san":2}}`
+      == `{"name":"scan","hours":"23:00-00:00","minutes":45,"strains":{"san":2},"days":["mon","tue","wed","thu","fri","sat","sun"]}`
     expect operator().get("/chores").int_at("chores.size") == 1
     expect admin().delete("/chores/scan").status() == 204
     expect operator().get("/chores/scan").status() == 404
@@ -35,5 +35,18 @@ test "bad hours, minutes and amounts are refused" {
     expect put_chore("scan", "22:00-04:00", 0, [("san", 1)]).status() == 400
     expect put_chore("scan", "22:00-04:00", 1_441, [("san", 1)]).status() == 400
     expect put_chore("scan", "22:00-04:00", 30, [("san", 0)]).status() == 400
+  })
+}
+
+test "bad days are refused by name, and change nothing" {
+  with_server(() => {
+    declared = admin().put("/chores/scan", `{"hours":"22:00-23:00","minutes":5,"strains":{}}`)
+    for bad in [`[]`, `["monday"]`, `["mon","Tue"]`, `"mon"`, `null`] {
+      body = `{"hours":"22:00-23:00","minutes":9,"strains":{},"days":` + bad + "}"
+      refused = admin().put("/chores/scan", body)
+      expect refused.status() == 400 and refused.text_at("field") == "days"
+    }
+
+    expect operator().get("/chores/scan").body == declared.body
   })
 }

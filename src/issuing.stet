@@ -1,4 +1,4 @@
-// Turns the daily plan into the dated runs that agents carry out.
+// Turns the plan into the dated runs that agents carry out.
 import json { Json }
 import ./board { Task }
 import ./day { Hours, Length }
@@ -8,7 +8,7 @@ import ./runs { Ledger, Run, Time, Unissued, remembered_minutes }
 import ./state { RunKey, State, load_of }
 import ./week { week_minutes }
 
-// A run that the daily plan has, but that would collide with runs issued under an earlier plan.
+// A run that the plan has, but that would collide with runs issued under an earlier plan.
 pub data HeldBack is Json { chore: Text, starts_at: Moment, blocked_by: Text }
 
 // No minute has gone past a limit. One that was already past it, as when a limit was lowered under
@@ -101,7 +101,9 @@ fn due_runs(state: State, machine: Str, now: Time, ahead: Length) -> List<(Text,
     chore = state.chore(name)
     task = Task { schedule: chore.schedule(), minutes: slot.minutes, strains: chore.strains }
     run = runs.next_run(task, slot.start, now)
-    if run.start <= now + ahead and is_cycle_free(state, machine, name, run) {
+    if run.start <= now + ahead
+        and run.starts_as(slot)
+        and is_cycle_free(state, machine, name, run) {
       due.push((name, run))
     }
   }
@@ -233,17 +235,18 @@ spec fn stays_put(state: State, before: State, key: RunKey) -> Bool {
 }
 
 // If this run is in a timetable, then it's for a chore that the machine has, it's inside that
-// chore's hours, and by those hours no run was issued for earlier in its cycle. Nor does it share a
-// cycle with a run that was only reported.
+// chore's hours and days, and by those hours no run was issued for earlier in its cycle. Nor does
+// it share a cycle with a run that was only reported.
 spec fn is_reviewed(state: State, before: State, key: RunKey, now: Time) -> Bool {
   run = state.runs.row(key) else return true
   run.start <= now or run.is_withdrawn or may_be_listed(before, key, run)
 }
 
 spec fn may_be_listed(state: State, key: RunKey, run: Run) -> Bool {
-  hours = state.chores.row(key.1)?.hours else return false
+  chore = state.chores.row(key.1) else return false
+  hours = chore.hours
   state.assignments.row((key.0, key.1)) is not none
-    and hours.allow(run.time_of_day(), run.minutes)
+    and run.is_inside(chore.schedule())
     and is_clear_of_reports(state, key.0, key.1, run, hours)
     and every earlier: Int {
       if earlier < run.start and state.runs.row((key.0, key.1, earlier)) is not none {
@@ -269,7 +272,7 @@ spec fn is_clear_of_reports(
 }
 
 // The runs that haven't begun. Where there isn't room for all, it goes to those that are in a
-// timetable, and first to those that the daily plan still agrees with.
+// timetable, and first to those that the plan still agrees with.
 fn in_order_of_priority(state: State, live: [(RunKey, Run)], now: Time) -> List<(RunKey, Run)> {
   claim every row in result {
     any other in live { other.0 == row.0 }
@@ -285,7 +288,7 @@ fn in_order_of_priority(state: State, live: [(RunKey, Run)], now: Time) -> List<
 }
 
 fn is_as_planned(state: State, key: RunKey, run: Run) -> Bool {
-  state.placements.get((key.0, key.1))?.slot()?.start == run.time_of_day()
+  state.placements.get((key.0, key.1))?.slot() is some(slot) and run.starts_as(slot)
 }
 
 fn review_run(
@@ -304,7 +307,7 @@ fn review_run(
   if not state.assignments.has((key.0, key.1)) { return Run { ..run, is_withdrawn: true } }
 
   chore = state.chore(key.1)
-  is_allowed = chore.hours.allow(run.time_of_day(), run.minutes)
+  is_allowed = run.is_inside(chore.schedule())
     and is_first_in_cycle(state, key.0, key.1, run.start, chore.hours)
     and not is_ruled_out_by_reports(state, key.0, key.1, run, chore.hours)
     and ledger.reaches(run)

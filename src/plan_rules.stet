@@ -1,9 +1,11 @@
-// The rules about the daily plan. They judge what the planner proposes, so they use none of its
+// The rules about the week's plan. They judge what the planner proposes, so they use none of its
 // searches.
 import server/saved_state { Tx }
 import ./day { Length, day_minutes }
 import ./load { Amount, Load }
+import ./slots { Slot, used_at }
 import ./state { Chore, State }
+import ./week { Day, Schedule, Start, week_minutes }
 
 // Everything that's named has to be declared, and every assignment has to have a placement.
 pub fn check(before: State, after: State, edit tx: Tx) {
@@ -11,7 +13,7 @@ pub fn check(before: State, after: State, edit tx: Tx) {
 
   load = after.planned_load()
   is_within_limits = load.profiles.all((_, profile) => profile.peak() <= profile.limit)
-  tx.guard_rule("the daily plan is within every limit", is_within_limits)
+  tx.guard_rule("the plan is within every limit", is_within_limits)
 
   var judged = Set<(Text, Int, Text)>()  // Many machines are blocked in just the same way.
   for ((machine, name), placement) in after.placements.all().to_list() {
@@ -19,9 +21,9 @@ pub fn check(before: State, after: State, edit tx: Tx) {
     minutes = after.assignment(machine, name).minutes(chore)
     match placement {
       :placed(slot) => {
-        tx.guard_rule("the daily plan uses the learned durations", slot.minutes == minutes)
-        is_inside = chore.hours.allow(slot.start, slot.minutes)
-        tx.guard_rule("the daily plan is inside the allowed hours", is_inside)
+        tx.guard_rule("the plan uses the learned durations", slot.minutes == minutes)
+        tx.guard_rule("the plan is inside the allowed hours and days", is_inside(slot, chore))
+        tx.guard_rule("the plan runs a chore as often as it's declared", is_as_often(slot, chore))
       }
       :too_long => {
         tx.guard_rule(
@@ -38,6 +40,12 @@ pub fn check(before: State, after: State, edit tx: Tx) {
   }
 }
 
+fn is_inside(slot: Slot, chore: Chore) -> Bool {
+  slot.days.list().all(day => chore.schedule().allows_run(day, slot.start, slot.minutes))
+}
+
+fn is_as_often(slot: Slot, chore: Chore) -> Bool { slot.days.list().size == chore.days.list().size }
+
 // Most changes are check-ins, and reports that teach nothing new.
 fn is_same_plan(before: State, after: State) -> Bool {
   after.resources.all_changes(before.resources, (_, _, _) => false)
@@ -52,32 +60,43 @@ fn is_same_plan(before: State, after: State) -> Bool {
 // Whether every allowed start is ruled out, and no resource rules out more of them than this one.
 fn is_blocked_by(load: Load, chore: Chore, minutes: Length, blamed: Text) -> Bool {
   claim if result {
-    every start in 0..day_minutes {
-      if chore.hours.allow(start, minutes) { is_ruled_out(load, chore, start, minutes) }
+    every start: Start {
+      if chore.schedule().allows(start, minutes) { is_ruled_out(load, chore, start, minutes) }
     }
   }
 
-  claim if result {
-    chore.strains.get(blamed) is some(amount) and any start in 0..day_minutes {
-      chore.hours.allow(start, minutes) and is_short(load, blamed, amount, start, minutes)
-    }
+  claim if result { rules_out_some(load, chore, minutes, blamed) }
+
+  var ruled_out = Map<Text, Int>()
+  for day in chore.schedule().choices() {
+    if has_free_start(load, chore, minutes, day, edit ruled_out) { return false }
   }
 
-  blamed_amount = chore.strains.get(blamed) else return false
-  allowed = List.filled_by(day_minutes, start => chore.hours.allow(start, minutes))
-  by_blamed = count_both(allowed, short_starts(load, blamed, blamed_amount, minutes))
+  by_blamed = ruled_out.get(blamed) else return false
+  by_blamed > 0 and ruled_out.all((_, count) => count <= by_blamed)
+}
+
+// Looks at the starts with this `day`, and adds up how many of them each resource rules out.
+fn has_free_start(
+  load: Load,
+  chore: Chore,
+  minutes: Length,
+  day: Day?,
+  edit ruled_out: Map<Text, Int>,
+) -> Bool {
+  schedule = chore.schedule()
+  allowed = List.filled_by(day_minutes, offset => {
+    schedule.allows(Start { minute: chore.hours.after_opening(offset), day }, minutes)
+  })
+
   var free = copy allowed
   for resource, amount in chore.strains {
-    invariant every start in 0..day_minutes {
-      free[start] or not allowed[start] or is_ruled_out(load, chore, start, minutes)
-    }
-
-    short = short_starts(load, resource, amount, minutes)
-    if count_both(allowed, short) > by_blamed { return false }
-    free = List.filled_by(day_minutes, start => free[start] and not short[start])
+    short = short_on_any_day(load, schedule, day, resource, amount, minutes)
+    ruled_out.get_or_insert(resource, 0) += count_both(allowed, short)
+    free = List.filled_by(day_minutes, offset => free[offset] and not short[offset])
   }
 
-  by_blamed > 0 and not free.has(true)
+  free.has(true)
 }
 
 fn count_both(allowed: [Bool], short: [Bool]) -> Int {
@@ -92,38 +111,91 @@ fn count_both(allowed: [Bool], short: [Bool]) -> Int {
   count
 }
 
-spec fn is_ruled_out(load: Load, chore: Chore, start: Int, minutes: Int) -> Bool {
-  any resource, amount in chore.strains { is_short(load, resource, amount, start, minutes) }
+spec fn is_ruled_out(load: Load, chore: Chore, start: Start, minutes: Int) -> Bool {
+  any resource, amount in chore.strains {
+    is_ever_short(load, chore.schedule(), resource, amount, start, minutes)
+  }
 }
 
-// Whether a daily run would take the resource past its limit in one of its minutes.
+spec fn rules_out_some(load: Load, chore: Chore, minutes: Length, resource: Text) -> Bool {
+  chore.strains.get(resource) is some(amount) and any start: Start {
+    chore.schedule().allows(start, minutes)
+      and is_ever_short(load, chore.schedule(), resource, amount, start, minutes)
+  }
+}
+
+// Whether any of the runs that come of this start would be short of the resource.
+spec fn is_ever_short(
+  load: Load,
+  schedule: Schedule,
+  resource: Text,
+  amount: Int,
+  start: Start,
+  minutes: Int,
+) -> Bool {
+  monday = schedule.hours.opens + schedule.hours.since_opening(start.minute)
+  any day in 0..7 {
+    schedule.days_for(start.day).flags[day]
+      and is_short(load, resource, amount, monday + day * day_minutes, minutes)
+  }
+}
+
+// Whether a run would take the resource past its limit in one of its minutes.
 spec fn is_short(load: Load, resource: Text, amount: Int, start: Int, minutes: Int) -> Bool {
   any minute in start..start + minutes { is_full(load, resource, amount, minute) }
 }
 
 spec fn is_full(load: Load, resource: Text, amount: Int, minute: Int) -> Bool {
-  load.used(resource, minute.floor_mod(day_minutes)) + amount > load.limit(resource)
+  used_at(load, resource, minute) + amount > load.limit(resource)
 }
 
-// For each minute of the day, whether a run that starts then would be short of the resource.
-fn short_starts(load: Load, resource: Text, amount: Amount, minutes: Length) -> List<Bool> {
-  require load.size == day_minutes
+// For each minute since the hours opened, whether a start then would ever be short of the resource.
+fn short_on_any_day(
+  load: Load,
+  schedule: Schedule,
+  day: Day?,
+  resource: Text,
+  amount: Amount,
+  minutes: Length,
+) -> List<Bool> {
+  var short = List.filled(day_minutes, false)
+  for each_day in schedule.days_for(day).list() {
+    opens = each_day * day_minutes + schedule.hours.opens
+    that_day = short_starts(load, resource, amount, opens, minutes)
+    if load.size == day_minutes { return that_day }  // The other days are just the same.
+    short = List.filled_by(day_minutes, offset => short[offset] or that_day[offset])
+  }
+
+  short
+}
+
+// For each minute in the day from `from` on, whether a run that starts then would be short of the
+// resource.
+fn short_starts(
+  load: Load,
+  resource: Text,
+  amount: Amount,
+  from: Int,
+  minutes: Length,
+) -> List<Bool> {
+  require load.size == day_minutes or load.size == week_minutes
   claim result.size == day_minutes
-  claim every start in 0..day_minutes {
-    result[start] == is_short(load, resource, amount, start, minutes)
+  claim every offset in 0..day_minutes {
+    result[offset] == is_short(load, resource, amount, from + offset, minutes)
   }
 
   profile = load.profile(resource)
 
   // A run may go on into the next day, so this walks back from the end of that.
-  var short = List.filled(day_minutes, false), next_full = 2 * day_minutes
-  for minute in reverse 0..2 * day_minutes {
-    invariant minute <= next_full <= 2 * day_minutes
-    invariant next_full == 2 * day_minutes or is_full(load, resource, amount, next_full)
+  end = from + 2 * day_minutes
+  var short = List.filled(day_minutes, false), next_full = end
+  for minute in reverse from..end {
+    invariant minute <= next_full <= end
+    invariant next_full == end or is_full(load, resource, amount, next_full)
     invariant every later in minute..next_full { not is_full(load, resource, amount, later) }
 
-    if profile.used[minute % day_minutes] > profile.limit - amount { next_full = minute }
-    if minute < day_minutes { short[minute] = next_full < minute + minutes }
+    if profile.used[slots.position(load, minute)] > profile.limit - amount { next_full = minute }
+    if minute < from + day_minutes { short[minute - from] = next_full < minute + minutes }
   }
 
   short

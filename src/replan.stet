@@ -4,13 +4,15 @@ import ./issuing
 import ./planner { Wish }
 import ./runs
 import ./search
-import ./state { Placement, State }
+import ./state { Chore, Placement, State }
 import ./week { Start }
 
-// Every change that affects the plan ends with this. `restrained` is a chore whose strains have
-// just been edited, which gives way to the others.
-pub fn replan(edit state: State, now: Moment, restrained: Str? = none) {
-  plan_week(edit state, restrained)
+// A chore that has just been declared again, and what it was before.
+pub data Edited { name: Text, was: Chore }
+
+// Every change that affects the plan ends with this.
+pub fn replan(edit state: State, now: Moment, edited: Edited? = none) {
+  plan_week(edit state, edited)
   issuing.review(edit state, runs.time_of(now))
 }
 
@@ -26,7 +28,7 @@ pub fn plan_stuck_chores(edit state: State, now: Moment) {
   if is_any_stuck { replan(edit state, now) }
 }
 
-fn plan_week(edit state: State, restrained: Str?) {
+fn plan_week(edit state: State, edited: Edited?) {
   var keys = List<(Text, Text)>(), wishes = List<Wish>()
   for (key, assignment) in state.assignments.all().to_list() {
     chore = state.chore(key.1)
@@ -36,11 +38,12 @@ fn plan_week(edit state: State, restrained: Str?) {
       continue
     }
 
+    was = if edited is some(change) and change.name == key.1 { change.was } else { chore }
     held = state.placements.get(key)?.slot()
     wishes.push(Wish {
       task: Task { schedule: chore.schedule(), minutes, strains: chore.strains },
       held: held.map(slot => Start { minute: slot.start }),
-      has_grown: held is some(slot) and (minutes > slot.minutes or restrained == key.1[..]),
+      has_grown: held is some(slot) and (minutes > slot.minutes or gives_way(chore, was)),
     })
 
     keys.push(key)
@@ -57,6 +60,10 @@ fn plan_week(edit state: State, restrained: Str?) {
 
     save(edit state, keys[i], placement)
   }
+}
+
+fn gives_way(chore: Chore, was: Chore) -> Bool {
+  chore.strains != was.strains or chore.days != was.days
 }
 
 // Most placements don't change, and aren't written again.

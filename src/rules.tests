@@ -6,7 +6,7 @@ import ./durations { Report, Seconds }
 import ./runs { Run, Time, Unissued }
 import ./slots { Slot }
 import ./state { Assignment, Chore, Machine, PastHours, Placement, Resource }
-import ./week { week_minutes }
+import ./week { Day, Days, week_minutes }
 
 fn hour_at(start: Minute) -> Placement { :placed(Slot { start, minutes: 60 }) }
 
@@ -399,4 +399,37 @@ test "a withdrawn run can't keep strains that its chore no longer has" {
     edit_tonight(edit state, run => run.is_withdrawn = true)
     edit_tonight(edit state, run => run.strains = on_san(amount))
   }).contains(rule)
+}
+
+// Puts the scan and its plan on one day. The time is Thursday, and b's runs are after midnight.
+fn set_day(edit state: State, day: Day) {
+  expect state.chores.update("scan", chore => chore.days = Days.only(day))
+  place_on(edit state, "a", tonight, Days.only(day))
+  place_on(edit state, "b", 60, Days.only((day + 1) % 7))
+}
+
+fn place_on(edit state: State, machine: Str, start: Minute, days: Days) {
+  state.placements.put((machine, "scan"), :placed(Slot { start, minutes: 60, days }))
+}
+
+test "the saved plan can't go over a limit from Sunday into Monday" {
+  (start, rule) = each((Minute(29), "limit"), (30, "nothing"))
+  expect broken_after(
+    state => set_day(edit state, 6),
+    state => place_on(edit state, "b", start, Days.only(0)),
+  ).contains(rule)
+}
+
+test "the saved plan can't leave a chore's days, or skip one" {
+  expect broken_after(
+    state => set_day(edit state, 4),
+    state => place_on(edit state, "b", 60, Days.only(4)),
+  ).contains("hours and days")
+  expect broken_by(state => place_on(edit state, "b", 60, Days.only(4))).contains("as often")
+}
+
+test "a run can't be issued or kept on another day" {
+  expect broken_after(state => set_day(edit state, 3), issue_tonight) == "nothing"
+  expect broken_after(state => set_day(edit state, each(2, 4)), issue_tonight).contains("plan's")
+  expect broken_after(issue_tonight, state => set_day(edit state, 4)).contains("hours and days")
 }

@@ -10,7 +10,7 @@ pub fn check(before: State, after: State, edit tx: Tx) {
   now = runs.time_of(tx.now)
   tx.guard_rule("no chore is issued twice in a cycle", no_run_repeats(before, after))
   tx.guard_rule("an issued run stays put", runs_stay_put(before, after, now))
-  tx.guard_rule("a new run is the daily plan's", new_runs_are_as_planned(before, after, now))
+  tx.guard_rule("a new run is the plan's", new_runs_are_as_planned(before, after, now))
   tx.guard_rule("a reported run can have ended", new_reports_have_ended(before, after, tx.now))
   tx.guard_rule("a reported run is remembered", reports_are_remembered(before, after, now))
   tx.guard_rule(
@@ -20,7 +20,7 @@ pub fn check(before: State, after: State, edit tx: Tx) {
 
   listed = listed_runs_to_check(before, after, now)
   are_allowed = listed.all(((key, run)) => is_allowed(after, key, run))
-  tx.guard_rule("a timetable's runs are its own chores, inside their hours", are_allowed)
+  tx.guard_rule("a timetable's runs are its own chores, inside their hours and days", are_allowed)
   if not are_allowed { return }
 
   tx.guard_rule(
@@ -58,7 +58,7 @@ fn new_runs_are_as_planned(before: State, after: State, now: Time) -> Bool {
     chore = after.chores.get(name) else return false
     now < run.start <= now + day_minutes
       and not run.is_withdrawn
-      and run.time_of_day() == slot.start
+      and run.starts_as(slot)
       and run.minutes == slot.minutes
       and run.cycle.floor_mod(day_minutes) == chore.hours.opens
   })
@@ -145,7 +145,7 @@ fn is_allowed(state: State, key: RunKey, run: Run) -> Bool {
   chore = state.chores.get(key.1) else return false
   state.assignments.has((key.0, key.1))
     and run.strains == chore.strains
-    and chore.hours.allow(run.time_of_day(), run.minutes)
+    and run.is_inside(chore.schedule())
 }
 
 // This covers withdrawn runs too, since they hold their room.

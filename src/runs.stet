@@ -1,10 +1,11 @@
-// Dated runs. The daily plan can change at any moment, but an agent may go on following the last
+// Dated runs. The plan can change at any moment, but an agent may go on following the last
 // timetable that it got. So each run is issued for an exact time, is never moved afterward, and has
 // to fit with every run that was issued before it, under whatever plan.
 import ./board { Task }
 import ./day { Hours, Length, Minute, day_minutes }
 import ./load { Limits, Load, Span, Strains, amount_of }
-import ./week { week_minutes }
+import ./slots { Slot }
+import ./week { Day, Schedule, week_minutes }
 
 // How late an agent may start an issued run, and still have it count for the cycle it was issued
 // in.
@@ -16,6 +17,8 @@ pub const remembered_minutes = week_minutes + 3 * day_minutes
 
 // Minutes since 1970, in UTC.
 pub type Time = Int where -(1 << 40) <= it <= 1 << 40
+
+const first_monday = 4 * day_minutes
 
 pub fn time_of(moment: Moment) -> Time { moment.seconds().floor_div(60) }
 pub fn moment_of(time: Int) -> Moment { Moment.from_seconds(time * 60) }
@@ -36,9 +39,19 @@ pub fn Run.end(self) -> Int { @start + @minutes }
 
 pub fn Run.time_of_day(self) -> Minute { @start.floor_mod(day_minutes) }
 
+pub fn Run.calendar_day(self) -> Day { (@start - first_monday).floor_div(day_minutes).floor_mod(7) }
+
+pub fn Run.is_inside(self, schedule: Schedule) -> Bool {
+  schedule.allows_run(@calendar_day(), @time_of_day(), @minutes)
+}
+
+pub fn Run.starts_as(self, slot: Slot) -> Bool {
+  @time_of_day() == slot.start and slot.days.has(@calendar_day())
+}
+
 pub fn Run.cycle_has(self, time: Int) -> Bool { @cycle <= time < @cycle + day_minutes }
 
-// The first run after `now` of a task that starts at this minute each day.
+// The first run after `now` that starts at this minute, on whatever day that is.
 pub fn next_run(task: Task, start: Minute, now: Time) -> Run {
   claim now < result.start <= now + day_minutes and result.time_of_day() == start
   claim result.minutes == task.minutes and result.strains == task.strains

@@ -29,22 +29,41 @@ pub fn put_chore(name: Str, hours: Str, minutes: Int, strains: [(Text, Int)]) ->
   admin().put("/chores/{name}", body.finish())
 }
 
+// Declares a chore that strains the storage by 1, on these days or else on the default ones.
+pub fn put_chore_on(
+  name: Str,
+  days: List<Text>?,
+  hours: Str = "22:00-23:00",
+  minutes: Int = 60,
+) -> Reply {
+  var body = json.object().put("hours", hours).put("minutes", minutes)
+  if days is some(listed) { body = body.put("days", listed) }
+  admin().put("/chores/{name}", body.object("strains", json.object().put("san", 1)).finish())
+}
+
 pub fn put_machine(name: Str, chores: List<Text>) -> Reply {
   admin().put("/machines/{name}", json.object().put("chores", chores).finish())
 }
 
-// For each machine, the start of its first chore, or else the resource that blocks it.
+// For each machine, the start of its first chore and any days, as in "22:00/mon/fri", or else the
+// resource that blocks it.
 pub fn starts(machines: [Str]) -> Text {
   outcomes = machines.map(machine => {
     reply = operator().get("/machines/{machine}/timetable")
     match reply.text_at("daily.0.status") {
-      "placed" => reply.text_at("daily.0.start")
+      "placed" => reply.text_at("daily.0.start") + days_in(reply)
       "blocked" => reply.text_at("daily.0.blocked_by")
       else => reply.text_at("daily.0.status")
     }
   })
 
   outcomes.join(" ")
+}
+
+fn days_in(timetable: Reply) -> Text {
+  if not timetable.json_at("daily.0").contains(`"days":`) { return "" }
+  count = timetable.int_at("daily.0.days.size")
+  List.filled_by(count, i => "/" + timetable.text_at("daily.0.days.{i}")).join("")
 }
 
 // Gives each machine an hour's scan, of which the storage can bear one at a time.

@@ -9,7 +9,7 @@ import ./past_hours
 import ./rules
 import ./runs { Run, Time, Unissued }
 import ./slots { Slot, used_at }
-import ./week { Schedule, every_day, week_minutes }
+import ./week { Days, Schedule, every_day, week_minutes }
 
 const name_bytes = ascii_set_where(c => c is 'a'..='z' | '0'..='9' | '.' | '_' | '-')
 
@@ -21,9 +21,9 @@ pub type Name = Text
 pub data Resource { limit: Limit }
 
 // `minutes` is the administrator's estimate. `strains` is how much of each resource a run takes.
-pub data Chore { hours: Hours, minutes: Length, strains: Strains }
+pub data Chore { hours: Hours, minutes: Length, strains: Strains, days: Days = every_day }
 
-pub fn Chore.schedule(self) -> Schedule { Schedule { hours: @hours } }
+pub fn Chore.schedule(self) -> Schedule { Schedule { hours: @hours, days: @days } }
 
 // `key_hash` is the hash of its agent's key, once one has been issued.
 pub data Machine { key_hash: Text? = none }
@@ -82,7 +82,7 @@ pub type State {
   pub chores: store.Table<Text, Chore> = store.Table(),
   pub machines: store.Table<Text, Machine, store.InMemory, MachineIndexes> = store.Table(),
 
-  // Both are by machine and chore. The placements are the daily plan.
+  // Both are by machine and chore. The placements are the week's plan.
   pub assignments: store.Table<(Text, Text), Assignment> = store.Table(),
   pub placements: store.Table<(Text, Text), Placement> = store.Table(),
 

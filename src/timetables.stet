@@ -11,6 +11,7 @@ import ./day { clock_text }
 import ./issuing { HeldBack }
 import ./runs { Time }
 import ./state { database, Machine, Name, State }
+import ./week { every_day }
 
 pub fn add_routes(edit router: http.Router<Text>) {
   router.read("GET /machines/:name/timetable", show)
@@ -18,12 +19,14 @@ pub fn add_routes(edit router: http.Router<Text>) {
   router.read("GET /unplaced", list_unplaced)
 }
 
-// `start` is there if the chore is placed, and `blocked_by` if it's blocked.
+// `start` is there if the chore is placed, with its calendar `days` unless it runs on all seven.
+// `blocked_by` is there if it's blocked.
 data Line is Json {
   chore: Text,
   status: Status,
   minutes: Int,
   start: Text? = none,
+  days: List<Text>? = none,
   blocked_by: Text? = none,
 }
 
@@ -32,7 +35,10 @@ type Status = placed | blocked | too_long
 fn line(state: State, machine: Str, chore: Str) -> Line {
   minutes = state.assignment(machine, chore).minutes(state.chore(chore))
   match state.placement(machine, chore) {
-    :placed(slot) => Line { chore, status: :placed, minutes, start: clock_text(slot.start) }
+    :placed(slot) => {
+      days = if slot.days == every_day { none } else { slot.days.names() }
+      Line { chore, status: :placed, minutes, start: clock_text(slot.start), days }
+    }
     :blocked(resource) => Line { chore, status: :blocked, minutes, blocked_by: resource }
     :too_long => Line { chore, status: :too_long, minutes }
   }
