@@ -8,7 +8,7 @@ import ./day { Hours, Length }
 import ./load { Strains }
 import ./replan { Edited, replan }
 import ./state { database, Chore, Name }
-import ./week { Days, day_names }
+import ./week { Days, Period, day_names }
 
 const max_chores = 2_000
 
@@ -19,7 +19,16 @@ pub fn add_routes(edit router: http.Router<Text>) {
   router.write("DELETE /chores/:name", remove)
 }
 
-data View is Json { name: Text, hours: Hours, minutes: Length, strains: Strains, days: List<Text> }
+data View {
+  name: Text,
+  hours: Hours,
+  minutes: Length,
+  strains: Strains,
+  days: List<Text>,
+  period: Period,
+}
+
+View is Json { period as "every" }
 data Views is Json { chores: List<View> }
 
 fn view(name: Str, chore: Chore) -> View {
@@ -29,6 +38,7 @@ fn view(name: Str, chore: Chore) -> View {
     minutes: chore.minutes,
     strains: chore.strains,
     days: chore.days.names(),
+    period: chore.period,
   }
 }
 
@@ -47,12 +57,15 @@ type FewStrains = Strains where it.size <= 8, "can name at most 8 resources"
 type DayNames = List<Text>
   where not it.is_empty() and it.all(name => day_names.has(name)), "must list some of mon to sun"
 
-data Declared is Json {
+data Declared {
   hours: Hours,
   minutes: Length,
   strains: FewStrains,
   days: DayNames = day_names,
+  period: Period = :day,
 }
+
+Declared is Json { period as "every" }
 
 fn declare(admin: Admin, request: Request, name: Name, declared: Declared) -> Response {
   chore = Chore {
@@ -60,6 +73,7 @@ fn declare(admin: Admin, request: Request, name: Name, declared: Declared) -> Re
     minutes: declared.minutes,
     strains: declared.strains,
     days: Days.named(declared.days),
+    period: declared.period,
   }
 
   database.write(request, admin, (state, tx) => {

@@ -9,7 +9,7 @@ test "a chore is declared, changed and removed" {
     expect put_chore("scan", "22:00-04:00", 30, [("san", 1)]).status() == 201
     expect put_chore("scan", "23:00-24:00", 45, [("san", 2)]).status() == 200
     expect operator().get("/chores/scan").body
-      == `{"name":"scan","hours":"23:00-00:00","minutes":45,"strains":{"san":2},"days":["mon","tue","wed","thu","fri","sat","sun"]}`
+      == `{"name":"scan","hours":"23:00-00:00","minutes":45,"strains":{"san":2},"days":["mon","tue","wed","thu","fri","sat","sun"],"every":"day"}`
     expect operator().get("/chores").int_at("chores.size") == 1
     expect admin().delete("/chores/scan").status() == 204
     expect operator().get("/chores/scan").status() == 404
@@ -38,13 +38,24 @@ test "bad hours, minutes and amounts are refused" {
   })
 }
 
-test "bad days are refused by name, and change nothing" {
+test "bad days and periods are refused by name, and change nothing" {
   with_server(() => {
-    declared = admin().put("/chores/scan", `{"hours":"22:00-23:00","minutes":5,"strains":{}}`)
-    for bad in [`[]`, `["monday"]`, `["mon","Tue"]`, `"mon"`, `null`] {
-      body = `{"hours":"22:00-23:00","minutes":9,"strains":{},"days":` + bad + "}"
+    good = `{"hours":"22:00-23:00","minutes":5,"strains":{},"every":"week"}`
+    declared = admin().put("/chores/scan", good)
+    expect declared.text_at("every") == "week"
+    for (field, bad) in [
+      ("days", `[]`),
+      ("days", `["monday"]`),
+      ("days", `["mon","Tue"]`),
+      ("days", `"mon"`),
+      ("days", `null`),
+      ("every", `"month"`),
+      ("every", `7`),
+      ("every", `null`),
+    ] {
+      body = `{"hours":"22:00-23:00","minutes":9,"strains":{},` + "\"{field}\":{bad}}"
       refused = admin().put("/chores/scan", body)
-      expect refused.status() == 400 and refused.text_at("field") == "days"
+      expect refused.status() == 400 and refused.text_at("field") == field
     }
 
     expect operator().get("/chores/scan").body == declared.body

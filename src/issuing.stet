@@ -6,7 +6,7 @@ import ./load { Strains }
 import ./past_hours
 import ./runs { Ledger, Run, Time, Unissued, remembered_minutes }
 import ./state { RunKey, State, load_of }
-import ./week { week_minutes }
+import ./week { Period, Schedule, week_minutes }
 
 // A run that the plan has, but that would collide with runs issued under an earlier plan.
 pub data HeldBack is Json { chore: Text, starts_at: Moment, blocked_by: Text }
@@ -103,7 +103,7 @@ fn due_runs(state: State, machine: Str, now: Time, ahead: Length) -> List<(Text,
     run = runs.next_run(task, slot.start, now)
     if run.start <= now + ahead
         and run.starts_as(slot)
-        and is_cycle_free(state, machine, name, run) {
+        and is_cycle_free(state, machine, name, run, chore.period) {
       due.push((name, run))
     }
   }
@@ -113,29 +113,33 @@ fn due_runs(state: State, machine: Str, now: Time, ahead: Length) -> List<(Text,
 
 // A cycle is used up by an issued run, whether or not it's reported, and by a reported run that was
 // never issued.
-fn is_cycle_free(state: State, machine: Str, chore: Str, run: Run) -> Bool {
+fn is_cycle_free(state: State, machine: Str, chore: Str, run: Run, period: Period) -> Bool {
   claim if result {
     every start: Int {
-      if state.runs.row((machine, chore, start)) is some(earlier) { not earlier.repeats(run) }
+      if state.runs.row((machine, chore, start)) is some(earlier) {
+        not earlier.repeats(run, period)
+      }
     }
   }
 
   claim if result {
     every cycle: Int {
-      if state.unissued.row((machine, chore, cycle)) is some(earlier) { not earlier.repeats(run) }
+      if state.unissued.row((machine, chore, cycle)) is some(earlier) {
+        not earlier.repeats(run, period)
+      }
     }
   }
 
-  not state.runs_of(machine, chore).any(earlier => earlier.repeats(run))
-    and not state.unissued_of(machine, chore).any(earlier => earlier.repeats(run))
+  not state.runs_of(machine, chore).any(earlier => earlier.repeats(run, period))
+    and not state.unissued_of(machine, chore).any(earlier => earlier.repeats(run, period))
 }
 
 // Has a reported run use up its cycle, and withdraws any run that would be a second one there.
 pub fn count_reported(edit state: State, machine: Str, chore: Str, started_at: Moment, now: Time) {
   save_if_unissued(edit state, machine, chore, started_at, now)
-  hours = state.chore(chore).hours
+  schedule = state.chore(chore).schedule()
   listed = state.runs_of(machine, chore).filter(run => run.start > now and not run.is_withdrawn)
-  if listed.any(run => is_ruled_out_by_reports(state, machine, chore, run, hours)) {
+  if listed.any(run => is_ruled_out_by_reports(state, machine, chore, run, schedule)) {
     review(edit state, now)
   }
 }
@@ -235,24 +239,38 @@ spec fn stays_put(state: State, before: State, key: RunKey) -> Bool {
 }
 
 // If this run is in a timetable, then it's for a chore that the machine has, it's inside that
-// chore's hours and days, and by those hours no run was issued for earlier in its cycle. Nor does
-// it share a cycle with a run that was only reported.
+// chore's hours and days, and by those hours no run was issued for earlier in its cycle. A weekly
+// chore's week goes by the hours of either run too. Nor does it share a cycle with a run that was
+// only reported.
 spec fn is_reviewed(state: State, before: State, key: RunKey, now: Time) -> Bool {
   run = state.runs.row(key) else return true
   run.start <= now or run.is_withdrawn or may_be_listed(before, key, run)
 }
 
 spec fn may_be_listed(state: State, key: RunKey, run: Run) -> Bool {
-  chore = state.chores.row(key.1) else return false
-  hours = chore.hours
+  schedule = state.chores.row(key.1)?.schedule() else return false
   state.assignments.row((key.0, key.1)) is not none
-    and run.is_inside(chore.schedule())
-    and is_clear_of_reports(state, key.0, key.1, run, hours)
+    and run.is_inside(schedule)
+    and is_clear_of_reports(state, key.0, key.1, run, schedule)
+    and (schedule.period is :day or is_clear_of_week(state, key.0, key.1, run))
     and every earlier: Int {
       if earlier < run.start and state.runs.row((key.0, key.1, earlier)) is not none {
-        runs.cycle_number(hours, earlier) != runs.cycle_number(hours, run.start)
+        are_cycles_apart(schedule, earlier, run.start)
       }
     }
+}
+
+spec fn are_cycles_apart(schedule: Schedule, time: Int, other: Int) -> Bool {
+  runs.cycle_number(schedule.hours, schedule.period, time)
+    != runs.cycle_number(schedule.hours, schedule.period, other)
+}
+
+spec fn is_clear_of_week(state: State, machine: Str, chore: Str, run: Run) -> Bool {
+  every start: Int {
+    if state.runs.row((machine, chore, start)) is some(earlier) and earlier.start < run.start {
+      not earlier.repeats(run, :week)
+    }
+  }
 }
 
 spec fn is_clear_of_reports(
@@ -260,13 +278,12 @@ spec fn is_clear_of_reports(
   machine: Str,
   chore: Str,
   run: Run,
-  hours: Hours,
+  schedule: Schedule,
 ) -> Bool {
   every cycle: Int, time: Int {
     if state.unissued.row((machine, chore, cycle)) is some(reported)
         and reported.first <= time <= reported.last {
-      not reported.repeats(run)
-        and runs.cycle_number(hours, time) != runs.cycle_number(hours, run.start)
+      not reported.repeats(run, schedule.period) and are_cycles_apart(schedule, time, run.start)
     }
   }
 }
@@ -306,35 +323,61 @@ fn review_run(
   run.strains = latest_strains(state, key, run)
   if not state.assignments.has((key.0, key.1)) { return Run { ..run, is_withdrawn: true } }
 
-  chore = state.chore(key.1)
-  is_allowed = run.is_inside(chore.schedule())
-    and is_first_in_cycle(state, key.0, key.1, run.start, chore.hours)
-    and not is_ruled_out_by_reports(state, key.0, key.1, run, chore.hours)
+  schedule = state.chore(key.1).schedule()
+  is_allowed = run.is_inside(schedule)
+    and is_first_in_cycle(state, key.0, key.1, run.start, schedule)
+    and (schedule.period is :day or is_first_in_week(state, key.0, key.1, run))
+    and not is_ruled_out_by_reports(state, key.0, key.1, run, schedule)
     and ledger.reaches(run)
     and (not run.is_withdrawn or all_saved.bears(run))
   run.is_withdrawn = not (is_allowed and ledger.admit(run) is none)
   run
 }
 
-// New hours can put runs that were issued for two cycles into one. The first keeps it, even if
-// that one is withdrawn, since an agent with an old list may make it and then check in.
-fn is_first_in_cycle(state: State, machine: Str, chore: Str, start: Time, hours: Hours) -> Bool {
+// New hours, or turning weekly, can put runs that were issued for two cycles into one. The first
+// keeps it, even if that one is withdrawn, since an agent with an old list may make it and then
+// check in.
+fn is_first_in_cycle(
+  state: State,
+  machine: Str,
+  chore: Str,
+  start: Time,
+  schedule: Schedule,
+) -> Bool {
   claim every earlier: Int {
     if result and earlier < start and state.runs.row((machine, chore, earlier)) is not none {
-      runs.cycle_number(hours, earlier) != runs.cycle_number(hours, start)
+      are_cycles_apart(schedule, earlier, start)
     }
   }
 
-  cycle = runs.cycle_start(hours, start)
-  not state.starts_of(machine, chore).any(other => cycle <= other < start)
+  opened = runs.cycle_start(schedule.hours, start)
+  not state.starts_of(machine, chore)
+    .any(other => other < start and runs.cycle_has(opened, schedule.period, other))
+}
+
+// Runs that were issued while a chore was daily may also share a week by the hours that it had
+// then.
+fn is_first_in_week(state: State, machine: Str, chore: Str, run: Run) -> Bool {
+  claim not result or is_clear_of_week(state, machine, chore, run)
+
+  not state.runs_of(machine, chore)
+    .any(other => other.start < run.start and other.repeats(run, :week))
 }
 
 // Whether a run that was never issued is in this one's cycle, by these hours or those of either.
-fn is_ruled_out_by_reports(state: State, machine: Str, chore: Str, run: Run, hours: Hours) -> Bool {
-  claim result or is_clear_of_reports(state, machine, chore, run, hours)
+fn is_ruled_out_by_reports(
+  state: State,
+  machine: Str,
+  chore: Str,
+  run: Run,
+  schedule: Schedule,
+) -> Bool {
+  claim result or is_clear_of_reports(state, machine, chore, run, schedule)
 
-  cycle = runs.cycle_start(hours, run.start)
-  state.unissued_of(machine, chore).any(reported => reported.is_in(cycle) or reported.repeats(run))
+  opened = runs.cycle_start(schedule.hours, run.start)
+  state.unissued_of(machine, chore).any(reported => {
+    reported.is_in(opened, schedule.period) or reported.repeats(run, schedule.period)
+  })
 }
 
 // This removes more than a check-in or a report can add, so the tables don't grow.

@@ -44,7 +44,9 @@ fn is_inside(slot: Slot, chore: Chore) -> Bool {
   slot.days.list().all(day => chore.schedule().allows_run(day, slot.start, slot.minutes))
 }
 
-fn is_as_often(slot: Slot, chore: Chore) -> Bool { slot.days.list().size == chore.days.list().size }
+fn is_as_often(slot: Slot, chore: Chore) -> Bool {
+  slot.days.list().size == if chore.period is :week { 1 } else { chore.days.list().size }
+}
 
 // Most changes are check-ins, and reports that teach nothing new.
 fn is_same_plan(before: State, after: State) -> Bool {

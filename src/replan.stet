@@ -4,8 +4,9 @@ import ./issuing
 import ./planner { Wish }
 import ./runs
 import ./search
+import ./slots { Slot }
 import ./state { Chore, Placement, State }
-import ./week { Start }
+import ./week { Schedule, Start }
 
 // A chore that has just been declared again, and what it was before.
 pub data Edited { name: Text, was: Chore }
@@ -42,7 +43,7 @@ fn plan_week(edit state: State, edited: Edited?) {
     held = state.placements.get(key)?.slot()
     wishes.push(Wish {
       task: Task { schedule: chore.schedule(), minutes, strains: chore.strains },
-      held: held.map(slot => Start { minute: slot.start }),
+      held: held.map(slot => held_start(slot, chore.schedule(), was.schedule())),
       has_grown: held is some(slot) and (minutes > slot.minutes or gives_way(chore, was)),
     })
 
@@ -62,8 +63,18 @@ fn plan_week(edit state: State, edited: Edited?) {
   }
 }
 
+// A chore that stays weekly holds a day too. New hours can put its start in another day's, which is
+// no reason to move. But if they rule the start out, its day is the one that it had.
+fn held_start(slot: Slot, schedule: Schedule, was: Schedule) -> Start {
+  if schedule.period is :day or was.period is :day { return Start { minute: slot.start } }
+
+  [calendar_day] = slot.days.list() else panic("a weekly chore is placed on one day")
+  judge = if schedule.allows_run(calendar_day, slot.start, slot.minutes) { schedule } else { was }
+  Start { minute: slot.start, day: judge.day_at(calendar_day, slot.start) }
+}
+
 fn gives_way(chore: Chore, was: Chore) -> Bool {
-  chore.strains != was.strains or chore.days != was.days
+  chore.strains != was.strains or chore.days != was.days or chore.period != was.period
 }
 
 // Most placements don't change, and aren't written again.

@@ -1,10 +1,10 @@
 // The rules about dated runs. They judge what src/issuing.stet saves, so they use none of its code.
 import server/saved_state { Tx }
-import ./day { Hours, day_minutes }
+import ./day { day_minutes }
 import ./past_hours
 import ./runs { Ledger, Run, Time }
-import ./state { RunKey, State }
-import ./week { week_minutes }
+import ./state { Chore, RunKey, State }
+import ./week { Period, week_minutes }
 
 pub fn check(before: State, after: State, edit tx: Tx) {
   now = runs.time_of(tx.now)
@@ -29,14 +29,23 @@ pub fn check(before: State, after: State, edit tx: Tx) {
   )
   are_first = listed.all(((key, run)) => is_first_in_cycle(after, key, run))
   tx.guard_rule("no timetable has a chore twice in a cycle of today's hours", are_first)
+  are_alone =
+    listed.all(((key, run)) => period_of(after, key.1) is :day or is_alone_in_week(after, key, run))
+  tx.guard_rule("no timetable has a weekly chore twice in a week of earlier hours", are_alone)
   if not listed.is_empty() { check_load(before, after, now, listed, edit tx) }
 }
 
+// A chore that has been removed has no run in a timetable, whatever this says.
+fn period_of(state: State, chore: Str) -> Period { state.chores.get(chore)?.period else :day }
+
+// A run that was already saved may be from when its chore was daily.
 fn no_run_repeats(before: State, after: State) -> Bool {
-  after.runs.all_changes(before.runs, ((machine, chore, start), _, new_run) => {
+  after.runs.all_changes(before.runs, ((machine, chore, start), old_run, new_run) => {
     run = new_run else return true
+    period: Period = if old_run is none { period_of(after, chore) } else { :day }
     run.start == start
-      and after.runs_of(machine, chore).all(other => other.start == start or not other.repeats(run))
+      and after.runs_of(machine, chore)
+        .all(other => other.start == start or not other.repeats(run, period))
   })
 }
 
@@ -109,12 +118,14 @@ fn is_saved_as_unissued(state: State, machine: Str, chore: Str, started_at: Mome
 fn no_report_is_repeated(before: State, after: State, now: Time) -> Bool {
   are_runs_clear = changed_runs(before, after).all(((key, run)) => {
     not is_listed(run, now)
-      or after.unissued_of(key.0, key.1).all(reported => not reported.repeats(run))
+      or after.unissued_of(key.0, key.1)
+        .all(reported => not reported.repeats(run, period_of(after, key.1)))
   })
 
   are_runs_clear and after.unissued.all_changes(before.unissued, ((machine, chore, _), _, row) => {
     reported = row else return true
-    after.runs_of(machine, chore).all(run => not (is_listed(run, now) and reported.repeats(run)))
+    after.runs_of(machine, chore)
+      .all(run => not (is_listed(run, now) and reported.repeats(run, period_of(after, chore))))
   })
 }
 
@@ -161,14 +172,23 @@ fn strains_are_current(before: State, after: State, now: Time) -> Bool {
 }
 
 fn is_first_in_cycle(state: State, key: RunKey, run: Run) -> Bool {
-  hours = state.chore(key.1).hours
+  chore = state.chore(key.1)
   var others = state.starts_of(key.0, key.1).filter(start => start < run.start)
   for reported in state.unissued_of(key.0, key.1) { others.extend([reported.first, reported.last]) }
 
-  others.all(other => cycle_of(hours, other) != cycle_of(hours, run.start))
+  others.all(other => cycle_of(chore, other) != cycle_of(chore, run.start))
 }
 
-fn cycle_of(hours: Hours, time: Int) -> Int { (time - hours.opens).floor_div(day_minutes) }
+// 1970 began three days after a Monday.
+fn cycle_of(chore: Chore, time: Int) -> Int {
+  (time + 3 * day_minutes - chore.hours.opens).floor_div(chore.period.minutes)
+}
+
+fn is_alone_in_week(state: State, key: RunKey, run: Run) -> Bool {
+  state.runs_of(key.0, key.1)
+      .all(other => other.start >= run.start or not other.repeats(run, :week))
+    and state.unissued_of(key.0, key.1).all(reported => not reported.repeats(run, :week))
+}
 
 // Judges the minutes and the resources of these runs. Others may be past a limit, since a lower one
 // doesn't stop the runs that have begun.

@@ -5,7 +5,7 @@ import ./board { Task }
 import ./day { Hours, Length, Minute, day_minutes }
 import ./load { Limits, Load, Span, Strains, amount_of }
 import ./slots { Slot }
-import ./week { Day, Schedule, week_minutes }
+import ./week { Day, Period, Schedule, week_minutes }
 
 // How late an agent may start an issued run, and still have it count for the cycle it was issued
 // in.
@@ -23,7 +23,11 @@ const first_monday = 4 * day_minutes
 pub fn time_of(moment: Moment) -> Time { moment.seconds().floor_div(60) }
 pub fn moment_of(time: Int) -> Moment { Moment.from_seconds(time * 60) }
 
-// `cycle` is when the chore's hours last opened. The cycle lasts for a day from then.
+fn day_of(time: Int) -> Day { (time - first_monday).floor_div(day_minutes).floor_mod(7) }
+
+// `cycle` is when the chore's hours last opened. While the chore is daily, the cycle lasts for a
+// day from then. While it's weekly, it's the week that has that day, whatever it was when it was
+// issued.
 //
 // A withdrawn run is no longer in the timetable. Its agent may not hear of that in time, so it
 // still uses up its cycle, and no run is issued or brought back into its room.
@@ -39,7 +43,7 @@ pub fn Run.end(self) -> Int { @start + @minutes }
 
 pub fn Run.time_of_day(self) -> Minute { @start.floor_mod(day_minutes) }
 
-pub fn Run.calendar_day(self) -> Day { (@start - first_monday).floor_div(day_minutes).floor_mod(7) }
+pub fn Run.calendar_day(self) -> Day { day_of(@start) }
 
 pub fn Run.is_inside(self, schedule: Schedule) -> Bool {
   schedule.allows_run(@calendar_day(), @time_of_day(), @minutes)
@@ -48,8 +52,6 @@ pub fn Run.is_inside(self, schedule: Schedule) -> Bool {
 pub fn Run.starts_as(self, slot: Slot) -> Bool {
   @time_of_day() == slot.start and slot.days.has(@calendar_day())
 }
-
-pub fn Run.cycle_has(self, time: Int) -> Bool { @cycle <= time < @cycle + day_minutes }
 
 // The first run after `now` that starts at this minute, on whatever day that is.
 pub fn next_run(task: Task, start: Minute, now: Time) -> Run {
@@ -66,67 +68,80 @@ pub spec fn Run.is_under(self, hours: Hours) -> Bool {
   @cycle.floor_mod(day_minutes) == hours.opens
 }
 
-// Counts the times that these hours have opened.
-pub spec fn cycle_number(hours: Hours, time: Int) -> Int {
-  (time - hours.opens).floor_div(day_minutes)
+// Counts the times that these hours have opened, or for a week that they have on a Monday.
+pub spec fn cycle_number(hours: Hours, period: Period, time: Int) -> Int {
+  match period {
+    :day => (time - hours.opens).floor_div(day_minutes)
+    :week => (time - first_monday - hours.opens).floor_div(week_minutes)
+  }
 }
 
 // When these hours last opened, at or before `time`.
 pub fn cycle_start(hours: Hours, time: Time) -> Int {
-  claim result == cycle_number(hours, time) * day_minutes + hours.opens
+  claim result == cycle_number(hours, :day, time) * day_minutes + hours.opens
 
   time - hours.since_opening(time.floor_mod(day_minutes))
 }
 
+// Whether `time` is in the same cycle as the hours that opened at `opened`.
+pub fn cycle_has(opened: Int, period: Period, time: Int) -> Bool {
+  claim every hours: Hours {
+    if opened.floor_mod(day_minutes) == hours.opens {
+      result == (cycle_number(hours, period, time) == cycle_number(hours, period, opened))
+    }
+  }
+
+  from = if period is :week { opened - day_of(opened) * day_minutes } else { opened }
+  from <= time < from + period.minutes
+}
+
 // Whether these two runs of one machine's chore would be one too many. If the hours changed between
 // them, both the old cycle and the new one count.
-pub fn Run.repeats(self, other: Run) -> Bool {
+pub fn Run.repeats(self, other: Run, period: Period) -> Bool {
   // Two runs that don't repeat each other are in different cycles, by the hours of either.
   claim every hours: Hours {
     if not result and (@is_under(hours) or other.is_under(hours)) {
-      cycle_number(hours, @start) != cycle_number(hours, other.start)
+      cycle_number(hours, period, @start) != cycle_number(hours, period, other.start)
     }
   }
 
   // Nor does one begin while the other is still going.
   claim result or @end() <= other.start or other.end() <= @start
 
-  // A chore whose start stays put never misses a day.
-  claim if other.start == @start + day_minutes { not result }
+  // A chore whose start stays put never misses a cycle.
+  claim if other.start == @start + period.minutes { not result }
 
-  @cycle_has(other.start)
-    or other.cycle_has(@start)
+  cycle_has(@cycle, period, other.start)
+    or cycle_has(other.cycle, period, @start)
     or (@start < other.end() and other.start < @end())
 }
 
 // The reported runs of one machine's chore that were never issued, such as the last ones from an
-// old crontab. It stands for all of those in one cycle, so an agent can't fill the store with them.
-// A run is in two of these if its cycle by the hours when it began isn't that by those at its
-// report.
+// old crontab. It stands for all of those in one 24-hour cycle, so an agent can't fill the store
+// with them. A run is in two of these if its cycle by the hours when it began isn't that by those
+// at its report.
 pub data Unissued { cycle: Time, first: Time, last: Time }
   where cycle <= first <= last < cycle + day_minutes
 
-pub fn Unissued.cycle_has(self, time: Int) -> Bool { @cycle <= time < @cycle + day_minutes }
-
-// Whether one of them started in the day from `cycle` on.
-pub fn Unissued.is_in(self, cycle: Int) -> Bool {
+// Whether one of them started in the same cycle as the hours that opened at `opened`.
+pub fn Unissued.is_in(self, opened: Int, period: Period) -> Bool {
   // It's enough to know the first and the last.
   claim every time in @first..=@last {
-    if cycle <= time < cycle + day_minutes { result }
+    if cycle_has(opened, period, time) { result }
   }
 
-  0 <= @first - cycle < day_minutes or 0 <= @last - cycle < day_minutes
+  cycle_has(opened, period, @first) or cycle_has(opened, period, @last)
 }
 
-pub fn Unissued.repeats(self, run: Run) -> Bool {
+pub fn Unissued.repeats(self, run: Run, period: Period) -> Bool {
   claim every hours: Hours, time: Int {
     is_under = @cycle.floor_mod(day_minutes) == hours.opens or run.is_under(hours)
     if not result and is_under and @first <= time <= @last {
-      cycle_number(hours, time) != cycle_number(hours, run.start)
+      cycle_number(hours, period, time) != cycle_number(hours, period, run.start)
     }
   }
 
-  @cycle_has(run.start) or @is_in(run.cycle)
+  cycle_has(@cycle, period, run.start) or @is_in(run.cycle, period)
 }
 
 // A new run starts within a day and lasts at most another. The third is for a clock that's set

@@ -29,15 +29,17 @@ pub fn put_chore(name: Str, hours: Str, minutes: Int, strains: [(Text, Int)]) ->
   admin().put("/chores/{name}", body.finish())
 }
 
-// Declares a chore that strains the storage by 1, on these days or else on the default ones.
+// Declares a chore that strains the storage by 1. Whatever is none is left out.
 pub fn put_chore_on(
   name: Str,
   days: List<Text>?,
+  period: Str? = none,
   hours: Str = "22:00-23:00",
   minutes: Int = 60,
 ) -> Reply {
   var body = json.object().put("hours", hours).put("minutes", minutes)
   if days is some(listed) { body = body.put("days", listed) }
+  if period is some(word) { body = body.put("every", word) }
   admin().put("/chores/{name}", body.object("strains", json.object().put("san", 1)).finish())
 }
 

@@ -1,7 +1,8 @@
 import json
-import server/scenarios { move_clock }
+import server/scenarios { kill, move_clock, start }
 import ./scenes {
-  check_in, operator, put_chore_on, put_machine, put_resource, run_times, starts, with_server,
+  admin, check_in, operator, put_chore_on, put_machine, put_resource, report_seconds, run_times,
+  starts, with_server,
 }
 
 with scenarios
@@ -74,5 +75,102 @@ test "new days withdraw a run, and bring it back" {
     expect run_times(check_in("a")) == ""
     _ = put_chore_on("scan", ["mon"])
     expect run_times(operator().get("/machines/a/timetable")) == "01T22:00"
+  })
+}
+
+fn put_weekly_scan(days: List<Text>?, hours: Str = "22:00-23:00") {
+  expect put_chore_on("scan", days, "week", hours).status() < 300
+}
+
+fn set_up_weekly_scan(days: List<Text>?, hours: Str = "22:00-23:00") {
+  _ = put_resource("san", 1)
+  put_weekly_scan(days, hours)
+  _ = put_machine("a", ["scan"])
+}
+
+test "weekly scans are spread over the week, and only the eighth is blocked" {
+  with_server(() => {
+    _ = put_resource("san", 1)
+    put_weekly_scan(none)
+    machines = ["m1", "m2", "m3", "m4", "m5", "m6", "m7", "m8"]
+    for machine in machines { _ = put_machine(machine, ["scan"]) }
+    expect starts(machines)
+      == "22:00/mon 22:00/tue 22:00/wed 22:00/thu 22:00/fri 22:00/sat 22:00/sun san"
+    expect run_times(check_in("m1")) == "01T22:00" and run_times(check_in("m2")) == ""
+  })
+}
+
+test "a weekly chore that has run waits for next week on its new day, unless it turns daily" {
+  with_server(() => {
+    set_up_weekly_scan(["mon"])
+    expect run_times(check_in("a")) == "01T22:00"
+    move_clock(24h * 4)
+    if each(false, true) {
+      _ = put_chore_on("scan", none)
+      expect starts(["a"]) == "22:00" and run_times(check_in("a")) == "05T22:00"
+      return
+    }
+
+    put_weekly_scan(["fri"])
+    kill()
+    start([])
+    expect starts(["a"]) == "22:00/fri" and run_times(check_in("a")) == ""
+    move_clock(24h * 7)
+    expect run_times(check_in("a")) == "12T22:00"
+  })
+}
+
+test "a reported run uses up the week from when the hours opened on Monday" {
+  with_server(() => {
+    set_up_weekly_scan(["sat"])
+    move_clock(24h * 5)
+    expect run_times(check_in("a")) == "06T22:00"
+    (began, left) = each(("22:30", ""), ("21:00", "06T22:00"))
+    expect report_seconds(admin(), "a", "2027-03-01T{began}:00Z", 600).status() == 200
+    expect run_times(operator().get("/machines/a/timetable")) == left
+  })
+}
+
+test "a chore that turns weekly keeps its time, and its day then moves only forward, when it must" {
+  with_server(() => {
+    _ = put_resource("san", 2)
+    _ = put_chore_on("scan", none)
+    for machine in ["a", "b"] { _ = put_machine(machine, ["scan"]) }
+    expect starts(["a", "b"]) == "22:00 22:00"
+    put_weekly_scan(none)
+    expect starts(["a", "b"]) == "22:00/mon 22:00/tue"
+    put_weekly_scan(["wed"])
+    expect starts(["a", "b"]) == "22:00/wed 22:00/wed"
+    put_weekly_scan(["tue", "sat"])
+    expect starts(["a", "b"]) == "22:00/sat 22:00/sat"
+    put_weekly_scan(none)
+    expect starts(["a", "b"]) == "22:00/sat 22:00/sat"
+  })
+}
+
+test "a weekly chore that's moved to make room doesn't run again that week" {
+  with_server(() => {
+    set_up_weekly_scan(none)
+    expect run_times(check_in("a")) == "01T22:00"
+    move_clock(24h)
+    _ = put_chore_on("dump", ["mon"])
+    _ = put_machine("b", ["dump"])
+    expect starts(["a", "b"]) == "22:00/tue 22:00/mon"
+    for date in 2..=14 {
+      expect run_times(check_in("a")) == if date == 9 { "09T22:00" } else { "" }
+      move_clock(24h)
+    }
+  })
+}
+
+test "an all-day chore goes on into Sunday only once that's one of its days" {
+  with_server(() => {
+    _ = put_resource("san", 1)
+    _ = put_chore_on("hold", ["sat"], hours: "00:00-23:30", minutes: 1_410)
+    _ = put_machine("b", ["hold"])
+    set_up_weekly_scan(["sat"], "00:00-24:00")
+    expect starts(["a"]) == "san"
+    put_weekly_scan(["sat", "sun"], "00:00-24:00")
+    expect starts(["a"]) == "23:30/sat"
   })
 }

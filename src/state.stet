@@ -9,7 +9,7 @@ import ./past_hours
 import ./rules
 import ./runs { Run, Time, Unissued }
 import ./slots { Slot, used_at }
-import ./week { Days, Schedule, every_day, week_minutes }
+import ./week { Days, Period, Schedule, every_day, week_minutes }
 
 const name_bytes = ascii_set_where(c => c is 'a'..='z' | '0'..='9' | '.' | '_' | '-')
 
@@ -21,9 +21,15 @@ pub type Name = Text
 pub data Resource { limit: Limit }
 
 // `minutes` is the administrator's estimate. `strains` is how much of each resource a run takes.
-pub data Chore { hours: Hours, minutes: Length, strains: Strains, days: Days = every_day }
+pub data Chore {
+  hours: Hours,
+  minutes: Length,
+  strains: Strains,
+  days: Days = every_day,
+  period: Period = :day,
+}
 
-pub fn Chore.schedule(self) -> Schedule { Schedule { hours: @hours, days: @days } }
+pub fn Chore.schedule(self) -> Schedule { Schedule { hours: @hours, days: @days, period: @period } }
 
 // `key_hash` is the hash of its agent's key, once one has been issued.
 pub data Machine { key_hash: Text? = none }

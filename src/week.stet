@@ -35,7 +35,10 @@ pub fn Days.list(self, first: Day = 0) -> List<Day> {
 pub fn Days.names(self) -> List<Text> { @list().map(day => day_names[day]) }
 
 // How often a chore runs, which is also how long its cycles last.
-pub type Period = day | week
+pub table Period | minutes: Int {
+  day            | day_minutes
+  week           | week_minutes
+}
 
 // A day here means the hours that open on it, even where they go past midnight.
 pub data Schedule { hours: Hours, days: Days = every_day, period: Period = :day }
