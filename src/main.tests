@@ -4,15 +4,16 @@ import random
 import time
 import server/scenarios { Reply, move_clock }
 import ./scenes { check_in, operator, with_server }
-import ./world { Kind, Run, World, day, minute_at, now }
+import ./world { Kind, Run, World, day, day_name, first_monday, minute_at, now, week }
 
 with scenarios
 
 // The most of a resource that these runs take in any one minute from `from` up to `to`.
 fn peak(runs: [Run], resource: Str, from: Int, to: Int) -> Int {
-  rises = runs.map(run => max(run.start, from)).filter(at => at < to)
+  during = runs.filter(run => run.start < to and from < run.end())
+  rises = during.map(run => max(run.start, from))
   rises
-      .map(at => runs.sum(run => if run.start <= at < run.end() {
+      .map(at => during.sum(run => if run.start <= at < run.end() {
         run.strains.get(resource) else 0
       } else {
         0
@@ -32,13 +33,17 @@ fn World.fits(self, run: Run, runs: [Run]) -> Bool {
   not @limits.any((resource, _) => @is_short(run, others, resource))
 }
 
+// Its first and last minutes have to be in hours that opened on one of its days.
 fn World.is_inside_hours(self, run: Run) -> Bool {
   chore = @chore(run.chore)
-  chore.open_for == day or (run.start - chore.opens).floor_mod(day) + run.minutes <= chore.open_for
+  (chore.open_for == day
+      or (run.start - chore.opens).floor_mod(day) + run.minutes <= chore.open_for)
+    and [run.start, run.end() - 1].all(at => chore.days.has(day_name(at - chore.opens)))
 }
 
-fn share_cycle(a: Run, b: Run, opens: Int) -> Bool {
-  a.is_sibling(b) and (a.start - opens).floor_div(day) == (b.start - opens).floor_div(day)
+fn World.share_cycle(self, a: Run, b: Run, opens: Int) -> Bool {
+  (from, length) = (first_monday + opens, if @chore(a.chore).is_weekly { week } else { day })
+  a.is_sibling(b) and (a.start - from).floor_div(length) == (b.start - from).floor_div(length)
 }
 
 fn World.learned_minutes(self, machine: Text, chore: Text) -> Int {
@@ -58,12 +63,48 @@ fn World.learned_minutes(self, machine: Text, chore: Text) -> Int {
   }
 }
 
-// The line's run on the day that begins at time 0, or none if it isn't placed.
-fn World.planned_run(self, machine: Text, timetable: Reply, line: Int) -> Run? {
-  if timetable.text_at("daily.{line}.status") != "placed" { return none }
+// The line's runs that start from `from` up to `to`, of which there are none if it isn't placed.
+fn World.planned_runs(
+  self,
+  machine: Text,
+  timetable: Reply,
+  line: Int,
+  from: Int,
+  to: Int,
+) -> List<Run> {
+  if timetable.text_at("daily.{line}.status") != "placed" { return [] }
   at = time.TimeOfDay.parse(timetable.text_at("daily.{line}.start")) else panic("bad start")
-  chore = timetable.text_at("daily.{line}.chore")
-  @run(machine, chore, at.hour * 60 + at.minute, timetable.int_at("daily.{line}.minutes"))
+  first = from + (at.hour * 60 + at.minute - from).floor_mod(day)
+  (chore, shown) = (timetable.text_at("daily.{line}.chore"), timetable.json_at("daily.{line}"))
+  List
+    .filled_by((to - first).ceil_div(day), days => first + days * day)
+    .filter(start => not shown.contains(`"days"`) or shown.contains("\"{day_name(start)}\""))
+    .map(start => @run(machine, chore, start, timetable.int_at("daily.{line}.minutes")))
+}
+
+// The run at this time of day in each of its chore's days, in the first week.
+fn World.on_each_day(self, run: Run, time: Int) -> List<Run> {
+  chore = @chore(run.chore)
+  List
+    .filled_by(7, days => first_monday + days * day)
+    .filter(midnight => chore.days.has(day_name(midnight)))
+    .map(midnight => Run {
+      ..run,
+      start: midnight + chore.opens + (time - chore.opens).floor_mod(day),
+    })
+}
+
+fn World.check_blocked(self, run: Run, blamed: Str, plan: [Run]) {
+  chore = @chore(run.chore)
+
+  // If any start is free, then so is the opening or the end of another run.
+  for time in Set.of([chore.opens] + plan.map(other => other.end().floor_mod(day))) {
+    are_free = @on_each_day(run, time).map(tried => @is_inside_hours(tried) and @fits(tried, plan))
+    expect if chore.is_weekly { not are_free.has(true) } else { are_free.has(false) }
+  }
+
+  whole_days = @on_each_day(Run { ..run, minutes: chore.open_for }, chore.opens)
+  expect whole_days.any(whole => @is_short(whole, plan, blamed))
 }
 
 fn World.check_plan(self, timetables: [(Text, Reply)]) {
@@ -76,8 +117,12 @@ fn World.check_plan(self, timetables: [(Text, Reply)]) {
       expect minutes == @learned_minutes(machine, chore)
       is_too_long = timetable.text_at("daily.{line}.status") == "too_long"
       expect is_too_long == (minutes > @chore(chore).open_for)
-      if @planned_run(machine, timetable, line) is some(run) {
-        for days in -1..=1 { plan.push(Run { ..run, start: run.start + days * day }) }
+      if timetable.text_at("daily.{line}.status") == "placed" {
+        plan.append(
+          @planned_runs(machine, timetable, line, first_monday - day, first_monday + 9 * day)
+        )
+        times = if @chore(chore).is_weekly { 1 } else { Set.of(@chore(chore).days).size }
+        expect @planned_runs(machine, timetable, line, 0, week).size == times
         continue
       }
 
@@ -93,16 +138,11 @@ fn World.check_plan(self, timetables: [(Text, Reply)]) {
   expect operator().get("/unplaced").int_at("unplaced.size") == unplaced
   shown = operator().get("/resources")
   for i, resource in @limits.keys().sorted() {
-    expect shown.int_at("resources.{i}.peak") == peak(plan, resource, 0, day)
-    expect peak(plan, resource, 0, day) <= (@limits.get(resource) else 0)
+    highest = peak(plan, resource, first_monday, first_monday + week)
+    expect shown.int_at("resources.{i}.peak") == highest <= (@limits.get(resource) else 0)
   }
 
-  for (run, blamed) in blocked {
-    // If any start is free, then so is the opening or the end of another run.
-    tries = [run] + plan.map(other => Run { ..run, start: other.end().floor_mod(day) })
-    expect not tries.any(other => @is_inside_hours(other) and @fits(other, plan))
-    expect @is_short(Run { ..run, minutes: @chore(run.chore).open_for }, plan, blamed)
-  }
+  for (run, blamed) in blocked { @check_blocked(run, blamed, plan) }
 }
 
 // Whether a run that was never issued is in this one's cycle, by today's hours or those of either.
@@ -110,7 +150,7 @@ fn World.has_run_unissued(self, run: Run) -> Bool {
   as_told = @told.first_where(known => known.is_same(run)) else panic("the run was never told of")
   @unissued.any(
     reported => [run.opens, as_told.opens, reported.opens].any(
-      opens => share_cycle(run, reported, opens)
+      opens => @share_cycle(run, reported, opens)
     )
   )
 }
@@ -138,8 +178,14 @@ fn World.check_runs(edit self, timetables: [(Text, Reply)], may_withdraw: Bool) 
     expect @fits(run, listed + @begun)
 
     // `run.opens` is that of today's hours.
-    expect not @told.any(known => known.start < run.start and share_cycle(run, known, run.opens))
+    expect not @told.any(known => known.start < run.start and @share_cycle(run, known, run.opens))
     expect not @has_run_unissued(run)
+    as_told = @told.first_where(known => known.is_same(run)) else panic("the run was never told of")
+    expect not @told.any(known => {
+      known.start < run.start
+        and [known.opens, as_told.opens].any(opens => @share_cycle(run, known, opens))
+    })
+
     expect @listed.any(known => known.is_same(run)) or @fits(run, @told)
   }
 
@@ -155,7 +201,7 @@ fn World.check(edit self, may_withdraw: Bool) {
 fn World.is_cycle_used(self, run: Run) -> Bool {
   @told.any(known => known.is_sibling(run) and known.start < run.end() and run.start < known.end())
     or (@told + @unissued).any(
-      known => share_cycle(run, known, run.opens) or share_cycle(run, known, known.opens)
+      known => @share_cycle(run, known, run.opens) or @share_cycle(run, known, known.opens)
     )
 }
 
@@ -172,9 +218,8 @@ fn World.check_in(edit self, machine: Text, hours: Int) -> Reply {
 
   // A run that's due is missing only if its cycle is used, or it's held back for a true reason.
   for line in 0..timetable.int_at("daily.size") {
-    var due = @planned_run(machine, timetable, line) else continue
-    due.start = at + 1 + (due.start - at - 1).floor_mod(day)
-    if due.start > at + hours * 60 or @is_cycle_used(due) { continue }
+    [due] = @planned_runs(machine, timetable, line, at + 1, at + 1 + hours * 60) else continue
+    if @is_cycle_used(due) { continue }
     expect any i in 0..timetable.int_at("held_back.size") {
       timetable.text_at("held_back.{i}.chore") == due.chore
         and minute_at(timetable, "held_back.{i}.starts_at") == due.start
@@ -204,26 +249,38 @@ fn World.act(edit self) {
 }
 
 // Refusing every run would pass those checks, so once things are quiet, every placed chore has to
-// run.
+// run as planned.
 fn World.check_settles(edit self) {
-  move_clock(72h)
-  for _ in 0..2 {
+  move_clock(if @uses_week { 24h * 9 } else { 72h })
+  for _ in 0..if @uses_week { 8 } else { 2 } {
     for machine in copy @fleet {
       timetable = @check_in(machine, 24)
-      placed = timetable.body.count(`"status":"placed"`)
-      expect timetable.int_at("runs.size") == placed
+      planned = List.filled_by(timetable.int_at("daily.size"), line => {
+        @planned_runs(machine, timetable, line, now() + 1, now() + 1 + day).size
+      })
+
+      expect timetable.int_at("runs.size") == planned.sum()
     }
 
     move_clock(24h)
   }
 }
 
-test "no history overloads a resource, repeats a chore or hides one" {
-  set_time_limit(300s)
-  var world = World { kind: each(Kind.all), rng: random.new(each(0..20)) }
+fn play(kind: Kind, seed: Int, uses_week: Bool) {
+  var world = World { kind, rng: random.new(seed), uses_week }
   with_server(() => {
     world.set_up()
     for _ in 0..80 { world.act() }
     world.check_settles()
   })
+}
+
+test "no history overloads a resource, repeats a chore or hides one" {
+  set_time_limit(300s)
+  play(each(Kind.all), each(0..20), uses_week: false)
+}
+
+test "nor does any history of chores that are weekly, or on some days" {
+  set_time_limit(300s)
+  play(each(Kind.all), each(0..20), uses_week: true)
 }

@@ -433,3 +433,70 @@ test "a run can't be issued or kept on another day" {
   expect broken_after(state => set_day(edit state, each(2, 4)), issue_tonight).contains("plan's")
   expect broken_after(issue_tonight, state => set_day(edit state, 4)).contains("hours and days")
 }
+
+// Machine a scans on Thursdays, which is today, and machine b on Fridays.
+fn turn_weekly(edit state: State) {
+  expect state.chores.update("scan", chore => chore.period = :week)
+  place_on(edit state, "a", tonight, Days.only(3))
+  place_on(edit state, "b", 60, Days.only(5))
+}
+
+// The same, but a's only run so far started at this time.
+fn run_once_at(edit state: State, start: Time) {
+  turn_weekly(edit state)
+  state.runs.remove(("a", "scan", -30))
+  issue_at(edit state, start)
+}
+
+const monday_opening = -2 * day_minutes - 60
+
+test "the saved plan can't have a weekly chore on more days than one, or on none" {
+  expect broken_by(turn_weekly) == "nothing"
+  expect broken_after(turn_weekly, state => {
+    place_on(edit state, "b", 60, each(Days.named(["mon", "tue"]), Days.named([])))
+  }).contains("as often")
+}
+
+test "a weekly chore can't be left blocked while any of its days has a free start" {
+  (days, rule) = each((Days.named(["thu"]), "nothing"), (Days.named(["thu", "sun"]), "blocked"))
+  expect broken_after(turn_weekly, state => {
+    place_on(edit state, "b", 60, Days.only(4))
+    expect state.chores.update("scan", chore => chore.days = days)
+    add_c(edit state)
+  }).contains(rule)
+}
+
+test "a second run in a week can't be saved" {
+  (start, rule) = each((Time(monday_opening), "twice"), (monday_opening - 1, "nothing"))
+  expect broken_after(state => run_once_at(edit state, start), issue_tonight).contains(rule)
+}
+
+test "a report can't leave a timetable's run in its week" {
+  expect broken_after(
+    state => {
+      run_once_at(edit state, -week_minutes)
+      issue_tonight(edit state)
+    },
+    state => save_unissued(edit state, "a", monday_opening, monday_opening),
+  ).contains("reported run's cycle")
+}
+
+test "turning weekly can't leave a timetable's run in the week of another, by any hours" {
+  expect broken_after(issue_tonight, turn_weekly).contains("today's hours")
+
+  // This one was on Monday morning, under hours that opened then.
+  start = monday_opening - 600
+  expect broken_after(state => {
+    issue_tonight(edit state)
+    state.runs.remove(("a", "scan", -30))
+    match each(false, true) {
+      true => save_unissued(edit state, "a", start, start)
+      false => state.runs.put(("a", "scan", start), Run {
+        start,
+        minutes: 1,
+        cycle: start,
+        strains: Map(),
+      })
+    }
+  }, turn_weekly).contains("earlier hours")
+}

@@ -1,5 +1,6 @@
 import json
-import server/scenarios { kill, move_clock, start }
+import tasks
+import server/scenarios { kill, move_clock, start, stored_rows }
 import ./scenes {
   admin, check_in, operator, put_chore_on, put_machine, put_resource, report_seconds, run_times,
   starts, with_server,
@@ -172,5 +173,86 @@ test "an all-day chore goes on into Sunday only once that's one of its days" {
     expect starts(["a"]) == "san"
     put_weekly_scan(["sat", "sun"], "00:00-24:00")
     expect starts(["a"]) == "23:30/sat"
+  })
+}
+
+test "a chore that turns weekly after a daily run loses its next, until it's daily again" {
+  with_server(() => {
+    _ = put_resource("san", 1)
+    _ = put_chore_on("scan", none)
+    _ = put_machine("a", ["scan"])
+    _ = check_in("a")
+    move_clock(24h * 6)
+    expect run_times(check_in("a")) == "07T22:00"
+    put_weekly_scan(none)
+    expect run_times(check_in("a")) == ""
+    _ = put_chore_on("scan", none)
+    expect run_times(operator().get("/machines/a/timetable")) == "07T22:00"
+  })
+}
+
+test "two daily runs that share a week by their earlier hours are one too many for a weekly chore" {
+  with_server(() => {
+    _ = put_resource("san", 1)
+    _ = put_chore_on("scan", ["sat"])
+    _ = put_machine("a", ["scan"])
+    move_clock(24h * 5)
+    expect run_times(check_in("a")) == "06T22:00"
+    move_clock(48h)
+    _ = put_chore_on("scan", none, hours: "10:00-11:00")
+    expect run_times(check_in("a")) == "08T10:00"
+    put_weekly_scan(none, "10:00-11:00")
+    expect run_times(check_in("a")) == ""
+  })
+}
+
+test "removing a weekly chore or its machine and declaring it again doesn't begin a new week" {
+  with_server(() => {
+    set_up_weekly_scan(["mon"])
+    _ = check_in("a")
+    move_clock(24h * 6)
+    expect admin().delete(each("/machines/a", "/chores/scan")).status() == 204
+    set_up_weekly_scan(["sun"])
+    expect starts(["a"]) == "22:00/sun" and run_times(check_in("a")) == ""
+  })
+}
+
+test "a run that's reported days later uses up its week by the hours when it began" {
+  with_server(() => {
+    set_up_weekly_scan(["sun"], "10:00-23:00")
+    move_clock(24h)
+    put_weekly_scan(["sun"])
+    move_clock(24h * 5)
+    expect run_times(check_in("a")) == "07T22:00"
+    expect report_seconds(admin(), "a", "2027-03-01T12:00:00Z", 600).status() == 200
+    expect run_times(check_in("a")) == ""
+  })
+}
+
+test "a weekly chore after midnight keeps its place on the calendar, or else the day that it had" {
+  with_server(() => {
+    _ = put_resource("san", 1)
+    _ = put_chore_on("hold", none, hours: "22:00-01:00", minutes: 180)
+    _ = put_machine("b", ["hold"])
+    set_up_weekly_scan(["fri"], "22:00-04:00")
+    expect starts(["a"]) == "01:00/sat"
+    (hours, moved) = each(("00:00-04:00", "01:00/sat"), ("02:00-05:00", "02:00/fri"))
+    put_weekly_scan(none, hours)
+    expect starts(["a"]) == moved
+  })
+}
+
+test "whatever fails while a weekly chore's day is moved, its agent is told of one run that week" {
+  with_server(() => {
+    set_up_weekly_scan(["mon"])
+    (monday, _) =
+      simulate(() => tasks.all(() => check_in("a"), () => put_chore_on("scan", ["fri"], "week")))
+
+    put_weekly_scan(["fri"])
+    move_clock(24h * 4)
+    friday = run_times(check_in("a"))
+    expect friday is "" | "05T22:00"
+    if monday.end is :status(200) { expect (run_times(monday) == "") != (friday == "") }
+    expect stored_rows("runs").size == 1
   })
 }

@@ -3,16 +3,28 @@
 import json
 import random
 import server/scenarios { Reply, checkpoint, kill, move_clock, start }
-import ./scenes { admin, put_chore, put_machine, put_resource }
+import ./scenes { admin, put_machine, put_resource }
 
 pub const day = 1_440
+pub const week = 7 * day
+pub const first_monday = 4 * day
+const names: List<Text> = ["mon", "tue", "wed", "thu", "fri", "sat", "sun"]
+
+pub fn day_name(time: Int) -> Text { names[(time - first_monday).floor_mod(week) / day] }
 
 // A `simple` fleet has one chore, of which the storage can bear one at a time, and a `varied` one
 // has more of everything. A `restless` one has one machine, whose hours keep changing.
 pub type Kind = simple | varied | restless
 
 // `opens` is a minute of the day.
-pub data Chore { opens: Int, open_for: Int, estimate: Int, strains: Map<Text, Int> }
+pub data Chore {
+  opens: Int,
+  open_for: Int,
+  estimate: Int,
+  strains: Map<Text, Int>,
+  days: List<Text> = names,
+  is_weekly: Bool = false,
+}
 
 // A chore was declared with hours that open at this minute, or with none it was removed.
 pub data Declaration { at_ms: Int, chore: Text, opens: Int? }
@@ -38,6 +50,9 @@ pub fn Run.is_same(self, other: Run) -> Bool { @is_sibling(other) and @start == 
 pub data World {
   kind: Kind,
   rng: random.Rng,
+
+  // Without this, every chore stays daily on all seven days.
+  uses_week: Bool,
   fleet: List<Text> = [],
   limits: Map<Text, Int> = Map(),
   chores: Map<Text, Chore> = Map(),
@@ -90,8 +105,13 @@ fn World.set_limit(edit self, resource: Text, limit: Int) {
 fn World.declare(edit self, name: Text, chore: Chore) {
   @chores[name] = chore
   hours = "{clock(chore.opens)}-{clock(chore.opens + chore.open_for)}"
-  strains = chore.strains.map((resource, amount) => (resource, amount))
-  expect put_chore(name, hours, chore.estimate, strains).status() < 300
+  body = json.object()
+    .put("hours", hours)
+    .put("minutes", chore.estimate)
+    .put("strains", chore.strains)
+    .put("days", chore.days)
+    .put("every", if chore.is_weekly { "week" } else { "day" })
+  expect admin().put("/chores/{name}", body.finish()).status() < 300
   @declarations.push(Declaration { at_ms: checkpoint().at, chore: name, opens: chore.opens })
 }
 
@@ -128,10 +148,22 @@ fn World.pick<T: Copy>(edit self, choices: [T]) -> T { choices[@rng.below(choice
 
 pub fn World.any_machine(edit self) -> Text { @fleet[@rng.below(@fleet.size)] }
 
+// Today's and tomorrow's runs are the ones that are issued, so those days come up most.
+fn World.any_days(edit self) -> List<Text> {
+  if @rng.below(4) == 0 { return names }
+  [day_name(now() + day * @rng.below(2))] + names.filter(_ => @rng.below(4) == 0)
+}
+
 // Changes one declaration.
 pub fn World.administer(edit self) {
   (machine, name) = (@any_machine(), @pick(@chores.keys()))
   var chore = @chore(name)
+  if @uses_week and @rng.below(2) == 0 {
+    if @rng.below(3) > 0 { chore.is_weekly = @rng.below(3) > 0 }
+    if @rng.below(3) > 0 { chore.days = @any_days() }
+    if @rng.below(4) > 0 { return @declare(name, chore) }
+  }
+
   if @kind is :restless and @rng.below(4) > 0 {
     chore.opens = (now() + 30 * (@rng.below(16) - 6)) % day
     chore.open_for = @pick([chore.estimate, 8 * 60, day])
@@ -190,7 +222,7 @@ pub fn World.report(edit self) {
   started = match (@rng.below(4), issued.last_where(at => at < now() - 70)) {
     (0, some(at)) => at + @pick([0, 1, 60, 61])
     (1, _) => now() - @rng.below(200)
-    else => now() - @rng.below(3_000)
+    else => now() - @rng.below(if @uses_week { @pick([3_000, 12 * day]) } else { 3_000 })
   }
 
   minutes = min(drawn, now() + 5 - started)
@@ -230,6 +262,7 @@ pub fn World.pass_time(edit self) {
     1..=6 if @listed.min_by(run => run.start) is some(next) => {
       move_clock(1m * (next.start + @rng.below(next.minutes) - now()))
     }
+    7..=9 if @uses_week => move_clock(1m * @rng.below(4 * day))
     else => move_clock(1m * @rng.below(500))
   }
 }
