@@ -1,16 +1,20 @@
 #!/usr/bin/env python3
-"""Fills the built server to its quotas, calls every route, and checks the plan and runs after a kill."""
+"""Fills the built server to its quotas, calls every route, and checks the plan and runs after a kill.
+
+It does that for a fleet of chores that run every day, and for one where most are weekly or on some days.
+"""
 import datetime, http.client, itertools, json, os, random, subprocess, sys, time
 
 PORT = int(os.environ["PORT"])
 TOKEN = "a-token-for-the-largest-test"
 RESOURCES, CHORES, MACHINES, CHORES_EACH = 500, 2000, 100, 100
 IDLE_MACHINES = 5000 - MACHINES
+DAYS = ["mon", "tue", "wed", "thu", "fri", "sat", "sun"]
 slowest = {}
 
 
-def start():
-    env = dict(os.environ, ADMIN_TOKENS="ada:" + TOKEN, DATA="data")
+def start(data):
+    env = dict(os.environ, ADMIN_TOKENS="ada:" + TOKEN, DATA=data)
     server = subprocess.Popen([os.environ["PROGRAM"]], env=env, stderr=open("log", "a"))
     for _ in range(600):
         try:
@@ -36,7 +40,7 @@ def call(method, path, body=None, status=None):
     return json.loads(text) if text.startswith(b"{") else None
 
 
-def declare_fleet():
+def declare_fleet(uses_week):
     """Most chores may run all day and strain eight resources, which is the most work to plan."""
     rng = random.Random(1)
     for m in range(IDLE_MACHINES):
@@ -52,6 +56,10 @@ def declare_fleet():
             "minutes": rng.randint(1, 240),
             "strains": {f"r{r}": rng.randint(1, 2) for r in rng.sample(range(RESOURCES), 8)},
         }
+        if uses_week and c % 3 > 0:
+            chore["every"] = "week"
+        if uses_week and c % 5 == 0:
+            chore["days"] = rng.sample(DAYS, rng.randint(1, 6))
         call("PUT", f"/chores/c{c}", chore)
     call("PUT", "/chores/extra", chore, status=409)
 
@@ -62,13 +70,13 @@ def declare_fleet():
 
     # From here on some chores don't fit, so each change also searches for room.
     for r in range(10):
-        call("PUT", f"/resources/r{r}", {"limit": 4})
+        call("PUT", f"/resources/r{r}", {"limit": 2 if uses_week else 4})
     return chores
 
 
 def check_plan(chores):
     """Adds up the timetables, and compares that with what operators are shown."""
-    load = {f"r{r}": [0] * 1440 for r in range(RESOURCES)}
+    load = {f"r{r}": [0] * 7 * 1440 for r in range(RESOURCES)}
     unplaced = 0
     for m in range(MACHINES):
         for line in call("GET", f"/machines/m{m}/timetable")["daily"]:
@@ -78,20 +86,21 @@ def check_plan(chores):
                 unplaced += 1
                 continue
             first = int(line["start"][:2]) * 60 + int(line["start"][3:])
-            for resource, amount in strains.items():
-                used = load[resource]
-                for minute in range(first, first + line["minutes"]):
-                    used[minute % 1440] += amount
+            for day, (resource, amount) in itertools.product(line.get("days", DAYS), strains.items()):
+                used, begins = load[resource], DAYS.index(day) * 1440 + first
+                for minute in range(begins, begins + line["minutes"]):
+                    used[minute % len(used)] += amount
 
     for resource in call("GET", "/resources")["resources"]:
         assert resource["peak"] == max(load[resource["name"]]) <= resource["limit"], resource
-    assert call("GET", "/resources/r1")["load_by_minute"] == load["r1"]
+    assert call("GET", "/resources/r1")["load_by_minute"] == [max(load["r1"][m::1440]) for m in range(1440)]
+    assert call("GET", "/resources/r1?day=sun")["load_by_minute"] == load["r1"][-1440:]
     assert len(call("GET", "/unplaced")["unplaced"]) == unplaced
     assert 0 < unplaced < MACHINES * CHORES_EACH
     print(unplaced, "of", MACHINES * CHORES_EACH, "unplaced")
 
 
-def check_runs(chores):
+def check_runs(chores, at_least):
     """Adds up the dated runs in all the timetables."""
     limits = {resource["name"]: resource["limit"] for resource in call("GET", "/resources")["resources"]}
     steps = {resource: [] for resource in limits}
@@ -106,40 +115,49 @@ def check_runs(chores):
     for resource, changes in steps.items():
         used = itertools.accumulate(amount for _, amount in sorted(changes))
         assert max(used, default=0) <= limits[resource], resource
-    assert count > MACHINES * CHORES_EACH / 2
+    assert count > at_least
     print(count, "runs in timetables")
 
 
-server = start()
-try:
-    chores = declare_fleet()
-    for m in range(MACHINES):
-        timetable = call("POST", f"/machines/m{m}/check-in?hours=24")
-        assert not timetable["held_back"]
+def run(data, uses_week):
+    slowest.clear()
+    server = start(data)
+    try:
+        chores = declare_fleet(uses_week)
+        for m in range(MACHINES):
+            timetable = call("POST", f"/machines/m{m}/check-in?hours=24")
+            assert not timetable["held_back"]
 
-    last_week = datetime.datetime.now(datetime.timezone.utc) - datetime.timedelta(days=7)
-    for line in timetable["daily"][:5]:
-        reports = f"/machines/m{MACHINES - 1}/chores/{line['chore']}/reports"
-        call("POST", reports, {"started_at": last_week.isoformat(), "seconds": 5 * 3600})
-    call("GET", reports)
-    call("DELETE", reports)
-    call("PUT", "/resources/r0", {"limit": 1})
-    call("PUT", "/chores/c1", chores["c1"] | {"hours": "01:00-05:00"})
-    call("DELETE", "/chores/c2")
-    call("DELETE", "/resources/r0", status=409)
-    call("POST", "/machines/m0/key")
-    call("GET", "/chores")
-    call("GET", "/machines")
-    call("DELETE", "/machines/m0")
-    call("PUT", "/machines/m0", {"chores": []})
+        last_week = datetime.datetime.now(datetime.timezone.utc) - datetime.timedelta(days=7)
+        for line in timetable["daily"][:5]:
+            reports = f"/machines/m{MACHINES - 1}/chores/{line['chore']}/reports"
+            call("POST", reports, {"started_at": last_week.isoformat(), "seconds": 5 * 3600})
+        call("GET", reports)
+        call("DELETE", reports)
+        call("PUT", "/resources/r0", {"limit": 1})
+        call("PUT", "/chores/c1", chores["c1"] | {"hours": "01:00-05:00"})
+        if uses_week:
+            call("PUT", "/chores/c3", chores["c3"] | {"every": "week"})
+            call("PUT", "/chores/c4", chores["c4"] | {"every": "day", "days": ["sat", "sun"]})
+        call("DELETE", "/chores/c2")
+        call("DELETE", "/resources/r0", status=409)
+        call("POST", "/machines/m0/key")
+        call("GET", "/chores")
+        call("GET", "/machines")
+        call("DELETE", "/machines/m0")
+        call("PUT", "/machines/m0", {"chores": []})
 
-    server.kill()
-    server.wait()
-    server = start()
-    check_plan(chores)
-    check_runs(chores)
-finally:
-    server.kill()
-    server.wait()
-    for route, seconds in sorted(slowest.items()):
-        print(f"{seconds:6.3f} s  {route}")
+        server.kill()
+        server.wait()
+        server = start(data)
+        check_plan(chores)
+        check_runs(chores, MACHINES * CHORES_EACH / (5 if uses_week else 2))
+    finally:
+        server.kill()
+        server.wait()
+        for route, seconds in sorted(slowest.items()):
+            print(f"{seconds:6.3f} s  {route}")
+
+
+run("daily", uses_week=False)
+run("weekly", uses_week=True)
