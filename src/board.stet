@@ -21,7 +21,9 @@ pub spec fn Entry.takes(self, resource: Text, minute: Int) -> Int {
 }
 
 pub type Board { pub readonly entries: List<Entry>, pub readonly load: Load }
-  claim @load.size == day_minutes or @load.size == week_minutes
+  claim @load.size == week_minutes
+    or (@load.size == day_minutes
+      and every entry in @entries { entry.task.schedule.is_every_day() })
   // The profile is exactly the sum of what's been placed.
   claim every resource: Text {
     every minute in 0..week_minutes {

@@ -70,7 +70,11 @@ fn is_blocked_by(load: Load, chore: Chore, minutes: Length, blamed: Text) -> Boo
   claim if result { rules_out_some(load, chore, minutes, blamed) }
 
   var ruled_out = Map<Text, Int>()
-  for day in chore.schedule().choices() {
+  choices = chore.schedule().choices()
+  for done, day in choices {
+    invariant every earlier in choices[..done] { are_all_ruled_out(load, chore, minutes, earlier) }
+    invariant are_true_counts(load, chore, minutes, ruled_out)
+
     if has_free_start(load, chore, minutes, day, edit ruled_out) { return false }
   }
 
@@ -86,6 +90,11 @@ fn has_free_start(
   day: Day?,
   edit ruled_out: Map<Text, Int>,
 ) -> Bool {
+  claim result or are_all_ruled_out(load, chore, minutes, day)
+  claim if are_true_counts(load, chore, minutes, old ruled_out) {
+    are_true_counts(load, chore, minutes, ruled_out)
+  }
+
   schedule = chore.schedule()
   allowed = List.filled_by(day_minutes, offset => {
     schedule.allows(Start { minute: chore.hours.after_opening(offset), day }, minutes)
@@ -93,9 +102,27 @@ fn has_free_start(
 
   var free = copy allowed
   for resource, amount in chore.strains {
+    invariant every offset in 0..day_minutes {
+      start = Start { minute: chore.hours.after_opening(offset), day }
+      free[offset] or not allowed[offset] or is_ruled_out(load, chore, start, minutes)
+    }
+
+    invariant if are_true_counts(load, chore, minutes, old ruled_out) {
+      are_true_counts(load, chore, minutes, ruled_out)
+    }
+
     short = short_on_any_day(load, schedule, day, resource, amount, minutes)
     ruled_out.get_or_insert(resource, 0) += count_both(allowed, short)
     free = List.filled_by(day_minutes, offset => free[offset] and not short[offset])
+  }
+
+  prove every start: Start {
+    offset = chore.hours.since_opening(start.minute)
+    if start.day == day and schedule.allows(start, minutes) {
+      free[offset] or is_ruled_out(load, chore, start, minutes)
+    }
+  } by {
+    prove chore.hours.after_opening(chore.hours.since_opening(start.minute)) == start.minute
   }
 
   free.has(true)
@@ -111,6 +138,18 @@ fn count_both(allowed: [Bool], short: [Bool]) -> Int {
   }
 
   count
+}
+
+spec fn are_all_ruled_out(load: Load, chore: Chore, minutes: Length, day: Day?) -> Bool {
+  every start: Start {
+    if start.day == day and chore.schedule().allows(start, minutes) {
+      is_ruled_out(load, chore, start, minutes)
+    }
+  }
+}
+
+spec fn are_true_counts(load: Load, chore: Chore, minutes: Length, counts: Map<Text, Int>) -> Bool {
+  every resource, count in counts { count <= 0 or rules_out_some(load, chore, minutes, resource) }
 }
 
 spec fn is_ruled_out(load: Load, chore: Chore, start: Start, minutes: Int) -> Bool {
@@ -160,8 +199,23 @@ fn short_on_any_day(
   amount: Amount,
   minutes: Length,
 ) -> List<Bool> {
+  claim result.size == day_minutes
+  claim every offset in 0..day_minutes {
+    start = Start { minute: schedule.hours.after_opening(offset), day }
+    if result[offset] {
+      is_ever_short(load, schedule, resource, amount, start, minutes)
+    }
+  }
+
   var short = List.filled(day_minutes, false)
   for each_day in schedule.days_for(day).list() {
+    invariant short.size == day_minutes and every offset in 0..day_minutes {
+      start = Start { minute: schedule.hours.after_opening(offset), day }
+      if short[offset] {
+        is_ever_short(load, schedule, resource, amount, start, minutes)
+      }
+    }
+
     opens = each_day * day_minutes + schedule.hours.opens
     that_day = short_starts(load, resource, amount, opens, minutes)
     if load.size == day_minutes { return that_day }  // The other days are just the same.
@@ -195,6 +249,9 @@ fn short_starts(
     invariant minute <= next_full <= end
     invariant next_full == end or is_full(load, resource, amount, next_full)
     invariant every later in minute..next_full { not is_full(load, resource, amount, later) }
+    invariant every offset in minute - from..day_minutes {
+      short[offset] == is_short(load, resource, amount, from + offset, minutes)
+    }
 
     if profile.used[slots.position(load, minute)] > profile.limit - amount { next_full = minute }
     if minute < from + day_minutes { short[minute - from] = next_full < minute + minutes }

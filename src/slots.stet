@@ -17,6 +17,10 @@ pub spec fn Slot.covers(self, minute: Int) -> Bool {
 }
 
 pub fn empty_load(limits: Limits, are_days_alike: Bool) -> Load {
+  claim result.size == if are_days_alike { day_minutes } else { week_minutes }
+  claim every resource: Text { result.limit(resource) == (limits.get(resource) else 0) }
+  claim every resource: Text, minute: Int { used_at(result, resource, minute) == 0 }
+
   Load(limits, if are_days_alike { day_minutes } else { week_minutes })
 }
 
@@ -34,7 +38,7 @@ pub spec fn used_at(load: Load, resource: Text, minute: Int) -> Int {
   load.used(resource, minute.floor_mod(size))
 }
 
-fn Slot.suits(self, load: Load) -> Bool {
+spec fn Slot.suits(self, load: Load) -> Bool {
   load.size == week_minutes or (load.size == day_minutes and @days == every_day)
 }
 
@@ -52,9 +56,25 @@ fn Slot.yesterday(self, day: Int) -> Span {
 
 // Adds the load of its runs, or with `times` of -1 takes it away.
 pub fn Slot.add_to(self, edit load: Load, strains: Strains, times: Int = 1) {
-  require @suits(load)
+  proved require @suits(load)
+  claim load.size == old load.size
+  claim every resource: Text { load.limit(resource) == (old load).limit(resource) }
+  claim every resource: Text {
+    every minute in 0..week_minutes {
+      added = if @covers(minute) { times * amount_of(strains, resource) } else { 0 }
+      used_at(load, resource, minute) == used_at(old load, resource, minute) + added
+    }
+  }
 
   for day in 0..load.size / day_minutes {
+    invariant every resource: Text {
+      every minute in 0..load.size {
+        is_added = minute < day * day_minutes and @covers(minute)
+        added = if is_added { times * amount_of(strains, resource) } else { 0 }
+        load.used(resource, minute) == (old load).used(resource, minute) + added
+      }
+    }
+
     load.add(strains, @today(day), times)
     load.add(strains, @yesterday(day), times)
   }
@@ -71,10 +91,16 @@ pub spec fn Slot.has_room(self, load: Load, strains: Strains) -> Bool {
 }
 
 pub fn Slot.fits(self, load: Load, strains: Strains) -> Bool {
-  require @suits(load)
+  proved require @suits(load)
   claim result == @has_room(load, strains)
 
   for day in 0..load.size / day_minutes {
+    invariant every resource, amount in strains {
+      every minute in 0..day * day_minutes {
+        if @covers(minute) { load.used(resource, minute) + amount <= load.limit(resource) }
+      }
+    }
+
     if load.blocker(strains, @today(day)) is not none
         or load.blocker(strains, @yesterday(day)) is not none {
       return false

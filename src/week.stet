@@ -29,6 +29,8 @@ pub fn Days.has(self, day: Int) -> Bool { @flags[day.floor_mod(7)] }
 
 // These days in order, going round the week from `first`.
 pub fn Days.list(self, first: Day = 0) -> List<Day> {
+  claim every day in 0..7 { result.has(day) == @flags[day] }
+
   List.filled_by(7, i => Day((first + i) % 7)).filter(day => @has(day))
 }
 
@@ -50,6 +52,10 @@ pub fn Schedule.is_every_day(self) -> Bool { @period is :day and @days == every_
 
 // What a start's `day` can be, going round the week from `first`.
 pub fn Schedule.choices(self, first: Day = 0) -> List<Day?> {
+  claim every start: Start, minutes: Length {
+    if @allows(start, minutes) { result.has(start.day) }
+  }
+
   if @period is :day { [none] } else { @days.list(first).map(day => some(day)) }
 }
 
@@ -60,6 +66,10 @@ pub fn Schedule.days_for(self, day: Day?) -> Days {
 
 // The days on which it starts by the calendar, as in a crontab.
 pub fn Schedule.calendar_days(self, start: Start) -> Days {
+  claim every day in 0..7 {
+    result.has(day) == @days_for(start.day).has(@day_at(day, start.minute))
+  }
+
   days = @days_for(start.day)
   if start.minute >= @hours.opens { return days }
 
