@@ -2,22 +2,27 @@ import server/rules
 import server/saved_state { Tx }
 import server/scenarios { run_command, start }
 import server/store
-import ./day { Hours }
+import ./day { Hours, Length, Minute }
 import ./durations { Report, Seconds }
-import ./load { Amount }
+import ./load { Amount, Strains }
 import ./main
 import ./scenes { admin, check_in, operator, report, run_times, starts, token_settings }
-import ./state { Assignment, Chore, Machine, Resource }
+import ./state { Assignment, Machine, Resource }
 
 with scenarios
 
-// The tables of an earlier release, which saved what today's rules would refuse.
+// An earlier release had no days.
+data EarlierChore { hours: Hours, minutes: Length, strains: Strains }
+data EarlierSlot { start: Minute, minutes: Length }
+type EarlierPlacement = placed(EarlierSlot) | blocked(Text) | too_long
+
+// Its tables, in which it saved what today's rules would refuse.
 type EarlierState {
   resources: store.Table<Text, Resource> = store.Table(),
-  chores: store.Table<Text, Chore> = store.Table(),
+  chores: store.Table<Text, EarlierChore> = store.Table(),
   machines: store.Table<Text, Machine> = store.Table(),
   assignments: store.Table<(Text, Text), Assignment> = store.Table(),
-  placements: store.Table<(Text, Text), Placement> = store.Table(),
+  placements: store.Table<(Text, Text), EarlierPlacement> = store.Table(),
 }
 
 EarlierState is store.Tables
@@ -32,7 +37,7 @@ fn add_stuck_scan(edit state: EarlierState, now: Moment, seconds: Seconds) {
   hours = Hours { opens: 22 * 60, closes: 4 * 60 }
   hung = Report { started_at: now - 24h * 8 - 11h, seconds }
   state.resources.put("san", Resource { limit: 1 })
-  state.chores.put("scan", Chore {
+  state.chores.put("scan", EarlierChore {
     hours,
     minutes: 60,
     strains: Map.of_pairs([("san", Amount(1))]),
@@ -41,6 +46,10 @@ fn add_stuck_scan(edit state: EarlierState, now: Moment, seconds: Seconds) {
   state.machines.put("a", Machine {})
   state.assignments.put(("a", "scan"), Assignment { reports: [hung] })
   state.placements.put(("a", "scan"), :too_long)
+
+  state.machines.put("b", Machine {})
+  state.assignments.put(("b", "scan"), Assignment {})
+  state.placements.put(("b", "scan"), :placed(EarlierSlot { start: 150, minutes: 60 }))
 }
 
 fn earlier_main(seconds: Seconds) {
@@ -75,5 +84,16 @@ test "a saved report of a run that can't have ended stays, and others are still 
     start([])
     reply = report(admin(), "a", "2027-02-28T22:00:00Z", 90)
     expect reply.int_at("reports.0.seconds") == 1_500_000 and reply.int_at("minutes") == 90
+  })
+}
+
+test "a chore from an earlier release is daily on all seven days, and keeps its start" {
+  scenarios.run(either_release, autostart: false, settings: token_settings(), () => {
+    expect run_command("36000").exit_code == 0
+    start([])
+    expect operator()
+      .get("/chores/scan")
+      .contains(`"days":["mon","tue","wed","thu","fri","sat","sun"],"every":"day"`)
+    expect starts(["b"]) == "02:30" and run_times(check_in("b")) == "02T02:30"
   })
 }
