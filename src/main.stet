@@ -21,8 +21,9 @@ import ./timetables
 
 fn add_routes(edit router: http.Router<Text>) {
   // Replanning a fleet at its quotas can take more than the second that a change usually gets. With
-  // a time limit it may go on, and shares its core meanwhile.
-  router.with(http.Options { time_limit: 60s }, group => {
+  // a time limit it may go on, and shares its core meanwhile. It's still stopped at 40 times `cpu`,
+  // which by default is too near what a week's plan can take.
+  router.with(http.Options { time_limit: 60s, cpu: 1500ms }, group => {
     resources.add_routes(edit group)
     chores.add_routes(edit group)
     machines.add_routes(edit group)
