@@ -1,9 +1,9 @@
 # Nightly Task Staggerer
 
-An HTTP service that gives each machine start times for its daily chores, so that shared storage
-and networks aren't hit all at once. Administrators declare resources, chores and machines. Agents
-fetch their timetables and report how long runs took. Operators see each resource's peak, and the
-chores that couldn't be fitted. All times are UTC.
+An HTTP service that gives each machine start times for its daily and weekly chores, so that shared
+storage and networks aren't hit all at once. Administrators declare resources, chores and machines.
+Agents fetch their timetables and report how long runs took. Operators see each resource's peak, and
+the chores that couldn't be fitted. All times are UTC.
 
 ## Running it
 
@@ -23,7 +23,7 @@ Three machines want an hour each of a storage array that can bear one at a time,
     for m in web1 web2 web3; do call PUT /machines/$m '{"chores": ["scan"]}'; done
 
     call GET /resources
-    # {"resources":[{"name":"san","limit":100,"peak":80,"peak_at":"00:00"}]}
+    # {"resources":[{"name":"san","limit":100,"peak":80,"peak_at":"00:00","peak_day":"mon"}]}
     call GET /unplaced
     # {"unplaced":[{"machine":"web3","chore":"scan","status":"blocked","minutes":60,"blocked_by":"san"}]}
     call POST '/machines/web2/check-in?hours=24'
@@ -39,8 +39,9 @@ and an agent the marked routes of its own machine.
 | Route | Agent | What it does |
 |-|-|-|
 | `PUT`, `DELETE /resources/:name` | | `limit`, in any unit you like. 0 closes the resource |
-| `GET /resources`, `/resources/:name` | | The daily plan's `peak`, and for one resource `load_by_minute` |
-| `PUT`, `DELETE /chores/:name` | | Allowed `hours`, an estimate in `minutes`, and what it `strains` |
+| `GET /resources`, `/resources/:name` | | The week's `peak`, first reached at `peak_at` on `peak_day`. One resource also has `load_by_minute`, each the highest of the seven days |
+| `GET /resources/:name?day=sat` | | The same for one day of the calendar |
+| `PUT`, `DELETE /chores/:name` | | Allowed `hours`, an estimate in `minutes`, what it `strains`, and optionally `days` and `every` |
 | `PUT`, `DELETE /machines/:name` | | The machine's `chores` |
 | `GET /chores`, `/machines`, and either with `/:name` | | What has been declared |
 | `GET /unplaced` | | Each chore that's `blocked` by a resource, or `too_long` for its hours |
@@ -50,6 +51,21 @@ and an agent the marked routes of its own machine.
 | `POST`, `GET /machines/:name/chores/:chore/reports` | yes | A run's `started_at` and `seconds`, and what's been learned |
 | `DELETE /machines/:name/chores/:chore/reports` | | Forgets those, and goes back to the estimate |
 | `GET /healthz` | | Needs no token |
+
+## Days, and weekly chores
+
+    call PUT /chores/full-scan '{"hours": "22:00-04:00", "minutes": 180, "strains": {"san": 20},
+      "days": ["fri", "sat"], "every": "week"}'
+
+`days` lists some of `mon` to `sun`, and is all seven if it's left out. A day means the hours that
+open on it, so Friday's here include 01:00 on Saturday. `every` is `day`, the default, or `week`. A
+daily chore runs on each of its days, at one start time. A weekly one runs on one of them, which the
+service picks for each machine, and never twice in the seven days from when its hours open on Monday.
+
+A placed line in a timetable's `daily` has `days` unless it runs on all seven. Those are the calendar
+days on which it starts, as in a crontab, so a start at 01:00 in Friday's hours shows `["sat"]`.
+
+A release from before `days` can't open data that this one has written, so back up before upgrading.
 
 ## Hung runs
 
@@ -79,23 +95,25 @@ its run, and can overload the resource that night.
 ## What's proved, and what's tested
 
 Proved, given that Stet's store works as it says:
-- Whatever the planner returns keeps every resource within its limit in every minute, across
-  midnight too, and keeps every chore inside its hours. What it's given, and saving its answer, are
-  checked on every change.
-- The daily load that operators are shown, and that the checks below go by, is the sum of the saved
-  plan. Picking its peak and writing the reply are only tested.
+- Whatever the planner returns keeps every resource within its limit in every minute of the week,
+  Sunday night into Monday included, and keeps every chore inside its hours and days. What it's
+  given, and saving its answer, are checked on every change.
+- The week's load that operators are shown, and that the checks below go by, is the sum of the saved
+  plan. Picking its peak or one day, and writing the reply, are only tested.
 - Issuing runs takes no minute past a limit, counting every saved run, withdrawn or not. A minute
   that's already past one gets no more. A run counts for the length that it was issued with, even if
   a longer one has been learned since. Its strains, and the load after a change of limits or strains,
   are checked.
 - A run passes the test for repeats only if it shares no cycle with any saved run of its machine's
   chore, by today's hours or those when that one was issued or reported, and no minute with an
-  issued one. That each new run passes it, and that a reported run that was never issued is saved
-  by the hours when it began as well, are checked. Remembering and finding those is only tested.
+  issued one. That holds for a day's cycle and for a week's. That each new run passes it for the
+  cycle that its chore has, and that a reported run that was never issued is saved by the hours when
+  it began as well, are checked. Remembering and finding those is only tested.
 - Once the issued runs have been reviewed, each one in a timetable is for a chore that its machine
-  has, is inside that chore's hours, is the first issued in its cycle by those hours, and shares no
-  cycle with a saved run that was only reported. A review moves none. That no change skips a review
-  that it needs is checked.
+  has, is inside that chore's hours and days, is the first issued in its cycle by those hours, and
+  shares no cycle with a saved run that was only reported. A weekly chore's also shares no week with
+  an earlier issued run by the hours when either was issued. A review moves none. That no change
+  skips a review that it needs is checked. Which day of the week a date falls on is only tested.
 - A learned duration is the length of a kept report, or it may be the estimate while there are
   fewer than three besides a hung run. It covers every kept report, or all but one if a run hung or
   there are five. It fits the chore's hours if the estimate does and at most one kept report
@@ -109,20 +127,23 @@ Proved, given that Stet's store works as it says:
 Checked on every change, which saves nothing if the check fails. It isn't proved that no route ever
 fails one.
 - src/rules.stet: everything that's named is declared, and each chore is placed or reported.
-- src/plan_rules.stet: the plan is within limits and hours, at the learned durations. A `too_long`
-  chore is longer than its hours. A `blocked` one has no free start, and names a resource that it
-  strains and that rules out as many starts as any other. That check is proved to pass only if
-  every start is ruled out, and at least one by the named resource.
+- src/plan_rules.stet: the plan is within limits, hours and days, at the learned durations, with a
+  daily chore on each of its days and a weekly one on just one. A `too_long` chore is longer than its
+  hours. A `blocked` one has no free start, and names a resource that it strains and that rules out
+  as many starts as any other. That check is proved to pass only if every start is ruled out, and at
+  least one by the named resource.
 - src/run_rules.stet: a new run is the plan's, and repeats no other. No run is issued or brought
   back into a withdrawn run's room, and each that hasn't begun has its chore's strains. The runs in
-  timetables are within the limits and hours, none follows an issued run in its cycle by today's
-  hours, and none is in the cycle of a run that was only reported. No run is moved or forgotten early.
+  timetables are within the limits, hours and days, none follows an issued run in its cycle by
+  today's hours, or for a weekly chore by those of either run, and none is in the cycle of a run
+  that was only reported. No run is moved, or forgotten within a week.
   No report is saved whose run ends more than five minutes from now.
 
 Only tested: that a run that's due is issued or held back for a true reason, that none is withdrawn
-needlessly, how little moves, that chores on unrelated resources are planned apart, the
-administrators' and operators' routes, that an agent learns nothing of a machine whose chores strain
-nothing, that chores stuck in older data are planned at startup, and surviving crashes.
-src/main.tests plays generated histories against the whole server and a plain model. slow/largest.py
-fills it to its quotas, where a change takes up to about two seconds. With 600 machines of five
-chores each, one takes 0.1 s or less.
+needlessly, which start and day a chore gets, how little moves, that chores on unrelated resources
+are planned apart, the administrators' and operators' routes, that an agent learns nothing of a
+machine whose chores strain nothing, that older data opens and its stuck chores are planned at
+startup, and surviving crashes. src/main.tests plays generated histories against the whole server and
+a plain model. slow/largest.py fills it to its quotas, where a change takes up to about two seconds
+if every chore runs every day, and up to about nine if some don't. With 600 machines of five chores
+each, one takes 0.1 s or less.

@@ -152,6 +152,12 @@ def run(data, uses_week):
         server = start(data)
         check_plan(chores)
         check_runs(chores, MACHINES * CHORES_EACH / (5 if uses_week else 2))
+        if not uses_week:
+            # This is the most work of all, since each daily chore is then planned on seven days.
+            print("slowest change so far: %.3f s" % max(slowest.values()))
+            call("PUT", "/chores/c6", chores["c6"] | {"every": "week"})
+            call("PUT", "/resources/r20", {"limit": 6})
+            check_plan(chores)
     finally:
         server.kill()
         server.wait()
