@@ -1,5 +1,5 @@
-// Gives each machine start times for its recurring chores, so that shared resources aren't hit all at
-// once. NOTES.md lists what must always hold, and README.md says how each rule is checked.
+// Gives each machine start times for its recurring chores, so that shared resources aren't hit all
+// at once. NOTES.md lists what must always hold, and README.md says how each rule is checked.
 
 import cores
 import settings

@@ -102,6 +102,7 @@ fn has_free_start(
 
   var free = copy allowed
   for resource, amount in chore.strains {
+    // An allowed start is struck off only by a resource that's short then.
     invariant every offset in 0..day_minutes {
       start = Start { minute: chore.hours.after_opening(offset), day }
       free[offset] or not allowed[offset] or is_ruled_out(load, chore, start, minutes)
@@ -121,8 +122,6 @@ fn has_free_start(
     if start.day == day and schedule.allows(start, minutes) {
       free[offset] or is_ruled_out(load, chore, start, minutes)
     }
-  } by {
-    prove chore.hours.after_opening(chore.hours.since_opening(start.minute)) == start.minute
   }
 
   free.has(true)
