@@ -1,13 +1,9 @@
 # Notes
 
 ## Open questions for the owner
-- **Which is a weekly chore's day when its hours change?** Here it stays where it is on the calendar
-  if the new hours and days allow that. Otherwise its day is the one whose old hours it ran in. So
-  01:00 on Saturday, in Friday's 22:00-04:00, stays put under 00:00-04:00, but under 02:00-05:00 it
-  becomes 02:00 on Friday.
-- **May a chore turn weekly in the week of the upgrade?** The last release forgot runs after three
-  days. Here an older one still uses up its week if its report is kept. One with no report doesn't,
-  so a chore that hasn't been issued since can run again that week.
+- **Does a machine that's renamed to a removed machine's name take over that one's cycles?** Here it
+  doesn't, since it's the same machine as before. So if `web1` scans, is removed, and `spare` is renamed
+  `web1`, then `spare`'s scan still runs that night.
 
 ## What must always hold
 1. No resource is planned past its limit in any minute of the week, even by chores that cross midnight
@@ -15,7 +11,7 @@
 2. A changed timetable never makes a chore run twice in one cycle, even if the hours change between
    a run and its report. That goes by today's hours and by those when the first run was issued, or
    if it never was, both those when it began and those when it was reported. A weekly chore
-   never runs twice in its week, whatever is changed.
+   never runs twice in its week, whatever is changed. Renaming its machine begins no new cycle.
 3. A chore that can't be placed is reported, with the resource that blocked it. One that's longer
    than its hours is `too_long`, which names no resource.
 4. A chore is planned to start and finish inside its allowed hours, and no timetable has a run outside
@@ -24,6 +20,8 @@
    another chore run.
 6. An agent can read and report only for its own machine, and only administrators declare things.
 7. One report alone never makes a chore `too_long`.
+8. A rename changes no planned start, day or learned duration, on any machine.
+9. A refused rename changes nothing.
 
 ## Other rules
 - A daily chore runs on each of its days, at one start time, and a weekly one on one of them. A day
@@ -43,6 +41,9 @@
 - A weekly chore that no longer fits takes the nearest free time on its day, or else on the next of
   its days that has one, going forward round the week. The two ends of one day's hours aren't near
   each other, even if they last all day.
+- When a weekly chore's hours change, it stays where it is on the calendar if the new hours and days
+  allow that. Otherwise its day is the one whose old hours it ran in. So 01:00 on Saturday, in Friday's
+  22:00-04:00, stays put under 00:00-04:00, but under 02:00-05:00 it becomes 02:00 on Friday.
 - A chore that turns weekly keeps its time, or else takes the nearest that's free on any of its days,
   on the day when that time is quietest. One that turns daily keeps its time if it fits.
 - To place a chore that has no free start, others may be moved, up to eight for each one placed, but
@@ -86,9 +87,18 @@
 - Issued and reported runs, and earlier hours, are remembered for a week and three days, so the
   server's clock mustn't jump ahead by more than three days and then back. If it's set back past a
   change of hours, the time before that change keeps the hours that it had.
+- In the week of an upgrade from a release that forgot runs after three days, an older run uses up its
+  week only if its report is kept. Otherwise a chore that turns weekly can run again that week.
 - Hours that open and close at the same time, or are 00:00-24:00, allow a run at any time of their
   days.
 - Removing a chore takes it from every machine. A resource can't be removed while a chore strains it.
+- A renamed machine takes its issued runs and used cycles with it, and leaves none to the next machine
+  that has its old name.
+- If a removed machine's name is given to another by a rename, its runs still hold their room. Its
+  cycles count again if it's declared after the other has been renamed away. Of several removed
+  machines that had one name, the latest that has runs is the one that's declared again.
+- An agent's request that's under way when its machine is renamed never reaches the next machine to
+  have the old name. It gets 403 instead.
 - A name has up to 253 of a-z, 0-9, ".", "_" and "-". A path with any other name gets 404.
 - The quotas are 500 resources, 2,000 chores, 5,000 machines, 8 resources for a chore, 100 chores for
   a machine, and 10,000 pairs of machine and chore. Limits and amounts go up to 1,000,000,000.
