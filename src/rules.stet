@@ -2,6 +2,7 @@
 // one of these is a bug, and saves nothing.
 import server/saved_state { Tx }
 import ./plan_rules
+import ./rename_rules
 import ./run_rules
 import ./state { State }
 
@@ -24,7 +25,10 @@ pub fn check(before: State, after: State, edit tx: Tx) {
   are_reported = assignments_have_placements(before, after)
   tx.guard_rule("each chore is placed, or reported as not", are_reported)
 
-  if are_declared and are_reported {
+  // The plan and the runs have passed their rules already, and a rename has to leave them the same.
+  if rename_rules.find(before, after) is some(rename) {
+    rename_rules.check(before, after, rename, edit tx)
+  } else if are_declared and are_reported {
     plan_rules.check(before, after, edit tx)
     run_rules.check(before, after, edit tx)
   }

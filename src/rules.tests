@@ -500,3 +500,72 @@ test "turning weekly can't leave a timetable's run in the week of another, by an
     }
   }, turn_weekly).contains("earlier hours")
 }
+
+// Machine a has a key, a report of a run that was never issued, and a run in its timetable. A
+// machine that was called z has been removed.
+fn before_rename(edit state: State) {
+  state.machines.put("a", Machine { key_hash: "a's key" })
+  add_report(edit state, -day_minutes)
+  save_unissued(edit state, "a", -day_minutes - 60, -day_minutes)
+  issue_tonight(edit state)
+  issue_at(edit state, -day_minutes, "z")
+}
+
+fn move_run(edit state: State, start: Time, from: Str, to: Str) {
+  state.runs.remove((from, "scan", start))
+  issue_at(edit state, start, to)
+}
+
+fn rename_a_to_z(edit state: State) {
+  move_run(edit state, -day_minutes, "z", "earlier z")
+  for start in [-30, tonight] { move_run(edit state, start, "a", "z") }
+  state.unissued.remove(("a", "scan", -day_minutes - 60))
+  save_unissued(edit state, "z", -day_minutes - 60, -day_minutes)
+  state.assignments.put(("z", "scan"), state.assignment("a", "scan"))
+  state.placements.put(("z", "scan"), state.placement("a", "scan"))
+  state.unassign("a", "scan")
+  state.machines.remove("a")
+  state.machines.put("z", Machine { key_hash: "a's key" })
+}
+
+fn broken_by_rename_and(slip: fn(edit State)) -> Text {
+  broken_after(before_rename, state => {
+    rename_a_to_z(edit state)
+    slip(edit state)
+  })
+}
+
+test "a renamed machine can't lose anything, or gain another's runs" {
+  expect broken_by_rename_and(_ => {}) == "nothing"
+  expect broken_by_rename_and(state => match each(0..7) {
+    0 => state.machines.put("z", Machine {})
+    1 => state.assignments.put(("z", "scan"), Assignment {})
+    2 => state.placements.put(("z", "scan"), hour_at(23 * 60))
+    3 => state.unassign("z", "scan")
+    4 => move_run(edit state, -30, "z", "a")
+    5 => state.unissued.remove(("z", "scan", -day_minutes - 60))
+    else => move_run(edit state, -day_minutes, "earlier z", "z")
+  }).contains("keeps all that it had")
+}
+
+test "a rename can't change another machine, or any declaration" {
+  expect broken_by_rename_and(state => match each(0..8) {
+    0 => state.machines.put("b", Machine { key_hash: "b's key" })
+    1 => teach(edit state, "b", 60)
+    2 => state.placements.put(("b", "scan"), hour_at(30))
+    3 => move_run(edit state, -day_minutes, "earlier z", "b")
+    4 => save_unissued(edit state, "b", -60, -31)
+    5 => state.resources.put("san", Resource { limit: 0 })
+    6 => expect state.chores.update("scan", chore => chore.minutes = 61)
+    else => state.past_hours.put(("scan", Moment.epoch()), PastHours { hours: none })
+  }).contains("nothing else")
+}
+
+test "a rename can't lose or alter a removed machine's run, or leave a copy of its own" {
+  key: state.RunKey = ("earlier z", "scan", -day_minutes)
+  expect broken_by_rename_and(after => match each(0..3) {
+    0 => after.runs.remove(key)
+    1 => expect after.runs.update(key, run => run.minutes = 1)
+    else => issue_tonight(edit after)
+  }).contains("alters no run")
+}
