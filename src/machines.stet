@@ -6,6 +6,7 @@ import server/auth
 import server/http { Request, Response }
 import server/verbs { Verbs }
 import ./access { Admin, Operator }
+import ./renaming
 import ./replan { replan }
 import ./state { database, Assignment, Machine, Name, State }
 
@@ -17,6 +18,7 @@ pub fn add_routes(edit router: http.Router<Text>) {
   router.read("GET /machines/:name", show)
   router.write("PUT /machines/:name", declare)
   router.write("DELETE /machines/:name", remove)
+  router.write("POST /machines/:name/rename", rename)
   router.write("POST /machines/:name/key", issue_key)
 }
 
@@ -82,6 +84,15 @@ fn remove(admin: Admin, request: Request, name: Name) -> Response {
     state.machines.remove(name)
     replan(edit state, tx.now)
     http.empty(204)
+  })
+}
+
+data NewName is Json { to: Name }
+
+fn rename(admin: Admin, request: Request, name: Name, new_name: NewName) -> Response {
+  database.write(request, admin, (state, _) => {
+    renaming.rename(edit state, name, new_name.to)
+    http.json_of(200, view(state, new_name.to))
   })
 }
 

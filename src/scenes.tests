@@ -47,6 +47,10 @@ pub fn put_machine(name: Str, chores: List<Text>) -> Reply {
   admin().put("/machines/{name}", json.object().put("chores", chores).finish())
 }
 
+pub fn rename_machine(name: Str, to: Str) -> Reply {
+  admin().post("/machines/{name}/rename", json.object().put("to", to).finish())
+}
+
 // For each machine, the start of its first chore and any days, as in "22:00/mon/fri", or else the
 // resource that blocks it.
 pub fn starts(machines: [Str]) -> Text {

@@ -1,0 +1,36 @@
+// Gives a machine another name. Nothing is planned or reviewed, since names break the planner's
+// ties, and so that could move a start.
+import error
+import ./state { State }
+
+pub fn rename(edit state: State, from: Text, to: Text) {
+  machine = error.found(state.machines.get(from))
+  if to == from { return }
+  if state.machines.has(to) {
+    taken = error.conflict("Another machine has that name.", code: "name_taken")
+    fail error.with_field(taken, "to")
+  }
+
+  state.machines.remove(from)
+  state.machines.insert(to, machine)
+  for chore in state.chores_of(from) {
+    state.assignments.insert((to, chore), state.assignment(from, chore))
+    state.placements.insert((to, chore), state.placement(from, chore))
+    state.unassign(from, chore)
+  }
+
+  move_runs(edit state, from, to)
+}
+
+// This includes those of chores that the machine no longer has, as it may be given them again.
+fn move_runs(edit state: State, from: Str, to: Str) {
+  for (key, run) in state.runs.all().under(from).to_list() {
+    state.runs.remove(key)
+    state.runs.insert((to, key.1, key.2), run)
+  }
+
+  for (key, unissued) in state.unissued.all().under(from).to_list() {
+    state.unissued.remove(key)
+    state.unissued.insert((to, key.1, key.2), unissued)
+  }
+}

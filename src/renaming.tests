@@ -1,0 +1,189 @@
+import tasks
+import server/scenarios { anonymous, move_clock, power_loss, start, stored_rows }
+import ./scenes {
+  admin, check_in, new_agent, operator, put_chore, put_chore_on, put_machine, put_resource,
+  rename_machine, report, report_seconds, run_times, set_up_scans, starts, with_server,
+}
+
+with scenarios
+
+// Machines a, b and c scan at 22:00, 23:00 and 00:00, and d is blocked.
+fn with_four_machines(scene: fn()) {
+  with_server(() => {
+    set_up_scans("22:00-01:00", ["a", "b", "c", "d"])
+    scene()
+  })
+}
+
+fn machine_names() -> Text {
+  reply = operator().get("/machines")
+  List.filled_by(reply.int_at("machines.size"), i => reply.text_at("machines.{i}.name")).join(" ")
+}
+
+fn restart() {
+  power_loss()
+  start([])
+}
+
+test "a renamed machine keeps its start, and is listed in its new name's place" {
+  with_four_machines(() => {
+    reply = rename_machine("a", "z")
+    expect reply.status() == 200 and reply.body == `{"name":"z","chores":["scan"]}`
+    expect operator().get("/machines/z").body == reply.body
+    expect machine_names() == "b c d z" and operator().get("/machines/a").status() == 404
+    expect starts(["z", "b", "c", "d"]) == "22:00 23:00 00:00 san"
+    expect run_times(check_in("z")) == "01T22:00"
+  })
+}
+
+test "a blocked machine stays so under its new name, until there's room" {
+  with_four_machines(() => {
+    expect rename_machine("d", "0d").status() == 200
+    unplaced = operator().get("/unplaced")
+    expect unplaced.int_at("unplaced.size") == 1 and unplaced.text_at("unplaced.0.machine") == "0d"
+    expect unplaced.text_at("unplaced.0.blocked_by") == "san"
+    expect starts(["a", "b", "c"]) == "22:00 23:00 00:00"
+    _ = admin().delete("/machines/b")
+    expect starts(["0d"]) == "23:00"
+  })
+}
+
+test "reports follow a rename through a restart, and the old name starts afresh" {
+  with_four_machines(() => {
+    for day in 1..=3 {
+      _ = report_seconds(admin(), "b", "2027-02-0{day}T23:00:00Z", 1_800)
+    }
+
+    learned = operator().get("/machines/b/chores/scan/reports")
+    expect rename_machine("b", "x").status() == 200
+    restart()
+    expect starts(["x"]) == "23:00"
+    expect operator().get("/machines/x/timetable").int_at("daily.0.minutes") == 30
+    expect learned.int_at("reports.size") == 3
+    expect operator().get("/machines/x/chores/scan/reports").body == learned.body
+
+    expect put_machine("b", ["scan"]).status() == 201 and starts(["b"]) == "san"
+    expect operator().get("/machines/b/chores/scan/reports").int_at("reports.size") == 0
+    expect operator().get("/machines/b/timetable").int_at("daily.0.minutes") == 60
+  })
+}
+
+test "an agent's key follows a rename, which only an administrator may ask for" {
+  with_four_machines(() => {
+    agent = new_agent("a")
+    _ = rename_machine("a", "z")
+    if each(false, true) { _ = rename_machine("b", "a") }
+    expect agent.get("/machines/z/timetable").status() == 200
+    expect agent.get("/machines/a/timetable").status() == 403
+    expect agent.post("/machines/z/check-in", "").status() == 200
+    expect agent.post("/machines/a/check-in", "").status() == 403
+    for (client, status) in [(agent, 403), (operator(), 403), (anonymous(), 401)] {
+      expect client.post("/machines/z/rename", `{"to":"y"}`).status() == status
+    }
+  })
+}
+
+fn everything_shown() -> List<Text> {
+  paths = ["/machines"] + ["a", "b", "c", "d"].map(machine => "/machines/{machine}/timetable")
+  paths.map(path => operator().get(path).body)
+}
+
+test "a refused rename changes nothing, and nor does one to the same name" {
+  with_four_machines(() => {
+    _ = check_in("a")
+    before = everything_shown()
+    taken = rename_machine("a", "b")
+    expect taken.status() == 409 and taken.text_at("error") == "name_taken"
+    too_long = "\{\"to\":\"{"x".repeat(254)}\"}"
+    for body in [`{"to":"Web9"}`, `{}`, `{"to":""}`, `{"to":null}`, `{"to":9}`, too_long] {
+      for machine in ["a", "nobody"] {
+        refused = admin().post("/machines/{machine}/rename", body)
+        expect refused.status() == 400 and refused.text_at("field") == "to"
+      }
+    }
+
+    for to in ["b", "nobody", "z"] { expect rename_machine("nobody", to).status() == 404 }
+    same = rename_machine("a", "a")
+    expect same.status() == 200 and same.body == `{"name":"a","chores":["scan"]}`
+    expect everything_shown() == before
+  })
+}
+
+test "two machines that trade names keep their days" {
+  with_server(() => {
+    _ = put_resource("san", 1)
+    _ = put_chore_on("scan", none, "week")
+    for machine in ["a", "b"] { _ = put_machine(machine, ["scan"]) }
+    expect starts(["a", "b"]) == "22:00/mon 22:00/tue"
+    for (from, to) in [("a", "spare"), ("b", "a"), ("spare", "b")] {
+      expect rename_machine(from, to).status() == 200
+    }
+
+    expect starts(["a", "b"]) == "22:00/tue 22:00/mon"
+  })
+}
+
+test "a chore that's too long stays so, and a machine whose name begins the same is left alone" {
+  with_server(() => {
+    set_up_scans("22:00-01:00", ["a", "a1"])
+    _ = check_in("a1")
+    for day in 1..=2 { _ = report(admin(), "a", "2027-02-0{day}T22:00:00Z", 181) }
+    expect rename_machine("a", "z").status() == 200
+    expect starts(["z", "a1"]) == "too_long 23:00"
+    expect run_times(operator().get("/machines/a1/timetable")) == "01T23:00"
+  })
+}
+
+test "an issued run stays in the timetable, and its report is taken under the new name" {
+  with_four_machines(() => {
+    _ = check_in("a")
+    _ = rename_machine("a", "z")
+    restart()
+    expect run_times(operator().get("/machines/z/timetable")) == "01T22:00"
+    again = check_in("z")
+    expect run_times(again) == "01T22:00" and again.int_at("held_back.size") == 0
+    move_clock(14h)
+    expect report(admin(), "z", "2027-03-01T22:00:00Z", 60).status() == 200
+    expect stored_rows("unissued").is_empty()
+  })
+}
+
+test "a used cycle goes with the machine, and doesn't stay with its old name" {
+  with_server(() => {
+    set_up_scans("22:00-04:00", ["a"])
+    is_issued = each(false, true)
+    if is_issued { _ = check_in("a") }
+    move_clock(14h)
+    if not is_issued { _ = report(admin(), "a", "2027-03-01T22:00:00Z", 60) }
+    _ = put_chore("scan", "01:00-03:00", 60, [("san", 1)])
+    if each(false, true) { _ = put_machine("a", []) }
+    expect rename_machine("a", "z").status() == 200
+    if each(false, true) { _ = admin().delete("/machines/z") }
+    for machine in ["z", "a"] { _ = put_machine(machine, ["scan"]) }
+    expect starts(["z", "a"]) == "01:00 02:00"
+    expect run_times(check_in("z")) == "" and run_times(check_in("a")) == "02T02:00"
+  })
+}
+
+test "a renamed machine's weekly chore doesn't run again that week" {
+  with_server(() => {
+    _ = put_resource("san", 1)
+    _ = put_chore_on("scan", none, "week")
+    _ = put_machine("a", ["scan"])
+    expect run_times(check_in("a")) == "01T22:00"
+    move_clock(24h * 3)
+    _ = rename_machine("a", "z")
+    _ = put_chore_on("scan", ["thu"], "week")
+    expect starts(["z"]) == "22:00/thu" and run_times(check_in("z")) == ""
+    move_clock(24h * 7)
+    expect run_times(check_in("z")) == "11T22:00"
+  })
+}
+
+test "of two machines that are given one name at once, only one gets it" {
+  with_four_machines(() => {
+    replies = simulate(only: [], () => tasks.map_index(2, i => rename_machine(["a", "b"][i], "z")))
+    expect replies.map(reply => reply.status()).sorted() == [200, 409]
+    expect starts(if replies[0].status() == 200 { ["z", "b"] } else { ["a", "z"] }) == "22:00 23:00"
+  })
+}
