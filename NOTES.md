@@ -95,8 +95,8 @@
 - A renamed machine takes its issued runs and used cycles with it, and leaves none to the next machine
   that has its old name.
 - If a removed machine's name is given to another by a rename, its runs still hold their room. Its
-  cycles count again if it's declared after the other has been renamed away. Of several removed
-  machines that had one name, the latest that has runs is the one that's declared again.
+  cycles count again if it's declared after the other has been renamed away. If the other is removed
+  too, declaring the name means that one.
 - An agent's request that's under way when its machine is renamed never reaches the next machine to
   have the old name. It gets 403 instead.
 - A name has up to 253 of a-z, 0-9, ".", "_" and "-". A path with any other name gets 404.

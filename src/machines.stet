@@ -90,8 +90,8 @@ fn remove(admin: Admin, request: Request, name: Name) -> Response {
 data NewName is Json { to: Name }
 
 fn rename(admin: Admin, request: Request, name: Name, new_name: NewName) -> Response {
-  database.write(request, admin, (state, _) => {
-    renaming.rename(edit state, name, new_name.to)
+  database.write(request, admin, (state, tx) => {
+    renaming.rename(edit state, name, new_name.to, tx.new_id())
     http.json_of(200, view(state, new_name.to))
   })
 }

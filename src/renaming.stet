@@ -3,7 +3,8 @@
 import error
 import ./state { State }
 
-pub fn rename(edit state: State, from: Text, to: Text) {
+// `id` has to sort after those of earlier renames.
+pub fn rename(edit state: State, from: Text, to: Text, id: Str) {
   machine = error.found(state.machines.get(from))
   if to == from { return }
   if state.machines.has(to) {
@@ -19,7 +20,21 @@ pub fn rename(edit state: State, from: Text, to: Text) {
     state.unassign(from, chore)
   }
 
+  // A removed machine may have left runs under the new name. They still hold their room, and count
+  // if it's declared again, so they're set aside until the name is given up.
+  move_runs(edit state, to, aside_prefix(to) + id)
   move_runs(edit state, from, to)
+  if last_set_aside(state, from) is some(aside) { move_runs(edit state, aside, from) }
+}
+
+// No machine's name has a slash.
+fn aside_prefix(name: Str) -> Text { "{name}/" }
+
+// What the runs that were last set aside from this name are saved under.
+fn last_set_aside(state: State, name: Str) -> Text? {
+  issued = state.runs.all().with_prefix(aside_prefix(name)).reversed().limit(1).keys()
+  unissued = state.unissued.all().with_prefix(aside_prefix(name)).reversed().limit(1).keys()
+  (issued + unissued).map(key => key.0).max()
 }
 
 // This includes those of chores that the machine no longer has, as it may be given them again.

@@ -187,3 +187,88 @@ test "of two machines that are given one name at once, only one gets it" {
     expect starts(if replies[0].status() == 200 { ["z", "b"] } else { ["a", "z"] }) == "22:00 23:00"
   })
 }
+
+test "a machine that takes a removed one's name isn't stopped by its runs, or given them" {
+  with_server(() => {
+    set_up_scans("22:00-01:00", ["a", "b"])
+    _ = check_in("a")
+    if each(false, true) { _ = check_in("b") }
+    _ = admin().delete("/machines/a")
+    expect rename_machine("b", "a").status() == 200
+    restart()
+    expect run_times(check_in("a")) == "01T23:00"
+  })
+}
+
+test "nor is it stopped by a run that the removed one only reported" {
+  with_server(() => {
+    set_up_scans("08:00-12:00", ["a", "c", "b"])
+    _ = report(admin(), "a", "2027-03-01T08:00:00Z", 60)
+    _ = admin().delete("/machines/a")
+    expect rename_machine("b", "a").status() == 200
+    expect run_times(check_in("a")) == "01T10:00"
+  })
+}
+
+test "a removed machine's run holds its room after its name is taken, even at the same start" {
+  with_server(() => {
+    set_up_scans("22:00-23:00", ["a", "b", "c"])
+    _ = put_resource("san", 2)
+    expect run_times(check_in("a")) == "01T22:00" and run_times(check_in("b")) == "01T22:00"
+    _ = admin().delete("/machines/a")
+    expect rename_machine("b", "a").status() == 200
+    restart()
+    expect starts(["a", "c"]) == "22:00 22:00" and run_times(check_in("a")) == "01T22:00"
+    held = check_in("c")
+    expect run_times(held) == "" and held.text_at("held_back.0.blocked_by") == "san"
+  })
+}
+
+test "a removed machine doesn't run twice if it's declared again after its name was lent" {
+  with_server(() => {
+    set_up_scans("22:00-04:00", ["a", "b"])
+    is_issued = each(false, true)
+    if is_issued { _ = check_in("a") }
+    move_clock(14h)
+    if not is_issued { _ = report(admin(), "a", "2027-03-01T22:00:00Z", 60) }
+    _ = put_chore("scan", "01:00-03:00", 60, [("san", 1)])
+    _ = admin().delete("/machines/a")
+    expect rename_machine("b", "a").status() == 200
+    restart()
+    expect rename_machine("a", "b").status() == 200
+    _ = put_machine("a", ["scan"])
+    expect starts(["a", "b"]) == "01:00 02:00"
+    expect run_times(check_in("a")) == "" and run_times(check_in("b")) == "02T02:00"
+  })
+}
+
+test "removed machines that had one name come back from the latest to the earliest" {
+  with_server(() => {
+    set_up_scans("22:00-01:00", ["a", "b", "c"])
+    for machine in ["a", "b", "c"] { _ = check_in(machine) }
+    for machine in ["b", "c"] {
+      _ = admin().delete("/machines/a")
+      expect rename_machine(machine, "a").status() == 200
+    }
+
+    _ = admin().delete("/machines/a")
+    for i, run in ["02T00:00", "01T23:00", "01T22:00"] {
+      _ = put_machine("a", ["scan"])
+      expect run_times(check_in("a")) == run
+      expect rename_machine("a", "a{i}").status() == 200
+    }
+  })
+}
+
+test "runs that were set aside are forgotten like any others" {
+  with_server(() => {
+    set_up_scans("22:00-01:00", ["a", "b"])
+    _ = check_in("a")
+    _ = report(admin(), "a", "2027-02-28T22:00:00Z", 60)
+    _ = admin().delete("/machines/a")
+    _ = rename_machine("b", "a")
+    move_clock(24h * 11)
+    _ = check_in("a", 1)
+    expect stored_rows("runs").is_empty() and stored_rows("unissued").is_empty()
+  })
+}

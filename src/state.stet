@@ -93,7 +93,8 @@ pub type State {
   pub placements: store.Table<(Text, Text), Placement> = store.Table(),
 
   // The runs that have been issued. They outlast their machine and chore, so that removing one and
-  // declaring it again doesn't begin a new cycle.
+  // declaring it again doesn't begin a new cycle. While another machine has a removed one's name,
+  // they're under a name that can't be declared (renaming.stet).
   pub runs: store.Table<RunKey, Run, store.InMemory, RunIndexes> = store.Table(),
 
   // By machine, chore and cycle. These outlast the reports that told of them, for the same reason.
