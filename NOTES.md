@@ -98,7 +98,7 @@
   cycles count again if it's declared after the other has been renamed away. If the other is removed
   too, declaring the name means that one.
 - An agent's request that's under way when its machine is renamed never reaches the next machine to
-  have the old name. It gets 403 instead.
+  have the old name. It gets 403 instead, or 503 if it was slow to send.
 - A name has up to 253 of a-z, 0-9, ".", "_" and "-". A path with any other name gets 404.
 - The quotas are 500 resources, 2,000 chores, 5,000 machines, 8 resources for a chore, 100 chores for
   a machine, and 10,000 pairs of machine and chore. Limits and amounts go up to 1,000,000,000.

@@ -6,7 +6,7 @@ import server/auth
 import server/config
 import server/http
 import server/verbs
-import ./state { database }
+import ./state { database, State }
 
 pub const agent_role = 0
 pub const operator_role = 1
@@ -37,16 +37,21 @@ pub fn sign_in(people: People, request: http.SignInRequest) -> auth.SignIn<Text>
     return auth.by_proof(proof, operator_role)
   }
 
-  auth.by_hash(request.bearer(), hash => {
-    machine = database.state().machine_with_key(codec.hex(hash)) else return :unknown
-    :found(agent_id(machine), agent_role)
-  })
+  auth.by_hash_with_id(request.bearer(), hash => find_agent(codec.hex(hash)), account_of)
 }
+
+// An agent's `caller.id` is its account, a space and its key's hash. Only the account is logged.
+fn find_agent(key_hash: Str) -> auth.LookupResult<Text> {
+  machine = database.state().machine_with_key(key_hash) else return :unknown
+  :found("{agent_id(machine)} {key_hash}", agent_role)
+}
+
+fn account_of(id: Text) -> Text { id.cut(' ').0 }
 
 fn agent_id(machine: Str) -> Text { "machine:{machine}" }
 
 fn is_agent_of(caller: http.SignedIn<Text>, machine: Str) -> Bool {
-  caller.role == agent_role and caller.id == agent_id(machine)
+  caller.role == agent_role and account_of(caller.id) == agent_id(machine)
 }
 
 // No two machines' agents have the same id.
@@ -55,16 +60,30 @@ pub proof fn agents_differ(machine: Str, other: Str) {
 }
 
 pub fn check_may_read(caller: http.SignedIn<Text>, machine: Str) {
-  claim if caller.role == agent_role { succeeds == (caller.id == agent_id(machine)) }
+  claim if caller.role == agent_role { succeeds == (account_of(caller.id) == agent_id(machine)) }
   claim if caller.role == operator_role or caller.role == admin_role { succeeds }
 
   if not (is_agent_of(caller, machine) or caller.role >= operator_role) { fail error.forbidden() }
 }
 
 pub fn check_may_act_for(caller: http.SignedIn<Text>, machine: Str) {
-  claim if caller.role == agent_role { succeeds == (caller.id == agent_id(machine)) }
+  claim if caller.role == agent_role { succeeds == (account_of(caller.id) == agent_id(machine)) }
   claim if caller.role == operator_role { fails }
   claim if caller.role == admin_role { succeeds }
 
   if not (is_agent_of(caller, machine) or caller.role >= admin_role) { fail error.forbidden() }
+}
+
+// Since an agent signed in, its key may have been revoked, or its machine renamed and another given
+// the name. The store calls this at the start of each change.
+pub fn check_key(state: State, account: Str, key_hash: Str) {
+  machine = state.machine_with_key(key_hash) else fail error.new(401, code: "key_revoked")
+  if account != agent_id(machine) { fail error.forbidden() }
+}
+
+// The same for a read, which has to call this itself.
+pub fn check_reader(state: State, caller: http.SignedIn<Text>) {
+  if caller.role != agent_role { return }
+  (account, key_hash) = caller.id.cut(' ')
+  check_key(state, account, key_hash else panic("an agent's id has its key's hash"))
 }

@@ -1,5 +1,5 @@
 import tasks
-import server/scenarios { anonymous, move_clock, power_loss, start, stored_rows }
+import server/scenarios { anonymous, move_clock, power_loss, start, stored_rows, wait }
 import ./scenes {
   admin, check_in, new_agent, operator, put_chore, put_chore_on, put_machine, put_resource,
   rename_machine, report, report_seconds, run_times, set_up_scans, starts, with_server,
@@ -270,5 +270,32 @@ test "runs that were set aside are forgotten like any others" {
     move_clock(24h * 11)
     _ = check_in("a", 1)
     expect stored_rows("runs").is_empty() and stored_rows("unissued").is_empty()
+  })
+}
+
+test "an agent's request that's under way doesn't reach the next machine with its name" {
+  with_four_machines(() => {
+    // The library signs a caller in again if that was long ago, and has a renamed one retry.
+    (sending, status) = each((400ms, 403), (10s, 503))
+    agent = new_agent("a").with_slow_body(sending)
+    (method, path) = each(
+      ("POST", "/machines/a/chores/scan/reports"),
+      ("POST", "/machines/a/check-in?hours=24"),
+      ("GET", "/machines/a/chores/scan/reports"),
+      ("GET", "/machines/a/timetable"),
+    )
+
+    body = `{"started_at":"2027-02-28T22:00:00Z","seconds":60}`
+    (reply, _) = tasks.all(
+      () => agent.call(method, path, body),
+      () => {
+        wait(sending / 4)
+        expect rename_machine("a", "z").status() == 200 and rename_machine("b", "a").status() == 200
+      },
+    )
+
+    expect reply.status() == status
+    expect operator().get("/machines/a/chores/scan/reports").int_at("reports.size") == 0
+    expect run_times(operator().get("/machines/a/timetable")) == ""
   })
 }

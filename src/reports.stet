@@ -61,7 +61,10 @@ fn show(caller: SignedIn<Text>, request: Request, name: Name, chore: Name) -> Le
   claim before saved_state.Database.read(_, _, _) { access.check_may_read(caller, name) returned _ }
 
   access.check_may_read(caller, name)
-  database.read(request, state => learned(state, name, chore))
+  database.read(request, state => {
+    access.check_reader(state, caller)
+    learned(state, name, chore)
+  })
 }
 
 // `seconds` may be out of range here, so that a run of any length is refused for not having ended.

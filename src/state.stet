@@ -1,7 +1,7 @@
 // The stored data. Every change to it has to pass the rules in rules.stet.
-import error
 import server/saved_state { Tx }
 import server/store
+import ./access
 import ./day { Hours, Length, day_minutes }
 import ./durations { Report }
 import ./load { Limit, Limits, Load, Strains, amount_of }
@@ -117,8 +117,7 @@ pub State is saved_state.Stored {
   fn rules(before: State, after: State, edit tx: Tx) { rules.check(before, after, edit tx) }
 
   fn check_caller(self, user: saved_state.AppUser, _now: Moment) {
-    hash = user.key_hash else return
-    if @machine_with_key(hash) is none { fail error.new(401, code: "key_revoked") }
+    if user.key_hash is some(hash) { access.check_key(self, user.id, hash) }
   }
 }
 

@@ -96,7 +96,10 @@ fn show(caller: SignedIn<Text>, request: Request, name: Name) -> Timetable {
 
   access.check_may_read(caller, name)
   now = runs.time_of(Clock.now())
-  database.read(request, state => timetable(state, name, now))
+  database.read(request, state => {
+    access.check_reader(state, caller)
+    timetable(state, name, now)
+  })
 }
 
 type HoursAhead = Int where 1 <= it <= 24
