@@ -248,6 +248,12 @@ fn World.act(edit self) {
   }
 }
 
+fn World.change_names(edit self) {
+  is_replaced = @rng.below(4) == 0
+  if is_replaced { @replace_machine() } else { @rename() }
+  @check(may_withdraw: is_replaced)
+}
+
 // Refusing every run would pass those checks, so once things are quiet, every placed chore has to
 // run as planned.
 fn World.check_settles(edit self) {
@@ -266,11 +272,15 @@ fn World.check_settles(edit self) {
   }
 }
 
-fn play(kind: Kind, seed: Int, uses_week: Bool) {
+fn play(kind: Kind, seed: Int, uses_week: Bool, renames: Bool = false) {
   var world = World { kind, rng: random.new(seed), uses_week }
   with_server(() => {
     world.set_up()
-    for _ in 0..80 { world.act() }
+    for _ in 0..80 {
+      world.act()
+      if renames and world.rng.below(2) == 0 { world.change_names() }
+    }
+
     world.check_settles()
   })
 }
@@ -283,4 +293,9 @@ test "no history overloads a resource, repeats a chore or hides one" {
 test "nor does any history of chores that are weekly, or on some days" {
   set_time_limit(300s)
   play(each(Kind.all), each(0..20), uses_week: true)
+}
+
+test "nor does any history in which machines are renamed and replaced" {
+  set_time_limit(300s)
+  play(each(Kind.all), each(0..10), uses_week: each(false, true), renames: true)
 }

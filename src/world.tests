@@ -3,7 +3,7 @@
 import json
 import random
 import server/scenarios { Reply, checkpoint, kill, move_clock, start }
-import ./scenes { admin, put_machine, put_resource }
+import ./scenes { admin, operator, put_machine, put_resource, rename_machine }
 
 pub const day = 1_440
 pub const week = 7 * day
@@ -70,6 +70,9 @@ pub data World {
   // The runs in timetables at the last look, and those that were in one until they began.
   listed: List<Run> = [],
   begun: List<Run> = [],
+
+  // The names that were last given out by a rename, and so may also be a removed machine's.
+  lent: Set<Text> = Set(),
 }
 
 pub fn now() -> Int { checkpoint().at / 60_000 }
@@ -196,6 +199,65 @@ pub fn World.administer(edit self) {
       for each_machine in copy @fleet { @assign(each_machine, @chores.keys()) }
     }
   }
+}
+
+const machine_names: List<Text> = ["0", "a", "a1", "b", "c", "d", "z"]
+
+fn World.relabel(edit self, from: Text, to: Text) {
+  for edit name in @fleet {
+    if name == from { name = to }
+  }
+
+  @assigned = Map.of(@assigned.entry_list(), entry => {
+    ((if entry.key.0 == from { to } else { entry.key.0 }, entry.key.1), entry.value)
+  })
+
+  relabel_runs(edit @told, from, to)
+  relabel_runs(edit @unissued, from, to)
+  relabel_runs(edit @listed, from, to)
+  relabel_runs(edit @begun, from, to)
+}
+
+fn relabel_runs(edit runs: List<Run>, from: Text, to: Text) {
+  for edit run in runs {
+    if run.machine == from { run.machine = to }
+  }
+}
+
+// Each machine's timetable, without its name.
+fn World.timetables(self) -> List<Text> {
+  @fleet.map(machine => {
+    timetable = operator().get("/machines/{machine}/timetable")
+    timetable.json_at("daily") + timetable.json_at("runs")
+  })
+}
+
+// The model keeps one removed machine for each name. renaming.tests has several.
+pub fn World.rename(edit self) {
+  from = @any_machine()
+  to = @pick(machine_names.filter(name => @fleet.has(name) or not @lent.has(name)))
+  before = @timetables()
+  expect rename_machine(from, to).status() == if to != from and @fleet.has(to) { 409 } else { 200 }
+  if not @fleet.has(to) {
+    @relabel(to, "the removed {to}")
+    @relabel(from, to)
+    @relabel("the removed {from}", from)
+    @lent.add(to)
+    _ = @lent.swap_remove(from)
+  }
+
+  expect @timetables() == before
+}
+
+// Removes a machine and declares one under any free name, so that names are left with old runs.
+pub fn World.replace_machine(edit self) {
+  machine = @any_machine()
+  expect admin().delete("/machines/{machine}").status() == 204
+  @assigned.retain((key, _) => key.0 != machine)
+  @fleet.retain(name => name != machine)
+  name = @pick(machine_names.filter(free => not @fleet.has(free)))
+  @fleet.push(name)
+  @assign(name, @chores.keys())
 }
 
 fn report_body(started: Int, minutes: Int) -> Text {
