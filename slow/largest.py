@@ -119,6 +119,38 @@ def check_runs(chores, at_least):
     print(count, "runs in timetables")
 
 
+def check_renames(chores):
+    """Renames machines with nine days of reports on each chore, one to a removed machine's name."""
+    def timetables(names):
+        return [call("GET", f"/machines/{name}/timetable") | {"machine": None} for name in names]
+
+    def timetables_early_in_a_minute(names):
+        """A run leaves its timetable when it begins, so two readings have to be in one minute."""
+        while time.time() % 60 > 50:
+            time.sleep(0.5)
+        return timetables(names)
+
+    now = datetime.datetime.now(datetime.timezone.utc)
+    for name in ["m0", "m1"]:
+        for chore, days in itertools.product(call("GET", f"/machines/{name}")["chores"], range(1, 10)):
+            started = now - datetime.timedelta(days=days)
+            report = {"started_at": started.isoformat(), "seconds": 60 * chores[chore]["minutes"]}
+            call("POST", f"/machines/{name}/chores/{chore}/reports", report)
+
+    names, longest = [f"m{m}" for m in range(MACHINES)], "z" * 253
+    before = timetables_early_in_a_minute(names)
+    call("POST", "/machines/m0/rename", {"to": "m1"}, 409)
+    call("POST", "/machines/m0/rename", {"to": longest})
+    assert timetables([longest] + names[1:]) == before
+
+    call("DELETE", f"/machines/{longest}")
+    call("PUT", "/machines/m0", {"chores": []})
+    before = timetables_early_in_a_minute(names)
+    call("POST", "/machines/m1/rename", {"to": longest})
+    call("POST", f"/machines/{longest}/rename", {"to": "m1"})
+    assert timetables(names) == before
+
+
 def run(data, uses_week):
     slowest.clear()
     server = start(data)
@@ -139,13 +171,12 @@ def run(data, uses_week):
         if uses_week:
             call("PUT", "/chores/c3", chores["c3"] | {"every": "week"})
             call("PUT", "/chores/c4", chores["c4"] | {"every": "day", "days": ["sat", "sun"]})
+        call("POST", "/machines/m0/key")
+        check_renames(chores)
         call("DELETE", "/chores/c2")
         call("DELETE", "/resources/r0", status=409)
-        call("POST", "/machines/m0/key")
         call("GET", "/chores")
         call("GET", "/machines")
-        call("DELETE", "/machines/m0")
-        call("PUT", "/machines/m0", {"chores": []})
 
         server.kill()
         server.wait()
