@@ -5,6 +5,25 @@ import ./state { State }
 
 // `id` has to sort after those of earlier renames.
 pub fn rename(edit state: State, from: Text, to: Text, id: Str) {
+  claim succeeds
+    == ((old state).machines.row(from) is not none
+      and (to == from or (old state).machines.row(to) is none))
+  claim if fails or to == from { identical(state, old state) }
+
+  // Every machine, under whatever name it now has, has the same key, chores, reports and plan.
+  claim if succeeds {
+    every name: Text {
+      if name == from or name != to {
+        is_same_machine(state, if name == from { to } else { name }, old state, name)
+      }
+    }
+  }
+
+  claim if succeeds and to != from { state.machines.row(from) is none }
+
+  // A learned duration goes by the chore too.
+  claim identical(state.chores, (old state).chores)
+
   machine = error.found(state.machines.get(from))
   if to == from { return }
   if state.machines.has(to) {
@@ -14,17 +33,53 @@ pub fn rename(edit state: State, from: Text, to: Text, id: Str) {
 
   state.machines.remove(from)
   state.machines.insert(to, machine)
-  for chore in state.chores_of(from) {
-    state.assignments.insert((to, chore), state.assignment(from, chore))
-    state.placements.insert((to, chore), state.placement(from, chore))
-    state.unassign(from, chore)
-  }
+  move_chores(edit state, from, to)
 
   // A removed machine may have left runs under the new name. They still hold their room, and count
   // if it's declared again, so they're set aside until the name is given up.
   move_runs(edit state, to, aside_prefix(to) + id)
   move_runs(edit state, from, to)
   if last_set_aside(state, from) is some(aside) { move_runs(edit state, aside, from) }
+}
+
+spec fn is_same_machine(state: State, name: Text, before: State, was: Text) -> Bool {
+  identical(state.machines.row(name), before.machines.row(was)) and every chore: Text {
+    before.assignments.row((was, chore)) is none or is_same_chore(state, name, before, was, chore)
+  }
+}
+
+spec fn is_same_chore(state: State, name: Text, before: State, was: Text, chore: Text) -> Bool {
+  identical(state.assignments.row((name, chore)), before.assignments.row((was, chore)))
+    and identical(state.placements.row((name, chore)), before.placements.row((was, chore)))
+}
+
+fn move_chores(edit state: State, from: Text, to: Text) {
+  proved require to != from
+  claim identical(state, State {
+    ..old state,
+    assignments: state.assignments,
+    placements: state.placements,
+  })
+
+  claim every name: Text, chore: Text {
+    if (old state).assignments.row((name, chore)) is not none and name != to {
+      is_same_chore(state, if name == from { to } else { name }, old state, name, chore)
+    }
+  }
+
+  chores = state.chores_of(from)
+  for done, chore in chores {
+    invariant every name: Text, other: Text {
+      if (old state).assignments.row((name, other)) is not none and name != to {
+        is_moved = name == from and chores[..done].has(other)
+        is_same_chore(state, if is_moved { to } else { name }, old state, name, other)
+      }
+    }
+
+    state.assignments.insert((to, chore), state.assignment(from, chore))
+    state.placements.insert((to, chore), state.placement(from, chore))
+    state.unassign(from, chore)
+  }
 }
 
 // No machine's name has a slash.
@@ -39,6 +94,8 @@ fn last_set_aside(state: State, name: Str) -> Text? {
 
 // This includes those of chores that the machine no longer has, as it may be given them again.
 fn move_runs(edit state: State, from: Str, to: Str) {
+  claim identical(state, State { ..old state, runs: state.runs, unissued: state.unissued })
+
   for (key, run) in state.runs.all().under(from).to_list() {
     state.runs.remove(key)
     state.runs.insert((to, key.1, key.2), run)
