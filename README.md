@@ -43,6 +43,7 @@ and an agent the marked routes of its own machine.
 | `GET /resources/:name?day=sat` | | The same for one day of the calendar |
 | `PUT`, `DELETE /chores/:name` | | Allowed `hours`, an estimate in `minutes`, what it `strains`, and optionally `days` and `every` |
 | `PUT`, `DELETE /machines/:name` | | The machine's `chores` |
+| `POST /machines/:name/rename` | | Changes just its name, to `to` |
 | `GET /chores`, `/machines`, and either with `/:name` | | What has been declared |
 | `GET /unplaced` | | Each chore that's `blocked` by a resource, or `too_long` for its hours |
 | `POST /machines/:name/key` | | Makes the agent's token, and revokes its last one |
@@ -66,6 +67,17 @@ A placed line in a timetable's `daily` has `days` unless it runs on all seven. T
 days on which it starts, as in a crontab, so a start at 01:00 in Friday's hours shows `["sat"]`.
 
 A release from before `days` can't open data that this one has written, so back up before upgrading.
+
+## Renaming a machine
+
+    call POST /machines/web1/rename '{"to": "web9"}'
+    # {"name":"web9","chores":["scan"]}
+
+It's the same machine, with its chores, starts, days, reports, issued runs and key, and nothing else
+moves. The old name is free at once. A name that another machine has gets 409, `name_taken`.
+
+**The agent has to be told its new name.** Its key works on the new name's routes at once, and gets 403
+on the old name's. Until it's told, it keeps to the list that it has, and is issued no more runs.
 
 ## Hung runs
 
@@ -120,9 +132,15 @@ Proved, given that Stet's store works as it says:
   doesn't. Which reports are kept is only tested.
 - The four routes that an agent may call begin their read or write only after a check, which refuses
   another machine's agent, and refuses operators if the route writes. That they reach the data in no
-  other way and use the machine that was checked, and signing in, are only tested.
+  other way and use the machine that was checked, signing in, and refusing an agent whose machine
+  was renamed since it signed in, are only tested.
 - No key affects a timetable, and no other machine's reports affect those that an agent is shown.
-  That goes for refusals too, but covers just those two reads.
+  That goes for refusals too, but covers just those two reads, once the agent's own key is accepted.
+- After a rename, every machine has the key that it had, and each of its chores has the same reports
+  and the same start and days, or reason for having none. No chore's declaration changes, so nor does a
+  learned duration. A rename is refused just if the machine is unknown or another has the name, and
+  then changes nothing. Moving its runs is checked. Reading the request, and giving a removed machine's
+  runs back when its name is free again, are only tested.
 
 Checked on every change, which saves nothing if the check fails. It isn't proved that no route ever
 fails one.
@@ -138,6 +156,8 @@ fails one.
   today's hours, or for a weekly chore by those of either run, and none is in the cycle of a run
   that was only reported. No run is moved, or forgotten within a week.
   No report is saved whose run ends more than five minutes from now.
+- src/rename_rules.stet, which a rename passes in place of those last two: the machine has just what
+  it had, no other machine or declaration changes, and no run is added, lost or altered.
 
 Only tested: that a run that's due is issued or held back for a true reason, that none is withdrawn
 needlessly, which start and day a chore gets, how little moves, that chores on unrelated resources
@@ -146,4 +166,4 @@ machine whose chores strain nothing, that older data opens and its stuck chores 
 startup, and surviving crashes. src/main.tests plays generated histories against the whole server and
 a plain model. slow/largest.py fills it to its quotas, where a change takes up to about two seconds
 if every chore runs every day, and up to about nine if some don't. With 600 machines of five chores
-each, one takes 0.1 s or less.
+each, one takes 0.1 s or less. So does a rename at the quotas.

@@ -40,7 +40,7 @@ pub fn sign_in(people: People, request: http.SignInRequest) -> auth.SignIn<Text>
   auth.by_hash_with_id(request.bearer(), hash => find_agent(codec.hex(hash)), account_of)
 }
 
-// An agent's `caller.id` is its account, a space and its key's hash. Only the account is logged.
+// An agent's `caller.id` is its account, a space and its key's hash. The library gets the account.
 fn find_agent(key_hash: Str) -> auth.LookupResult<Text> {
   machine = database.state().machine_with_key(key_hash) else return :unknown
   :found("{agent_id(machine)} {key_hash}", agent_role)
