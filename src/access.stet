@@ -46,7 +46,12 @@ fn find_agent(key_hash: Str) -> auth.LookupResult<Text> {
   :found("{agent_id(machine)} {key_hash}", agent_role)
 }
 
-fn account_of(id: Text) -> Text { id.cut(' ').0 }
+fn account_of(id: Text) -> Text {
+  claim not result.has(' ') and id.starts_with(result)
+  claim result.size == id.size or id[result.size] == ' '
+
+  id.cut(' ').0
+}
 
 fn agent_id(machine: Str) -> Text { "machine:{machine}" }
 

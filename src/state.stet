@@ -275,6 +275,8 @@ proof fn no_load_is_missed(
   match found.find_where(other => other.0 == last.0 and identical(other.1, last.1)) {
     some(at) => {
       no_load_is_missed(rest, found.without(at), now, resource, time)
+
+      // Taking that row out of `found` takes just its load from the sum.
       sum_without(found, at, row => row.1.takes(resource, time))
     }
     none => no_load_is_missed(rest, found, now, resource, time)
