@@ -106,64 +106,73 @@ its run, and can overload the resource that night.
 
 ## What's proved, and what's tested
 
-Proved, given that Stet's store works as it says:
-- Whatever the planner returns keeps every resource within its limit in every minute of the week,
-  Sunday night into Monday included, and keeps every chore inside its hours and days. What it's
-  given, and saving its answer, are checked on every change.
-- The week's load that operators are shown, and that the checks below go by, is the sum of the saved
-  plan. Picking its peak or one day, and writing the reply, are only tested.
-- Issuing runs takes no minute past a limit, counting every saved run, withdrawn or not. A minute
-  that's already past one gets no more. A run counts for the length that it was issued with, even if
-  a longer one has been learned since. Its strains, and the load after a change of limits or strains,
-  are checked.
-- A run passes the test for repeats only if it shares no cycle with any saved run of its machine's
-  chore, by today's hours or those when that one was issued or reported, and no minute with an
-  issued one. That holds for a day's cycle and for a week's. That each new run passes it for the
-  cycle that its chore has, and that a reported run that was never issued is saved by the hours when
-  it began as well, are checked. Remembering and finding those is only tested.
-- Once the issued runs have been reviewed, each one in a timetable is for a chore that its machine
-  has, is inside that chore's hours and days, is the first issued in its cycle by those hours, and
-  shares no cycle with a saved run that was only reported. A weekly chore's also shares no week with
-  an earlier issued run by the hours when either was issued. A review moves none. That no change
-  skips a review that it needs is checked. Which day of the week a date falls on is only tested.
-- A learned duration is the length of a kept report, or it may be the estimate while there are
-  fewer than three besides a hung run. It covers every kept report, or all but one if a run hung or
-  there are five. It fits the chore's hours if the estimate does and at most one kept report
-  doesn't. Which reports are kept is only tested.
-- The four routes that an agent may call begin their read or write only after a check, which refuses
-  another machine's agent, and refuses operators if the route writes. That they reach the data in no
-  other way and use the machine that was checked, signing in, and refusing an agent whose machine
-  was renamed since it signed in, are only tested.
-- No key affects a timetable, and no other machine's reports affect those that an agent is shown.
-  That goes for refusals too, but covers just those two reads, once the agent's own key is accepted.
-- After a rename, every machine has the key that it had, and each of its chores has the same reports
-  and the same start and days, or reason for having none. No chore's declaration changes, so nor does a
-  learned duration. A rename is refused just if the machine is unknown or another has the name, and
-  then changes nothing. Moving its runs is checked. Reading the request, and giving a removed machine's
-  runs back when its name is free again, are only tested.
+**Proved** means true for every input, given that Stet's store works as it says. **Checked** means that
+every change is judged before it's saved, and saves nothing if it fails. It isn't proved that a valid
+request never fails a check.
 
-Checked on every change, which saves nothing if the check fails. It isn't proved that no route ever
-fails one.
-- src/rules.stet: everything that's named is declared, and each chore is placed or reported.
-- src/plan_rules.stet: the plan is within limits, hours and days, at the learned durations, with a
-  daily chore on each of its days and a weekly one on just one. A `too_long` chore is longer than its
-  hours. A `blocked` one has no free start, and names a resource that it strains and that rules out
-  as many starts as any other. That check is proved to pass only if every start is ruled out, and at
-  least one by the named resource.
-- src/run_rules.stet: a new run is the plan's, and repeats no other. No run is issued or brought
-  back into a withdrawn run's room, and each that hasn't begun has its chore's strains. The runs in
-  timetables are within the limits, hours and days, none follows an issued run in its cycle by
-  today's hours, or for a weekly chore by those of either run, and none is in the cycle of a run
-  that was only reported. No run is moved, or forgotten within a week.
-  No report is saved whose run ends more than five minutes from now.
-- src/rename_rules.stet, which a rename passes in place of those last two: the machine has just what
-  it had, no other machine or declaration changes, and no run is added, lost or altered.
+The proofs cover the functions that decide. Reading a request, and writing a reply from the saved data,
+are only tested. That includes picking a resource's peak, and which runs a timetable lists. So is which
+day of the week a date falls on.
 
-Only tested: that a run that's due is issued or held back for a true reason, that none is withdrawn
-needlessly, which start and day a chore gets, how little moves, that chores on unrelated resources
-are planned apart, the administrators' and operators' routes, that an agent learns nothing of a
-machine whose chores strain nothing, that older data opens and its stuck chores are planned at
-startup, and surviving crashes. src/main.tests plays generated histories against the whole server and
-a plain model. slow/largest.py fills it to its quotas, where a change takes up to about two seconds
-if every chore runs every day, and up to about nine if some don't. With 600 machines of five chores
-each, one takes 0.1 s or less. So does a rename at the quotas.
+Proved:
+- **Limits and hours.** The planner keeps every resource within its limit in every minute of the week,
+  Sunday night into Monday included, and every chore inside its hours and days. What it's given, and
+  saving its answer, are checked.
+- **The week's load** is the sum of the saved plan. Peaks, and the checks on the plan, go by that load.
+- **Issuing runs** takes no minute past a limit, and adds nothing to one that's already past. Every
+  saved run counts, withdrawn or not, for the length that it was issued with, even if a longer one has
+  been learned since. A run's strains, and the load after new limits or strains, are checked.
+- **No second run.** The test for repeats passes a run only if its machine has no saved run of that
+  chore in the same cycle, and no issued one that overlaps it. The cycle, a day or a week, goes both by
+  today's hours and by those when the saved run was issued or reported. That every new run passes the
+  test, and that reported runs are saved for it, are checked. Remembering a chore's earlier hours is
+  only tested.
+- **Withdrawing runs.** After a change, the service goes over the runs that haven't begun, and moves
+  none. Each that it leaves in a timetable is for a chore that its machine has, and is inside that
+  chore's hours and days. Its cycle has no earlier issued run, and no run that was only reported. That
+  no change skips this when it's needed is checked.
+- **A learned duration** covers every kept report, or all but one if a run hung or there are five or
+  more. It's the length of one of them, or may be the estimate until there are three besides a hung
+  run. It fits the chore's hours if the estimate does and at most one report doesn't. Which reports are
+  kept, and that the right ones are used, are only tested.
+- **Access.** Each of an agent's four routes first refuses another machine's agent, and refuses
+  operators if it writes. Only tested: signing in, that the route then touches just that machine's data,
+  and refusing a request that was under way when its machine was renamed.
+- **Privacy.** A timetable gives away nothing about any key, and a machine's list of reports nothing
+  about another machine's. Nor do their refusals, once the agent's own key is accepted. Another
+  machine's reports can still move a start in your timetable.
+- **A rename** leaves every machine its key, and each of its chores the same reports, learned duration,
+  start and days, or reason for being unplaced. A rename to a valid name is refused just if the machine
+  is unknown or another has the name, and then changes nothing. Moving its runs is checked. That the
+  key works on the new name's routes, and giving a removed machine's runs back when its name is free
+  again, are only tested.
+
+Checked:
+- Everything that's named is declared, and each chore is placed or reported (src/rules.stet).
+- The plan is within limits, hours and days, at the learned durations, with a daily chore on each of
+  its days and a weekly one on just one (src/plan_rules.stet).
+- A `too_long` chore is longer than its hours. A `blocked` one has no free start as the others stand,
+  and names the resource that rules out the most starts. That check is proved to pass only if every
+  start is ruled out, and at least one by that resource. Moving others might still make room.
+- A new run is the plan's, and repeats no other. No run is moved, or forgotten within a week
+  (src/run_rules.stet).
+- The runs in timetables are within the limits, hours and days, and none is a second run in its cycle.
+  A run that hasn't begun has its chore's strains. None is issued or brought back into a withdrawn
+  run's room.
+- No report is saved whose run ends more than five minutes from now.
+- A rename has its own check, in place of those on the plan and runs: the machine has just what it
+  had, no other machine or declaration changes, and no run is added, lost or altered
+  (src/rename_rules.stet).
+
+Only tested:
+- Which start and day a chore gets, that it keeps them, how little moves, and that chores on unrelated
+  resources are planned apart.
+- That a run that's due is issued, or held back for a true reason, and that none is withdrawn needlessly.
+- Who may call the administrators' and operators' routes, and what those do.
+- That an agent learns nothing of a machine whose chores strain nothing.
+- Surviving crashes, opening older data, and planning its stuck chores at startup.
+
+src/main.tests plays generated histories against the whole server and a plain model. slow/largest.py
+fills it to its quotas, where a change takes up to about two seconds if every chore runs every day, and
+up to about nine if some don't. A rename there takes 0.1 s or less. With 600 machines of five chores
+each, a change takes 0.1 s or less, or about 0.3 s if many are blocked.
