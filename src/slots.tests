@@ -256,3 +256,35 @@ test "whatever fails while a weekly chore's day is moved, its agent is told of o
     expect stored_rows("runs").size == 1
   })
 }
+
+// Leaves machine b a scan at 00:00 on Saturday, in Friday's hours.
+fn set_up_late_scan(period: Str, backup_hours: Str, databases: [Str]) {
+  _ = put_resource("san", 1)
+  _ = put_chore_on("backup", ["fri"], hours: backup_hours)
+  for machine in databases { _ = put_machine(machine, ["backup"]) }
+  _ = put_chore_on("scan", ["fri"], period, "23:00-01:00")
+  for machine in ["a", "b"] { _ = put_machine(machine, ["scan"]) }
+  expect starts(["a", "b"]) == "23:00/fri 00:00/sat"
+  expect admin().delete("/machines/a").status() == 204
+}
+
+test "a chore whose new hours put its time on another day doesn't take another's place" {
+  with_server(() => {
+    period = each("day", "week")
+    set_up_late_scan(period, "00:00-02:00", ["db1", "db2"])
+    expect starts(["db1", "db2"]) == "00:00/fri 01:00/fri"
+    expect put_chore_on("scan", ["fri"], period, "00:00-01:00").status() == 200
+    expect starts(["db1", "db2", "b"]) == "00:00/fri 01:00/fri san"
+    unplaced = operator().get("/unplaced")
+    expect unplaced.int_at("unplaced.size") == 1 and unplaced.text_at("unplaced.0.machine") == "b"
+  })
+}
+
+test "nor does it move another, if it has a free start" {
+  with_server(() => {
+    period = each("day", "week")
+    set_up_late_scan(period, "00:00-06:00", ["db1"])
+    expect put_chore_on("scan", ["fri"], period, "00:00-05:00").status() == 200
+    expect starts(["db1", "b"]) == "00:00/fri 01:00/fri"
+  })
+}
