@@ -14,6 +14,7 @@ pub fn check(before: State, after: State, edit tx: Tx) {
   load = after.planned_load()
   is_within_limits = load.profiles.all((_, profile) => profile.peak() <= profile.limit)
   tx.guard_rule("the plan is within every limit", is_within_limits)
+  tx.guard_rule("no chore loses its place to another", places_are_kept(before, after))
 
   var judged = Set<(Text, Int, Text)>()  // Many machines are blocked in just the same way.
   for ((machine, name), placement) in after.placements.all().to_list() {
@@ -38,6 +39,21 @@ pub fn check(before: State, after: State, edit tx: Tx) {
       }
     }
   }
+}
+
+// It may lose it to a lower limit, to an edit of its own, or by taking longer than it did.
+fn places_are_kept(before: State, after: State) -> Bool {
+  are_limits_kept = after.resources.all_changes(before.resources, (_, was, resource) => {
+    (resource?.limit else return true) >= (was?.limit else 0)
+  })
+
+  not are_limits_kept or after.placements.all_changes(before.placements, (key, was, placement) => {
+    slot = was?.slot() else return true
+    if placement is none or placement is some(:placed(_)) { return true }
+    chore = after.chore(key.1)
+    before.chores.get(key.1) != chore
+      or after.assignment(key.0, key.1).minutes(chore) > slot.minutes
+  })
 }
 
 fn is_inside(slot: Slot, chore: Chore) -> Bool {

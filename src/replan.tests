@@ -1,3 +1,4 @@
+import random
 import server/rules
 import server/saved_state { Tx }
 import server/scenarios { run_command, start }
@@ -8,6 +9,7 @@ import ./load { Amount, Strains }
 import ./main
 import ./scenes { admin, check_in, operator, report, run_times, starts, token_settings }
 import ./state { Assignment, Machine, Resource }
+import ./week { Days, day_names }
 
 with scenarios
 
@@ -96,4 +98,95 @@ test "a chore from an earlier release is daily on all seven days, and keeps its 
       .contains(`"days":["mon","tue","wed","thu","fri","sat","sun"],"every":"day"`)
     expect starts(["b"]) == "02:30" and run_times(check_in("b")) == "02T02:30"
   })
+}
+
+// The rest draws edits of chores that crowd a few midnights, and compares the plans around each.
+fn any_chore(edit rng: random.Rng) -> Chore {
+  (opens, length) = (22 + rng.below(4), 1 + rng.below(2))
+  Chore {
+    hours: Hours { opens: opens % 24 * 60, closes: (opens + length + rng.below(4)) % 24 * 60 },
+    minutes: length * 60,
+    strains: Map.of_pairs([("san", Amount(1 + rng.below(4) / 3))]),
+    days: Days.named(day_names[..3].filter(name => name == "mon" or rng.below(2) == 0)),
+    period: if rng.below(2) == 0 { :day } else { :week },
+  }
+}
+
+fn any_edit(edit rng: random.Rng, take chore: Chore) -> Chore {
+  other = any_chore(edit rng)
+  if rng.below(4) > 0 { chore.hours = other.hours }
+  if rng.below(2) == 0 { chore.minutes = other.minutes }
+  if rng.below(6) == 0 { chore.strains = other.strains }
+  if rng.below(6) == 0 { chore.days = other.days }
+  if rng.below(6) == 0 { chore.period = other.period }
+  chore
+}
+
+// What one machine's chore takes of the storage.
+data Booking { key: (Text, Text), slot: Slot, amount: Int }
+
+fn booking(state: State, key: (Text, Text), slot: Slot) -> Booking {
+  Booking { key, slot, amount: state.chore(key.1).strains.get("san") else panic("no strain") }
+}
+
+fn bookings(state: State) -> List<Booking> {
+  state.placements.all()
+    .to_list()
+    .filter_map(((key, placement)) => { booking(state, key, try placement.slot()) })
+}
+
+fn do_all_fit(state: State, booked: [Booking]) -> Bool {
+  var used = Map<Int, Int>()
+  for Booking { slot, amount, .. } in booked {
+    for day in slot.days.list() {
+      for minute in slot.start..slot.start + slot.minutes {
+        used.get_or_insert((day * 1_440 + minute) % 10_080, 0) += amount
+      }
+    }
+  }
+
+  used.all((_, total) => total <= (state.resources.get("san")?.limit else panic("no storage")))
+}
+
+fn has_free_start(state: State, wanting: Booking, others: [Booking]) -> Bool {
+  schedule = state.chore(wanting.key.1).schedule()
+  task = Task { schedule, minutes: wanting.slot.minutes, strains: Map() }
+  schedule.choices().any(day => any hour in 0..24 {
+    start = Start { minute: hour * 60, day }
+    schedule.allows(start, task.minutes)
+      and do_all_fit(state, others + [Booking { ..wanting, slot: task.slot(start) }])
+  })
+}
+
+fn check_edit(before: State, after: State, name: Text) {
+  booked = bookings(after)
+  staying = bookings(before).filter(held => held.key.1 != name)
+  expect staying.all(held => booked.any(now => now.key == held.key))
+
+  // Two that each have a free start may not have one apiece, so that case isn't judged.
+  wanting = booked.filter(now => not staying.any(held => held.key == now.key))
+  if wanting.size <= 1 and wanting.all(one => has_free_start(after, one, staying)) {
+    expect staying.all(held => booked.has(held))
+  }
+}
+
+test "editing a chore costs no other its place, and moves one only for a chore with no free start" {
+  var rng = random.new(each(0..100)), state = State {}
+  names = ["backup", "dump", "scan"]
+  state.resources.put("san", Resource { limit: 1 + rng.below(2) })
+  for name in names { state.chores.put(name, any_chore(edit rng)) }
+  for _ in 0..40 {
+    (machine, name) = ("m{rng.below(3)}", names[rng.below(names.size)])
+    if state.assignments.has((machine, name)) {
+      state.unassign(machine, name)
+    } else {
+      state.assignments.put((machine, name), Assignment {})
+    }
+
+    replan(edit state, Moment.epoch())
+    before = copy state
+    state.chores.put(name, any_edit(edit rng, before.chore(name)))
+    replan(edit state, Moment.epoch(), Edited { name, was: before.chore(name) })
+    check_edit(before, state, name)
+  }
 }

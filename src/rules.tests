@@ -134,6 +134,26 @@ test "a chore can't be left blocked while it has a free start" {
   ).contains("blocked")
 }
 
+test "a chore can't lose its place to another, unless it or a limit has changed" {
+  (cause, rule) = each((0, "loses its place"), (1, "nothing"), (2, "nothing"), (3, "nothing"))
+  expect broken_after(
+    state => {
+      state.resources.put("tape", Resource { limit: 1 })
+      add_c(edit state)
+    },
+    state => {
+      state.placements.put(("b", "scan"), :blocked("san"))
+      state.placements.put(("c", "scan"), hour_at(60))
+      match cause {
+        0 => state.resources.put("tape", Resource { limit: each(1, 2) })
+        1 => state.resources.put("tape", Resource { limit: 0 })
+        2 => set_hours(edit state, "23:01-02:00")
+        else => teach(edit state, "b", 61)
+      }
+    },
+  ).contains(rule)
+}
+
 test "only the resource that rules out the most starts can be blamed" {
   // The uplink is full for an hour or not at all, and the scan doesn't touch the tape.
   (blamed, rule) = each(
