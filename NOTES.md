@@ -22,6 +22,8 @@
 7. One report alone never makes a chore `too_long`.
 8. A rename changes no planned start, day or learned duration, on any machine.
 9. A refused rename changes nothing.
+10. Editing one chore never costs another chore its place, and moves it only to place a chore that has
+    no free start.
 
 ## Other rules
 - A daily chore runs on each of its days, at one start time, and a weekly one on one of them. A day
@@ -38,6 +40,7 @@
 - A new chore starts where its resources are least busy, on any of its days if it's weekly. Of equals,
   it takes the earliest from Monday's opening. One that no longer fits takes the nearest free start.
   A chore that has grown, or whose strains, `days` or `every` were edited, gives way to the others.
+  One whose start an edit puts on other days of the calendar gives way even to those.
 - A weekly chore that no longer fits takes the nearest free time on its day, or else on the next of
   its days that has one, going forward round the week. The two ends of one day's hours aren't near
   each other, even if they last all day.

@@ -151,6 +151,7 @@ Checked:
 - Everything that's named is declared, and each chore is placed or reported (src/rules.stet).
 - The plan is within limits, hours and days, at the learned durations, with a daily chore on each of
   its days and a weekly one on just one (src/plan_rules.stet).
+- A placed chore stays placed, unless it's edited, taken away or takes longer, or a limit is lowered.
 - A `too_long` chore is longer than its hours. A `blocked` one has no free start as the others stand,
   and names the resource that rules out the most starts. That check is proved to pass only if every
   start is ruled out, and at least one by that resource. Moving others might still make room.

@@ -7,9 +7,14 @@ import ./search
 import ./week { Start }
 
 // A task that has just turned weekly holds a time, but no day. `has_grown` says that the task now
-// needs more than it did when it got the start that it holds, or something else.
-pub data Wish { task: Task, held: Start? = none, has_grown: Bool = false }
-  where task.minutes <= task.schedule.hours.length()
+// needs more than it did when it got the start that it holds, or something else. `has_new_days`
+// says that the start now falls on other days of the calendar, where it held no room.
+pub data Wish {
+  task: Task,
+  held: Start? = none,
+  has_grown: Bool = false,
+  has_new_days: Bool = false,
+} where task.minutes <= task.schedule.hours.length()
 
 // Returns a board with an entry for each wish, in the same order.
 pub fn plan(wishes: [Wish], limits: Limits) -> Board {
@@ -55,7 +60,7 @@ fn strained_limits(wishes: [Wish], limits: Limits) -> Limits {
 fn plan_group(wishes: [Wish], limits: Limits) -> Board {
   var board = Board(wishes.map(wish => wish.task), strained_limits(wishes, limits))
   order = placing_order(wishes)
-  keep_held_starts(edit board, wishes, order)
+  keep_held_starts(edit board, wishes, order.sorted_by(i => wishes[i].has_new_days))
 
   // Those that were running get what room there is before those that weren't.
   for turn in [

@@ -40,13 +40,15 @@ fn plan_week(edit state: State, edited: Edited?) {
     }
 
     was = if edited is some(change) and change.name == key.1 { change.was } else { chore }
-    held = state.placements.get(key)?.slot()
-    wishes.push(Wish {
-      task: Task { schedule: chore.schedule(), minutes, strains: chore.strains },
-      held: held.map(slot => held_start(slot, chore.schedule(), was.schedule())),
-      has_grown: held is some(slot) and (minutes > slot.minutes or gives_way(chore, was)),
-    })
+    var wish = Wish { task: Task { schedule: chore.schedule(), minutes, strains: chore.strains } }
+    if state.placements.get(key)?.slot() is some(slot) {
+      held = held_start(slot, chore.schedule(), was.schedule())
+      wish.held = held
+      wish.has_grown = minutes > slot.minutes or gives_way(chore, was)
+      wish.has_new_days = wish.task.slot(held).days != slot.days
+    }
 
+    wishes.push(wish)
     keys.push(key)
   }
 
