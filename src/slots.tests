@@ -288,3 +288,26 @@ test "nor does it move another, if it has a free start" {
     expect starts(["db1", "b"]) == "00:00/fri 01:00/fri"
   })
 }
+
+test "a weekly chore keeps its day when its hours and estimate are edited together" {
+  with_server(() => {
+    _ = put_resource("san", 1)
+    _ = put_chore_on("scan", ["thu", "fri"], "week", "22:00-04:00", 180)
+    for machine in ["a", "b"] { _ = put_machine(machine, ["scan"]) }
+    expect starts(["a", "b"]) == "22:00/thu 01:00/fri"
+    move_clock(24h * 3)
+    put_weekly_scan(["thu", "fri"], "00:00-03:00")
+    expect starts(["b"]) == "01:00/fri" and run_times(check_in("b")) == "05T01:00"
+  })
+}
+
+test "so it does when the hours come to open on the day before" {
+  with_server(() => {
+    _ = put_resource("san", 1)
+    _ = put_chore_on("scan", none, "week", "00:00-04:00", 180)
+    for machine in ["a", "b", "c"] { _ = put_machine(machine, ["scan"]) }
+    expect starts(["a", "b", "c"]) == "00:00/mon 00:00/tue 00:00/wed"
+    put_weekly_scan(none, "22:00-02:00")
+    expect starts(["a", "b", "c"]) == "00:00/mon 00:00/tue 00:00/wed"
+  })
+}
