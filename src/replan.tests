@@ -158,9 +158,24 @@ fn has_free_start(state: State, wanting: Booking, others: [Booking]) -> Bool {
   })
 }
 
+// The edited chore's bookings as they'd be if they stayed put on the calendar, where that's
+// allowed.
+fn kept_in_place(before: State, after: State, name: Text) -> List<Booking> {
+  (was, chore) = (before.chore(name), after.chore(name))
+  if chore.period != was.period or (chore.period is :day and chore.days != was.days) { return [] }
+  bookings(before).filter_map(held => {
+    slot = Slot { ..held.slot, minutes: chore.minutes }
+    is_allowed =
+      slot.days.list().all(day => chore.schedule().allows_run(day, slot.start, slot.minutes))
+    if held.key.1 == name and is_allowed { booking(after, held.key, slot) } else { none }
+  })
+}
+
 fn check_edit(before: State, after: State, name: Text) {
   booked = bookings(after)
-  staying = bookings(before).filter(held => held.key.1 != name)
+  others = bookings(before).filter(held => held.key.1 != name)
+  everyone = others + kept_in_place(before, after, name)
+  staying = if do_all_fit(after, everyone) { everyone } else { others }
   expect staying.all(held => booked.any(now => now.key == held.key))
 
   // Two that each have a free start may not have one apiece, so that case isn't judged.
@@ -170,8 +185,8 @@ fn check_edit(before: State, after: State, name: Text) {
   }
 }
 
-test "editing a chore costs no other its place, and moves one only for a chore with no free start" {
-  var rng = random.new(each(0..100)), state = State {}
+test "an edit unplaces nothing that still fits, and moves it only for a chore with no free start" {
+  var rng = random.new(each(0..300)), state = State {}
   names = ["backup", "dump", "scan"]
   state.resources.put("san", Resource { limit: 1 + rng.below(2) })
   for name in names { state.chores.put(name, any_chore(edit rng)) }
