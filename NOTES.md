@@ -45,8 +45,9 @@
   its days that has one, going forward round the week. The two ends of one day's hours aren't near
   each other, even if they last all day.
 - When a weekly chore's hours change, it stays where it is on the calendar if the new hours and days
-  allow that. Otherwise its day is the one whose old hours it ran in. So 01:00 on Saturday, in Friday's
-  22:00-04:00, stays put under 00:00-04:00, but under 02:00-05:00 it becomes 02:00 on Friday.
+  allow that, at the length that it has after the edit. Otherwise its day is the one whose old hours
+  it ran in. So 01:00 on Saturday, in Friday's 22:00-04:00, stays put under 00:00-04:00, but under
+  02:00-05:00 it becomes 02:00 on Friday.
 - A chore that turns weekly keeps its time, or else takes the nearest that's free on any of its days,
   on the day when that time is quietest. One that turns daily keeps its time if it fits.
 - To place a chore that has no free start, others may be moved, up to eight for each one placed, but

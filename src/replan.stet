@@ -1,5 +1,6 @@
 // Brings the stored plan up to date with everything else that's stored.
 import ./board { Task }
+import ./day { Length }
 import ./issuing
 import ./planner { Wish }
 import ./runs
@@ -42,7 +43,7 @@ fn plan_week(edit state: State, edited: Edited?) {
     was = if edited is some(change) and change.name == key.1 { change.was } else { chore }
     var wish = Wish { task: Task { schedule: chore.schedule(), minutes, strains: chore.strains } }
     if state.placements.get(key)?.slot() is some(slot) {
-      held = held_start(slot, chore.schedule(), was.schedule())
+      held = held_start(slot, minutes, chore.schedule(), was.schedule())
       wish.held = held
       wish.has_grown = minutes > slot.minutes or gives_way(chore, was)
       wish.has_new_days = wish.task.slot(held).days != slot.days
@@ -66,12 +67,12 @@ fn plan_week(edit state: State, edited: Edited?) {
 }
 
 // A chore that stays weekly holds a day too. New hours can put its start in another day's, which is
-// no reason to move. But if they rule the start out, its day is the one that it had.
-fn held_start(slot: Slot, schedule: Schedule, was: Schedule) -> Start {
+// no reason to move. But if they rule out a run of `minutes` there, its day is the one that it had.
+fn held_start(slot: Slot, minutes: Length, schedule: Schedule, was: Schedule) -> Start {
   if schedule.period is :day or was.period is :day { return Start { minute: slot.start } }
 
   [calendar_day] = slot.days.list() else panic("a weekly chore is placed on one day")
-  judge = if schedule.allows_run(calendar_day, slot.start, slot.minutes) { schedule } else { was }
+  judge = if schedule.allows_run(calendar_day, slot.start, minutes) { schedule } else { was }
   Start { minute: slot.start, day: judge.day_at(calendar_day, slot.start) }
 }
 

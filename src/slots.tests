@@ -311,3 +311,20 @@ test "so it does when the hours come to open on the day before" {
     expect starts(["a", "b", "c"]) == "00:00/mon 00:00/tue 00:00/wed"
   })
 }
+
+test "one that has outgrown its place in the new hours has the day that it had, in one edit or two" {
+  with_server(() => {
+    _ = put_resource("san", 1)
+    _ = put_chore_on("hold", none, hours: "22:00-01:00", minutes: 180)
+    _ = put_machine("b", ["hold"])
+    set_up_weekly_scan(["fri"], "22:00-04:00")
+    expect starts(["a"]) == "01:00/sat"
+    if each(false, true) {
+      _ = put_chore_on("scan", ["fri"], "week", "22:00-04:00", 120)
+    }
+
+    _ = admin().delete("/machines/b")
+    expect put_chore_on("scan", none, "week", "00:00-02:00", 120).status() == 200
+    expect starts(["a"]) == "00:00/fri"
+  })
+}
