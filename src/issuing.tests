@@ -312,6 +312,63 @@ test "a lower limit withdraws the runs that don't fit, and a higher one brings t
   })
 }
 
+// Has this many machines check in for a scan, of which the storage can bear `limit` at a time.
+fn issue_scans(count: Size, limit: Int, hours: Str = "22:00-23:00") -> List<Text> {
+  set_up_scans(hours, [])
+  _ = put_resource("san", limit)
+  machines = List.filled_by(count, i => "m{i}")
+  for machine in machines { _ = put_machine(machine, ["scan"]) }
+  for machine in machines { expect check_in(machine).int_at("runs.size") == 1 }
+  machines
+}
+
+fn with_tonights_run(machines: [Text]) -> Int {
+  machines.count(name => run_times(operator().get("/machines/{name}/timetable")) == "01T22:00")
+}
+
+test "reopening a resource lower keeps as many runs as going straight there" {
+  with_server(() => {
+    machines = issue_scans(10, limit: 10)
+    on_the_way = each(0, 5)
+    expect put_resource("san", on_the_way).status() == 200
+    expect with_tonights_run(machines) == on_the_way
+    power_loss()
+    start([])
+    expect put_resource("san", 9).status() == 200 and with_tonights_run(machines) == 9
+    expect operator().get("/unplaced").int_at("unplaced.size") == 1
+    expect put_resource("san", 10).status() == 200 and with_tonights_run(machines) == 10
+  })
+}
+
+test "so it does for runs at several times of the night" {
+  with_server(() => {
+    machines = issue_scans(200, limit: 50, hours: "22:00-02:00")
+    for limit in [0, 40] { expect put_resource("san", limit).status() == 200 }
+    expect machines.sum(machine => check_in(machine).int_at("runs.size")) == 160
+  })
+}
+
+test "correcting a strain brings back as many runs as fit" {
+  with_server(() => {
+    machines = issue_scans(10, limit: 10)
+    for (strain, kept) in [(11, 0), (2, 5)] {
+      expect put_chore("scan", "22:00-23:00", 60, [("san", strain)]).status() == 200
+      expect with_tonights_run(machines) == kept
+    }
+  })
+}
+
+test "a removed machine's run holds its room when a resource is reopened" {
+  with_server(() => {
+    machines = issue_scans(3, limit: 3)
+    _ = put_resource("san", 0)
+    expect admin().delete("/machines/m2").status() == 204
+    expect put_resource("san", 2).status() == 200
+    for machine in machines[..2] { _ = check_in(machine) }
+    expect with_tonights_run(machines[..2]) == 1
+  })
+}
+
 test "a withdrawn run doesn't come back into room that another agent may still use" {
   with_server(() => {
     set_up_scans("22:00-23:00", ["a", "b"])
