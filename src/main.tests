@@ -155,6 +155,20 @@ fn World.has_run_unissued(self, run: Run) -> Bool {
   )
 }
 
+// Whether a run that an agent was told of may be in its timetable, if there's room.
+fn World.is_allowed(self, as_told: Run) -> Bool {
+  run = Run { ..as_told, opens: @chore(as_told.chore).opens }
+  is_second = @told.any(known => {
+    known.start < run.start
+      and [run.opens, known.opens, as_told.opens].any(opens => @share_cycle(run, known, opens))
+  })
+
+  @assigned.has((run.machine, run.chore))
+    and @is_inside_hours(run)
+    and not is_second
+    and not @has_run_unissued(run)
+}
+
 fn World.check_runs(edit self, timetables: [(Text, Reply)], may_withdraw: Bool) {
   listed = timetables.flat_map(((machine, timetable)) => @runs_in(machine, timetable))
   at = now()
@@ -172,21 +186,17 @@ fn World.check_runs(edit self, timetables: [(Text, Reply)], may_withdraw: Bool) 
     }
   }
 
+  // Runs that only limits or strains rule out don't hold room against each other.
+  allowed = @told.filter(run => run.start > at and @is_allowed(run))
+  holding = listed + @told.filter(run => not allowed.has(run))
   for run in listed {
-    expect run.start > at and @assigned.has((run.machine, run.chore)) and @is_inside_hours(run)
-    expect @told.any(known => known.is_same(run) and known.minutes == run.minutes)
+    expect allowed.any(known => known.is_same(run) and known.minutes == run.minutes)
     expect @fits(run, listed + @begun)
+    expect @listed.any(known => known.is_same(run)) or @fits(run, holding)
+  }
 
-    // `run.opens` is that of today's hours.
-    expect not @told.any(known => known.start < run.start and @share_cycle(run, known, run.opens))
-    expect not @has_run_unissued(run)
-    as_told = @told.first_where(known => known.is_same(run)) else panic("the run was never told of")
-    expect not @told.any(known => {
-      known.start < run.start
-        and [known.opens, as_told.opens].any(opens => @share_cycle(run, known, opens))
-    })
-
-    expect @listed.any(known => known.is_same(run)) or @fits(run, @told)
+  for run in allowed {
+    expect listed.any(known => known.is_same(run)) or not @fits(run, holding)
   }
 
   @listed = listed
@@ -242,7 +252,7 @@ fn World.act(edit self) {
   }
 
   @check(may_withdraw: action <= 3)
-  if @kind is :restless {
+  if @kind is :restless | :crowded {
     _ = @check_in(@any_machine(), 24)
     @check(may_withdraw: false)
   }

@@ -13,8 +13,9 @@ const names: List<Text> = ["mon", "tue", "wed", "thu", "fri", "sat", "sun"]
 pub fn day_name(time: Int) -> Text { names[(time - first_monday).floor_mod(week) / day] }
 
 // A `simple` fleet has one chore, of which the storage can bear one at a time, and a `varied` one
-// has more of everything. A `restless` one has one machine, whose hours keep changing.
-pub type Kind = simple | varied | restless
+// has more of everything. A `restless` one has one machine, whose hours keep changing. In a
+// `crowded` one, many runs overlap, and the limits keep changing.
+pub type Kind = simple | varied | restless | crowded
 
 // `opens` is a minute of the day.
 pub data Chore {
@@ -129,13 +130,13 @@ pub fn World.set_up(edit self) {
   @set_limit("san", if @kind is :simple { 1 } else { 3 })
   scan = Chore {
     opens: 22 * 60,
-    open_for: 6 * 60,
+    open_for: if @kind is :crowded { 2 * 60 } else { 6 * 60 },
     estimate: 90,
     strains: Map.of_pairs([("san", 1)]),
   }
 
   @declare("scan", scan)
-  if @kind is :varied {
+  if @kind is :varied | :crowded {
     @set_limit("net", 2)
     @declare("sync", Chore {
       ..scan,
@@ -161,6 +162,10 @@ fn World.any_days(edit self) -> List<Text> {
 pub fn World.administer(edit self) {
   (machine, name) = (@any_machine(), @pick(@chores.keys()))
   var chore = @chore(name)
+  if @kind is :crowded and @rng.below(3) > 0 {
+    return @set_limit("san", @pick([0, 2, 3, 5, 8, 12, 12]))
+  }
+
   if @uses_week and @rng.below(2) == 0 {
     if @rng.below(3) > 0 { chore.is_weekly = @rng.below(3) > 0 }
     if @rng.below(3) > 0 { chore.days = @any_days() }
