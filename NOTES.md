@@ -4,6 +4,12 @@
 - **Does a machine that's renamed to a removed machine's name take over that one's cycles?** Here it
   doesn't, since it's the same machine as before. So if `web1` scans, is removed, and `spare` is renamed
   `web1`, then `spare`'s scan still runs that night.
+- **Does a run that a limit withdrew still hold its room once its start has passed?** Here it does,
+  since it can't come back, and its agent may be making it. So if `san` is closed at 21:00 and reopened
+  lower at 22:10, the runs from 22:00 can keep out those at 22:30.
+- **Do runs come back by the same rule after a change that eases no limit or strain?** Here they do, so
+  the order of two corrections doesn't matter. If `san` is reopened lower while a chore's hours are
+  wrong, as many of its runs as fit come back when the hours are put right.
 
 ## What must always hold
 1. No resource is planned past its limit in any minute of the week, even by chores that cross midnight
@@ -24,6 +30,7 @@
 9. A refused rename changes nothing.
 10. Editing one chore never costs another chore its place, and moves it only to place a chore that has
     no free start.
+11. Once a limit or a strain is eased, no run stays withdrawn that is otherwise allowed and has room.
 
 ## Other rules
 - A daily chore runs on each of its days, at one start time, and a weekly one on one of them. A day
@@ -79,11 +86,12 @@
   withdraws no run, so it may overlap the next machine's for one night, sooner than one be lost.
 - A run that hasn't begun is withdrawn if its chore is taken away, or new hours, days, strains or
   limits rule it out, and comes back if they allow it again. An agent that doesn't check in first
-  will still run it, so no run is issued or brought back into its room. A run that has begun is never
-  stopped, and counts with the strains that it began with. Any other counts with its chore's latest.
+  will still run it, so no new run is issued into its room. A run that has begun is never stopped,
+  and counts with the strains that it began with. Any other counts with its chore's latest.
 - A tighter limit relies on agents checking in: a lower limit or heavier strains withdraw only enough
-  runs for the timetables to fit. If a limit goes from 100 to 0 to 80, though, no run comes back in a
-  minute where they all add up to more than 80.
+  runs for the timetables to fit. Runs that only limits or strains rule out hold no room against each
+  other. They come back until no more fit, first those that the plan still agrees with. A withdrawn run
+  that anything else rules out, or whose start has passed, holds its room against them.
 - If the hours change, the next run has to be outside the last one's cycle by both the old hours and
   the new. Removing a machine or a chore and declaring it again doesn't begin a new cycle.
 - If new hours, or turning weekly, put two issued runs in one cycle, the later one is withdrawn.

@@ -102,7 +102,8 @@ lists any run that has to be missed because runs from an earlier plan still hold
 
 A tighter limit relies on agents checking in. Lowering a limit, or raising a chore's strains,
 withdraws only enough runs for the timetables to fit. An agent that doesn't hear of that still makes
-its run, and can overload the resource that night.
+its run, and can overload the resource that night. Raising the limit again, or lightening the strains,
+brings those runs back until no more fit, and relies on check-ins in the same way.
 
 ## What's proved, and what's tested
 
@@ -158,8 +159,8 @@ Checked:
 - A new run is the plan's, and repeats no other. No run is moved, or forgotten within a week
   (src/run_rules.stet).
 - The runs in timetables are within the limits, hours and days, and none is a second run in its cycle.
-  A run that hasn't begun has its chore's strains. None is issued or brought back into a withdrawn
-  run's room.
+  A run that hasn't begun has its chore's strains. None is issued into a withdrawn run's room, or
+  brought back into it unless just limits or strains rule that one out too.
 - No report is saved whose run ends more than five minutes from now.
 - A rename has its own check, in place of those on the plan and runs: the machine has just what it
   had, no other machine or declaration changes, and no run is added, lost or altered
@@ -168,7 +169,8 @@ Checked:
 Only tested:
 - Which start and day a chore gets, that it keeps them, how little moves, and that chores on unrelated
   resources are planned apart.
-- That a run that's due is issued, or held back for a true reason, and that none is withdrawn needlessly.
+- That a run that's due is issued, or held back for a true reason, and that none is withdrawn needlessly,
+  or stays withdrawn when it's allowed and has room.
 - Who may call the administrators' and operators' routes, and what those do.
 - That an agent learns nothing of a machine whose chores strain nothing.
 - Surviving crashes, opening older data, and planning its stuck chores at startup.

@@ -2,7 +2,6 @@
 import json { Json }
 import ./board { Task }
 import ./day { Hours, Length }
-import ./load { Strains }
 import ./past_hours
 import ./runs { Ledger, Run, Time, Unissued, remembered_minutes }
 import ./state { RunKey, State, load_of }
@@ -185,8 +184,17 @@ pub fn catch_up(edit state: State, now: Time) {
 }
 
 // Withdraws each run that hasn't begun and that the declarations no longer allow, and brings back
-// any that they allow again, if it has room as a new run would.
+// any that they allow again and that has room.
 pub fn review(edit state: State, now: Time) {
+  claim every key: RunKey { is_reviewed(state, old state, key, now) }
+  claim every key: RunKey { stays_put(state, old state, key) }
+
+  withdraw_runs(edit state, now)
+  bring_back_runs(edit state, now)
+}
+
+fn withdraw_runs(edit state: State, now: Time) {
+  claim identical(state, State { ..old state, runs: state.runs })
   claim every key: RunKey { is_reviewed(state, old state, key, now) }
   claim every key: RunKey { stays_put(state, old state, key) }
 
@@ -198,7 +206,6 @@ pub fn review(edit state: State, now: Time) {
   }
 
   pending = in_order_of_priority(state, live, now)
-  all_saved = ledger_of_all(state, live, now)
   prove every (key, run) in pending { identical(state.runs.row(key), some(run)) }
   for done, (key, run) in pending {
     invariant identical(state, State { ..old state, runs: state.runs })
@@ -208,26 +215,54 @@ pub fn review(edit state: State, now: Time) {
         or any i in done..pending.size { pending[i].0 == other }
     }
 
-    reviewed = review_run(state, key, run, edit ledger, all_saved)
+    reviewed = review_run(state, key, run, edit ledger)
     if state.runs.get(key) != reviewed { state.runs.put(key, reviewed) }
   }
 }
 
-// The load after a review, if no agent ever hears that a run was withdrawn.
-fn ledger_of_all(state: State, live: [(RunKey, Run)], now: Time) -> Ledger {
-  limits = state.limits()
-  var ledger = Ledger(limits, now)
-  for (key, run) in live {
-    strains = if run.start > now { latest_strains(state, key, run) } else { run.strains }
-    ledger.count(Run { ..run, strains }.only_on(limits))
+// The runs that only limits or strains have ruled out don't hold room against each other, since a
+// tighter limit relies on agents checking in anyway. Every other run holds its room.
+fn bring_back_runs(edit state: State, now: Time) {
+  claim every key: RunKey {
+    identical(state.runs.row(key), (old state).runs.row(key))
+      or is_reviewed(state, old state, key, now)
   }
 
-  ledger
+  claim every key: RunKey { stays_put(state, old state, key) }
+
+  limits = state.limits()
+  var ledger = Ledger(limits, now), waiting = List<(RunKey, Run)>()
+  for (key, run) in state.live_runs(now) {
+    invariant every row in waiting { may_come_back(state, row.0, row.1) }
+
+    if run.is_withdrawn
+        and run.start > now
+        and ledger.reaches(run)
+        and is_allowed(state, key, run) {
+      waiting.push((key, run))
+    } else {
+      ledger.count(run.only_on(limits))
+    }
+  }
+
+  in_order = in_order_of_priority(state, waiting, now)
+  prove every row in in_order { may_come_back(state, row.0, row.1) }
+  for (key, run) in in_order {
+    invariant every other: RunKey { stays_put(state, old state, other) }
+    invariant every other: RunKey {
+      identical(state.runs.row(other), (old state).runs.row(other))
+        or is_reviewed(state, old state, other, now)
+    }
+
+    listed = Run { ..run, is_withdrawn: false }
+    prove may_be_listed(old state, key, run)
+    prove may_be_listed(old state, key, listed)
+    if ledger.admit(run) is none { state.runs.put(key, listed) }
+  }
 }
 
-// A run outlasts its chore, and then keeps the last strains that were declared.
-fn latest_strains(state: State, key: RunKey, run: Run) -> Strains {
-  state.chores.get(key.1)?.strains else run.strains
+spec fn may_come_back(state: State, key: RunKey, run: Run) -> Bool {
+  identical(state.runs.row(key), some(run)) and may_be_listed(state, key, run)
 }
 
 spec fn stays_put(state: State, before: State, key: RunKey) -> Bool {
@@ -288,8 +323,8 @@ spec fn is_clear_of_reports(
   }
 }
 
-// The runs that haven't begun. Where there isn't room for all, it goes to those that are in a
-// timetable, and first to those that the plan still agrees with.
+// The runs that haven't begun. Where there isn't room for all, it goes first to those that the plan
+// still agrees with.
 fn in_order_of_priority(state: State, live: [(RunKey, Run)], now: Time) -> List<(RunKey, Run)> {
   claim every row in result {
     any other in live { other.0 == row.0 }
@@ -300,7 +335,7 @@ fn in_order_of_priority(state: State, live: [(RunKey, Run)], now: Time) -> List<
   }
 
   var pending = live.filter(row => row.1.start > now)
-  pending.sort_by(((key, run)) => (run.is_withdrawn, not is_as_planned(state, key, run)))
+  pending.sort_by(((key, run)) => not is_as_planned(state, key, run))
   pending
 }
 
@@ -308,30 +343,31 @@ fn is_as_planned(state: State, key: RunKey, run: Run) -> Bool {
   state.placements.get((key.0, key.1))?.slot() is some(slot) and run.starts_as(slot)
 }
 
-fn review_run(
-  state: State,
-  key: RunKey,
-  take run: Run,
-  edit ledger: Ledger,
-  all_saved: Ledger,
-) -> Run {
+fn review_run(state: State, key: RunKey, take run: Run, edit ledger: Ledger) -> Run {
   claim result.is_withdrawn or may_be_listed(state, key, result)
   claim result.start == (old run).start
     and result.minutes == (old run).minutes
     and result.cycle == (old run).cycle
 
-  run.strains = latest_strains(state, key, run)
-  if not state.assignments.has((key.0, key.1)) { return Run { ..run, is_withdrawn: true } }
+  // A run outlasts its chore, and then keeps the last strains that were declared.
+  if state.chores.get(key.1) is some(chore) { run.strains = chore.strains }
+  if run.is_withdrawn { return run }
+
+  stays = is_allowed(state, key, run) and ledger.reaches(run) and ledger.admit(run) is none
+  Run { ..run, is_withdrawn: not stays }
+}
+
+// Whether this run may be in a timetable, if there's room for it.
+fn is_allowed(state: State, key: RunKey, run: Run) -> Bool {
+  claim not result or may_be_listed(state, key, run)
+
+  if not state.assignments.has((key.0, key.1)) { return false }
 
   schedule = state.chore(key.1).schedule()
-  is_allowed = run.is_inside(schedule)
+  run.is_inside(schedule)
     and is_first_in_cycle(state, key.0, key.1, run.start, schedule)
     and (schedule.period is :day or is_first_in_week(state, key.0, key.1, run))
     and not is_ruled_out_by_reports(state, key.0, key.1, run, schedule)
-    and ledger.reaches(run)
-    and (not run.is_withdrawn or all_saved.bears(run))
-  run.is_withdrawn = not (is_allowed and ledger.admit(run) is none)
-  run
 }
 
 // New hours, or turning weekly, can put runs that were issued for two cycles into one. The first

@@ -369,6 +369,30 @@ test "a removed machine's run holds its room when a resource is reopened" {
   })
 }
 
+test "so does a withdrawn run whose start has passed, since its agent may be making it" {
+  with_server(() => {
+    _ = issue_scans(1, limit: 2)
+    _ = put_chore("backup", "22:30-23:30", 60, [("san", 1)])
+    _ = put_machine("a", ["backup"])
+    expect run_times(check_in("a")) == "01T22:30"
+    _ = put_resource("san", 0)
+    move_clock(13h + 10m)
+    (limit, kept) = each((1, ""), (2, "01T22:30"))
+    expect put_resource("san", limit).status() == 200 and run_times(check_in("a")) == kept
+  })
+}
+
+test "runs come back when their hours are put right after a resource is reopened" {
+  with_server(() => {
+    machines = issue_scans(3, limit: 3)
+    _ = put_resource("san", 0)
+    set_scan_hours("02:00-03:00")
+    expect put_resource("san", 2).status() == 200 and with_tonights_run(machines) == 0
+    set_scan_hours("22:00-23:00")
+    expect with_tonights_run(machines) == 2
+  })
+}
+
 test "a withdrawn run doesn't come back into room that another agent may still use" {
   with_server(() => {
     set_up_scans("22:00-23:00", ["a", "b"])

@@ -411,6 +411,26 @@ test "a withdrawn run can't come back into another withdrawn run's room" {
   ).contains(rule)
 }
 
+test "a run that lacks only room holds none against one that comes back, but does against a new one" {
+  (is_new, obstacle) = (each(false, true), each(0..4))
+  broken = broken_after(state => {
+    issue_at(edit state, tonight + 30, "b")
+    expect state.runs.update(("b", "scan", tonight + 30), run => run.is_withdrawn = true)
+    match obstacle {
+      0 => {}
+      1 => state.unassign("b", "scan")
+      2 => set_hours(edit state, "23:00-00:30")
+      else => save_unissued(edit state, "b", 1, 1)
+    }
+
+    if is_new { return }
+    issue_tonight(edit state)
+    edit_tonight(edit state, run => run.is_withdrawn = true)
+  }, issue_tonight)
+
+  expect broken.contains(if is_new or obstacle > 0 { "withdrawn run's room" } else { "nothing" })
+}
+
 test "a withdrawn run can't keep strains that its chore no longer has" {
   (amount, rule) = each((Amount(1), "its chore's strains"), (2, "nothing"))
   expect broken_after(issue_tonight, state => {

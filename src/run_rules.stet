@@ -197,18 +197,44 @@ fn check_load(before: State, after: State, now: Time, listed: [(RunKey, Run)], e
   for (_, run) in listed { strained.extend(run.strains.keys()) }
   limits.retain((resource, _) => strained.has(resource))
 
-  var ledger = Ledger(limits, now), withdrawn = List<Run>()
-  for (_, run) in take after.live_runs(now) {
-    if run.is_withdrawn { withdrawn.push(run) } else { ledger.count(run.only_on(limits)) }
+  var ledger = Ledger(limits, now), withdrawn = List<(RunKey, Run)>()
+  for (key, run) in take after.live_runs(now) {
+    if run.is_withdrawn { withdrawn.push((key, run)) } else { ledger.count(run.only_on(limits)) }
   }
 
-  are_borne = listed.all(((_, run)) => ledger.reaches(run) and ledger.bears(run))
-  tx.guard_rule("the runs in timetables are within every limit", are_borne)
+  tx.guard_rule("the runs in timetables are within every limit", bears_all(ledger, listed))
 
-  for run in take withdrawn { ledger.count(run.only_on(limits)) }
-  have_room = listed.all(((key, run)) => {
-    before.runs.get(key)?.is_withdrawn == false or (ledger.reaches(run) and ledger.bears(run))
-  })
+  returned = listed.filter(((key, _)) => before.runs.get(key)?.is_withdrawn == true)
+  var waiting = List<Run>()
+  for (key, run) in take withdrawn {
+    // Most changes bring nothing back, and needn't tell the two kinds apart.
+    if returned.is_empty() or lacks_only_room(after, key, run, now) {
+      waiting.push(run)
+    } else {
+      ledger.count(run.only_on(limits))
+    }
+  }
 
-  tx.guard_rule("no run is issued or brought back into a withdrawn run's room", have_room)
+  tx.guard_rule(
+    "no run comes back into a withdrawn run's room, unless that one lacks only room too",
+    bears_all(ledger, returned),
+  )
+
+  for run in take waiting { ledger.count(run.only_on(limits)) }
+  issued = listed.filter(((key, _)) => not before.runs.has(key))
+  tx.guard_rule("no run is issued into a withdrawn run's room", bears_all(ledger, issued))
+}
+
+fn bears_all(ledger: Ledger, rows: [(RunKey, Run)]) -> Bool {
+  rows.all(((_, run)) => ledger.reaches(run) and ledger.bears(run))
+}
+
+// Whether nothing but limits and strains keeps this run out of its timetable.
+fn lacks_only_room(state: State, key: RunKey, run: Run, now: Time) -> Bool {
+  period = period_of(state, key.1)
+  run.start > now
+    and is_allowed(state, key, run)
+    and is_first_in_cycle(state, key, run)
+    and (period is :day or is_alone_in_week(state, key, run))
+    and state.unissued_of(key.0, key.1).all(reported => not reported.repeats(run, period))
 }

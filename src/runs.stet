@@ -30,7 +30,7 @@ fn day_of(time: Int) -> Day { (time - first_monday).floor_div(day_minutes).floor
 // issued.
 //
 // A withdrawn run is no longer in the timetable. Its agent may not hear of that in time, so it
-// still uses up its cycle, and no run is issued or brought back into its room.
+// still uses up its cycle, and no new run is issued into its room.
 pub data Run {
   start: Time,
   minutes: Length,
