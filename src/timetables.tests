@@ -1,5 +1,5 @@
-import server/scenarios
-import ./scenes { operator, put_chore, put_machine, set_up_scans, with_server }
+import server/scenarios { checkpoint, move_clock }
+import ./scenes { operator, put_chore, put_machine, run_times, set_up_scans, with_server }
 
 with scenarios
 
@@ -14,5 +14,30 @@ test "operators see each chore that couldn't be fitted, and why" {
       == `{"machine":"b","chore":"scan","status":"blocked","minutes":60,"blocked_by":"san"}`
     expect reply.json_at("unplaced.1")
       == `{"machine":"c","chore":"backup","status":"too_long","minutes":90}`
+  })
+}
+
+// Moves the clock to this time on 1 March.
+fn set_clock(time: Str) {
+  moment = json.decode<Moment>("\"2027-03-01T{time}Z\"") catch _ { panic("bad time") }
+  move_clock(moment - Moment.from_ms(checkpoint().at))
+}
+
+test "a check-in says the time by which its runs were picked, and nothing else is new" {
+  with_server(() => {
+    set_up_scans("22:00-23:00", ["a"])
+    set_clock("09:00:01")  // A scene is already a little past 09:00:00.
+    daily = `"daily":[{"chore":"scan","status":"placed","minutes":60,"start":"22:00"}]`
+    listed = `"runs":[{"chore":"scan","starts_at":"2027-03-01T22:00:00.000Z","minutes":60}]`
+    timetable = `{"machine":"a",` + "{daily},{listed}"
+    expect scenes.check_in("a").body
+      == timetable + `,"held_back":[],"now":"2027-03-01T09:00:01.000Z"}`
+    expect operator().get("/machines/a/timetable").body == timetable + "}"
+
+    for (time, left) in [("21:59:59", "01T22:00"), ("22:00:01", "")] {
+      set_clock(time)
+      reply = scenes.check_in("a", hours: 6)
+      expect reply.text_at("now") == "2027-03-01T{time}.000Z" and run_times(reply) == left
+    }
   })
 }
