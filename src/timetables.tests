@@ -1,3 +1,4 @@
+import random
 import server/scenarios { checkpoint, move_clock }
 import ./scenes { operator, put_chore, put_machine, run_times, set_up_scans, with_server }
 
@@ -39,5 +40,43 @@ test "a check-in says the time by which its runs were picked, and nothing else i
       reply = scenes.check_in("a", hours: 6)
       expect reply.text_at("now") == "2027-03-01T{time}.000Z" and run_times(reply) == left
     }
+  })
+}
+
+// An agent that follows README.md. `made` has the `starts_at` of each run that it has started.
+data Agent { list: List<Moment> = [], made: List<Moment> = [] }
+
+fn Agent.start_due(edit self, by: Moment) {
+  for starts_at in @list {
+    if starts_at <= by { @made.push_unique(starts_at) }
+  }
+}
+
+// Returns the runs that it's told of.
+fn Agent.check_in(edit self, hours: Int) -> List<Moment> {
+  reply = scenes.check_in("a", hours)
+  @start_due(json.decode<Moment>(reply.json_at("now")))
+  @list = List.filled_by(reply.int_at("runs.size"), i => {
+    json.decode<Moment>(reply.json_at("runs.{i}.starts_at"))
+  })
+
+  @list
+}
+
+test "an agent makes every run that it's told of, however wrong its clock and whenever it checks in" {
+  (error, hours) = (each(-10m, -2s, -1ms, 0s, 2s, 10m), each(1, 24))
+  var rng = random.new(each(0..5)), agent = Agent {}, told = List<Moment>()
+  with_server(() => {
+    set_up_scans("22:00-23:00", ["a"])
+    for time in [
+      "21:30:00", "21:59:58", "21:59:59.999", "22:00:00", "22:00:01", "22:01:00", "22:30:00",
+    ] {
+      set_clock(time)
+      agent.start_due(Moment.from_ms(checkpoint().at) + error)
+      if told.is_empty() or rng.below(3) == 0 { told.append(agent.check_in(hours)) }
+    }
+
+    expect agent.made == told[..1]
+    expect told.all(starts_at => agent.made.has(starts_at) or agent.list.has(starts_at))
   })
 }
