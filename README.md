@@ -28,7 +28,8 @@ Three machines want an hour each of a storage array that can bear one at a time,
     # {"unplaced":[{"machine":"web3","chore":"scan","status":"blocked","minutes":60,"blocked_by":"san"}]}
     call POST '/machines/web2/check-in?hours=24'
     # {"machine":"web2","daily":[{"chore":"scan","status":"placed","minutes":60,"start":"00:30"}],
-    #  "runs":[{"chore":"scan","starts_at":"2027-01-07T00:30:00.000Z","minutes":60}],"held_back":[]}
+    #  "runs":[{"chore":"scan","starts_at":"2027-01-07T00:30:00.000Z","minutes":60}],"held_back":[],
+    #  "now":"2027-01-06T09:15:42.318Z"}
     call POST /machines/web2/chores/scan/reports '{"started_at": "2027-01-05T00:30:00Z", "seconds": 1500}'
 
 ## Routes
@@ -47,7 +48,7 @@ and an agent the marked routes of its own machine.
 | `GET /chores`, `/machines`, and either with `/:name` | | What has been declared |
 | `GET /unplaced` | | Each chore that's `blocked` by a resource, or `too_long` for its hours |
 | `POST /machines/:name/key` | | Makes the agent's token, and revokes its last one |
-| `POST /machines/:name/check-in?hours=6` | yes | Issues the runs of the next 1 to 24 hours, and returns the timetable |
+| `POST /machines/:name/check-in?hours=6` | yes | Issues the runs of the next 1 to 24 hours, and returns the timetable and `now` |
 | `GET /machines/:name/timetable` | yes | The timetable, without issuing anything |
 | `POST`, `GET /machines/:name/chores/:chore/reports` | yes | A run's `started_at` and `seconds`, and what's been learned |
 | `DELETE /machines/:name/chores/:chore/reports` | | Forgets those, and goes back to the estimate |
@@ -90,11 +91,15 @@ administrator forgets them, by `DELETE /machines/:name/chores/:chore/reports`.
 
 A timetable's `daily` is the plan as it stands, and can change at any moment. **Act only on `runs`.**
 
-1. Check in every few minutes. Start any run that's due, and then replace your list with `runs`.
+1. Check in every few minutes. The reply's `now` is the service's time, by which its `runs` were picked.
+   Start any unstarted run in your list that's due by `now`, and then replace your list with `runs`.
 2. Start each run once, at its `starts_at`. If a check-in fails, keep to the list that you have.
    **But if it gets 401, drop your list,** since your machine may have been removed.
 3. Report each run when it ends. Sending a report again is harmless. One whose run ends more than
    five minutes from now gets 400, `future_run`.
+
+Going by `now` means that a slow clock can't drop a run. Between check-ins, though, a wrong clock still
+starts runs early or late by as much as it's wrong.
 
 An issued run is never moved, which is why an old list can't cause a second run. Asking for more
 `hours` rides out a longer outage, but changes then take longer to reach the machine. `held_back`
@@ -171,6 +176,7 @@ Only tested:
   resources are planned apart.
 - That a run that's due is issued, or held back for a true reason, and that none is withdrawn needlessly,
   or stays withdrawn when it's allowed and has room.
+- That an agent with a wrong clock still makes its runs, if it goes by `now`.
 - Who may call the administrators' and operators' routes, and what those do.
 - That an agent learns nothing of a machine whose chores strain nothing.
 - Surviving crashes, opening older data, and planning its stuck chores at startup.

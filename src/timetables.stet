@@ -104,7 +104,10 @@ fn show(caller: SignedIn<Text>, request: Request, name: Name) -> Timetable {
 
 type HoursAhead = Int where 1 <= it <= 24
 data Wanted is http.Query { hours: HoursAhead = 6 }
-data CheckedIn is Json { timetable: format.Flat<Timetable>, held_back: List<HeldBack> }
+
+// `now` is the time by which `runs` were picked, so an agent can tell a run that's due from one
+// that's withdrawn, whatever its own clock says.
+data CheckedIn is Json { timetable: format.Flat<Timetable>, held_back: List<HeldBack>, now: Moment }
 
 fn check_in(caller: SignedIn<Text>, request: Request, name: Name, wanted: Wanted) -> Response {
   claim before saved_state.Database.write(_, _, _, _) {
@@ -117,7 +120,11 @@ fn check_in(caller: SignedIn<Text>, request: Request, name: Name, wanted: Wanted
   database.write(request, rules.caller(caller).ignore_idempotency_key(), (state, tx) => {
     now = runs.time_of(tx.now)
     held_back = issuing.issue(edit state, name, now, wanted.hours * 60)
-    http.json_of(200, CheckedIn { timetable: format.Flat(timetable(state, name, now)), held_back })
+    http.json_of(200, CheckedIn {
+      timetable: format.Flat(timetable(state, name, now)),
+      held_back,
+      now: tx.now,
+    })
   })
 }
 
