@@ -109,6 +109,16 @@ test "a refused rename changes nothing, and nor does one to the same name" {
   })
 }
 
+test "a machine can't be renamed to one dot or two, but can to three" {
+  with_server(() => {
+    set_up_scans("22:00-23:00", ["a", "b"])
+    refused = rename_machine(each("a", "nobody"), each(".", ".."))
+    expect refused.status() == 400 and refused.text_at("field") == "to"
+    expect starts(["a", "b"]) == "22:00 san"
+    expect rename_machine("a", "...").status() == 200 and starts(["..."]) == "22:00"
+  })
+}
+
 test "two machines that trade names keep their days" {
   with_server(() => {
     _ = put_resource("san", 1)
