@@ -119,6 +119,22 @@ test "a machine can't be renamed to one dot or two, but can to three" {
   })
 }
 
+test "a rename is either refused, or leaves the machine in reach of its agent and administrators" {
+  parts = ["", ".", "..", "-", "_", "0", "/", "%2e", "git", ".".repeat(251)]
+  (first, second) = (parts[each(0..parts.size)], parts[each(0..parts.size)])
+  to = first + second
+  with_server(() => {
+    set_up_scans("22:00-23:00", ["a"])
+    agent = new_agent("a")
+    reply = rename_machine("a", to)
+    expect reply.status() == 200 or (reply.status() == 400 and reply.text_at("field") == "to")
+    name = if reply.status() == 200 { to } else { "a" }
+    expect agent.post("/machines/{name}/check-in", "").status() == 200
+    expect report(agent, name, "2027-02-28T22:00:00Z", 60).status() == 200
+    expect admin().delete("/machines/{name}").status() == 204 and machine_names() == ""
+  })
+}
+
 test "two machines that trade names keep their days" {
   with_server(() => {
     _ = put_resource("san", 1)
