@@ -31,6 +31,7 @@
 10. Editing one chore never costs another chore its place, and moves it only to place a chore that has
     no free start.
 11. Once a limit or a strain is eased, no run stays withdrawn that is otherwise allowed and has room.
+12. No rename leaves a machine out of reach.
 
 ## Other rules
 - A daily chore runs on each of its days, at one start time, and a weekly one on one of them. A day
@@ -111,6 +112,8 @@
   too, declaring the name means that one.
 - An agent's request that's under way when its machine is renamed never reaches the next machine to
   have the old name. It gets 403 instead, or 503 if it was slow to send.
-- A name has up to 253 of a-z, 0-9, ".", "_" and "-". A path with any other name gets 404.
+- A name has up to 253 of a-z, 0-9, ".", "_" and "-". A path with any other name gets 404. "." and ".."
+  aren't names, and get 400 in a path too. A machine that's already saved under one is still listed and
+  planned, but no path reaches it.
 - The quotas are 500 resources, 2,000 chores, 5,000 machines, 8 resources for a chore, 100 chores for
   a machine, and 10,000 pairs of machine and chore. Limits and amounts go up to 1,000,000,000.

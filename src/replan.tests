@@ -52,6 +52,10 @@ fn add_stuck_scan(edit state: EarlierState, now: Moment, seconds: Seconds) {
   state.machines.put("b", Machine {})
   state.assignments.put(("b", "scan"), Assignment {})
   state.placements.put(("b", "scan"), :placed(EarlierSlot { start: 150, minutes: 60 }))
+
+  state.machines.put("..", Machine {})
+  state.assignments.put(("..", "scan"), Assignment {})
+  state.placements.put(("..", "scan"), :placed(EarlierSlot { start: 60, minutes: 60 }))
 }
 
 fn earlier_main(seconds: Seconds) {
@@ -97,6 +101,17 @@ test "a chore from an earlier release is daily on all seven days, and keeps its 
       .get("/chores/scan")
       .contains(`"days":["mon","tue","wed","thu","fri","sat","sun"],"every":"day"`)
     expect starts(["b"]) == "02:30" and run_times(check_in("b")) == "02T02:30"
+  })
+}
+
+test "data with a machine that was renamed to .. still opens, and can be changed" {
+  scenarios.run(either_release, autostart: false, settings: token_settings(), () => {
+    expect run_command("36000").exit_code == 0
+    start([])
+    expect operator().get("/machines").json_at("machines.0") == `{"name":"..","chores":["scan"]}`
+    expect admin().put("/resources/san", `{"limit":0}`).status() == 200
+    expect operator().get("/unplaced").text_at("unplaced.0.machine") == ".."
+    expect admin().delete("/chores/scan").status() == 204
   })
 }
 

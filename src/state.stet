@@ -14,9 +14,11 @@ import ./week { Days, Period, Schedule, every_day, week_minutes }
 const name_bytes = ascii_set_where(c => c is 'a'..='z' | '0'..='9' | '.' | '_' | '-')
 
 // Names are lower case, so that one host or disk can't be declared twice under two spellings.
+// Each has to work in a path, which "." and ".." don't.
 pub type Name = Text
   where 1 <= it.size <= 253 and it.skip(0, name_bytes) == it.size,
-    "must be 1 to 253 of a-z, 0-9, '.', '_' and '-'"
+    "must be 1 to 253 of a-z, 0-9, '.', '_' and '-'",
+    it != "." and it != "..", "can't be '.' or '..'"
 
 pub data Resource { limit: Limit }
 
