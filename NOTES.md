@@ -1,9 +1,6 @@
 # Notes
 
 ## Open questions for the owner
-- **Does a machine that's renamed to a removed machine's name take over that one's cycles?** Here it
-  doesn't, since it's the same machine as before. So if `web1` scans, is removed, and `spare` is renamed
-  `web1`, then `spare`'s scan still runs that night.
 - **Does a run that a limit withdrew still hold its room once its start has passed?** Here it does,
   since it can't come back, and its agent may be making it. So if `san` is closed at 21:00 and reopened
   lower at 22:10, the runs from 22:00 can keep out those at 22:30.
@@ -107,9 +104,9 @@
 - Removing a chore takes it from every machine. A resource can't be removed while a chore strains it.
 - A renamed machine takes its issued runs and used cycles with it, and leaves none to the next machine
   that has its old name.
-- If a removed machine's name is given to another by a rename, its runs still hold their room. Its
-  cycles count again if it's declared after the other has been renamed away. If the other is removed
-  too, declaring the name means that one.
+- If a removed machine's name is given to another by a rename, its runs still hold their room, but the
+  other doesn't take over its cycles. Those count again if it's declared after the other has been
+  renamed away. If the other is removed too, declaring the name means that one.
 - An agent's request that's under way when its machine is renamed never reaches the next machine to
   have the old name. It gets 403 instead, or 503 if it was slow to send.
 - A name has up to 253 of a-z, 0-9, ".", "_" and "-". A path with any other name gets 404. "." and ".."
