@@ -119,6 +119,20 @@ def check_runs(chores, at_least):
     print(count, "runs in timetables")
 
 
+def check_reopening(chores):
+    """Closes a resource with issued runs, and reopens it at a limit that can bear only some at once."""
+    def runs_on_it():
+        timetables = [call("GET", f"/machines/m{m}/timetable") for m in range(MACHINES)]
+        return sum("r30" in chores[run["chore"]]["strains"] for each in timetables for run in each["runs"])
+
+    issued = runs_on_it()
+    call("PUT", "/resources/r30", {"limit": 0})
+    assert runs_on_it() == 0
+    call("PUT", "/resources/r30", {"limit": 4})
+    assert 0 < runs_on_it() <= issued
+    print(runs_on_it(), "of", issued, "runs came back")
+
+
 def check_renames(chores):
     """Renames machines with nine days of reports on each chore, one to a removed machine's name."""
     def timetables(names):
@@ -172,6 +186,7 @@ def run(data, uses_week):
             call("PUT", "/chores/c3", chores["c3"] | {"every": "week"})
             call("PUT", "/chores/c4", chores["c4"] | {"every": "day", "days": ["sat", "sun"]})
         call("POST", "/machines/m0/key")
+        check_reopening(chores)
         check_renames(chores)
         call("DELETE", "/chores/c2")
         call("DELETE", "/resources/r0", status=409)
