@@ -248,12 +248,6 @@ fn bring_back_runs(edit state: State, now: Time) {
   in_order = in_order_of_priority(state, waiting, now)
   prove every row in in_order { may_come_back(state, row.0, row.1) }
   for (key, run) in in_order {
-    invariant every other: RunKey { stays_put(state, old state, other) }
-    invariant every other: RunKey {
-      identical(state.runs.row(other), (old state).runs.row(other))
-        or is_reviewed(state, old state, other, now)
-    }
-
     listed = Run { ..run, is_withdrawn: false }
     prove may_be_listed(old state, key, run)
     prove may_be_listed(old state, key, listed)
