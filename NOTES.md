@@ -1,13 +1,5 @@
 # Notes
 
-## Open questions for the owner
-- **Does a run that a limit withdrew still hold its room once its start has passed?** Here it does,
-  since it can't come back, and its agent may be making it. So if `san` is closed at 21:00 and reopened
-  lower at 22:10, the runs from 22:00 can keep out those at 22:30.
-- **Do runs come back by the same rule after a change that eases no limit or strain?** Here they do, so
-  the order of two corrections doesn't matter. If `san` is reopened lower while a chore's hours are
-  wrong, as many of its runs as fit come back when the hours are put right.
-
 ## What must always hold
 1. No resource is planned past its limit in any minute of the week, even by chores that cross midnight
    or go from Sunday into Monday, and even on the night that the timetable changes.
@@ -88,8 +80,9 @@
   and counts with the strains that it began with. Any other counts with its chore's latest.
 - A tighter limit relies on agents checking in: a lower limit or heavier strains withdraw only enough
   runs for the timetables to fit. Runs that only limits or strains rule out hold no room against each
-  other. They come back until no more fit, first those that the plan still agrees with. A withdrawn run
-  that anything else rules out, or whose start has passed, holds its room against them.
+  other. After any change, they come back until no more fit, first those that the plan still agrees
+  with, so the order of two corrections doesn't matter. A withdrawn run that anything else rules out
+  holds its room against them. So does one whose start has passed, since its agent may be making it.
 - If the hours change, the next run has to be outside the last one's cycle by both the old hours and
   the new. Removing a machine or a chore and declaring it again doesn't begin a new cycle.
 - If new hours, or turning weekly, put two issued runs in one cycle, the later one is withdrawn.
