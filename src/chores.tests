@@ -28,6 +28,16 @@ test "a chore strains only declared resources" {
   })
 }
 
+test "a chore strains at most eight resources" {
+  with_server(() => {
+    strains = List.filled_by(9, i => ("r{i}", 1))
+    for (resource, _) in strains { expect put_resource(resource, 1).status() == 201 }
+    refused = put_chore("scan", "22:00-04:00", 60, strains)
+    expect refused.status() == 400 and refused.text_at("field") == "strains"
+    expect put_chore("scan", "22:00-04:00", 60, strains[..8]).status() == 201
+  })
+}
+
 test "bad hours, minutes and amounts are refused" {
   with_server(() => {
     _ = put_resource("san", 3)

@@ -312,6 +312,22 @@ test "a lower limit withdraws the runs that don't fit, and a higher one brings t
   })
 }
 
+test "the run that stays under a lower limit, or comes back, is the one that the plan agrees with" {
+  with_server(() => {
+    _ = put_resource("san", 2)
+    _ = put_chore("scan", "22:00-02:00", 60, [("san", 1)])
+    _ = put_chore("backup", "22:00-23:00", 60, [("san", 1)])
+    _ = put_machine("a", ["scan"])
+    _ = put_machine("z", ["backup"])
+    expect run_times(check_in("a")) == "01T22:00" and run_times(check_in("z")) == "01T22:00"
+    if each(false, true) { expect put_resource("san", 0).status() == 200 }
+    expect put_resource("san", 1).status() == 200
+    (moved, stayed) = (check_in("a"), check_in("z"))
+    expect starts(["a", "z"]) == "23:00 22:00" and run_times(stayed) == "01T22:00"
+    expect run_times(moved) == "" and moved.int_at("held_back.size") == 0
+  })
+}
+
 // Has this many machines check in for a scan, of which the storage can bear `limit` at a time.
 fn issue_scans(count: Size, limit: Int, hours: Str = "22:00-23:00") -> List<Text> {
   set_up_scans(hours, [])

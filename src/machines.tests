@@ -1,7 +1,8 @@
 import tasks
 import server/scenarios { power_loss, start }
 import ./scenes {
-  admin, operator, put_chore, put_machine, put_resource, set_up_scans, starts, with_server,
+  admin, check_in, operator, put_chore, put_machine, put_resource, run_times, set_up_scans, starts,
+  with_server,
 }
 
 with scenarios
@@ -65,6 +66,51 @@ test "an unknown chore is refused, and a removed one leaves every machine" {
     expect operator().get("/machines/b/timetable").status() == 404
     expect admin().delete("/chores/scan").status() == 204
     expect operator().get("/machines/a/timetable").int_at("daily.size") == 0
+  })
+}
+
+fn declare_backup_and_scan() {
+  _ = put_resource("san", 1)
+  _ = put_chore("backup", "01:00-02:00", 60, [("san", 1)])
+  _ = put_chore("scan", "22:00-23:00", 60, [("san", 1)])
+}
+
+test "a machine's chores are listed once each by name, and its runs by their starts" {
+  with_server(() => {
+    declare_backup_and_scan()
+    declared = put_machine("a", ["scan", "backup", "scan"])
+    expect declared.status() == 201 and declared.json_at("chores") == `["backup","scan"]`
+    reply = check_in("a")
+    expect reply.int_at("daily.size") == 2 and run_times(reply) == "01T22:00 02T01:00"
+    expect reply.text_at("daily.0.chore") == "backup" and reply.text_at("daily.1.chore") == "scan"
+    expect reply.text_at("runs.0.chore") == "scan" and reply.text_at("runs.1.chore") == "backup"
+  })
+}
+
+test "a list with an unknown or invalid chore is refused by position, and changes nothing" {
+  with_server(() => {
+    declare_backup_and_scan()
+    _ = put_machine("a", ["scan"])
+    for (chore, status, code) in [("mop", 409, "unknown_chore"), ("..", 400, "bad_request")] {
+      refused = put_machine("a", ["backup", chore])
+      expect refused.status() == status and refused.text_at("error") == code
+      expect refused.text_at("field") == "chores[1]"
+      expect operator().get("/machines/a").json_at("chores") == `["scan"]`
+      expect starts(["a"]) == "22:00"
+    }
+  })
+}
+
+test "a machine has at most a hundred chores" {
+  with_server(() => {
+    chores = List.filled_by(101, i => "c{i}")
+    for chore in chores {
+      expect put_chore(chore, "22:00-23:00", 60, []).status() == 201
+    }
+
+    refused = put_machine("a", chores)
+    expect refused.status() == 400 and refused.text_at("field") == "chores"
+    expect put_machine("a", chores[..100]).status() == 201
   })
 }
 

@@ -27,6 +27,27 @@ test "a chore that turns out short keeps its start, and makes room for a blocked
   })
 }
 
+test "a second report of one start replaces the first, however its time is written" {
+  with_server(() => {
+    set_up_scans("22:00-04:00", ["a"])
+    expect report_seconds(admin(), "a", "2027-02-28T22:00:00Z", 5_400).status() == 200
+    expect report_seconds(admin(), "a", "2027-02-28T23:00:00+01:00", 4_200).body
+      == `{"minutes":70,"reports":[{"started_at":"2027-02-28T22:00:00.000Z","seconds":4200}]}`
+  })
+}
+
+test "taking a chore from a machine forgets its reports" {
+  with_server(() => {
+    set_up_scans("22:00-04:00", ["a"])
+    expect report_seconds(admin(), "a", "2027-02-28T22:00:00Z", 5_400).status() == 200
+    _ = put_machine("a", [])
+    path = "/machines/a/chores/scan/reports"
+    expect admin().get(path).status() == 404 and admin().delete(path).status() == 404
+    _ = put_machine("a", ["scan"])
+    expect admin().get(path).body == `{"minutes":60,"reports":[]}`
+  })
+}
+
 test "a chore that outgrows its hours is reported, until its runs are forgotten" {
   with_server(() => {
     set_up_scans("00:00-04:00", ["a"])
