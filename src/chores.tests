@@ -6,7 +6,7 @@ with scenarios
 test "a chore is declared, changed and removed" {
   with_server(() => {
     _ = put_resource("san", 3)
-    expect put_chore("scan", "22:00-04:00", 30, [("san", 1)]).status() == 201
+    expect put_chore("scan", "22:00-04:00", 30).status() == 201
     expect put_chore("scan", "23:00-24:00", 45, [("san", 2)]).status() == 200
     expect operator().get("/chores/scan").body
       == `{"name":"scan","hours":"23:00-00:00","minutes":45,"strains":{"san":2},"days":["mon","tue","wed","thu","fri","sat","sun"],"every":"day"}`
@@ -23,7 +23,7 @@ test "a chore strains only declared resources" {
     expect refused.status() == 409 and refused.text_at("error") == "unknown_resource"
 
     _ = put_resource("san", 3)
-    _ = put_chore("scan", "22:00-04:00", 30, [("san", 1)])
+    _ = put_chore("scan", "22:00-04:00", 30)
     expect admin().delete("/resources/san").text_at("error") == "resource_in_use"
   })
 }
@@ -41,9 +41,9 @@ test "a chore strains at most eight resources" {
 test "bad hours, minutes and amounts are refused" {
   with_server(() => {
     _ = put_resource("san", 3)
-    expect put_chore("scan", "22:00", 30, [("san", 1)]).status() == 400
-    expect put_chore("scan", "22:00-04:00", 0, [("san", 1)]).status() == 400
-    expect put_chore("scan", "22:00-04:00", 1_441, [("san", 1)]).status() == 400
+    expect put_chore("scan", "22:00", 30).status() == 400
+    expect put_chore("scan", "22:00-04:00", 0).status() == 400
+    expect put_chore("scan", "22:00-04:00", 1_441).status() == 400
     expect put_chore("scan", "22:00-04:00", 30, [("san", 0)]).status() == 400
   })
 }

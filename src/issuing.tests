@@ -52,7 +52,7 @@ test "removing a machine or a chore and declaring it again doesn't begin a new c
     _ = check_in("a")
     move_clock(14h)
     expect admin().delete(each("/machines/a", "/chores/scan")).status() == 204
-    _ = put_chore("scan", "01:00-03:00", 60, [("san", 1)])
+    _ = put_chore("scan", "01:00-03:00")
     _ = put_machine("a", ["scan"])
     expect starts(["a"]) == "01:00" and run_times(check_in("a")) == ""
   })
@@ -69,7 +69,7 @@ test "a reported run that was never issued uses up its cycle" {
 test "a run that starts a little late doesn't use up the next cycle" {
   with_server(() => {
     set_up_scans("22:00-23:00", ["a"])
-    _ = put_chore("scan", "22:01-22:01", 60, [("san", 1)])
+    _ = put_chore("scan", "22:01-22:01")
     expect run_times(check_in("a")) == "01T22:00"
     move_clock(15h)
     (started_at, next) = each(("22:02", "02T22:00"), ("23:00", "02T22:00"), ("23:01", ""))
@@ -82,7 +82,7 @@ test "a run that starts a little late doesn't use up the next cycle" {
 fn set_up_morning_scan() {
   move_clock(21h + 36m)
   _ = put_resource("san", 1)
-  _ = put_chore("scan", "05:36-10:36", 120, [("san", 1)])
+  _ = put_chore("scan", "05:36-10:36", 120)
   for machine in ["first", "a"] { _ = put_machine(machine, ["scan"]) }
   expect starts(["a"]) == "07:36"
 }
@@ -106,7 +106,7 @@ test "a reported run's cycle stays used up when the report is gone" {
     expect reply.status() < 300
     power_loss()
     start([])
-    _ = put_chore("scan", "05:36-10:36", 120, [("san", 1)])
+    _ = put_chore("scan", "05:36-10:36", 120)
     for machine in ["first", "a"] { _ = put_machine(machine, ["scan"]) }
     expect starts(["a"]) == "07:36" and run_times(check_in("a")) == ""
     move_clock(2h)
@@ -118,7 +118,7 @@ test "new hours don't begin a new cycle after a reported run" {
   with_server(() => {
     set_up_morning_scan()
     report_early_scan()
-    _ = put_chore("scan", "07:00-12:00", 120, [("san", 1)])
+    _ = put_chore("scan", "07:00-12:00", 120)
     expect starts(["a"]) == "07:36" and run_times(check_in("a")) == ""
   })
 }
@@ -156,14 +156,12 @@ test "hours that put an issued run in the cycle of a reported one withdraw it" {
     set_up_morning_scan()
     _ = report(admin(), "a", "2027-03-02T05:00:00Z", 30)
     expect run_times(check_in("a")) == "02T07:36"
-    expect put_chore("scan", "05:00-10:36", 120, [("san", 1)]).status() == 200
+    expect put_chore("scan", "05:00-10:36", 120).status() == 200
     expect run_times(check_in("a")) == ""
   })
 }
 
-fn set_scan_hours(hours: Str) {
-  expect put_chore("scan", hours, 60, [("san", 1)]).status() < 300
-}
+fn set_scan_hours(hours: Str) { expect put_chore("scan", hours).status() < 300 }
 
 fn report_crontab_scan(began: Str = "09:10:00") {
   expect report(admin(), "a", "2027-03-01T{began}Z", 50).status() == 200
@@ -315,8 +313,8 @@ test "a lower limit withdraws the runs that don't fit, and a higher one brings t
 test "the run that stays under a lower limit, or comes back, is the one that the plan agrees with" {
   with_server(() => {
     _ = put_resource("san", 2)
-    _ = put_chore("scan", "22:00-02:00", 60, [("san", 1)])
-    _ = put_chore("backup", "22:00-23:00", 60, [("san", 1)])
+    _ = put_chore("scan", "22:00-02:00")
+    _ = put_chore("backup", "22:00-23:00")
     _ = put_machine("a", ["scan"])
     _ = put_machine("z", ["backup"])
     expect run_times(check_in("a")) == "01T22:00" and run_times(check_in("z")) == "01T22:00"
@@ -388,7 +386,7 @@ test "a removed machine's run holds its room when a resource is reopened" {
 test "so does a withdrawn run whose start has passed, since its agent may be making it" {
   with_server(() => {
     _ = issue_scans(1, limit: 2)
-    _ = put_chore("backup", "22:30-23:30", 60, [("san", 1)])
+    _ = put_chore("backup", "22:30-23:30")
     _ = put_machine("a", ["backup"])
     expect run_times(check_in("a")) == "01T22:30"
     _ = put_resource("san", 0)
@@ -441,7 +439,7 @@ test "a run that's under way counts against a lower limit" {
   with_server(() => {
     set_up_scans("22:00-23:00", ["b"])
     _ = put_resource("san", 2)
-    _ = put_chore("backup", "22:30-23:30", 60, [("san", 1)])
+    _ = put_chore("backup", "22:30-23:30")
     _ = put_machine("a", ["backup"])
     expect run_times(check_in("a")) == "01T22:30" and run_times(check_in("b")) == "01T22:00"
     move_clock(13h + 10m)
@@ -456,7 +454,7 @@ test "a run is withdrawn if its chore is taken away, has other hours or has beco
     _ = check_in("a")
     _ = match each(0..3) {
       0 => put_machine("a", [])
-      1 => put_chore("scan", "23:00-04:00", 60, [("san", 1)])
+      1 => put_chore("scan", "23:00-04:00")
       else => put_chore("scan", "22:00-04:00", 60, [("san", 2)])
     }
 
@@ -496,18 +494,18 @@ test "hours that put two issued runs in one cycle leave only the first" {
 test "hours that put an issued run in the cycle of one that has begun withdraw it" {
   with_server(() => {
     set_up_scans("10:00-11:00", ["a"])
-    _ = put_chore("scan", "11:00-11:00", 60, [("san", 1)])
+    _ = put_chore("scan", "11:00-11:00")
     expect run_times(check_in("a")) == "01T10:00"
 
     // An agent that missed the withdrawal of the first run may have made it all the same.
     if each(false, true) { _ = put_resource("san", 0) }
     move_clock(90m)
     _ = put_resource("san", 1)
-    _ = put_chore("scan", "12:00-13:00", 60, [("san", 1)])
+    _ = put_chore("scan", "12:00-13:00")
     expect run_times(check_in("a")) == "01T12:00"
-    expect put_chore("scan", "10:00-13:00", 60, [("san", 1)]).status() == 200
+    expect put_chore("scan", "10:00-13:00").status() == 200
     expect run_times(check_in("a")) == ""
-    _ = put_chore("scan", "12:00-13:00", 60, [("san", 1)])
+    _ = put_chore("scan", "12:00-13:00")
     expect run_times(check_in("a")) == "01T12:00"
   })
 }
@@ -596,7 +594,7 @@ test "a report that races with new hours and a check-in uses up the cycle in any
     move_clock(1h)
     (_, reported, _) = simulate(
       () => tasks.all(
-        () => put_chore("scan", "12:00-20:00", 60, [("san", 1)]),
+        () => put_chore("scan", "12:00-20:00"),
         () => report(admin(), "a", "2027-03-01T09:10:00Z", 50),
         () => check_in("a", hours: 6),
       )

@@ -41,9 +41,9 @@ test "the plan follows a limit up and down" {
 test "new hours move only the starts that are outside them" {
   with_server(() => {
     set_up_scans("23:30-01:30", ["a", "b"])
-    _ = put_chore("scan", "00:00-05:00", 60, [("san", 1)])
+    _ = put_chore("scan", "00:00-05:00")
     expect starts(["a", "b"]) == "01:30 00:30"
-    _ = put_chore("scan", "00:00-00:59", 60, [("san", 1)])
+    _ = put_chore("scan", "00:00-00:59")
     expect starts(["a", "b"]) == "too_long too_long"
   })
 }
@@ -54,7 +54,7 @@ test "a chore that comes to strain a resource gives way to those that already di
     _ = put_chore("rotate", "00:00-04:00", 60, [])
     _ = put_machine("a", ["rotate"])
     expect starts(["a", "b"]) == "00:00 00:00"
-    _ = put_chore("rotate", "00:00-04:00", 60, [("san", 1)])
+    _ = put_chore("rotate", "00:00-04:00")
     expect starts(["a", "b"]) == "01:00 00:00"
   })
 }
@@ -71,8 +71,8 @@ test "an unknown chore is refused, and a removed one leaves every machine" {
 
 fn declare_backup_and_scan() {
   _ = put_resource("san", 1)
-  _ = put_chore("backup", "01:00-02:00", 60, [("san", 1)])
-  _ = put_chore("scan", "22:00-23:00", 60, [("san", 1)])
+  _ = put_chore("backup", "01:00-02:00")
+  _ = put_chore("scan", "22:00-23:00")
 }
 
 test "a machine's chores are listed once each by name, and its runs by their starts" {

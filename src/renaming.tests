@@ -1,8 +1,8 @@
 import tasks
 import server/scenarios { anonymous, move_clock, power_loss, start, stored_rows, wait }
 import ./scenes {
-  admin, check_in, new_agent, operator, put_chore, put_chore_on, put_machine, put_resource,
-  rename_machine, report, report_seconds, run_times, set_up_scans, starts, with_server,
+  admin, check_in, new_agent, operator, put_chore, put_machine, put_resource, rename_machine,
+  report, report_seconds, run_times, set_up_scans, starts, with_server,
 }
 
 with scenarios
@@ -138,7 +138,7 @@ test "a rename is either refused, or leaves the machine in reach of its agent an
 test "two machines that trade names keep their days" {
   with_server(() => {
     _ = put_resource("san", 1)
-    _ = put_chore_on("scan", none, "week")
+    _ = put_chore("scan", period: "week")
     for machine in ["a", "b"] { _ = put_machine(machine, ["scan"]) }
     expect starts(["a", "b"]) == "22:00/mon 22:00/tue"
     for (from, to) in [("a", "spare"), ("b", "a"), ("spare", "b")] {
@@ -181,7 +181,7 @@ test "a used cycle goes with the machine, and doesn't stay with its old name" {
     if is_issued { _ = check_in("a") }
     move_clock(14h)
     if not is_issued { _ = report(admin(), "a", "2027-03-01T22:00:00Z", 60) }
-    _ = put_chore("scan", "01:00-03:00", 60, [("san", 1)])
+    _ = put_chore("scan", "01:00-03:00")
     if each(false, true) { _ = put_machine("a", []) }
     expect rename_machine("a", "z").status() == 200
     if each(false, true) { _ = admin().delete("/machines/z") }
@@ -194,12 +194,12 @@ test "a used cycle goes with the machine, and doesn't stay with its old name" {
 test "a renamed machine's weekly chore doesn't run again that week" {
   with_server(() => {
     _ = put_resource("san", 1)
-    _ = put_chore_on("scan", none, "week")
+    _ = put_chore("scan", period: "week")
     _ = put_machine("a", ["scan"])
     expect run_times(check_in("a")) == "01T22:00"
     move_clock(24h * 3)
     _ = rename_machine("a", "z")
-    _ = put_chore_on("scan", ["thu"], "week")
+    _ = put_chore("scan", days: ["thu"], period: "week")
     expect starts(["z"]) == "22:00/thu" and run_times(check_in("z")) == ""
     move_clock(24h * 7)
     expect run_times(check_in("z")) == "11T22:00"
@@ -257,7 +257,7 @@ test "a removed machine doesn't run twice if it's declared again after its name 
     if is_issued { _ = check_in("a") }
     move_clock(14h)
     if not is_issued { _ = report(admin(), "a", "2027-03-01T22:00:00Z", 60) }
-    _ = put_chore("scan", "01:00-03:00", 60, [("san", 1)])
+    _ = put_chore("scan", "01:00-03:00")
     _ = admin().delete("/machines/a")
     expect rename_machine("b", "a").status() == 200
     restart()

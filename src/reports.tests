@@ -96,7 +96,7 @@ test "whether a run hung goes by the present hours" {
     set_up_scans("22:00-04:00", ["a"])
     _ = report(admin(), "a", "2027-02-20T22:00:00Z", 600)
     for (hours, planned) in [("20:00-08:00", 600), ("22:00-04:00", 60)] {
-      expect put_chore("scan", hours, 60, [("san", 1)]).status() == 200
+      expect put_chore("scan", hours).status() == 200
       expect operator().get("/machines/a/timetable").int_at("daily.0.minutes") == planned
       expect starts(["a"]) == "22:00"
     }
@@ -107,7 +107,7 @@ test "a hung run still uses up its cycle" {
   with_server(() => {
     set_up_scans("22:00-04:00", ["a"])
     expect report(admin(), "a", "2027-02-28T22:00:00Z", 600).status() == 200
-    _ = put_chore("scan", "12:00-18:00", 60, [("san", 1)])
+    _ = put_chore("scan", "12:00-18:00")
     expect starts(["a"]) == "17:00" and run_times(check_in("a")) == ""
   })
 }

@@ -23,24 +23,19 @@ pub fn put_resource(name: Str, limit: Int) -> Reply {
   admin().put("/resources/{name}", json.object().put("limit", limit).finish())
 }
 
-pub fn put_chore(name: Str, hours: Str, minutes: Int, strains: [(Text, Int)]) -> Reply {
-  body =
-    json.object().put("hours", hours).put("minutes", minutes).put("strains", Map.of_pairs(strains))
-  admin().put("/chores/{name}", body.finish())
-}
-
-// Declares a chore that strains the storage by 1. Whatever is none is left out.
-pub fn put_chore_on(
+// `days` and `period` are left out of the request if they're none.
+pub fn put_chore(
   name: Str,
-  days: List<Text>?,
-  period: Str? = none,
   hours: Str = "22:00-23:00",
   minutes: Int = 60,
+  strains: [(Text, Int)] = [("san", 1)],
+  days: List<Text>? = none,
+  period: Str? = none,
 ) -> Reply {
   var body = json.object().put("hours", hours).put("minutes", minutes)
   if days is some(listed) { body = body.put("days", listed) }
   if period is some(word) { body = body.put("every", word) }
-  admin().put("/chores/{name}", body.object("strains", json.object().put("san", 1)).finish())
+  admin().put("/chores/{name}", body.put("strains", Map.of_pairs(strains)).finish())
 }
 
 pub fn put_machine(name: Str, chores: List<Text>) -> Reply {
@@ -75,7 +70,7 @@ fn days_in(timetable: Reply) -> Text {
 // Gives each machine an hour's scan, of which the storage can bear one at a time.
 pub fn set_up_scans(hours: Str, machines: [Str]) {
   expect put_resource("san", 1).status() == 201
-  expect put_chore("scan", hours, 60, [("san", 1)]).status() == 201
+  expect put_chore("scan", hours).status() == 201
   for machine in machines { expect put_machine(machine, ["scan"]).status() == 201 }
 }
 

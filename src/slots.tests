@@ -2,7 +2,7 @@ import json
 import tasks
 import server/scenarios { kill, move_clock, start, stored_rows }
 import ./scenes {
-  admin, check_in, operator, put_chore_on, put_machine, put_resource, report_seconds, run_times,
+  admin, check_in, operator, put_chore, put_machine, put_resource, report_seconds, run_times,
   starts, with_server,
 }
 
@@ -23,7 +23,7 @@ fn minutes_from(first: Int, count: Size) -> List<Int> { List.filled_by(count, i 
 test "a chore on some days shows those of the calendar, and runs on just those" {
   with_server(() => {
     _ = put_resource("san", 1)
-    declared = put_chore_on("scan", ["sun", "fri", "fri"], hours: "23:00-01:00")
+    declared = put_chore("scan", "23:00-01:00", days: ["sun", "fri", "fri"])
     expect declared.json_at("days") == `["fri","sun"]`
     for machine in ["a", "b"] { _ = put_machine(machine, ["scan"]) }
     expect starts(["a", "b"]) == "23:00/fri/sun 00:00/mon/sat"
@@ -44,12 +44,12 @@ test "a chore on some days shows those of the calendar, and runs on just those" 
 test "Sunday night's chore blocks Monday morning's, but not Tuesday's" {
   with_server(() => {
     _ = put_resource("san", 1)
-    _ = put_chore_on("late", ["sun"], hours: "23:30-00:30")
-    _ = put_chore_on("early", ["mon"], hours: "00:00-01:00")
+    _ = put_chore("late", "23:30-00:30", days: ["sun"])
+    _ = put_chore("early", "00:00-01:00", days: ["mon"])
     _ = put_machine("a", ["late"])
     _ = put_machine("b", ["early"])
     expect starts(["a", "b"]) == "23:30/sun san"
-    _ = put_chore_on("early", ["tue"], hours: "00:00-01:00")
+    _ = put_chore("early", "00:00-01:00", days: ["tue"])
     expect starts(["a", "b"]) == "23:30/sun 00:00/tue"
   })
 }
@@ -57,11 +57,11 @@ test "Sunday night's chore blocks Monday morning's, but not Tuesday's" {
 test "a chore whose days are edited gives way to the others" {
   with_server(() => {
     _ = put_resource("san", 1)
-    _ = put_chore_on("scan", ["mon"])
-    _ = put_chore_on("dump", ["tue"], hours: "22:00-23:30")
+    _ = put_chore("scan", days: ["mon"])
+    _ = put_chore("dump", "22:00-23:30", days: ["tue"])
     _ = put_machine("a", ["scan"])
     _ = put_machine("b", ["dump"])
-    _ = put_chore_on("scan", ["mon", "tue"])
+    _ = put_chore("scan", days: ["mon", "tue"])
     expect starts(["a", "b"]) == "san 22:00/tue"
   })
 }
@@ -69,18 +69,18 @@ test "a chore whose days are edited gives way to the others" {
 test "new days withdraw a run, and bring it back" {
   with_server(() => {
     _ = put_resource("san", 1)
-    _ = put_chore_on("scan", none)
+    _ = put_chore("scan")
     _ = put_machine("a", ["scan"])
     expect run_times(check_in("a")) == "01T22:00"
-    _ = put_chore_on("scan", ["tue"])
+    _ = put_chore("scan", days: ["tue"])
     expect run_times(check_in("a")) == ""
-    _ = put_chore_on("scan", ["mon"])
+    _ = put_chore("scan", days: ["mon"])
     expect run_times(operator().get("/machines/a/timetable")) == "01T22:00"
   })
 }
 
 fn put_weekly_scan(days: List<Text>?, hours: Str = "22:00-23:00") {
-  expect put_chore_on("scan", days, "week", hours).status() < 300
+  expect put_chore("scan", hours, days: days, period: "week").status() < 300
 }
 
 fn set_up_weekly_scan(days: List<Text>?, hours: Str = "22:00-23:00") {
@@ -107,7 +107,7 @@ test "a weekly chore that has run waits for next week on its new day, unless it 
     expect run_times(check_in("a")) == "01T22:00"
     move_clock(24h * 4)
     if each(false, true) {
-      _ = put_chore_on("scan", none)
+      _ = put_chore("scan")
       expect starts(["a"]) == "22:00" and run_times(check_in("a")) == "05T22:00"
       return
     }
@@ -135,7 +135,7 @@ test "a reported run uses up the week from when the hours opened on Monday" {
 test "a chore that turns weekly keeps its time, and its day then moves only forward, when it must" {
   with_server(() => {
     _ = put_resource("san", 2)
-    _ = put_chore_on("scan", none)
+    _ = put_chore("scan")
     for machine in ["a", "b"] { _ = put_machine(machine, ["scan"]) }
     expect starts(["a", "b"]) == "22:00 22:00"
     put_weekly_scan(none)
@@ -154,7 +154,7 @@ test "a weekly chore that's moved to make room doesn't run again that week" {
     set_up_weekly_scan(none)
     expect run_times(check_in("a")) == "01T22:00"
     move_clock(24h)
-    _ = put_chore_on("dump", ["mon"])
+    _ = put_chore("dump", days: ["mon"])
     _ = put_machine("b", ["dump"])
     expect starts(["a", "b"]) == "22:00/tue 22:00/mon"
     for date in 2..=14 {
@@ -167,7 +167,7 @@ test "a weekly chore that's moved to make room doesn't run again that week" {
 test "an all-day chore goes on into Sunday only once that's one of its days" {
   with_server(() => {
     _ = put_resource("san", 1)
-    _ = put_chore_on("hold", ["sat"], hours: "00:00-23:30", minutes: 1_410)
+    _ = put_chore("hold", "00:00-23:30", 1_410, days: ["sat"])
     _ = put_machine("b", ["hold"])
     set_up_weekly_scan(["sat"], "00:00-24:00")
     expect starts(["a"]) == "san"
@@ -179,14 +179,14 @@ test "an all-day chore goes on into Sunday only once that's one of its days" {
 test "a chore that turns weekly after a daily run loses its next, until it's daily again" {
   with_server(() => {
     _ = put_resource("san", 1)
-    _ = put_chore_on("scan", none)
+    _ = put_chore("scan")
     _ = put_machine("a", ["scan"])
     _ = check_in("a")
     move_clock(24h * 6)
     expect run_times(check_in("a")) == "07T22:00"
     put_weekly_scan(none)
     expect run_times(check_in("a")) == ""
-    _ = put_chore_on("scan", none)
+    _ = put_chore("scan")
     expect run_times(operator().get("/machines/a/timetable")) == "07T22:00"
   })
 }
@@ -194,12 +194,12 @@ test "a chore that turns weekly after a daily run loses its next, until it's dai
 test "two daily runs that share a week by their earlier hours are one too many for a weekly chore" {
   with_server(() => {
     _ = put_resource("san", 1)
-    _ = put_chore_on("scan", ["sat"])
+    _ = put_chore("scan", days: ["sat"])
     _ = put_machine("a", ["scan"])
     move_clock(24h * 5)
     expect run_times(check_in("a")) == "06T22:00"
     move_clock(48h)
-    _ = put_chore_on("scan", none, hours: "10:00-11:00")
+    _ = put_chore("scan", "10:00-11:00")
     expect run_times(check_in("a")) == "08T10:00"
     put_weekly_scan(none, "10:00-11:00")
     expect run_times(check_in("a")) == ""
@@ -232,7 +232,7 @@ test "a run that's reported days later uses up its week by the hours when it beg
 test "a weekly chore after midnight keeps its place on the calendar, or else the day that it had" {
   with_server(() => {
     _ = put_resource("san", 1)
-    _ = put_chore_on("hold", none, hours: "22:00-01:00", minutes: 180)
+    _ = put_chore("hold", "22:00-01:00", 180)
     _ = put_machine("b", ["hold"])
     set_up_weekly_scan(["fri"], "22:00-04:00")
     expect starts(["a"]) == "01:00/sat"
@@ -245,8 +245,9 @@ test "a weekly chore after midnight keeps its place on the calendar, or else the
 test "whatever fails while a weekly chore's day is moved, its agent is told of one run that week" {
   with_server(() => {
     set_up_weekly_scan(["mon"])
-    (monday, _) =
-      simulate(() => tasks.all(() => check_in("a"), () => put_chore_on("scan", ["fri"], "week")))
+    (monday, _) = simulate(
+      () => tasks.all(() => check_in("a"), () => put_chore("scan", days: ["fri"], period: "week"))
+    )
 
     put_weekly_scan(["fri"])
     move_clock(24h * 4)
@@ -260,9 +261,9 @@ test "whatever fails while a weekly chore's day is moved, its agent is told of o
 // Leaves machine b a scan at 00:00 on Saturday, in Friday's hours.
 fn set_up_late_scan(period: Str, backup_hours: Str, databases: [Str]) {
   _ = put_resource("san", 1)
-  _ = put_chore_on("backup", ["fri"], hours: backup_hours)
+  _ = put_chore("backup", backup_hours, days: ["fri"])
   for machine in databases { _ = put_machine(machine, ["backup"]) }
-  _ = put_chore_on("scan", ["fri"], period, "23:00-01:00")
+  _ = put_chore("scan", "23:00-01:00", days: ["fri"], period: period)
   for machine in ["a", "b"] { _ = put_machine(machine, ["scan"]) }
   expect starts(["a", "b"]) == "23:00/fri 00:00/sat"
   expect admin().delete("/machines/a").status() == 204
@@ -273,7 +274,7 @@ test "a chore whose new hours put its time on another day doesn't take another's
     period = each("day", "week")
     set_up_late_scan(period, "00:00-02:00", ["db1", "db2"])
     expect starts(["db1", "db2"]) == "00:00/fri 01:00/fri"
-    expect put_chore_on("scan", ["fri"], period, "00:00-01:00").status() == 200
+    expect put_chore("scan", "00:00-01:00", days: ["fri"], period: period).status() == 200
     expect starts(["db1", "db2", "b"]) == "00:00/fri 01:00/fri san"
     unplaced = operator().get("/unplaced")
     expect unplaced.int_at("unplaced.size") == 1 and unplaced.text_at("unplaced.0.machine") == "b"
@@ -284,7 +285,7 @@ test "nor does it move another, if it has a free start" {
   with_server(() => {
     period = each("day", "week")
     set_up_late_scan(period, "00:00-06:00", ["db1"])
-    expect put_chore_on("scan", ["fri"], period, "00:00-05:00").status() == 200
+    expect put_chore("scan", "00:00-05:00", days: ["fri"], period: period).status() == 200
     expect starts(["db1", "b"]) == "00:00/fri 01:00/fri"
   })
 }
@@ -292,7 +293,7 @@ test "nor does it move another, if it has a free start" {
 test "a weekly chore keeps its day when its hours and estimate are edited together" {
   with_server(() => {
     _ = put_resource("san", 1)
-    _ = put_chore_on("scan", ["thu", "fri"], "week", "22:00-04:00", 180)
+    _ = put_chore("scan", "22:00-04:00", 180, days: ["thu", "fri"], period: "week")
     for machine in ["a", "b"] { _ = put_machine(machine, ["scan"]) }
     expect starts(["a", "b"]) == "22:00/thu 01:00/fri"
     move_clock(24h * 3)
@@ -304,7 +305,7 @@ test "a weekly chore keeps its day when its hours and estimate are edited togeth
 test "so it does when the hours come to open on the day before" {
   with_server(() => {
     _ = put_resource("san", 1)
-    _ = put_chore_on("scan", none, "week", "00:00-04:00", 180)
+    _ = put_chore("scan", "00:00-04:00", 180, period: "week")
     for machine in ["a", "b", "c"] { _ = put_machine(machine, ["scan"]) }
     expect starts(["a", "b", "c"]) == "00:00/mon 00:00/tue 00:00/wed"
     put_weekly_scan(none, "22:00-02:00")
@@ -315,16 +316,16 @@ test "so it does when the hours come to open on the day before" {
 test "one that has outgrown its place in the new hours has the day that it had, in one edit or two" {
   with_server(() => {
     _ = put_resource("san", 1)
-    _ = put_chore_on("hold", none, hours: "22:00-01:00", minutes: 180)
+    _ = put_chore("hold", "22:00-01:00", 180)
     _ = put_machine("b", ["hold"])
     set_up_weekly_scan(["fri"], "22:00-04:00")
     expect starts(["a"]) == "01:00/sat"
     if each(false, true) {
-      _ = put_chore_on("scan", ["fri"], "week", "22:00-04:00", 120)
+      _ = put_chore("scan", "22:00-04:00", 120, days: ["fri"], period: "week")
     }
 
     _ = admin().delete("/machines/b")
-    expect put_chore_on("scan", none, "week", "00:00-02:00", 120).status() == 200
+    expect put_chore("scan", "00:00-02:00", 120, period: "week").status() == 200
     expect starts(["a"]) == "00:00/fri"
   })
 }

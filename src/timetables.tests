@@ -7,7 +7,7 @@ with scenarios
 test "operators see each chore that couldn't be fitted, and why" {
   with_server(() => {
     set_up_scans("00:00-01:00", ["a", "b"])
-    _ = put_chore("backup", "00:00-01:00", 90, [("san", 1)])
+    _ = put_chore("backup", "00:00-01:00", 90)
     _ = put_machine("c", ["backup"])
     reply = operator().get("/unplaced")
     expect reply.int_at("unplaced.size") == 2
