@@ -3,8 +3,8 @@ import server/scenarios { move_clock, power_loss, start, stored_rows }
 import ./durations { Report }
 import ./state { Assignment, Chore }
 import ./scenes {
-  admin, check_in, new_agent, operator, put_chore, put_machine, put_resource, report, run_times,
-  set_up_scans, starts, with_server,
+  admin, check_in, new_agent, operator, put_chore, put_machine, put_resource, put_scan, report,
+  run_times, set_up_scans, starts, with_server,
 }
 
 with scenarios
@@ -161,8 +161,6 @@ test "hours that put an issued run in the cycle of a reported one withdraw it" {
   })
 }
 
-fn set_scan_hours(hours: Str) { expect put_chore("scan", hours).status() < 300 }
-
 fn report_crontab_scan(began: Str = "09:10:00") {
   expect report(admin(), "a", "2027-03-01T{began}Z", 50).status() == 200
 }
@@ -171,8 +169,8 @@ test "a reported run uses up its cycle by the hours when it began" {
   with_server(() => {
     set_up_scans("08:00-20:00", ["a"])
     move_clock(30m)
-    if each(false, true) { set_scan_hours("11:00-20:00") }
-    set_scan_hours("12:00-20:00")
+    if each(false, true) { put_scan("11:00-20:00") }
+    put_scan("12:00-20:00")
     move_clock(30m)
     report_crontab_scan()
     expect run_times(check_in("a")) == ""
@@ -186,7 +184,7 @@ test "the hours when a run began outlast their chore, and a restart" {
     set_up_scans("08:00-20:00", ["a"])
     move_clock(30m)
     expect admin().delete("/chores/scan").status() == 204
-    set_scan_hours("12:00-20:00")
+    put_scan("12:00-20:00")
     _ = put_machine("a", ["scan"])
     expect run_times(check_in("a")) == "01T12:00"
     power_loss()
@@ -207,7 +205,7 @@ test "hours that had been replaced when a run began don't judge it, to the secon
 
     set_up_scans("08:00-20:00", ["a"])
     move_clock(changed)
-    set_scan_hours("12:00-20:00")
+    put_scan("12:00-20:00")
     move_clock(1h - changed)
     report_crontab_scan(began)
     expect run_times(check_in("a")) == next
@@ -220,9 +218,9 @@ test "a run that began while its chore wasn't declared is judged by the hours wh
     move_clock(5m)
     expect admin().delete("/chores/scan").status() == 204
     move_clock(15m)
-    set_scan_hours("08:00-20:00")
+    put_scan("08:00-20:00")
     move_clock(10m)
-    set_scan_hours("12:00-20:00")
+    put_scan("12:00-20:00")
     _ = put_machine("a", ["scan"])
     move_clock(30m)
     report_crontab_scan(each("08:30:00", "09:10:00"))
@@ -400,9 +398,9 @@ test "runs come back when their hours are put right after a resource is reopened
   with_server(() => {
     machines = issue_scans(3, limit: 3)
     _ = put_resource("san", 0)
-    set_scan_hours("02:00-03:00")
+    put_scan("02:00-03:00")
     expect put_resource("san", 2).status() == 200 and with_tonights_run(machines) == 0
-    set_scan_hours("22:00-23:00")
+    put_scan("22:00-23:00")
     expect with_tonights_run(machines) == 2
   })
 }
@@ -600,7 +598,7 @@ test "a report that races with new hours and a check-in uses up the cycle in any
       )
     )
 
-    set_scan_hours("12:00-20:00")
+    put_scan("12:00-20:00")
     if reported.end is not :status(200) { report_crontab_scan() }
     expect run_times(check_in("a")) == ""
   })

@@ -137,9 +137,7 @@ test "a rename is either refused, or leaves the machine in reach of its agent an
 
 test "two machines that trade names keep their days" {
   with_server(() => {
-    _ = put_resource("san", 1)
-    _ = put_chore("scan", period: "week")
-    for machine in ["a", "b"] { _ = put_machine(machine, ["scan"]) }
+    set_up_scans("22:00-23:00", ["a", "b"], period: "week")
     expect starts(["a", "b"]) == "22:00/mon 22:00/tue"
     for (from, to) in [("a", "spare"), ("b", "a"), ("spare", "b")] {
       expect rename_machine(from, to).status() == 200
@@ -193,9 +191,7 @@ test "a used cycle goes with the machine, and doesn't stay with its old name" {
 
 test "a renamed machine's weekly chore doesn't run again that week" {
   with_server(() => {
-    _ = put_resource("san", 1)
-    _ = put_chore("scan", period: "week")
-    _ = put_machine("a", ["scan"])
+    set_up_scans("22:00-23:00", ["a"], period: "week")
     expect run_times(check_in("a")) == "01T22:00"
     move_clock(24h * 3)
     _ = rename_machine("a", "z")

@@ -67,10 +67,15 @@ fn days_in(timetable: Reply) -> Text {
   List.filled_by(count, i => "/" + timetable.text_at("daily.0.days.{i}")).join("")
 }
 
+// Declares or edits an hour's scan, which has to be accepted.
+pub fn put_scan(hours: Str = "22:00-23:00", days: List<Text>? = none, period: Str? = none) {
+  expect put_chore("scan", hours, days: days, period: period).status() < 300
+}
+
 // Gives each machine an hour's scan, of which the storage can bear one at a time.
-pub fn set_up_scans(hours: Str, machines: [Str]) {
+pub fn set_up_scans(hours: Str, machines: [Str], days: List<Text>? = none, period: Str? = none) {
   expect put_resource("san", 1).status() == 201
-  expect put_chore("scan", hours).status() == 201
+  expect put_chore("scan", hours, days: days, period: period).status() == 201
   for machine in machines { expect put_machine(machine, ["scan"]).status() == 201 }
 }
 

@@ -2,8 +2,8 @@ import json
 import tasks
 import server/scenarios { kill, move_clock, start, stored_rows }
 import ./scenes {
-  admin, check_in, operator, put_chore, put_machine, put_resource, report_seconds, run_times,
-  starts, with_server,
+  admin, check_in, operator, put_chore, put_machine, put_resource, put_scan, report_seconds,
+  run_times, set_up_scans, starts, with_server,
 }
 
 with scenarios
@@ -68,9 +68,7 @@ test "a chore whose days are edited gives way to the others" {
 
 test "new days withdraw a run, and bring it back" {
   with_server(() => {
-    _ = put_resource("san", 1)
-    _ = put_chore("scan")
-    _ = put_machine("a", ["scan"])
+    set_up_scans("22:00-23:00", ["a"])
     expect run_times(check_in("a")) == "01T22:00"
     _ = put_chore("scan", days: ["tue"])
     expect run_times(check_in("a")) == ""
@@ -79,20 +77,10 @@ test "new days withdraw a run, and bring it back" {
   })
 }
 
-fn put_weekly_scan(days: List<Text>?, hours: Str = "22:00-23:00") {
-  expect put_chore("scan", hours, days: days, period: "week").status() < 300
-}
-
-fn set_up_weekly_scan(days: List<Text>?, hours: Str = "22:00-23:00") {
-  _ = put_resource("san", 1)
-  put_weekly_scan(days, hours)
-  _ = put_machine("a", ["scan"])
-}
-
 test "weekly scans are spread over the week, and only the eighth is blocked" {
   with_server(() => {
     _ = put_resource("san", 1)
-    put_weekly_scan(none)
+    put_scan(period: "week")
     machines = ["m1", "m2", "m3", "m4", "m5", "m6", "m7", "m8"]
     for machine in machines { _ = put_machine(machine, ["scan"]) }
     expect starts(machines)
@@ -103,7 +91,7 @@ test "weekly scans are spread over the week, and only the eighth is blocked" {
 
 test "a weekly chore that has run waits for next week on its new day, unless it turns daily" {
   with_server(() => {
-    set_up_weekly_scan(["mon"])
+    set_up_scans("22:00-23:00", ["a"], days: ["mon"], period: "week")
     expect run_times(check_in("a")) == "01T22:00"
     move_clock(24h * 4)
     if each(false, true) {
@@ -112,7 +100,7 @@ test "a weekly chore that has run waits for next week on its new day, unless it 
       return
     }
 
-    put_weekly_scan(["fri"])
+    put_scan(days: ["fri"], period: "week")
     kill()
     start([])
     expect starts(["a"]) == "22:00/fri" and run_times(check_in("a")) == ""
@@ -123,7 +111,7 @@ test "a weekly chore that has run waits for next week on its new day, unless it 
 
 test "a reported run uses up the week from when the hours opened on Monday" {
   with_server(() => {
-    set_up_weekly_scan(["sat"])
+    set_up_scans("22:00-23:00", ["a"], days: ["sat"], period: "week")
     move_clock(24h * 5)
     expect run_times(check_in("a")) == "06T22:00"
     (began, left) = each(("22:30", ""), ("21:00", "06T22:00"))
@@ -138,20 +126,20 @@ test "a chore that turns weekly keeps its time, and its day then moves only forw
     _ = put_chore("scan")
     for machine in ["a", "b"] { _ = put_machine(machine, ["scan"]) }
     expect starts(["a", "b"]) == "22:00 22:00"
-    put_weekly_scan(none)
+    put_scan(period: "week")
     expect starts(["a", "b"]) == "22:00/mon 22:00/tue"
-    put_weekly_scan(["wed"])
+    put_scan(days: ["wed"], period: "week")
     expect starts(["a", "b"]) == "22:00/wed 22:00/wed"
-    put_weekly_scan(["tue", "sat"])
+    put_scan(days: ["tue", "sat"], period: "week")
     expect starts(["a", "b"]) == "22:00/sat 22:00/sat"
-    put_weekly_scan(none)
+    put_scan(period: "week")
     expect starts(["a", "b"]) == "22:00/sat 22:00/sat"
   })
 }
 
 test "a weekly chore that's moved to make room doesn't run again that week" {
   with_server(() => {
-    set_up_weekly_scan(none)
+    set_up_scans("22:00-23:00", ["a"], period: "week")
     expect run_times(check_in("a")) == "01T22:00"
     move_clock(24h)
     _ = put_chore("dump", days: ["mon"])
@@ -169,22 +157,21 @@ test "an all-day chore goes on into Sunday only once that's one of its days" {
     _ = put_resource("san", 1)
     _ = put_chore("hold", "00:00-23:30", 1_410, days: ["sat"])
     _ = put_machine("b", ["hold"])
-    set_up_weekly_scan(["sat"], "00:00-24:00")
+    put_scan("00:00-24:00", days: ["sat"], period: "week")
+    _ = put_machine("a", ["scan"])
     expect starts(["a"]) == "san"
-    put_weekly_scan(["sat", "sun"], "00:00-24:00")
+    put_scan("00:00-24:00", days: ["sat", "sun"], period: "week")
     expect starts(["a"]) == "23:30/sat"
   })
 }
 
 test "a chore that turns weekly after a daily run loses its next, until it's daily again" {
   with_server(() => {
-    _ = put_resource("san", 1)
-    _ = put_chore("scan")
-    _ = put_machine("a", ["scan"])
+    set_up_scans("22:00-23:00", ["a"])
     _ = check_in("a")
     move_clock(24h * 6)
     expect run_times(check_in("a")) == "07T22:00"
-    put_weekly_scan(none)
+    put_scan(period: "week")
     expect run_times(check_in("a")) == ""
     _ = put_chore("scan")
     expect run_times(operator().get("/machines/a/timetable")) == "07T22:00"
@@ -193,35 +180,34 @@ test "a chore that turns weekly after a daily run loses its next, until it's dai
 
 test "two daily runs that share a week by their earlier hours are one too many for a weekly chore" {
   with_server(() => {
-    _ = put_resource("san", 1)
-    _ = put_chore("scan", days: ["sat"])
-    _ = put_machine("a", ["scan"])
+    set_up_scans("22:00-23:00", ["a"], days: ["sat"])
     move_clock(24h * 5)
     expect run_times(check_in("a")) == "06T22:00"
     move_clock(48h)
     _ = put_chore("scan", "10:00-11:00")
     expect run_times(check_in("a")) == "08T10:00"
-    put_weekly_scan(none, "10:00-11:00")
+    put_scan("10:00-11:00", period: "week")
     expect run_times(check_in("a")) == ""
   })
 }
 
 test "removing a weekly chore or its machine and declaring it again doesn't begin a new week" {
   with_server(() => {
-    set_up_weekly_scan(["mon"])
+    set_up_scans("22:00-23:00", ["a"], days: ["mon"], period: "week")
     _ = check_in("a")
     move_clock(24h * 6)
     expect admin().delete(each("/machines/a", "/chores/scan")).status() == 204
-    set_up_weekly_scan(["sun"])
+    put_scan(days: ["sun"], period: "week")
+    _ = put_machine("a", ["scan"])
     expect starts(["a"]) == "22:00/sun" and run_times(check_in("a")) == ""
   })
 }
 
 test "a run that's reported days later uses up its week by the hours when it began" {
   with_server(() => {
-    set_up_weekly_scan(["sun"], "10:00-23:00")
+    set_up_scans("10:00-23:00", ["a"], days: ["sun"], period: "week")
     move_clock(24h)
-    put_weekly_scan(["sun"])
+    put_scan(days: ["sun"], period: "week")
     move_clock(24h * 5)
     expect run_times(check_in("a")) == "07T22:00"
     expect report_seconds(admin(), "a", "2027-03-01T12:00:00Z", 600).status() == 200
@@ -229,27 +215,33 @@ test "a run that's reported days later uses up its week by the hours when it beg
   })
 }
 
+// Machine a gets a weekly scan at 01:00 on Saturday, in Friday's hours, since b holds the rest.
+fn set_up_scan_after_midnight() {
+  _ = put_resource("san", 1)
+  _ = put_chore("hold", "22:00-01:00", 180)
+  _ = put_machine("b", ["hold"])
+  put_scan("22:00-04:00", days: ["fri"], period: "week")
+  _ = put_machine("a", ["scan"])
+  expect starts(["a"]) == "01:00/sat"
+}
+
 test "a weekly chore after midnight keeps its place on the calendar, or else the day that it had" {
   with_server(() => {
-    _ = put_resource("san", 1)
-    _ = put_chore("hold", "22:00-01:00", 180)
-    _ = put_machine("b", ["hold"])
-    set_up_weekly_scan(["fri"], "22:00-04:00")
-    expect starts(["a"]) == "01:00/sat"
+    set_up_scan_after_midnight()
     (hours, moved) = each(("00:00-04:00", "01:00/sat"), ("02:00-05:00", "02:00/fri"))
-    put_weekly_scan(none, hours)
+    put_scan(hours, period: "week")
     expect starts(["a"]) == moved
   })
 }
 
 test "whatever fails while a weekly chore's day is moved, its agent is told of one run that week" {
   with_server(() => {
-    set_up_weekly_scan(["mon"])
+    set_up_scans("22:00-23:00", ["a"], days: ["mon"], period: "week")
     (monday, _) = simulate(
       () => tasks.all(() => check_in("a"), () => put_chore("scan", days: ["fri"], period: "week"))
     )
 
-    put_weekly_scan(["fri"])
+    put_scan(days: ["fri"], period: "week")
     move_clock(24h * 4)
     friday = run_times(check_in("a"))
     expect friday is "" | "05T22:00"
@@ -297,7 +289,7 @@ test "a weekly chore keeps its day when its hours and estimate are edited togeth
     for machine in ["a", "b"] { _ = put_machine(machine, ["scan"]) }
     expect starts(["a", "b"]) == "22:00/thu 01:00/fri"
     move_clock(24h * 3)
-    put_weekly_scan(["thu", "fri"], "00:00-03:00")
+    put_scan("00:00-03:00", days: ["thu", "fri"], period: "week")
     expect starts(["b"]) == "01:00/fri" and run_times(check_in("b")) == "05T01:00"
   })
 }
@@ -308,18 +300,14 @@ test "so it does when the hours come to open on the day before" {
     _ = put_chore("scan", "00:00-04:00", 180, period: "week")
     for machine in ["a", "b", "c"] { _ = put_machine(machine, ["scan"]) }
     expect starts(["a", "b", "c"]) == "00:00/mon 00:00/tue 00:00/wed"
-    put_weekly_scan(none, "22:00-02:00")
+    put_scan("22:00-02:00", period: "week")
     expect starts(["a", "b", "c"]) == "00:00/mon 00:00/tue 00:00/wed"
   })
 }
 
 test "one that has outgrown its place in the new hours has the day that it had, in one edit or two" {
   with_server(() => {
-    _ = put_resource("san", 1)
-    _ = put_chore("hold", "22:00-01:00", 180)
-    _ = put_machine("b", ["hold"])
-    set_up_weekly_scan(["fri"], "22:00-04:00")
-    expect starts(["a"]) == "01:00/sat"
+    set_up_scan_after_midnight()
     if each(false, true) {
       _ = put_chore("scan", "22:00-04:00", 120, days: ["fri"], period: "week")
     }
