@@ -1,10 +1,10 @@
 import tasks
-import server/scenarios { move_clock, power_loss, start, stored_rows }
+import server/scenarios { move_clock, stored_rows }
 import ./durations { Report }
 import ./state { Assignment, Chore }
 import ./scenes {
   admin, check_in, new_agent, operator, put_chore, put_machine, put_resource, put_scan, report,
-  run_times, set_up_scans, starts, with_server,
+  restart, run_times, set_up_scans, starts, timetable_of, with_server,
 }
 
 with scenarios
@@ -17,7 +17,7 @@ test "an agent is issued each run once it's near, and the same one until it begi
     move_clock(7h)
     expect run_times(agent.post("/machines/a/check-in", "")) == "01T22:00"
     expect run_times(check_in("a")) == "01T22:00"
-    expect run_times(operator().get("/machines/a/timetable")) == "01T22:00"
+    expect run_times(timetable_of("a")) == "01T22:00"
     move_clock(6h)
     expect run_times(check_in("a")) == "02T22:00"
   })
@@ -104,8 +104,7 @@ test "a reported run's cycle stays used up when the report is gone" {
     }
 
     expect reply.status() < 300
-    power_loss()
-    start([])
+    restart()
     _ = put_chore("scan", "05:36-10:36", 120)
     for machine in ["first", "a"] { _ = put_machine(machine, ["scan"]) }
     expect starts(["a"]) == "07:36" and run_times(check_in("a")) == ""
@@ -187,11 +186,10 @@ test "the hours when a run began outlast their chore, and a restart" {
     put_scan("12:00-20:00")
     _ = put_machine("a", ["scan"])
     expect run_times(check_in("a")) == "01T12:00"
-    power_loss()
-    start([])
+    restart()
     move_clock(30m)
     report_crontab_scan()
-    expect run_times(operator().get("/machines/a/timetable")) == ""
+    expect run_times(timetable_of("a")) == ""
   })
 }
 
@@ -290,8 +288,7 @@ test "whatever fails while a start is moved, the agent is told of one run for th
     expect second is "01T22:00" | "02T00:00"
     if first.end is :status(200) { expect run_times(first) == second }
 
-    power_loss()
-    start([])
+    restart()
     expect run_times(check_in("a")) == second
   })
 }
@@ -335,7 +332,7 @@ fn issue_scans(count: Size, limit: Int, hours: Str = "22:00-23:00") -> List<Text
 }
 
 fn with_tonights_run(machines: [Text]) -> Int {
-  machines.count(name => run_times(operator().get("/machines/{name}/timetable")) == "01T22:00")
+  machines.count(name => run_times(timetable_of(name)) == "01T22:00")
 }
 
 test "reopening a resource lower keeps as many runs as going straight there" {
@@ -344,8 +341,7 @@ test "reopening a resource lower keeps as many runs as going straight there" {
     on_the_way = each(0, 5)
     expect put_resource("san", on_the_way).status() == 200
     expect with_tonights_run(machines) == on_the_way
-    power_loss()
-    start([])
+    restart()
     expect put_resource("san", 9).status() == 200 and with_tonights_run(machines) == 9
     expect operator().get("/unplaced").int_at("unplaced.size") == 1
     expect put_resource("san", 10).status() == 200 and with_tonights_run(machines) == 10
@@ -556,8 +552,7 @@ test "agents that check in while the plan changes under them never share the sto
     )
 
     _ = put_machine("a", [])
-    power_loss()
-    start([])
+    restart()
     last = check_in("b")
     if first.end is :status(200) and run_times(first) != "" {
       expect run_times(last) == "" and last.text_at("held_back.0.blocked_by") == "san"

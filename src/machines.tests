@@ -1,8 +1,8 @@
 import tasks
-import server/scenarios { power_loss, start }
+import server/scenarios
 import ./scenes {
-  admin, check_in, operator, put_chore, put_machine, put_resource, run_times, set_up_scans, starts,
-  with_server,
+  admin, check_in, operator, put_chore, put_machine, put_resource, restart, run_times, set_up_scans,
+  starts, timetable_of, with_server,
 }
 
 with scenarios
@@ -10,8 +10,7 @@ with scenarios
 test "machines are staggered across midnight, and one too many is blocked by the storage" {
   with_server(() => {
     set_up_scans("23:30-01:30", ["a", "b", "c"])
-    power_loss()
-    start([])
+    restart()
     expect starts(["a", "b", "c"]) == "23:30 00:30 san"
     expect operator().get("/machines").int_at("machines.size") == 3
     expect operator().get("/machines/c").text_at("chores.0") == "scan"
@@ -63,9 +62,9 @@ test "an unknown chore is refused, and a removed one leaves every machine" {
   with_server(() => {
     set_up_scans("00:00-04:00", ["a"])
     expect put_machine("b", ["scan", "mop"]).text_at("error") == "unknown_chore"
-    expect operator().get("/machines/b/timetable").status() == 404
+    expect timetable_of("b").status() == 404
     expect admin().delete("/chores/scan").status() == 204
-    expect operator().get("/machines/a/timetable").int_at("daily.size") == 0
+    expect timetable_of("a").int_at("daily.size") == 0
   })
 }
 

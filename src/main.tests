@@ -3,7 +3,7 @@
 import random
 import time
 import server/scenarios { Reply, move_clock }
-import ./scenes { check_in, operator, with_server }
+import ./scenes { check_in, operator, timetable_of, with_server }
 import ./world { Kind, Run, World, day, day_name, first_monday, minute_at, now, week }
 
 with scenarios
@@ -203,7 +203,7 @@ fn World.check_runs(edit self, timetables: [(Text, Reply)], may_withdraw: Bool) 
 }
 
 fn World.check(edit self, may_withdraw: Bool) {
-  timetables = @fleet.map(machine => (machine, operator().get("/machines/{machine}/timetable")))
+  timetables = @fleet.map(machine => (machine, timetable_of(machine)))
   @check_plan(timetables)
   @check_runs(timetables, may_withdraw)
 }

@@ -1,8 +1,8 @@
 import tasks
-import server/scenarios { anonymous, move_clock, power_loss, start, stored_rows, wait }
+import server/scenarios { anonymous, move_clock, start, stored_rows, wait }
 import ./scenes {
   admin, check_in, new_agent, operator, put_chore, put_machine, put_resource, rename_machine,
-  report, report_seconds, run_times, set_up_scans, starts, with_server,
+  report, report_seconds, restart, run_times, set_up_scans, starts, timetable_of, with_server,
 }
 
 with scenarios
@@ -18,11 +18,6 @@ fn with_four_machines(scene: fn()) {
 fn machine_names() -> Text {
   reply = operator().get("/machines")
   List.filled_by(reply.int_at("machines.size"), i => reply.text_at("machines.{i}.name")).join(" ")
-}
-
-fn restart() {
-  power_loss()
-  start([])
 }
 
 test "a renamed machine keeps its start, and is listed in its new name's place" {
@@ -58,13 +53,13 @@ test "reports follow a rename through a restart, and the old name starts afresh"
     expect rename_machine("b", "x").status() == 200
     restart()
     expect starts(["x"]) == "23:00"
-    expect operator().get("/machines/x/timetable").int_at("daily.0.minutes") == 30
+    expect timetable_of("x").int_at("daily.0.minutes") == 30
     expect learned.int_at("reports.size") == 3
     expect operator().get("/machines/x/chores/scan/reports").body == learned.body
 
     expect put_machine("b", ["scan"]).status() == 201 and starts(["b"]) == "san"
     expect operator().get("/machines/b/chores/scan/reports").int_at("reports.size") == 0
-    expect operator().get("/machines/b/timetable").int_at("daily.0.minutes") == 60
+    expect timetable_of("b").int_at("daily.0.minutes") == 60
   })
 }
 
@@ -84,8 +79,8 @@ test "an agent's key follows a rename, which only an administrator may ask for" 
 }
 
 fn everything_shown() -> List<Text> {
-  paths = ["/machines"] + ["a", "b", "c", "d"].map(machine => "/machines/{machine}/timetable")
-  paths.map(path => operator().get(path).body)
+  replies = [operator().get("/machines")] + ["a", "b", "c", "d"].map(name => timetable_of(name))
+  replies.map(reply => reply.body)
 }
 
 test "a refused rename changes nothing, and nor does one to the same name" {
@@ -154,7 +149,7 @@ test "a chore that's too long stays so, and a machine whose name begins the same
     for day in 1..=2 { _ = report(admin(), "a", "2027-02-0{day}T22:00:00Z", 181) }
     expect rename_machine("a", "z").status() == 200
     expect starts(["z", "a1"]) == "too_long 23:00"
-    expect run_times(operator().get("/machines/a1/timetable")) == "01T23:00"
+    expect run_times(timetable_of("a1")) == "01T23:00"
   })
 }
 
@@ -163,7 +158,7 @@ test "an issued run stays in the timetable, and its report is taken under the ne
     _ = check_in("a")
     _ = rename_machine("a", "z")
     restart()
-    expect run_times(operator().get("/machines/z/timetable")) == "01T22:00"
+    expect run_times(timetable_of("z")) == "01T22:00"
     again = check_in("z")
     expect run_times(again) == "01T22:00" and again.int_at("held_back.size") == 0
     move_clock(14h)
@@ -318,6 +313,6 @@ test "an agent's request that's under way doesn't reach the next machine with it
 
     expect reply.status() == status
     expect operator().get("/machines/a/chores/scan/reports").int_at("reports.size") == 0
-    expect run_times(operator().get("/machines/a/timetable")) == ""
+    expect run_times(timetable_of("a")) == ""
   })
 }

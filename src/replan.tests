@@ -7,7 +7,9 @@ import ./day { Hours, Length, Minute }
 import ./durations { Report, Seconds }
 import ./load { Amount, Strains }
 import ./main
-import ./scenes { admin, check_in, operator, report, run_times, starts, token_settings }
+import ./scenes {
+  admin, check_in, operator, report, run_times, starts, timetable_of, token_settings,
+}
 import ./state { Assignment, Machine, Resource }
 import ./week { Days, day_names }
 
@@ -79,7 +81,7 @@ test "a chore that one hung run stopped under an earlier release is planned at t
     expect run_command("36000").exit_code == 0
     start([])
     expect operator().get("/unplaced").int_at("unplaced.size") == 0
-    expect operator().get("/machines/a/timetable").int_at("daily.0.minutes") == 60
+    expect timetable_of("a").int_at("daily.0.minutes") == 60
     expect starts(["a"]) == "22:00" and run_times(check_in("a")) == "01T22:00"
   })
 }

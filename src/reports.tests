@@ -1,7 +1,7 @@
-import server/scenarios { power_loss, start, stored_rows }
+import server/scenarios { stored_rows }
 import ./scenes {
-  admin, check_in, new_agent, operator, put_chore, put_machine, report, report_seconds, run_times,
-  set_up_scans, starts, with_server,
+  admin, check_in, new_agent, operator, put_chore, put_machine, report, report_seconds, restart,
+  run_times, set_up_scans, starts, timetable_of, with_server,
 }
 
 with scenarios
@@ -11,7 +11,7 @@ test "a chore that runs long moves aside, and its neighbor stays" {
     set_up_scans("00:00-04:00", ["a", "b"])
     expect report(new_agent("a"), "a", "2027-03-01T00:00:00Z", 90).int_at("minutes") == 90
     expect starts(["a", "b"]) == "02:00 01:00"
-    expect operator().get("/machines/a/timetable").int_at("daily.0.minutes") == 90
+    expect timetable_of("a").int_at("daily.0.minutes") == 90
 
     _ = put_machine("a", ["scan"])
     expect operator().get("/machines/a/chores/scan/reports").int_at("reports.0.seconds") == 5_400
@@ -97,7 +97,7 @@ test "whether a run hung goes by the present hours" {
     _ = report(admin(), "a", "2027-02-20T22:00:00Z", 600)
     for (hours, planned) in [("20:00-08:00", 600), ("22:00-04:00", 60)] {
       expect put_chore("scan", hours).status() == 200
-      expect operator().get("/machines/a/timetable").int_at("daily.0.minutes") == planned
+      expect timetable_of("a").int_at("daily.0.minutes") == planned
       expect starts(["a"]) == "22:00"
     }
   })
@@ -171,9 +171,8 @@ test "a report with an odd time survives a restart, and still counts once" {
     set_up_scans("00:00-04:00", ["a"])
     started_at = each("0000-01-01T00:00:00+23:00", "2027-03-01T00:00:00.123456789Z")
     expect report(admin(), "a", started_at, 90).status() == 200
-    power_loss()
-    start([])
-    expect operator().get("/machines/a/timetable").int_at("daily.0.minutes") == 90
+    restart()
+    expect timetable_of("a").int_at("daily.0.minutes") == 90
     expect report(admin(), "a", started_at, 90).int_at("reports.size") == 1
   })
 }
@@ -185,7 +184,7 @@ test "a report is saved even if a removed machine of that name used its idempote
       _ = put_machine("a", ["scan"])
       agent = new_agent("a").with_header("idempotency-key", "scan-2027-03-01T00:00")
       expect report(agent, "a", "2027-03-01T00:00:00Z", 90).int_at("minutes") == 90
-      expect operator().get("/machines/a/timetable").int_at("daily.0.minutes") == 90
+      expect timetable_of("a").int_at("daily.0.minutes") == 90
       expect admin().delete("/machines/a").status() == 204
     }
   })

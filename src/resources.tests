@@ -1,5 +1,7 @@
-import server/scenarios { anonymous, power_loss, start }
-import ./scenes { admin, operator, put_chore, put_machine, put_resource, set_up_scans, with_server }
+import server/scenarios { anonymous }
+import ./scenes {
+  admin, operator, put_chore, put_machine, put_resource, restart, set_up_scans, with_server,
+}
 
 with scenarios
 
@@ -7,8 +9,7 @@ test "a resource is declared, changed, kept through a power failure and removed"
   with_server(() => {
     expect put_resource("san", 3).status() == 201
     expect put_resource("san", 5).status() == 200
-    power_loss()
-    start([])
+    restart()
     expect operator().get("/resources").int_at("resources.0.limit") == 5
     expect admin().delete("/resources/san").status() == 204
     expect admin().delete("/resources/san").status() == 404

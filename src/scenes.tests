@@ -1,6 +1,6 @@
 // Helpers for the tests that run the whole server. Each scene starts on 2027-03-01 at 09:00 UTC.
 import json
-import server/scenarios { Reply, TestClient, as_user }
+import server/scenarios { Reply, TestClient, as_user, power_loss, start }
 import ./main
 
 const admin_token = "admin-token-for-the-tests"
@@ -11,6 +11,12 @@ pub fn token_settings() -> List<Text> {
 }
 
 pub fn with_server(scene: fn()) { scenarios.run(main.main, settings: token_settings(), scene) }
+
+// Cuts the power, so that only what was synced is left, and starts the server again.
+pub fn restart() {
+  power_loss()
+  start([])
+}
 
 pub fn bearer(name: Str, token: Str) -> TestClient {
   as_user(name).with_header("authorization", "Bearer {token}")
@@ -46,11 +52,14 @@ pub fn rename_machine(name: Str, to: Str) -> Reply {
   admin().post("/machines/{name}/rename", json.object().put("to", to).finish())
 }
 
+// Reads a timetable as an operator, which issues no runs.
+pub fn timetable_of(machine: Str) -> Reply { operator().get("/machines/{machine}/timetable") }
+
 // For each machine, the start of its first chore and any days, as in "22:00/mon/fri", or else the
 // resource that blocks it.
 pub fn starts(machines: [Str]) -> Text {
   outcomes = machines.map(machine => {
-    reply = operator().get("/machines/{machine}/timetable")
+    reply = timetable_of(machine)
     match reply.text_at("daily.0.status") {
       "placed" => reply.text_at("daily.0.start") + days_in(reply)
       "blocked" => reply.text_at("daily.0.blocked_by")

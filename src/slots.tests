@@ -3,7 +3,7 @@ import tasks
 import server/scenarios { kill, move_clock, start, stored_rows }
 import ./scenes {
   admin, check_in, operator, put_chore, put_machine, put_resource, put_scan, report_seconds,
-  run_times, set_up_scans, starts, with_server,
+  run_times, set_up_scans, starts, timetable_of, with_server,
 }
 
 with scenarios
@@ -73,7 +73,7 @@ test "new days withdraw a run, and bring it back" {
     _ = put_chore("scan", days: ["tue"])
     expect run_times(check_in("a")) == ""
     _ = put_chore("scan", days: ["mon"])
-    expect run_times(operator().get("/machines/a/timetable")) == "01T22:00"
+    expect run_times(timetable_of("a")) == "01T22:00"
   })
 }
 
@@ -116,7 +116,7 @@ test "a reported run uses up the week from when the hours opened on Monday" {
     expect run_times(check_in("a")) == "06T22:00"
     (began, left) = each(("22:30", ""), ("21:00", "06T22:00"))
     expect report_seconds(admin(), "a", "2027-03-01T{began}:00Z", 600).status() == 200
-    expect run_times(operator().get("/machines/a/timetable")) == left
+    expect run_times(timetable_of("a")) == left
   })
 }
 
@@ -174,7 +174,7 @@ test "a chore that turns weekly after a daily run loses its next, until it's dai
     put_scan(period: "week")
     expect run_times(check_in("a")) == ""
     _ = put_chore("scan")
-    expect run_times(operator().get("/machines/a/timetable")) == "07T22:00"
+    expect run_times(timetable_of("a")) == "07T22:00"
   })
 }
 

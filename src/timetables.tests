@@ -1,6 +1,8 @@
 import random
 import server/scenarios { checkpoint, move_clock }
-import ./scenes { operator, put_chore, put_machine, run_times, set_up_scans, with_server }
+import ./scenes {
+  operator, put_chore, put_machine, run_times, set_up_scans, timetable_of, with_server,
+}
 
 with scenarios
 
@@ -33,7 +35,7 @@ test "a check-in says the time by which its runs were picked, and nothing else i
     timetable = `{"machine":"a",` + "{daily},{listed}"
     expect scenes.check_in("a").body
       == timetable + `,"held_back":[],"now":"2027-03-01T09:00:01.000Z"}`
-    expect operator().get("/machines/a/timetable").body == timetable + "}"
+    expect timetable_of("a").body == timetable + "}"
 
     for (time, left) in [("21:59:59", "01T22:00"), ("22:00:01", "")] {
       set_clock(time)

@@ -3,7 +3,7 @@
 import json
 import random
 import server/scenarios { Reply, checkpoint, kill, move_clock, start }
-import ./scenes { admin, operator, put_machine, put_resource, rename_machine }
+import ./scenes { admin, operator, put_machine, put_resource, rename_machine, timetable_of }
 
 pub const day = 1_440
 pub const week = 7 * day
@@ -232,7 +232,7 @@ fn relabel_runs(edit runs: List<Run>, from: Text, to: Text) {
 // Each machine's timetable, without its name.
 fn World.timetables(self) -> List<Text> {
   @fleet.map(machine => {
-    timetable = operator().get("/machines/{machine}/timetable")
+    timetable = timetable_of(machine)
     timetable.json_at("daily") + timetable.json_at("runs")
   })
 }
