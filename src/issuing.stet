@@ -143,7 +143,13 @@ pub fn count_reported(edit state: State, machine: Str, chore: Str, started_at: M
   }
 }
 
-fn save_if_unissued(edit state: State, machine: Str, chore: Str, started_at: Moment, now: Time) {
+pub fn save_if_unissued(
+  edit state: State,
+  machine: Str,
+  chore: Str,
+  started_at: Moment,
+  now: Time,
+) {
   forget_old_runs(edit state, now)
   started = runs.time_of(started_at)
   was_issued =
@@ -164,23 +170,6 @@ fn use_up_cycle(edit state: State, machine: Str, chore: Str, started: Time, hour
     first: min(known?.first else started, started),
     last: max(known?.last else started, started),
   })
-}
-
-// Data from an earlier release may have reports that were never counted or whose runs it forgot
-// within the week, or two runs in a cycle. This changes nothing in data that's up to date.
-pub fn catch_up(edit state: State, now: Time) {
-  for ((machine, chore), assignment) in state.assignments.all().to_list() {
-    for report in assignment.reports {
-      started = runs.time_of(report.started_at)
-      if started + week_minutes > now
-          and not state.unissued_of(machine, chore)
-            .any(saved => saved.first <= started <= saved.last) {
-        save_if_unissued(edit state, machine, chore, report.started_at, now)
-      }
-    }
-  }
-
-  review(edit state, now)
 }
 
 // Withdraws each run that hasn't begun and that the declarations no longer allow, and brings back

@@ -1,7 +1,5 @@
 import tasks
 import server/scenarios { move_clock, stored_rows }
-import ./durations { Report }
-import ./state { Assignment, Chore }
 import ./scenes {
   admin, check_in, new_agent, operator, put_chore, put_machine, put_resource, put_scan, report,
   restart, run_times, set_up_scans, starts, timetable_of, with_server,
@@ -502,46 +500,6 @@ test "hours that put an issued run in the cycle of one that has begun withdraw i
     _ = put_chore("scan", "12:00-13:00")
     expect run_times(check_in("a")) == "01T12:00"
   })
-}
-
-test "data from an earlier release is brought up to date, once" {
-  var state = State {}
-  state.chores.put("scan", Chore {
-    hours: Hours { opens: 0, closes: 600 },
-    minutes: 30,
-    strains: Map(),
-  })
-
-  state.assignments.put(("a", "scan"), Assignment {
-    reports: [Report { started_at: runs.moment_of(10), seconds: 60 }],
-  })
-
-  state.assignments.put(("b", "scan"), Assignment {})
-  for (start, cycle) in [(Time(100), Time(-1_300)), (200, 200)] {
-    state.runs.put(("b", "scan", start), Run { start, minutes: 30, cycle, strains: Map() })
-  }
-
-  catch_up(edit state, 50)
-  expect state.runs_of("b", "scan").map(run => run.is_withdrawn) == [false, true]
-  expect state.unissued_of("a", "scan") == [Unissued { cycle: 0, first: 10, last: 10 }]
-
-  _ = state.chores.update("scan", chore => chore.hours.opens = 5)
-  catch_up(edit state, 50)
-  expect state.unissued.size() == 1
-}
-
-test "a report whose run an earlier release forgot still uses up its week" {
-  var state = State {}
-  state.chores.put("scan", Chore {
-    hours: Hours { opens: 0, closes: 600 },
-    minutes: 30,
-    strains: Map(),
-  })
-
-  reports = [9, 10].map(time => Report { started_at: runs.moment_of(time), seconds: 60 })
-  state.assignments.put(("a", "scan"), Assignment { reports })
-  catch_up(edit state, week_minutes + 9)
-  expect state.unissued_of("a", "scan") == [Unissued { cycle: 0, first: 10, last: 10 }]
 }
 
 test "agents that check in while the plan changes under them never share the storage" {

@@ -10,12 +10,10 @@ import server/rules
 import server/saved_state
 import ./access
 import ./chores
-import ./issuing
 import ./machines
-import ./replan
+import ./older_data
 import ./reports
 import ./resources
-import ./runs
 import ./state { database }
 import ./timetables
 
@@ -48,11 +46,7 @@ fn main() {
   // Opening the data may upgrade it, which can't be undone, so the settings are checked first.
   http_config.validate(host)
   with saved_state.Store = database.open() {
-    database.change(rules.no_caller(), (state, tx) => {
-      issuing.catch_up(edit state, runs.time_of(tx.now))
-      replan.plan_stuck_chores(edit state, tx.now)
-    })
-
+    database.change(rules.no_caller(), (state, tx) => older_data.repair(edit state, tx.now))
     cores.each(config.core_count(port), _ => {
       http.serve(
         host,

@@ -18,18 +18,6 @@ pub fn replan(edit state: State, now: Moment, edited: Edited? = none) {
   issuing.review(edit state, runs.time_of(now))
 }
 
-// Data from an earlier release may have a chore as too long because of one hung run. This changes
-// nothing in data that's up to date, so a restart moves no start.
-pub fn plan_stuck_chores(edit state: State, now: Moment) {
-  is_any_stuck = state.placements.all().to_list().any((((machine, name), placement)) => {
-    if placement is not :too_long { return false }
-    chore = state.chore(name)
-    state.assignment(machine, name).minutes(chore) <= chore.hours.length()
-  })
-
-  if is_any_stuck { replan(edit state, now) }
-}
-
 fn plan_week(edit state: State, edited: Edited?) {
   var keys = List<(Text, Text)>(), wishes = List<Wish>()
   for (key, assignment) in state.assignments.all().to_list() {
