@@ -5,6 +5,7 @@ import ./replan { replan }
 import ./runs { Time }
 import ./state { State }
 import ./week { week_minutes }
+import ./withdrawing
 
 pub fn repair(edit state: State, now: Moment) {
   repair_runs(edit state, runs.time_of(now))
@@ -25,7 +26,7 @@ fn repair_runs(edit state: State, now: Time) {
     }
   }
 
-  issuing.review(edit state, now)
+  withdrawing.review(edit state, now)
 }
 
 // Whether a chore was saved as too long because of one hung run.

@@ -1,13 +1,13 @@
 // Brings the stored plan up to date with everything else that's stored.
 import ./board { Task }
 import ./day { Length }
-import ./issuing
 import ./planner { Wish }
 import ./runs
 import ./search
 import ./slots { Slot }
 import ./state { Chore, Placement, State }
 import ./week { Schedule, Start }
+import ./withdrawing
 
 // A chore that has just been declared again, and what it was before.
 pub data Edited { name: Text, was: Chore }
@@ -15,7 +15,7 @@ pub data Edited { name: Text, was: Chore }
 // Every change that affects the plan ends with this.
 pub fn replan(edit state: State, now: Moment, edited: Edited? = none) {
   plan_week(edit state, edited)
-  issuing.review(edit state, runs.time_of(now))
+  withdrawing.review(edit state, runs.time_of(now))
 }
 
 fn plan_week(edit state: State, edited: Edited?) {
