@@ -1,12 +1,10 @@
 // Turns the plan into the dated runs that agents carry out.
 import json { Json }
 import ./board { Task }
-import ./day { Hours, Length }
-import ./past_hours
-import ./runs { Ledger, Run, Time, Unissued, remembered_minutes }
+import ./day { Length }
+import ./runs { Ledger, Run, Time }
 import ./state { State, load_of }
 import ./week { Period }
-import ./withdrawing
 
 // A run that the plan has, but that would collide with runs issued under an earlier plan.
 pub data HeldBack is Json { chore: Text, starts_at: Moment, blocked_by: Text }
@@ -24,7 +22,7 @@ spec fn is_no_worse(state: State, before: State) -> Bool {
 pub fn issue(edit state: State, machine: Str, now: Time, ahead: Length) -> List<HeldBack> {
   claim is_no_worse(state, old state)
 
-  forget_old_runs(edit state, now)
+  state.forget_old_runs(now)
   due = due_runs(state, machine, now, ahead)
   if due.is_empty() { return [] }
 
@@ -132,55 +130,4 @@ fn is_cycle_free(state: State, machine: Str, chore: Str, run: Run, period: Perio
 
   not state.runs_of(machine, chore).any(earlier => earlier.repeats(run, period))
     and not state.unissued_of(machine, chore).any(earlier => earlier.repeats(run, period))
-}
-
-// Has a reported run use up its cycle, and withdraws any run that would be a second one there.
-pub fn count_reported(edit state: State, machine: Str, chore: Str, started_at: Moment, now: Time) {
-  save_if_unissued(edit state, machine, chore, started_at, now)
-  schedule = state.chore(chore).schedule()
-  listed = state.runs_of(machine, chore).filter(run => run.start > now and not run.is_withdrawn)
-  if listed.any(run => withdrawing.is_ruled_out_by_reports(state, machine, chore, run, schedule)) {
-    withdrawing.review(edit state, now)
-  }
-}
-
-pub fn save_if_unissued(
-  edit state: State,
-  machine: Str,
-  chore: Str,
-  started_at: Moment,
-  now: Time,
-) {
-  forget_old_runs(edit state, now)
-  started = runs.time_of(started_at)
-  was_issued =
-    state.starts_of(machine, chore).any(start => 0 <= started - start <= runs.max_lateness)
-  if was_issued or started < now - remembered_minutes { return }
-
-  use_up_cycle(edit state, machine, chore, started, state.chore(chore).hours)
-  if past_hours.at(state, chore, started_at) is some(hours) {
-    use_up_cycle(edit state, machine, chore, started, hours)
-  }
-}
-
-fn use_up_cycle(edit state: State, machine: Str, chore: Str, started: Time, hours: Hours) {
-  cycle = runs.cycle_start(hours, started)
-  known = state.unissued.get((machine, chore, cycle))
-  state.unissued.put((machine, chore, cycle), Unissued {
-    cycle,
-    first: min(known?.first else started, started),
-    last: max(known?.last else started, started),
-  })
-}
-
-// This removes more than a check-in or a report can add, so the tables don't grow.
-fn forget_old_runs(edit state: State, now: Time) {
-  claim every resource: Text, time: Int {
-    state.dated_load(resource, time) <= (old state).dated_load(resource, time)
-  }
-
-  old_runs = state.runs.all_by(it => it.start).before(now - remembered_minutes).limit(500)
-  for key in old_runs.keys() { state.runs.remove(key) }
-  old_unissued = state.unissued.all_by(it => it.last).before(now - remembered_minutes).limit(500)
-  for key in old_unissued.keys() { state.unissued.remove(key) }
 }

@@ -1,7 +1,7 @@
 // Repairs what an earlier release left in the data. This runs at every start, and changes nothing
 // in data that's up to date, so a restart moves no start.
-import ./issuing
 import ./replan { replan }
+import ./reported_runs
 import ./runs { Time }
 import ./state { State }
 import ./week { week_minutes }
@@ -21,7 +21,7 @@ fn repair_runs(edit state: State, now: Time) {
       if started + week_minutes > now
           and not state.unissued_of(machine, chore)
             .any(saved => saved.first <= started <= saved.last) {
-        issuing.save_if_unissued(edit state, machine, chore, report.started_at, now)
+        reported_runs.save_if_unissued(edit state, machine, chore, report.started_at, now)
       }
     }
   }

@@ -7,8 +7,8 @@ import server/saved_state
 import server/verbs { Verbs }
 import ./access { Admin }
 import ./durations { Report, Seconds }
-import ./issuing
 import ./replan { replan }
+import ./reported_runs
 import ./runs
 import ./state { database, Assignment, Name, State }
 
@@ -94,7 +94,7 @@ fn add(caller: SignedIn<Text>, request: Request, name: Name, chore: Name, sent: 
   database.write(request, rules.caller(caller).ignore_idempotency_key(), (state, tx) => {
     report = sent.checked(tx.now)
     if not state.assignments.has((name, chore)) { fail error.not_found() }
-    issuing.count_reported(edit state, name, chore, report.started_at, runs.time_of(tx.now))
+    reported_runs.count(edit state, name, chore, report.started_at, runs.time_of(tx.now))
     change_reports(
       edit state,
       name,

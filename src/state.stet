@@ -7,7 +7,7 @@ import ./durations { Report }
 import ./load { Limit, Limits, Load, Strains, amount_of }
 import ./past_hours
 import ./rules
-import ./runs { Run, Time, Unissued }
+import ./runs { Run, Time, Unissued, remembered_minutes }
 import ./slots { Slot, used_at }
 import ./week { Days, Period, Schedule, every_day, week_minutes }
 
@@ -295,4 +295,16 @@ pub fn State.add_run(edit self, key: RunKey, run: Run) {
   }
 
   @runs.insert(key, run)
+}
+
+// This removes more than a check-in or a report can add, so the tables don't grow.
+pub fn State.forget_old_runs(edit self, now: Time) {
+  claim every resource: Text, time: Int {
+    @dated_load(resource, time) <= (old self).dated_load(resource, time)
+  }
+
+  old_runs = @runs.all_by(it => it.start).before(now - remembered_minutes).limit(500)
+  for key in old_runs.keys() { @runs.remove(key) }
+  old_unissued = @unissued.all_by(it => it.last).before(now - remembered_minutes).limit(500)
+  for key in old_unissued.keys() { @unissued.remove(key) }
 }
