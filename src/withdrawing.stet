@@ -4,16 +4,31 @@ import ./runs { Ledger, Run, Time }
 import ./state { RunKey, State }
 import ./week { Schedule }
 
-// Withdraws each run that hasn't begun and that the declarations no longer allow, and brings back
-// any that they allow again and that has room.
+// Goes over the runs that haven't begun.
 pub fn review(edit state: State, now: Time) {
   claim every key: RunKey { is_reviewed(state, old state, key, now) }
   claim every key: RunKey { stays_put(state, old state, key) }
 
+  update_strains(edit state, now)
   withdraw_runs(edit state, now)
   bring_back_runs(edit state, now)
 }
 
+// Gives each run its chore's latest strains, even a withdrawn run, since that still holds room. A
+// run outlasts its chore, and then keeps the last strains that were declared.
+fn update_strains(edit state: State, now: Time) {
+  claim identical(state, State { ..old state, runs: state.runs })
+  claim every key: RunKey { stays_put(state, old state, key) }
+
+  for (key, run) in state.live_runs(now) {
+    chore = state.chores.get(key.1) else continue
+    if run.start > now and run.strains != chore.strains {
+      state.runs.put(key, Run { ..run, strains: chore.strains })
+    }
+  }
+}
+
+// Withdraws each run that the declarations no longer allow, or that no longer has room.
 fn withdraw_runs(edit state: State, now: Time) {
   claim identical(state, State { ..old state, runs: state.runs })
   claim every key: RunKey { is_reviewed(state, old state, key, now) }
@@ -36,13 +51,15 @@ fn withdraw_runs(edit state: State, now: Time) {
         or any i in done..pending.size { pending[i].0 == other }
     }
 
-    reviewed = review_run(state, key, run, edit ledger)
-    if state.runs.get(key) != reviewed { state.runs.put(key, reviewed) }
+    if run.is_withdrawn { continue }
+    stays = is_allowed(state, key, run) and ledger.reaches(run) and ledger.admit(run) is none
+    if not stays { state.runs.put(key, Run { ..run, is_withdrawn: true }) }
   }
 }
 
-// The runs that only limits or strains have ruled out don't hold room against each other, since a
-// tighter limit relies on agents checking in anyway. Every other run holds its room.
+// Brings back each withdrawn run that's allowed and has room. Those that only limits or strains
+// have ruled out don't hold room against each other, since a tighter limit relies on agents
+// checking in anyway. Every other run holds its room.
 fn bring_back_runs(edit state: State, now: Time) {
   claim every key: RunKey {
     identical(state.runs.row(key), (old state).runs.row(key))
@@ -156,20 +173,6 @@ fn in_order_of_priority(state: State, live: [(RunKey, Run)], now: Time) -> List<
 
 fn is_as_planned(state: State, key: RunKey, run: Run) -> Bool {
   state.placements.get((key.0, key.1))?.slot() is some(slot) and run.starts_as(slot)
-}
-
-fn review_run(state: State, key: RunKey, take run: Run, edit ledger: Ledger) -> Run {
-  claim result.is_withdrawn or may_be_listed(state, key, result)
-  claim result.start == (old run).start
-    and result.minutes == (old run).minutes
-    and result.cycle == (old run).cycle
-
-  // A run outlasts its chore, and then keeps the last strains that were declared.
-  if state.chores.get(key.1) is some(chore) { run.strains = chore.strains }
-  if run.is_withdrawn { return run }
-
-  stays = is_allowed(state, key, run) and ledger.reaches(run) and ledger.admit(run) is none
-  Run { ..run, is_withdrawn: not stays }
 }
 
 // Whether this run may be in a timetable, if there's room for it.
