@@ -50,9 +50,10 @@ fn places_are_kept(before: State, after: State) -> Bool {
   not are_limits_kept or after.placements.all_changes(before.placements, (key, was, placement) => {
     slot = was?.slot() else return true
     if placement is none or placement is some(:placed(_)) { return true }
-    chore = after.chore(key.1)
-    before.chores.get(key.1) != chore
-      or after.assignment(key.0, key.1).minutes(chore) > slot.minutes
+    (machine, name) = key
+    chore = after.chore(name)
+    before.chores.get(name) != chore
+      or after.assignment(machine, name).minutes(chore) > slot.minutes
   })
 }
 

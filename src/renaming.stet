@@ -89,20 +89,20 @@ fn aside_prefix(name: Str) -> Text { "{name}/" }
 fn last_set_aside(state: State, name: Str) -> Text? {
   issued = state.runs.all().with_prefix(aside_prefix(name)).reversed().limit(1).keys()
   unissued = state.unissued.all().with_prefix(aside_prefix(name)).reversed().limit(1).keys()
-  (issued + unissued).map(key => key.0).max()
+  (issued + unissued).map(((aside, _, _)) => aside).max()
 }
 
 // This includes those of chores that the machine no longer has, as it may be given them again.
 fn move_runs(edit state: State, from: Str, to: Str) {
   claim identical(state, State { ..old state, runs: state.runs, unissued: state.unissued })
 
-  for (key, run) in state.runs.all().under(from).to_list() {
-    state.runs.remove(key)
-    state.runs.insert((to, key.1, key.2), run)
+  for ((_, chore, start), run) in state.runs.all().under(from).to_list() {
+    state.runs.remove((from, chore, start))
+    state.runs.insert((to, chore, start), run)
   }
 
-  for (key, unissued) in state.unissued.all().under(from).to_list() {
-    state.unissued.remove(key)
-    state.unissued.insert((to, key.1, key.2), unissued)
+  for ((_, chore, cycle), unissued) in state.unissued.all().under(from).to_list() {
+    state.unissued.remove((from, chore, cycle))
+    state.unissued.insert((to, chore, cycle), unissued)
   }
 }

@@ -21,14 +21,15 @@ pub fn replan(edit state: State, now: Moment, edited: Edited? = none) {
 fn plan_week(edit state: State, edited: Edited?) {
   var keys = List<(Text, Text)>(), wishes = List<Wish>()
   for (key, assignment) in state.assignments.all().to_list() {
-    chore = state.chore(key.1)
+    (_, name) = key
+    chore = state.chore(name)
     minutes = assignment.minutes(chore)
     if minutes > chore.hours.length() {
       save(edit state, key, :too_long)
       continue
     }
 
-    was = if edited is some(change) and change.name == key.1 { change.was } else { chore }
+    was = if edited is some(change) and change.name == name { change.was } else { chore }
     var wish = Wish { task: Task { schedule: chore.schedule(), minutes, strains: chore.strains } }
     if state.placements.get(key)?.slot() is some(slot) {
       held = held_start(slot, minutes, chore.schedule(), was.schedule())

@@ -56,7 +56,7 @@ fn assignments_are_declared(before: State, after: State) -> Bool {
   })
 
   chores_stay = after.chores.all_changes(before.chores, (name, _, chore) => {
-    chore is not none or after.assignments.all().keys().all(key => key.1 != name)
+    chore is not none or after.assignments.all().keys().all(((_, assigned)) => assigned != name)
   })
 
   are_known and machines_stay and chores_stay

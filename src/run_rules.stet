@@ -19,7 +19,7 @@ pub fn check(before: State, after: State, edit tx: Tx) {
   )
 
   listed = listed_runs_to_check(before, after, now)
-  are_allowed = listed.all(((key, run)) => is_allowed(after, key, run))
+  are_allowed = listed.all((((machine, chore, _), run)) => is_allowed(after, machine, chore, run))
   tx.guard_rule("a timetable's runs are its own chores, inside their hours and days", are_allowed)
   if not are_allowed { return }
 
@@ -27,10 +27,13 @@ pub fn check(before: State, after: State, edit tx: Tx) {
     "a run that hasn't begun has its chore's strains",
     strains_are_current(before, after, now),
   )
-  are_first = listed.all(((key, run)) => is_first_in_cycle(after, key, run))
+  are_first =
+    listed.all((((machine, chore, _), run)) => is_first_in_cycle(after, machine, chore, run))
   tx.guard_rule("no timetable has a chore twice in a cycle of today's hours", are_first)
-  are_alone =
-    listed.all(((key, run)) => period_of(after, key.1) is :day or is_alone_in_week(after, key, run))
+  are_alone = listed.all((((machine, chore, _), run)) => {
+    period_of(after, chore) is :day or is_alone_in_week(after, machine, chore, run)
+  })
+
   tx.guard_rule("no timetable has a weekly chore twice in a week of earlier hours", are_alone)
   if not listed.is_empty() { check_load(before, after, now, listed, edit tx) }
 }
@@ -116,10 +119,10 @@ fn is_saved_as_unissued(state: State, machine: Str, chore: Str, started_at: Mome
 
 // This holds whichever came first, the run or the report.
 fn no_report_is_repeated(before: State, after: State, now: Time) -> Bool {
-  are_runs_clear = changed_runs(before, after).all(((key, run)) => {
+  are_runs_clear = changed_runs(before, after).all((((machine, chore, _), run)) => {
     not is_listed(run, now)
-      or after.unissued_of(key.0, key.1)
-        .all(reported => not reported.repeats(run, period_of(after, key.1)))
+      or after.unissued_of(machine, chore)
+        .all(reported => not reported.repeats(run, period_of(after, chore)))
   })
 
   are_runs_clear and after.unissued.all_changes(before.unissued, ((machine, chore, _), _, row) => {
@@ -152,9 +155,9 @@ fn changed_runs(before: State, after: State) -> List<(RunKey, Run)> {
   changed
 }
 
-fn is_allowed(state: State, key: RunKey, run: Run) -> Bool {
-  chore = state.chores.get(key.1) else return false
-  state.assignments.has((key.0, key.1))
+fn is_allowed(state: State, machine: Str, name: Str, run: Run) -> Bool {
+  chore = state.chores.get(name) else return false
+  state.assignments.has((machine, name))
     and run.strains == chore.strains
     and run.is_inside(chore.schedule())
 }
@@ -165,16 +168,18 @@ fn strains_are_current(before: State, after: State, now: Time) -> Bool {
     return true
   }
 
-  after.live_runs(now).all(((key, run)) => {
-    chore = after.chores.get(key.1) else return true
+  after.live_runs(now).all((((_, name, _), run)) => {
+    chore = after.chores.get(name) else return true
     run.start <= now or run.strains == chore.strains
   })
 }
 
-fn is_first_in_cycle(state: State, key: RunKey, run: Run) -> Bool {
-  chore = state.chore(key.1)
-  var others = state.starts_of(key.0, key.1).filter(start => start < run.start)
-  for reported in state.unissued_of(key.0, key.1) { others.extend([reported.first, reported.last]) }
+fn is_first_in_cycle(state: State, machine: Str, name: Str, run: Run) -> Bool {
+  chore = state.chore(name)
+  var others = state.starts_of(machine, name).filter(start => start < run.start)
+  for reported in state.unissued_of(machine, name) {
+    others.extend([reported.first, reported.last])
+  }
 
   others.all(other => cycle_of(chore, other) != cycle_of(chore, run.start))
 }
@@ -184,10 +189,10 @@ fn cycle_of(chore: Chore, time: Int) -> Int {
   (time + 3 * day_minutes - chore.hours.opens).floor_div(chore.period.minutes)
 }
 
-fn is_alone_in_week(state: State, key: RunKey, run: Run) -> Bool {
-  state.runs_of(key.0, key.1)
+fn is_alone_in_week(state: State, machine: Str, chore: Str, run: Run) -> Bool {
+  state.runs_of(machine, chore)
       .all(other => other.start >= run.start or not other.repeats(run, :week))
-    and state.unissued_of(key.0, key.1).all(reported => not reported.repeats(run, :week))
+    and state.unissued_of(machine, chore).all(reported => not reported.repeats(run, :week))
 }
 
 // Judges the minutes and the resources of these runs. Others may be past a limit, since a lower one
@@ -206,9 +211,9 @@ fn check_load(before: State, after: State, now: Time, listed: [(RunKey, Run)], e
 
   returned = listed.filter(((key, _)) => before.runs.get(key)?.is_withdrawn == true)
   var waiting = List<Run>()
-  for (key, run) in take withdrawn {
+  for ((machine, chore, _), run) in take withdrawn {
     // Most changes bring nothing back, and needn't tell the two kinds apart.
-    if returned.is_empty() or lacks_only_room(after, key, run, now) {
+    if returned.is_empty() or lacks_only_room(after, machine, chore, run, now) {
       waiting.push(run)
     } else {
       ledger.count(run.only_on(limits))
@@ -230,11 +235,11 @@ fn bears_all(ledger: Ledger, rows: [(RunKey, Run)]) -> Bool {
 }
 
 // Whether nothing but limits and strains keeps this run out of its timetable.
-fn lacks_only_room(state: State, key: RunKey, run: Run, now: Time) -> Bool {
-  period = period_of(state, key.1)
+fn lacks_only_room(state: State, machine: Str, chore: Str, run: Run, now: Time) -> Bool {
+  period = period_of(state, chore)
   run.start > now
-    and is_allowed(state, key, run)
-    and is_first_in_cycle(state, key, run)
-    and (period is :day or is_alone_in_week(state, key, run))
-    and state.unissued_of(key.0, key.1).all(reported => not reported.repeats(run, period))
+    and is_allowed(state, machine, chore, run)
+    and is_first_in_cycle(state, machine, chore, run)
+    and (period is :day or is_alone_in_week(state, machine, chore, run))
+    and state.unissued_of(machine, chore).all(reported => not reported.repeats(run, period))
 }

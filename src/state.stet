@@ -65,6 +65,9 @@ pub fn Placement.slot(self) -> Slot? {
 // The machine, the chore and the start.
 pub type RunKey = (Text, Text, Int)
 
+// The machine, the chore and the cycle, which is when the chore's hours opened.
+pub type UnissuedKey = (Text, Text, Int)
+
 pub data RunIndexes { start: store.Index<Int> }
 
 RunIndexes is store.Indexes<RunKey, Run> {
@@ -73,8 +76,8 @@ RunIndexes is store.Indexes<RunKey, Run> {
 
 pub data UnissuedIndexes { last: store.Index<Int> }
 
-UnissuedIndexes is store.Indexes<RunKey, Unissued> {
-  fn add_keys(edit self, _key: RunKey, unissued: Unissued) { @last.add(unissued.last) }
+UnissuedIndexes is store.Indexes<UnissuedKey, Unissued> {
+  fn add_keys(edit self, _key: UnissuedKey, unissued: Unissued) { @last.add(unissued.last) }
 }
 
 // `hours` is none for a time when the chore wasn't declared.
@@ -99,8 +102,9 @@ pub type State {
   // they're under a name that can't be declared (renaming.stet).
   pub runs: store.Table<RunKey, Run, store.InMemory, RunIndexes> = store.Table(),
 
-  // By machine, chore and cycle. These outlast the reports that told of them, for the same reason.
-  pub unissued: store.Table<RunKey, Unissued, store.InMemory, UnissuedIndexes> = store.Table(),
+  // The reported runs that were never issued. They outlast the reports that told of them, for the
+  // same reason.
+  pub unissued: store.Table<UnissuedKey, Unissued, store.InMemory, UnissuedIndexes> = store.Table(),
 
   // By chore, and the moment until which it had them. These outlast their chore too.
   pub past_hours: store.Table<(Text, Moment), PastHours, store.InMemory, PastHoursIndexes> =
@@ -156,7 +160,7 @@ pub fn State.placement(self, machine: Str, chore: Str) -> Placement {
 }
 
 pub fn State.chores_of(self, machine: Str) -> List<Text> {
-  @assignments.all().under(machine).keys().map(key => key.1)
+  @assignments.all().under(machine).keys().map(((_, chore)) => chore)
 }
 
 pub fn State.unassign(edit self, machine: Str, chore: Str) {
@@ -178,7 +182,7 @@ pub fn State.planned_load(self) -> Load {
   rows = @placements.all().to_list()
   are_days_alike = rows.all(row => (row.1.slot()?.days else every_day) == every_day)
   var load = slots.empty_load(@limits(), are_days_alike)
-  for done, (key, placement) in rows {
+  for done, ((_, chore), placement) in rows {
     invariant every resource: Text {
       every minute in 0..week_minutes {
         used_at(load, resource, minute)
@@ -186,7 +190,7 @@ pub fn State.planned_load(self) -> Load {
       }
     }
 
-    if placement is :placed(slot) { slot.add_to(edit load, @chore(key.1).strains) }
+    if placement is :placed(slot) { slot.add_to(edit load, @chore(chore).strains) }
   }
 
   load
@@ -206,7 +210,7 @@ pub fn State.runs_of(self, machine: Str, chore: Str) -> List<Run> {
 }
 
 pub fn State.starts_of(self, machine: Str, chore: Str) -> List<Int> {
-  @runs.all().under((machine, chore)).keys().map(key => key.2)
+  @runs.all().under((machine, chore)).keys().map(((_, _, start)) => start)
 }
 
 pub fn State.unissued_of(self, machine: Str, chore: Str) -> List<Unissued> {

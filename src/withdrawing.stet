@@ -21,7 +21,8 @@ fn update_strains(edit state: State, now: Time) {
   claim every key: RunKey { stays_put(state, old state, key) }
 
   for (key, run) in state.live_runs(now) {
-    chore = state.chores.get(key.1) else continue
+    (_, name, _) = key
+    chore = state.chores.get(name) else continue
     if run.start > now and run.strains != chore.strains {
       state.runs.put(key, Run { ..run, strains: chore.strains })
     }
@@ -52,7 +53,9 @@ fn withdraw_runs(edit state: State, now: Time) {
     }
 
     if run.is_withdrawn { continue }
-    stays = is_allowed(state, key, run) and ledger.reaches(run) and ledger.admit(run) is none
+    (machine, chore, _) = key
+    stays =
+      is_allowed(state, machine, chore, run) and ledger.reaches(run) and ledger.admit(run) is none
     if not stays { state.runs.put(key, Run { ..run, is_withdrawn: true }) }
   }
 }
@@ -73,10 +76,11 @@ fn bring_back_runs(edit state: State, now: Time) {
   for (key, run) in state.live_runs(now) {
     invariant every row in waiting { may_come_back(state, row.0, row.1) }
 
+    (machine, chore, _) = key
     if run.is_withdrawn
         and run.start > now
         and ledger.reaches(run)
-        and is_allowed(state, key, run) {
+        and is_allowed(state, machine, chore, run) {
       waiting.push((key, run))
     } else {
       ledger.count(run.only_on(limits))
@@ -87,14 +91,16 @@ fn bring_back_runs(edit state: State, now: Time) {
   prove every row in in_order { may_come_back(state, row.0, row.1) }
   for (key, run) in in_order {
     listed = Run { ..run, is_withdrawn: false }
-    prove may_be_listed(old state, key, run)
-    prove may_be_listed(old state, key, listed)
+    spec (machine, chore, _) = key
+    prove may_be_listed(old state, machine, chore, run)
+    prove may_be_listed(old state, machine, chore, listed)
     if ledger.admit(run) is none { state.runs.put(key, listed) }
   }
 }
 
 spec fn may_come_back(state: State, key: RunKey, run: Run) -> Bool {
-  identical(state.runs.row(key), some(run)) and may_be_listed(state, key, run)
+  (machine, chore, _) = key
+  identical(state.runs.row(key), some(run)) and may_be_listed(state, machine, chore, run)
 }
 
 spec fn stays_put(state: State, before: State, key: RunKey) -> Bool {
@@ -111,17 +117,18 @@ spec fn stays_put(state: State, before: State, key: RunKey) -> Bool {
 // only reported.
 spec fn is_reviewed(state: State, before: State, key: RunKey, now: Time) -> Bool {
   run = state.runs.row(key) else return true
-  run.start <= now or run.is_withdrawn or may_be_listed(before, key, run)
+  (machine, chore, _) = key
+  run.start <= now or run.is_withdrawn or may_be_listed(before, machine, chore, run)
 }
 
-spec fn may_be_listed(state: State, key: RunKey, run: Run) -> Bool {
-  schedule = state.chores.row(key.1)?.schedule() else return false
-  state.assignments.row((key.0, key.1)) is not none
+spec fn may_be_listed(state: State, machine: Text, chore: Text, run: Run) -> Bool {
+  schedule = state.chores.row(chore)?.schedule() else return false
+  state.assignments.row((machine, chore)) is not none
     and run.is_inside(schedule)
-    and is_clear_of_reports(state, key.0, key.1, run, schedule)
-    and (schedule.period is :day or is_clear_of_week(state, key.0, key.1, run))
+    and is_clear_of_reports(state, machine, chore, run, schedule)
+    and (schedule.period is :day or is_clear_of_week(state, machine, chore, run))
     and every earlier: Int {
-      if earlier < run.start and state.runs.row((key.0, key.1, earlier)) is not none {
+      if earlier < run.start and state.runs.row((machine, chore, earlier)) is not none {
         are_cycles_apart(schedule, earlier, run.start)
       }
     }
@@ -167,25 +174,25 @@ fn in_order_of_priority(state: State, live: [(RunKey, Run)], now: Time) -> List<
   }
 
   var pending = live.filter(row => row.1.start > now)
-  pending.sort_by(((key, run)) => not is_as_planned(state, key, run))
+  pending.sort_by((((machine, chore, _), run)) => not is_as_planned(state, machine, chore, run))
   pending
 }
 
-fn is_as_planned(state: State, key: RunKey, run: Run) -> Bool {
-  state.placements.get((key.0, key.1))?.slot() is some(slot) and run.starts_as(slot)
+fn is_as_planned(state: State, machine: Text, chore: Text, run: Run) -> Bool {
+  state.placements.get((machine, chore))?.slot() is some(slot) and run.starts_as(slot)
 }
 
 // Whether this run may be in a timetable, if there's room for it.
-fn is_allowed(state: State, key: RunKey, run: Run) -> Bool {
-  claim not result or may_be_listed(state, key, run)
+fn is_allowed(state: State, machine: Text, chore: Text, run: Run) -> Bool {
+  claim not result or may_be_listed(state, machine, chore, run)
 
-  if not state.assignments.has((key.0, key.1)) { return false }
+  if not state.assignments.has((machine, chore)) { return false }
 
-  schedule = state.chore(key.1).schedule()
+  schedule = state.chore(chore).schedule()
   run.is_inside(schedule)
-    and is_first_in_cycle(state, key.0, key.1, run.start, schedule)
-    and (schedule.period is :day or is_first_in_week(state, key.0, key.1, run))
-    and not is_ruled_out_by_reports(state, key.0, key.1, run, schedule)
+    and is_first_in_cycle(state, machine, chore, run.start, schedule)
+    and (schedule.period is :day or is_first_in_week(state, machine, chore, run))
+    and not is_ruled_out_by_reports(state, machine, chore, run, schedule)
 }
 
 // New hours, or turning weekly, can put runs that were issued for two cycles into one. The first
