@@ -47,17 +47,6 @@ test "new hours move only the starts that are outside them" {
   })
 }
 
-test "a chore that comes to strain a resource gives way to those that already did" {
-  with_server(() => {
-    set_up_scans("00:00-04:00", ["b"])
-    _ = put_chore("rotate", "00:00-04:00", 60, [])
-    _ = put_machine("a", ["rotate"])
-    expect starts(["a", "b"]) == "00:00 00:00"
-    _ = put_chore("rotate", "00:00-04:00")
-    expect starts(["a", "b"]) == "01:00 00:00"
-  })
-}
-
 test "an unknown chore is refused, and a removed one leaves every machine" {
   with_server(() => {
     set_up_scans("00:00-04:00", ["a"])

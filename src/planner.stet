@@ -1,20 +1,15 @@
 // Fits tasks into the week, and moves the starts that they already hold only when it has to.
 import graph
 import ./board { Board, Task }
+import ./giving_way { Change }
 import ./load { Limits }
 import ./packing
 import ./search
 import ./week { Start }
 
-// A task that has just turned weekly holds a time, but no day. `has_grown` says that the task now
-// needs more than it did when it got the start that it holds, or something else. `has_new_days`
-// says that the start now falls on other days of the calendar, where it held no room.
-pub data Wish {
-  task: Task,
-  held: Start? = none,
-  has_grown: Bool = false,
-  has_new_days: Bool = false,
-} where task.minutes <= task.schedule.hours.length()
+// A task that has just turned weekly holds a time, but no day.
+pub data Wish { task: Task, held: Start? = none, change: Change = :unchanged }
+  where task.minutes <= task.schedule.hours.length()
 
 // Returns a board with an entry for each wish, in the same order.
 pub fn plan(wishes: [Wish], limits: Limits) -> Board {
@@ -59,10 +54,10 @@ fn strained_limits(wishes: [Wish], limits: Limits) -> Limits {
 
 fn plan_group(wishes: [Wish], limits: Limits) -> Board {
   var board = Board(wishes.map(wish => wish.task), strained_limits(wishes, limits))
-  order = placing_order(wishes)
-  keep_held_starts(edit board, wishes, order.sorted_by(i => wishes[i].has_new_days))
+  keep_held_starts(edit board, wishes, giving_way.keeping_order(wishes))
 
   // Those that were running get what room there is before those that weren't.
+  order = giving_way.placing_order(wishes)
   for turn in [
     order.filter(i => wishes[i].held is not none),
     order.filter(i => wishes[i].held is none),
@@ -76,18 +71,6 @@ fn plan_group(wishes: [Wish], limits: Limits) -> Board {
   // The moves may have opened new gaps. After this, whatever is left out has no free start.
   fit_in(edit board, wishes, order)
   board
-}
-
-// A task that has grown gives way to those that haven't. Then the hardest to place go first: those
-// with the least slack in their hours, and of those the longest.
-fn placing_order(wishes: [Wish]) -> List<Size> {
-  var order = List.filled_by(wishes.size, i => Size(i))
-  order.sort_by(i => {
-    task = wishes[i].task
-    (wishes[i].has_grown, task.schedule.hours.length() - task.minutes, -task.minutes)
-  })
-
-  order
 }
 
 fn keep_held_starts(edit board: Board, wishes: [Wish], order: [Size]) {

@@ -42,7 +42,7 @@ test "a newcomer goes around the starts that are held" {
 }
 
 test "a task that outgrows its place moves as little as it can, and its neighbor stays" {
-  grown = Wish { ..wish("00:00-04:00", 70, held: 60), has_grown: true }
+  grown = Wish { ..wish("00:00-04:00", 70, held: 60), change: :new_needs }
   expect starts([grown, wish("00:00-04:00", 60, held: 120)]) == "00:50 02:00"
 }
 
@@ -71,7 +71,7 @@ test "small gaps are joined up, by moving only as many tasks as it takes" {
 }
 
 test "a task that has grown keeps running if its neighbors can shift" {
-  grown = Wish { ..wish("00:00-03:00", 70, held: 60), has_grown: true }
+  grown = Wish { ..wish("00:00-03:00", 70, held: 60), change: :new_needs }
   neighbors = [wish("00:00-03:00", 55, held: 5), wish("00:00-03:00", 55, held: 120)]
   expect not starts(neighbors + [grown]).contains("san")
 }
@@ -129,18 +129,18 @@ test "new weekly tasks take the quietest start, and of equals the earliest from 
 
 test "a weekly task that no longer fits stays on its day if it can, or goes forward round the week" {
   scan = wish("01:00-04:00", 60, held: 120).on(["tue", "thu", "fri"]).weekly("fri")
-  moving = Wish { ..scan, has_grown: true }
+  moving = Wish { ..scan, change: :new_needs }
   expect starts([moving, wish("01:30-03:00", 90, held: 90).on(["fri"])]) == "fri@03:00 01:30"
   expect starts([moving, wish("01:00-04:00", 180, held: 60).on(["fri"])]) == "tue@02:00 01:00"
 }
 
 test "the two ends of a weekly task's day aren't near each other" {
-  scan = Wish { ..wish("00:00-00:00", 60, held: 23 * 60).weekly("wed"), has_grown: true }
+  scan = Wish { ..wish("00:00-00:00", 60, held: 23 * 60).weekly("wed"), change: :new_needs }
   expect starts([scan, wish("21:00-01:00", 240, held: 21 * 60).on(["wed"])]) == "wed@20:00 21:00"
 }
 
 test "a task that turns weekly keeps its time, or else the nearest, on the quietest day" {
-  scan = Wish { ..wish("01:00-05:00", 60, held: each(60, 30)).weekly(), has_grown: true }
+  scan = Wish { ..wish("01:00-05:00", 60, held: each(60, 30)).weekly(), change: :new_needs }
   busy = wish("01:00-02:00", 60, held: 60).on(["mon", "wed"])
   expect starts([scan, scan, busy], san: each(1, 5)) == "tue@01:00 thu@01:00 01:00"
 }

@@ -1,6 +1,7 @@
 // Brings the stored plan up to date with everything else that's stored.
 import ./board { Task }
 import ./day { Length }
+import ./giving_way
 import ./planner { Wish }
 import ./runs
 import ./search
@@ -34,8 +35,7 @@ fn plan_week(edit state: State, edited: Edited?) {
     if state.placements.get(key)?.slot() is some(slot) {
       held = held_start(slot, minutes, chore.schedule(), was.schedule())
       wish.held = held
-      wish.has_grown = minutes > slot.minutes or gives_way(chore, was)
-      wish.has_new_days = wish.task.slot(held).days != slot.days
+      wish.change = giving_way.change_of(slot, was, wish.task.slot(held), chore)
     }
 
     wishes.push(wish)
@@ -63,10 +63,6 @@ fn held_start(slot: Slot, minutes: Length, schedule: Schedule, was: Schedule) ->
   [calendar_day] = slot.days.list() else panic("a weekly chore is placed on one day")
   judge = if schedule.allows_run(calendar_day, slot.start, minutes) { schedule } else { was }
   Start { minute: slot.start, day: judge.day_at(calendar_day, slot.start) }
-}
-
-fn gives_way(chore: Chore, was: Chore) -> Bool {
-  chore.strains != was.strains or chore.days != was.days or chore.period != was.period
 }
 
 // Most placements don't change, and aren't written again.

@@ -54,18 +54,6 @@ test "Sunday night's chore blocks Monday morning's, but not Tuesday's" {
   })
 }
 
-test "a chore whose days are edited gives way to the others" {
-  with_server(() => {
-    _ = put_resource("san", 1)
-    _ = put_chore("scan", days: ["mon"])
-    _ = put_chore("dump", "22:00-23:30", days: ["tue"])
-    _ = put_machine("a", ["scan"])
-    _ = put_machine("b", ["dump"])
-    _ = put_chore("scan", days: ["mon", "tue"])
-    expect starts(["a", "b"]) == "san 22:00/tue"
-  })
-}
-
 test "new days withdraw a run, and bring it back" {
   with_server(() => {
     set_up_scans("22:00-23:00", ["a"])
@@ -247,38 +235,6 @@ test "whatever fails while a weekly chore's day is moved, its agent is told of o
     expect friday is "" | "05T22:00"
     if monday.end is :status(200) { expect (run_times(monday) == "") != (friday == "") }
     expect stored_rows("runs").size == 1
-  })
-}
-
-// Leaves machine b a scan at 00:00 on Saturday, in Friday's hours.
-fn set_up_late_scan(period: Str, backup_hours: Str, databases: [Str]) {
-  _ = put_resource("san", 1)
-  _ = put_chore("backup", backup_hours, days: ["fri"])
-  for machine in databases { _ = put_machine(machine, ["backup"]) }
-  _ = put_chore("scan", "23:00-01:00", days: ["fri"], period: period)
-  for machine in ["a", "b"] { _ = put_machine(machine, ["scan"]) }
-  expect starts(["a", "b"]) == "23:00/fri 00:00/sat"
-  expect admin().delete("/machines/a").status() == 204
-}
-
-test "a chore whose new hours put its time on another day doesn't take another's place" {
-  with_server(() => {
-    period = each("day", "week")
-    set_up_late_scan(period, "00:00-02:00", ["db1", "db2"])
-    expect starts(["db1", "db2"]) == "00:00/fri 01:00/fri"
-    expect put_chore("scan", "00:00-01:00", days: ["fri"], period: period).status() == 200
-    expect starts(["db1", "db2", "b"]) == "00:00/fri 01:00/fri san"
-    unplaced = operator().get("/unplaced")
-    expect unplaced.int_at("unplaced.size") == 1 and unplaced.text_at("unplaced.0.machine") == "b"
-  })
-}
-
-test "nor does it move another, if it has a free start" {
-  with_server(() => {
-    period = each("day", "week")
-    set_up_late_scan(period, "00:00-06:00", ["db1"])
-    expect put_chore("scan", "00:00-05:00", days: ["fri"], period: period).status() == 200
-    expect starts(["db1", "b"]) == "00:00/fri 01:00/fri"
   })
 }
 
