@@ -14,7 +14,7 @@ pub fn remember(before: State, edit after: State, now: Moment) {
   var replaced = List<(Text, Hours?)>()
   _ = after.chores.all_changes(before.chores, (name, was, chore) => {
     if was?.hours != chore?.hours { replaced.push((name, was?.hours)) }
-    true
+    true  // The store goes on to the next row only if this one passes.
   })
 
   for (chore, hours) in replaced {

@@ -1,13 +1,15 @@
 // The rules about the week's plan. They judge what the planner proposes, so they use none of its
 // searches.
 import server/saved_state { Tx }
+import ./changes { is_unchanged }
 import ./day { Length, day_minutes }
 import ./load { Amount, Load }
 import ./slots { Slot, used_at }
 import ./state { Chore, State }
 import ./week { Day, Schedule, Start, week_minutes }
 
-// Everything that's named has to be declared, and every assignment has to have a placement.
+// This assumes what rules.stet has already checked: that everything that's named is declared, and
+// that every assignment has a placement.
 pub fn check(before: State, after: State, edit tx: Tx) {
   if is_same_plan(before, after) { return }
 
@@ -41,7 +43,8 @@ pub fn check(before: State, after: State, edit tx: Tx) {
   }
 }
 
-// It may lose it to a lower limit, to an edit of its own, or by taking longer than it did.
+// A placed chore stays placed, unless a limit is lowered, or the chore is edited, is taken away or
+// takes longer than it did.
 fn places_are_kept(before: State, after: State) -> Bool {
   are_limits_kept = after.resources.all_changes(before.resources, (_, was, resource) => {
     (resource?.limit else return true) >= (was?.limit else 0)
@@ -67,9 +70,9 @@ fn is_as_often(slot: Slot, chore: Chore) -> Bool {
 
 // Most changes are check-ins, and reports that teach nothing new.
 fn is_same_plan(before: State, after: State) -> Bool {
-  after.resources.all_changes(before.resources, (_, _, _) => false)
-    and after.chores.all_changes(before.chores, (_, _, _) => false)
-    and after.placements.all_changes(before.placements, (_, _, _) => false)
+  is_unchanged(before.resources, after.resources)
+    and is_unchanged(before.chores, after.chores)
+    and is_unchanged(before.placements, after.placements)
     and after.assignments.all_changes(before.assignments, ((_, name), old_row, new_row) => {
       chore = after.chore(name)
       old_row.map(row => row.minutes(chore)) == new_row.map(row => row.minutes(chore))

@@ -1,6 +1,7 @@
 // The rules about renaming a machine. They judge what src/renaming.stet saves, so they use none of
 // its code.
 import server/saved_state { Tx }
+import ./changes { changed_keys, is_unchanged }
 import ./runs { Run, Unissued }
 import ./state { Assignment, Machine, Placement, State }
 
@@ -8,15 +9,9 @@ pub data Rename { from: Text, to: Text }
 
 // A change that removes one machine and declares another has to be a rename.
 pub fn find(before: State, after: State) -> Rename? {
-  var removed = List<Text>(), added = List<Text>()
-  _ = after.machines.all_changes(before.machines, (name, was, machine) => {
-    if machine is none { removed.push(name) }
-    if was is none { added.push(name) }
-    true
-  })
-
-  [from] = removed else return none
-  [to] = added else return none
+  names = changed_keys(before.machines, after.machines)
+  [from] = names.filter(name => not after.machines.has(name)) else return none
+  [to] = names.filter(name => not before.machines.has(name)) else return none
   Rename { from, to }
 }
 
@@ -25,9 +20,9 @@ pub fn check(before: State, after: State, rename: Rename, edit tx: Tx) {
   tx.guard_rule("a renamed machine keeps all that it had", is_same_machine)
 
   names = changed_names(before, after)
-  is_rest_same = after.resources.all_changes(before.resources, (_, _, _) => false)
-    and after.chores.all_changes(before.chores, (_, _, _) => false)
-    and after.past_hours.all_changes(before.past_hours, (_, _, _) => false)
+  is_rest_same = is_unchanged(before.resources, after.resources)
+    and is_unchanged(before.chores, after.chores)
+    and is_unchanged(before.past_hours, after.past_hours)
     and names.all(name => name == rename.from or not before.machines.has(name))
   tx.guard_rule("a rename changes nothing else that's declared or planned", is_rest_same)
 
@@ -58,17 +53,12 @@ fn held_by(state: State, name: Str) -> Held {
 
 // The machines' names under which any row has changed.
 fn changed_names(before: State, after: State) -> List<Text> {
-  var names = List<Text>()
-  _ = after.machines.all_changes(before.machines, (name, _, _) => note(edit names, name))
-  _ = after.assignments.all_changes(before.assignments, (key, _, _) => note(edit names, key.0))
-  _ = after.placements.all_changes(before.placements, (key, _, _) => note(edit names, key.0))
-  _ = after.runs.all_changes(before.runs, (key, _, _) => note(edit names, key.0))
-  _ = after.unissued.all_changes(before.unissued, (key, _, _) => note(edit names, key.0))
-  names
-}
+  of_chores = changed_keys(before.assignments, after.assignments)
+    + changed_keys(before.placements, after.placements)
+  of_runs = changed_keys(before.runs, after.runs) + changed_keys(before.unissued, after.unissued)
 
-// Returns true, so that `all_changes` goes on.
-fn note(edit names: List<Text>, name: Text) -> Bool {
-  names.push_unique(name)
-  true
+  var names = changed_keys(before.machines, after.machines)
+  for (machine, _) in of_chores { names.push_unique(machine) }
+  for (machine, _, _) in of_runs { names.push_unique(machine) }
+  names
 }

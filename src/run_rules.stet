@@ -1,5 +1,6 @@
 // The rules about dated runs. They judge what src/issuing.stet saves, so they use none of its code.
 import server/saved_state { Tx }
+import ./changes { changed_keys, is_unchanged }
 import ./day { day_minutes }
 import ./past_hours
 import ./runs { Ledger, Run, Time }
@@ -137,7 +138,7 @@ fn is_listed(run: Run, now: Time) -> Bool { run.start > now and not run.is_withd
 // The runs in timetables that this change could have made wrong. A declaration can affect any.
 fn listed_runs_to_check(before: State, after: State, now: Time) -> List<(RunKey, Run)> {
   are_same_declarations = after.resources.all_changes(before.resources, (_, _, row) => row is none)
-    and after.chores.all_changes(before.chores, (_, _, _) => false)
+    and is_unchanged(before.chores, after.chores)
     and after.assignments.all_changes(before.assignments, (_, _, row) => row is not none)
 
   var found = if are_same_declarations { changed_runs(before, after) } else { after.live_runs(now) }
@@ -145,14 +146,9 @@ fn listed_runs_to_check(before: State, after: State, now: Time) -> List<(RunKey,
   found
 }
 
+// The runs that were added or edited.
 fn changed_runs(before: State, after: State) -> List<(RunKey, Run)> {
-  var changed = List<(RunKey, Run)>()
-  _ = after.runs.all_changes(before.runs, (key, _, new_run) => {
-    if new_run is some(run) { changed.push((key, run)) }
-    true
-  })
-
-  changed
+  changed_keys(before.runs, after.runs).filter_map(key => (key, try after.runs.get(key)))
 }
 
 fn is_allowed(state: State, machine: Str, name: Str, run: Run) -> Bool {

@@ -37,7 +37,7 @@ pub fn Chore.schedule(self) -> Schedule { Schedule { hours: @hours, days: @days,
 pub data Machine { key_hash: Text? = none }
 pub data MachineIndexes { key_hash: store.Index<Text> }
 
-MachineIndexes is store.Indexes<Text, Machine> {
+pub MachineIndexes is store.Indexes<Text, Machine> {
   fn add_keys(edit self, _name: Text, machine: Machine) {
     if machine.key_hash is some(hash) { @key_hash.add_unique(hash) }
   }
@@ -70,13 +70,13 @@ pub type UnissuedKey = (Text, Text, Int)
 
 pub data RunIndexes { start: store.Index<Int> }
 
-RunIndexes is store.Indexes<RunKey, Run> {
+pub RunIndexes is store.Indexes<RunKey, Run> {
   fn add_keys(edit self, _key: RunKey, run: Run) { @start.add(run.start) }
 }
 
 pub data UnissuedIndexes { last: store.Index<Int> }
 
-UnissuedIndexes is store.Indexes<UnissuedKey, Unissued> {
+pub UnissuedIndexes is store.Indexes<UnissuedKey, Unissued> {
   fn add_keys(edit self, _key: UnissuedKey, unissued: Unissued) { @last.add(unissued.last) }
 }
 
@@ -84,7 +84,7 @@ UnissuedIndexes is store.Indexes<UnissuedKey, Unissued> {
 pub data PastHours { hours: Hours? }
 pub data PastHoursIndexes { until: store.Index<Moment> }
 
-PastHoursIndexes is store.Indexes<(Text, Moment), PastHours> {
+pub PastHoursIndexes is store.Indexes<(Text, Moment), PastHours> {
   fn add_keys(edit self, key: (Text, Moment), _past: PastHours) { @until.add(key.1) }
 }
 
