@@ -1,9 +1,10 @@
-// The rules about dated runs. They judge what src/issuing.stet saves, so they use none of its code.
+// The rules about dated runs. They judge what issuing.stet, reported_runs.stet and withdrawing.stet
+// save, so they use none of their code.
 import server/saved_state { Tx }
 import ./changes { changed_keys, is_unchanged }
 import ./day { day_minutes }
 import ./past_hours
-import ./runs { Ledger, Run, Time }
+import ./runs { Ledger, Run, Time, Unissued }
 import ./state { Chore, RunKey, State }
 import ./week { Period, week_minutes }
 
@@ -15,28 +16,33 @@ pub fn check(before: State, after: State, edit tx: Tx) {
   tx.guard_rule("a reported run can have ended", new_reports_have_ended(before, after, tx.now))
   tx.guard_rule("a reported run is remembered", reports_are_remembered(before, after, now))
   tx.guard_rule(
-    "no timetable has a run in a reported run's cycle",
-    no_report_is_repeated(before, after, now),
-  )
-
-  listed = listed_runs_to_check(before, after, now)
-  are_allowed = listed.all((((machine, chore, _), run)) => is_allowed(after, machine, chore, run))
-  tx.guard_rule("a timetable's runs are its own chores, inside their hours and days", are_allowed)
-  if not are_allowed { return }
-
-  tx.guard_rule(
     "a run that hasn't begun has its chore's strains",
     strains_are_current(before, after, now),
   )
-  are_first =
-    listed.all((((machine, chore, _), run)) => is_first_in_cycle(after, machine, chore, run))
-  tx.guard_rule("no timetable has a chore twice in a cycle of today's hours", are_first)
-  are_alone = listed.all((((machine, chore, _), run)) => {
-    period_of(after, chore) is :day or is_alone_in_week(after, machine, chore, run)
-  })
 
-  tx.guard_rule("no timetable has a weekly chore twice in a week of earlier hours", are_alone)
-  if not listed.is_empty() { check_load(before, after, now, listed, edit tx) }
+  listed = listed_runs_to_check(before, after, now)
+  obstacles =
+    listed.filter_map((((machine, chore, _), run)) => obstacle_to(after, machine, chore, run))
+  tx.guard_rule(
+    "a timetable's runs are its own chores, inside their hours and days",
+    not obstacles.has(:not_allowed),
+  )
+  tx.guard_rule(
+    "no timetable has a chore twice in a cycle of today's hours",
+    not obstacles.has(:second_in_cycle),
+  )
+  tx.guard_rule(
+    "no timetable has a weekly chore twice in a week of earlier hours",
+    not obstacles.has(:second_in_week),
+  )
+  tx.guard_rule(
+    "no timetable has a run in a reported run's cycle",
+    not obstacles.has(:in_reported_cycle) and no_new_report_is_repeated(before, after, now),
+  )
+
+  if obstacles.is_empty() and not listed.is_empty() {
+    check_load(before, after, now, listed, edit tx)
+  }
 }
 
 // A chore that has been removed has no run in a timetable, whatever this says.
@@ -118,18 +124,25 @@ fn is_saved_as_unissued(state: State, machine: Str, chore: Str, started_at: Mome
   )
 }
 
-// This holds whichever came first, the run or the report.
-fn no_report_is_repeated(before: State, after: State, now: Time) -> Bool {
-  are_runs_clear = changed_runs(before, after).all((((machine, chore, _), run)) => {
-    not is_listed(run, now)
-      or after.unissued_of(machine, chore)
-        .all(reported => not reported.repeats(run, period_of(after, chore)))
-  })
-
-  are_runs_clear and after.unissued.all_changes(before.unissued, ((machine, chore, _), _, row) => {
+// `obstacle_to` judges a run that comes after a report. This judges a report that comes after a
+// run.
+fn no_new_report_is_repeated(before: State, after: State, now: Time) -> Bool {
+  after.unissued.all_changes(before.unissued, ((machine, chore, _), _, row) => {
     reported = row else return true
     after.runs_of(machine, chore)
       .all(run => not (is_listed(run, now) and reported.repeats(run, period_of(after, chore))))
+  })
+}
+
+// This covers withdrawn runs too, since they hold their room.
+fn strains_are_current(before: State, after: State, now: Time) -> Bool {
+  if after.chores.all_changes(before.chores, (_, was, chore) => was?.strains == chore?.strains) {
+    return true
+  }
+
+  after.live_runs(now).all((((_, name, _), run)) => {
+    chore = after.chores.get(name) else return true
+    run.start <= now or run.strains == chore.strains
   })
 }
 
@@ -151,31 +164,32 @@ fn changed_runs(before: State, after: State) -> List<(RunKey, Run)> {
   changed_keys(before.runs, after.runs).filter_map(key => (key, try after.runs.get(key)))
 }
 
-fn is_allowed(state: State, machine: Str, name: Str, run: Run) -> Bool {
-  chore = state.chores.get(name) else return false
-  state.assignments.has((machine, name))
+// What rules a run out of its timetable, however much room there is.
+type Obstacle = not_allowed | second_in_cycle | second_in_week | in_reported_cycle
+
+fn obstacle_to(state: State, machine: Str, name: Str, run: Run) -> Obstacle? {
+  chore = state.chores.get(name) else return :not_allowed
+  is_allowed = state.assignments.has((machine, name))
     and run.strains == chore.strains
     and run.is_inside(chore.schedule())
-}
+  if not is_allowed { return :not_allowed }
 
-// This covers withdrawn runs too, since they hold their room.
-fn strains_are_current(before: State, after: State, now: Time) -> Bool {
-  if after.chores.all_changes(before.chores, (_, was, chore) => was?.strains == chore?.strains) {
-    return true
+  unissued = state.unissued_of(machine, name)
+  if not is_first_in_cycle(chore, run, state.starts_of(machine, name), unissued) {
+    return :second_in_cycle
   }
 
-  after.live_runs(now).all((((_, name, _), run)) => {
-    chore = after.chores.get(name) else return true
-    run.start <= now or run.strains == chore.strains
-  })
+  if chore.period is :week and not is_alone_in_week(run, state.runs_of(machine, name), unissued) {
+    return :second_in_week
+  }
+
+  if unissued.any(reported => reported.repeats(run, chore.period)) { return :in_reported_cycle }
+  none
 }
 
-fn is_first_in_cycle(state: State, machine: Str, name: Str, run: Run) -> Bool {
-  chore = state.chore(name)
-  var others = state.starts_of(machine, name).filter(start => start < run.start)
-  for reported in state.unissued_of(machine, name) {
-    others.extend([reported.first, reported.last])
-  }
+fn is_first_in_cycle(chore: Chore, run: Run, issued_starts: [Int], unissued: [Unissued]) -> Bool {
+  var others = issued_starts.filter(start => start < run.start)
+  for reported in unissued { others.extend([reported.first, reported.last]) }
 
   others.all(other => cycle_of(chore, other) != cycle_of(chore, run.start))
 }
@@ -185,10 +199,9 @@ fn cycle_of(chore: Chore, time: Int) -> Int {
   (time + 3 * day_minutes - chore.hours.opens).floor_div(chore.period.minutes)
 }
 
-fn is_alone_in_week(state: State, machine: Str, chore: Str, run: Run) -> Bool {
-  state.runs_of(machine, chore)
-      .all(other => other.start >= run.start or not other.repeats(run, :week))
-    and state.unissued_of(machine, chore).all(reported => not reported.repeats(run, :week))
+fn is_alone_in_week(run: Run, issued: [Run], unissued: [Unissued]) -> Bool {
+  issued.all(other => other.start >= run.start or not other.repeats(run, :week))
+    and unissued.all(reported => not reported.repeats(run, :week))
 }
 
 // Judges the minutes and the resources of these runs. Others may be past a limit, since a lower one
@@ -232,10 +245,5 @@ fn bears_all(ledger: Ledger, rows: [(RunKey, Run)]) -> Bool {
 
 // Whether nothing but limits and strains keeps this run out of its timetable.
 fn lacks_only_room(state: State, machine: Str, chore: Str, run: Run, now: Time) -> Bool {
-  period = period_of(state, chore)
-  run.start > now
-    and is_allowed(state, machine, chore, run)
-    and is_first_in_cycle(state, machine, chore, run)
-    and (period is :day or is_alone_in_week(state, machine, chore, run))
-    and state.unissued_of(machine, chore).all(reported => not reported.repeats(run, period))
+  run.start > now and obstacle_to(state, machine, chore, run) is none
 }
