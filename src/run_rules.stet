@@ -3,6 +3,7 @@
 import server/saved_state { Tx }
 import ./changes { changed_keys, is_unchanged }
 import ./day { day_minutes }
+import ./load { Limits }
 import ./past_hours
 import ./runs { Ledger, Run, Time, Unissued }
 import ./state { Chore, RunKey, State }
@@ -204,39 +205,61 @@ fn is_alone_in_week(run: Run, issued: [Run], unissued: [Unissued]) -> Bool {
     and unissued.all(reported => not reported.repeats(run, :week))
 }
 
-// Judges the minutes and the resources of these runs. Others may be past a limit, since a lower one
-// doesn't stop the runs that have begun.
+// Judges the minutes and the resources of the listed runs. Others may be past a limit, since a
+// lower one doesn't stop the runs that have begun.
+//
+// Every run that isn't withdrawn holds its room. The three rules differ in which of the withdrawn
+// ones do too: none of them, some or all.
 fn check_load(before: State, after: State, now: Time, listed: [(RunKey, Run)], edit tx: Tx) {
-  var strained = Set<Text>(), limits = after.limits()
-  for (_, run) in listed { strained.extend(run.strains.keys()) }
-  limits.retain((resource, _) => strained.has(resource))
-
-  var ledger = Ledger(limits, now), withdrawn = List<(RunKey, Run)>()
-  for (key, run) in take after.live_runs(now) {
-    if run.is_withdrawn { withdrawn.push((key, run)) } else { ledger.count(run.only_on(limits)) }
-  }
+  limits = strained_limits(after, listed)
+  (standing, withdrawn) = split_withdrawn(after.live_runs(now))
+  ledger = with_runs(Ledger(limits, now), standing, limits)
 
   tx.guard_rule("the runs in timetables are within every limit", bears_all(ledger, listed))
 
   returned = listed.filter(((key, _)) => before.runs.get(key)?.is_withdrawn == true)
-  var waiting = List<Run>()
-  for ((machine, chore, _), run) in take withdrawn {
-    // Most changes bring nothing back, and needn't tell the two kinds apart.
-    if returned.is_empty() or lacks_only_room(after, machine, chore, run, now) {
-      waiting.push(run)
-    } else {
-      ledger.count(run.only_on(limits))
-    }
+  if not returned.is_empty() {
+    holding = withdrawn.filter((((machine, chore, _), run)) => {
+      not lacks_only_room(after, machine, chore, run, now)
+    })
+
+    tx.guard_rule(
+      "no run comes back into a withdrawn run's room, unless that one lacks only room too",
+      bears_all(with_runs(ledger, holding, limits), returned),
+    )
   }
 
-  tx.guard_rule(
-    "no run comes back into a withdrawn run's room, unless that one lacks only room too",
-    bears_all(ledger, returned),
-  )
-
-  for run in take waiting { ledger.count(run.only_on(limits)) }
   issued = listed.filter(((key, _)) => not before.runs.has(key))
-  tx.guard_rule("no run is issued into a withdrawn run's room", bears_all(ledger, issued))
+  if not issued.is_empty() {
+    tx.guard_rule(
+      "no run is issued into a withdrawn run's room",
+      bears_all(with_runs(ledger, withdrawn, limits), issued),
+    )
+  }
+}
+
+// The limits of just the resources that these runs strain.
+fn strained_limits(state: State, rows: [(RunKey, Run)]) -> Limits {
+  var strained = Set<Text>(), limits = state.limits()
+  for (_, run) in rows { strained.extend(run.strains.keys()) }
+  limits.retain((resource, _) => strained.has(resource))
+  limits
+}
+
+// The runs that aren't withdrawn, and those that are.
+fn split_withdrawn(take rows: List<(RunKey, Run)>) -> (List<(RunKey, Run)>, List<(RunKey, Run)>) {
+  var standing = List<(RunKey, Run)>(), withdrawn = List<(RunKey, Run)>()
+  for (key, run) in take rows {
+    if run.is_withdrawn { withdrawn.push((key, run)) } else { standing.push((key, run)) }
+  }
+
+  (standing, withdrawn)
+}
+
+// A ledger that counts these runs too, on the resources in `limits`.
+fn with_runs(take ledger: Ledger, take rows: List<(RunKey, Run)>, limits: Limits) -> Ledger {
+  for (_, run) in take rows { ledger.count(run.only_on(limits)) }
+  ledger
 }
 
 fn bears_all(ledger: Ledger, rows: [(RunKey, Run)]) -> Bool {
