@@ -1,10 +1,88 @@
 import random
+import server/scenarios { move_clock }
 import ./day { Hours }
 import ./load { Amount }
+import ./scenes {
+  admin, check_in, put_chore, put_machine, put_resource, put_scan, run_times, starts, with_server,
+}
 import ./state { Assignment, Resource }
 import ./week { Days, day_names }
 
-// This draws edits of chores that crowd a few midnights, and compares the plans around each.
+with scenarios
+
+test "a chore that turns weekly keeps its time, and its day then moves only forward, when it must" {
+  with_server(() => {
+    _ = put_resource("san", 2)
+    _ = put_chore("scan")
+    for machine in ["a", "b"] { _ = put_machine(machine, ["scan"]) }
+    expect starts(["a", "b"]) == "22:00 22:00"
+    put_scan(period: "week")
+    expect starts(["a", "b"]) == "22:00/mon 22:00/tue"
+    put_scan(days: ["wed"], period: "week")
+    expect starts(["a", "b"]) == "22:00/wed 22:00/wed"
+    put_scan(days: ["tue", "sat"], period: "week")
+    expect starts(["a", "b"]) == "22:00/sat 22:00/sat"
+    put_scan(period: "week")
+    expect starts(["a", "b"]) == "22:00/sat 22:00/sat"
+  })
+}
+
+// Machine a gets a weekly scan at 01:00 on Saturday, in Friday's hours, since b holds the rest.
+fn set_up_scan_after_midnight() {
+  _ = put_resource("san", 1)
+  _ = put_chore("hold", "22:00-01:00", 180)
+  _ = put_machine("b", ["hold"])
+  put_scan("22:00-04:00", days: ["fri"], period: "week")
+  _ = put_machine("a", ["scan"])
+  expect starts(["a"]) == "01:00/sat"
+}
+
+test "a weekly chore after midnight keeps its place on the calendar, or else the day that it had" {
+  with_server(() => {
+    set_up_scan_after_midnight()
+    (hours, moved) = each(("00:00-04:00", "01:00/sat"), ("02:00-05:00", "02:00/fri"))
+    put_scan(hours, period: "week")
+    expect starts(["a"]) == moved
+  })
+}
+
+test "a weekly chore keeps its day when its hours and estimate are edited together" {
+  with_server(() => {
+    _ = put_resource("san", 1)
+    _ = put_chore("scan", "22:00-04:00", 180, days: ["thu", "fri"], period: "week")
+    for machine in ["a", "b"] { _ = put_machine(machine, ["scan"]) }
+    expect starts(["a", "b"]) == "22:00/thu 01:00/fri"
+    move_clock(24h * 3)
+    put_scan("00:00-03:00", days: ["thu", "fri"], period: "week")
+    expect starts(["b"]) == "01:00/fri" and run_times(check_in("b")) == "05T01:00"
+  })
+}
+
+test "so it does when the hours come to open on the day before" {
+  with_server(() => {
+    _ = put_resource("san", 1)
+    _ = put_chore("scan", "00:00-04:00", 180, period: "week")
+    for machine in ["a", "b", "c"] { _ = put_machine(machine, ["scan"]) }
+    expect starts(["a", "b", "c"]) == "00:00/mon 00:00/tue 00:00/wed"
+    put_scan("22:00-02:00", period: "week")
+    expect starts(["a", "b", "c"]) == "00:00/mon 00:00/tue 00:00/wed"
+  })
+}
+
+test "one that has outgrown its place in the new hours has the day that it had, in one edit or two" {
+  with_server(() => {
+    set_up_scan_after_midnight()
+    if each(false, true) {
+      _ = put_chore("scan", "22:00-04:00", 120, days: ["fri"], period: "week")
+    }
+
+    _ = admin().delete("/machines/b")
+    expect put_chore("scan", "00:00-02:00", 120, period: "week").status() == 200
+    expect starts(["a"]) == "00:00/fri"
+  })
+}
+
+// The rest draws edits of chores that crowd a few midnights, and compares the plans around each.
 fn any_chore(edit rng: random.Rng) -> Chore {
   (opens, length) = (22 + rng.below(4), 1 + rng.below(2))
   Chore {
