@@ -3,7 +3,7 @@ const night = Hours { opens: 22 * 60, closes: 4 * 60 }
 expect Hours.read("22:00-04:00") == night
 expect Hours.read("00:00-24:00") == Hours { opens: 0, closes: 0 }
 
-test "anything else isn't hours" {
+test "text that isn't two times of day with a dash between isn't read as hours" {
   text =
     each("", "22:00", "24:00-01:00", "1:00-02:00", "01:60-02:00", "+1:00-02:00", "01:00-02:00-")
   expect Hours.read(text) is none

@@ -300,12 +300,12 @@ test "no history overloads a resource, repeats a chore or hides one" {
   play(each(Kind.all), each(0..20), uses_week: false)
 }
 
-test "nor does any history of chores that are weekly, or on some days" {
+test "no history with weekly chores or chosen days overloads a resource, repeats or hides a chore" {
   set_time_limit(300s)
   play(each(Kind.all), each(0..20), uses_week: true)
 }
 
-test "nor does any history in which machines are renamed and replaced" {
+test "no history of renamed and replaced machines overloads a resource, repeats or hides a chore" {
   set_time_limit(300s)
   play(each(Kind.all), each(0..10), uses_week: each(false, true), renames: true)
 }

@@ -217,7 +217,7 @@ test "a machine that takes a removed one's name isn't stopped by its runs, or gi
   })
 }
 
-test "nor is it stopped by a run that the removed one only reported" {
+test "a machine that takes a removed one's name isn't stopped by a run that was only reported" {
   with_server(() => {
     set_up_scans("08:00-12:00", ["a", "c", "b"])
     _ = report(admin(), "a", "2027-03-01T08:00:00Z", 60)

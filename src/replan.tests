@@ -58,7 +58,7 @@ test "a weekly chore keeps its day when its hours and estimate are edited togeth
   })
 }
 
-test "so it does when the hours come to open on the day before" {
+test "a weekly chore keeps its day when it's shortened and its hours come to open the day before" {
   with_server(() => {
     _ = put_resource("san", 1)
     _ = put_chore("scan", "00:00-04:00", 180, period: "week")
@@ -69,7 +69,7 @@ test "so it does when the hours come to open on the day before" {
   })
 }
 
-test "one that has outgrown its place in the new hours has the day that it had, in one edit or two" {
+test "a weekly chore too long for its place in new hours has its old day, in one edit or two" {
   with_server(() => {
     set_up_scan_after_midnight()
     if each(false, true) {

@@ -16,7 +16,7 @@ test "23:00 and the 01:00 after it are one cycle" {
   expect run_on(5, 23, 0).repeats(run_on(6, 1, 0), :day)
 }
 
-test "01:00 and the 23:00 after it are two" {
+test "01:00 and the 23:00 after it are two cycles" {
   expect not run_on(6, 1, 0).repeats(run_on(6, 23, 0), :day)
 }
 

@@ -26,7 +26,7 @@ fn set_clock(time: Str) {
   move_clock(moment - Moment.from_ms(checkpoint().at))
 }
 
-test "a check-in says the time by which its runs were picked, and nothing else is new" {
+test "a check-in is the timetable, what's held back, and the time by which its runs were picked" {
   with_server(() => {
     set_up_scans("22:00-23:00", ["a"])
     set_clock("09:00:01")  // A scene is already a little past 09:00:00.

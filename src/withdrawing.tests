@@ -61,7 +61,7 @@ test "reopening a resource lower keeps as many runs as going straight there" {
   })
 }
 
-test "so it does for runs at several times of the night" {
+test "reopening a resource lower brings back as many runs as fit at each time of the night" {
   with_server(() => {
     machines = issue_scans(200, limit: 50, hours: "22:00-02:00")
     for limit in [0, 40] { expect put_resource("san", limit).status() == 200 }
@@ -90,7 +90,7 @@ test "a removed machine's run holds its room when a resource is reopened" {
   })
 }
 
-test "so does a withdrawn run whose start has passed, since its agent may be making it" {
+test "a withdrawn run whose start has passed holds its room, since its agent may be making it" {
   with_server(() => {
     _ = issue_scans(1, limit: 2)
     _ = put_chore("backup", "22:30-23:30")
