@@ -48,6 +48,11 @@ fn withdraw_runs(edit state: State, now: Time) {
     invariant identical(state, State { ..old state, runs: state.runs })
     invariant every other: RunKey { stays_put(state, old state, other) }
     invariant every other: RunKey {
+      identical(state.runs.row(other), (old state).runs.row(other))
+        or state.runs.row(other)?.is_withdrawn == true
+    }
+
+    invariant every other: RunKey {
       is_reviewed(state, old state, other, now)
         or any i in done..pending.size { pending[i].0 == other }
     }
