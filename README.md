@@ -1,36 +1,70 @@
 # Nightly Task Staggerer
 
-An HTTP service that gives each machine start times for its daily and weekly chores, so that shared
-storage and networks aren't hit all at once. Administrators declare resources, chores and machines.
-Agents fetch their timetables and report how long runs took. Operators see each resource's peak, and
-the chores that couldn't be fitted. All times are UTC.
+When hundreds of servers all start their scans and cleanups at midnight, the storage and networks that
+they share are hit all at once. This HTTP service gives each machine start times that spread those
+chores out.
+
+Administrators declare the shared resources, the chores that strain them, and the machines that have
+those chores. An agent on each machine fetches its timetable and reports how long its runs took, and
+the service learns from that. Operators see each resource's peak, and the chores that couldn't be
+fitted. All times are UTC.
 
 ## Running it
 
+These commands are for bash. They build the service, start it on an empty folder, and wait until it
+answers.
+
     stet build
-    export ADMIN=$(head -c 24 /dev/urandom | base64)
-    ADMIN_TOKENS="ada:$ADMIN" tmp/main &
+    ADMIN=$(head -c 24 /dev/urandom | base64)
+    ADMIN_TOKENS="ada:$ADMIN" DATA=$(mktemp -d) tmp/main &
+    URL=http://127.0.0.1:${PORT:-8080}
+    curl -s -w '\n' --retry 30 --retry-delay 1 --retry-connrefused "$URL/healthz"
 
-`ADMIN_TOKENS` and the optional `OPERATOR_TOKENS` are `name:token` pairs with commas between them.
-It keeps its data in `DATA` (data/), and listens on `HOST` (127.0.0.1) and `PORT` (8080). If it's
-called by a domain name, list that in `HOSTS`.
+    call() { curl -s -w '\n' -H "authorization: Bearer $1" -X "$2" "$URL$3" ${4:+--json "$4"}; }
+    admin() { call "$ADMIN" "$@"; }
 
-Three machines want an hour each of a storage array that can bear one at a time, in two hours:
+Three machines each want an hour of a storage array that can bear one of them at a time. Only two hours
+are allowed, so one machine is left out.
 
-    call() { curl -s -w '\n' -H "authorization: Bearer $ADMIN" -X "$1" "127.0.0.1:${PORT:-8080}$2" ${3:+--json "$3"}; }
-    call PUT /resources/san '{"limit": 100}'
-    call PUT /chores/scan '{"hours": "23:30-01:30", "minutes": 60, "strains": {"san": 80}}'
-    for m in web1 web2 web3; do call PUT /machines/$m '{"chores": ["scan"]}'; done
+    admin PUT /resources/san '{"limit": 100}'
+    admin PUT /chores/scan '{"hours": "23:30-01:30", "minutes": 60, "strains": {"san": 80}}'
+    for m in web1 web2 web3; do admin PUT /machines/$m '{"chores": ["scan"]}'; done
 
-    call GET /resources
+    admin GET /resources
     # {"resources":[{"name":"san","limit":100,"peak":80,"peak_at":"00:00","peak_day":"mon"}]}
-    call GET /unplaced
+    admin GET /unplaced
     # {"unplaced":[{"machine":"web3","chore":"scan","status":"blocked","minutes":60,"blocked_by":"san"}]}
-    call POST '/machines/web2/check-in?hours=24'
+
+The administrator makes a key for the agent of `web2`. With that key, the agent checks in to get its
+next run, and reports an earlier one. The check-in's dates come from the clock, so yours will differ.
+
+    KEY=$(admin POST /machines/web2/key | cut -d '"' -f 4)
+    agent() { call "$KEY" "$@"; }
+
+    agent POST '/machines/web2/check-in?hours=24'
     # {"machine":"web2","daily":[{"chore":"scan","status":"placed","minutes":60,"start":"00:30"}],
-    #  "runs":[{"chore":"scan","starts_at":"2027-01-07T00:30:00.000Z","minutes":60}],"held_back":[],
-    #  "now":"2027-01-06T09:15:42.318Z"}
-    call POST /machines/web2/chores/scan/reports '{"started_at": "2027-01-05T00:30:00Z", "seconds": 1500}'
+    #  "runs":[{"chore":"scan","starts_at":"2027-01-08T00:30:00.000Z","minutes":60}],"held_back":[],
+    #  "now":"2027-01-07T09:15:42.318Z"}
+    agent POST /machines/web2/chores/scan/reports '{"started_at": "2027-01-05T00:30:00Z", "seconds": 1500}'
+    # {"minutes":60,"reports":[{"started_at":"2027-01-05T00:30:00.000Z","seconds":1500}]}
+
+The examples further down go on from here. When you've finished, `kill $!` stops the service.
+
+`ADMIN_TOKENS` and the optional `OPERATOR_TOKENS` are `name:token` pairs with commas between them. The
+service keeps its data in `DATA` (data/ by default), and listens on `HOST` (127.0.0.1) and `PORT`
+(8080). If it's called by a domain name, list that in `HOSTS`.
+
+## The plan, runs and cycles
+
+- The **plan** gives each machine's chore a start time. It can change at any moment.
+- A **run** is one go of a chore, on a particular date. It's **issued** when a check-in first gives it
+  to the agent. An issued run is never moved, whatever then happens to the plan.
+- A run that hasn't begun is **withdrawn**, or taken out of its timetable, if its chore is taken away,
+  or new hours, days, strains, limits or reports rule it out. It comes back if it's allowed again and
+  has room.
+- A **cycle** is the time in which a machine may run a chore only once. A daily chore's is the 24 hours
+  from when its allowed hours open, so under 22:00-04:00, runs at 23:00 and 01:00 are in one cycle. A
+  weekly chore's is the seven days from when its hours open on Monday.
 
 ## Routes
 
@@ -56,13 +90,13 @@ and an agent the marked routes of its own machine.
 
 ## Days, and weekly chores
 
-    call PUT /chores/full-scan '{"hours": "22:00-04:00", "minutes": 180, "strains": {"san": 20},
+    admin PUT /chores/full-scan '{"hours": "22:00-04:00", "minutes": 180, "strains": {"san": 20},
       "days": ["fri", "sat"], "every": "week"}'
 
 `days` lists some of `mon` to `sun`, and is all seven if it's left out. A day means the hours that
 open on it, so Friday's here include 01:00 on Saturday. `every` is `day`, the default, or `week`. A
 daily chore runs on each of its days, at one start time. A weekly one runs on one of them, which the
-service picks for each machine, and never twice in the seven days from when its hours open on Monday.
+service picks for each machine.
 
 A placed line in a timetable's `daily` has `days` unless it runs on all seven. Those are the calendar
 days on which it starts, as in a crontab, so a start at 01:00 in Friday's hours shows `["sat"]`.
@@ -71,21 +105,26 @@ A release from before `days` can't open data that this one has written, so back 
 
 ## Renaming a machine
 
-    call POST /machines/web1/rename '{"to": "web9"}'
+    admin POST /machines/web1/rename '{"to": "web9"}'
     # {"name":"web9","chores":["scan"]}
 
-It's the same machine, with its chores, starts, days, reports, issued runs and key, and nothing else
-moves. The old name is free at once. A name that another machine has gets 409, `name_taken`.
+It's the same machine, with its chores, starts, days, reports, issued runs, used cycles and key, and
+nothing else moves. The old name is free at once, and the next machine to have it gets none of those.
+A name that another machine has gets 409, `name_taken`.
 
 **The agent has to be told its new name.** Its key works on the new name's routes at once, and gets 403
 on the old name's. Until it's told, it keeps to the list that it has, and is issued no more runs.
 
-## Hung runs
+## Learned durations, and hung runs
 
-While a machine's chore has fewer than five reports, one that alone is longer than the chore's hours
-is taken to have hung, and isn't learned from. From five on, the longest is passed over anyway. Two
-such reports, or one that fits the hours but finds no room, can still leave a chore unplaced until an
-administrator forgets them, by `DELETE /machines/:name/chores/:chore/reports`.
+The service plans each machine's chore for the longest of its last seven reports, rounded up to a
+minute, or for the second longest once there are five. It doesn't go below the administrator's estimate
+until there are three.
+
+While there are fewer than five reports, one that alone is longer than the chore's present hours is
+taken to have hung, and isn't learned from. It's still kept and shown, counts toward the five, and uses
+up its cycle. Two such reports, or one that fits the hours but finds no room, can still leave a chore
+unplaced until an administrator forgets them, by `DELETE /machines/:name/chores/:chore/reports`.
 
 ## Writing an agent
 
@@ -95,15 +134,16 @@ A timetable's `daily` is the plan as it stands, and can change at any moment. **
    Start any unstarted run in your list that's due by `now`, and then replace your list with `runs`.
 2. Start each run once, at its `starts_at`. If a check-in fails, keep to the list that you have.
    **But if it gets 401, drop your list,** since your machine may have been removed.
-3. Report each run when it ends. Sending a report again is harmless. One whose run ends more than
-   five minutes from now gets 400, `future_run`.
+3. Report each run when it ends. **If a report gets 503, send it again** a little later. That can happen
+   when many arrive together. A repeat is harmless, since it replaces the report with the same start.
+   A report whose run ends more than five minutes from now gets 400, `future_run`.
 
 Going by `now` means that a slow clock can't drop a run. Between check-ins, though, a wrong clock still
 starts runs early or late by as much as it's wrong.
 
-An issued run is never moved, which is why an old list can't cause a second run. Asking for more
-`hours` rides out a longer outage, but changes then take longer to reach the machine. `held_back`
-lists any run that has to be missed because runs from an earlier plan still hold its resource.
+Since an issued run is never moved, an old list can't cause a second run. Asking for more `hours`
+rides out a longer outage, but changes then take longer to reach the machine. `held_back` lists any
+run that has to be missed because runs from an earlier plan still hold its resource.
 
 A tighter limit relies on agents checking in. Lowering a limit, or raising a chore's strains,
 withdraws only enough runs for the timetables to fit. An agent that doesn't hear of that still makes
