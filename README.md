@@ -152,76 +152,58 @@ brings those runs back until no more fit, and relies on check-ins in the same wa
 
 ## What's proved, and what's tested
 
-**Proved** means true for every input, given that Stet's store works as it says. **Checked** means that
-every change is judged before it's saved, and saves nothing if it fails. It isn't proved that a valid
-request never fails a check.
+This part uses *issued*, *withdrawn* and *cycle* as [explained above](#the-plan-runs-and-cycles).
 
-The proofs cover the functions that decide. Reading a request, and writing a reply from the saved data,
-are only tested. That includes picking a resource's peak, and which runs a timetable lists. So is which
-day of the week a date falls on.
+**Proved** means true for every input, so long as Stet's store works as it says. **Checked** means that
+the service judges every change, and saves nothing if it fails. It isn't proved that a valid request
+always passes.
 
-Proved:
-- **Limits and hours.** The planner keeps every resource within its limit in every minute of the week,
-  Sunday night into Monday included, and every chore inside its hours and days. What it's given, and
-  saving its answer, are checked.
-- **The week's load** is the sum of the saved plan. Peaks, and the checks on the plan, go by that load.
-- **Issuing runs** takes no minute past a limit, and adds nothing to one that's already past. Every
-  saved run counts, withdrawn or not, for the length that it was issued with, even if a longer one has
-  been learned since. A run's strains, and the load after new limits or strains, are checked.
-- **No second run.** The test for repeats passes a run only if its machine has no saved run of that
-  chore in the same cycle, and no issued one that overlaps it. The cycle, a day or a week, goes both by
-  today's hours and by those when the saved run was issued or reported. That every new run passes the
-  test, and that reported runs are saved for it, are checked. Remembering a chore's earlier hours is
-  only tested.
-- **Withdrawing runs.** After a change, the service goes over the runs that haven't begun, and moves
-  none. Each that it leaves in a timetable is for a chore that its machine has, and is inside that
-  chore's hours and days. Its cycle has no earlier issued run, and no run that was only reported. That
-  no change skips this when it's needed is checked.
-- **A learned duration** covers every kept report, or all but one if a run hung or there are five or
-  more. It's the length of one of them, or may be the estimate until there are three besides a hung
-  run. It fits the chore's hours if the estimate does and at most one report doesn't. Which reports are
-  kept, and that the right ones are used, are only tested.
-- **Access.** Each of an agent's four routes first refuses another machine's agent, and refuses
-  operators if it writes. Only tested: signing in, that the route then touches just that machine's data,
-  and refusing a request that was under way when its machine was renamed.
-- **Privacy.** A timetable gives away nothing about any key, and a machine's list of reports nothing
-  about another machine's. Nor do their refusals, once the agent's own key is accepted. Another
-  machine's reports can still move a start in your timetable.
-- **A rename** leaves every machine its key, and each of its chores the same reports, learned duration,
-  start and days, or reason for being unplaced. A rename to a valid name is refused just if the machine
-  is unknown or another has the name, and then changes nothing. Moving its runs is checked. That the
-  key works on the new name's routes, and giving a removed machine's runs back when its name is free
-  again, are only tested.
+These things are proved:
+- **The planner** keeps every resource within its limit in every minute of the week, and every chore
+  inside its hours and days. The load that peaks are read from is the sum of the saved plan.
+- **Issuing a run** takes no minute past a limit. Every saved run counts, even a withdrawn one, for the
+  length that it was issued with. A run that takes longer can still overlap another.
+- **The test for a second run** refuses a run if that machine's chore has a saved run in the same cycle,
+  or an issued one that overlaps it. The cycle goes both by today's hours and by the saved run's.
+- **When the service withdraws runs,** it moves none. Each that it leaves in a timetable is for one of
+  the machine's chores, and inside its hours and days. Its cycle has no earlier issued run, and no run
+  that was only reported.
+- **A learned duration** is long enough for every kept report, or all but one if a run hung or there are
+  five or more. It's the length of one of them, or at first the estimate. One report alone never makes a
+  chore too long for its hours.
+- **An agent's four routes** begin by refusing another machine's agent, and refuse operators if they
+  write. A timetable gives away nothing about any key, and a list of reports nothing about another
+  machine's reports. Those can still move a start in your timetable.
+- **A rename** leaves every machine its key, reports, durations and plan. One to a valid name is refused
+  just if the machine is unknown or the name is taken, and then changes nothing.
 
-Checked:
-- Everything that's named is declared, and each chore is placed or reported (src/rules.stet).
-- The plan is within limits, hours and days, at the learned durations, with a daily chore on each of
-  its days and a weekly one on just one (src/plan_rules.stet).
+These things are checked:
+- The saved plan is within limits, hours and days, at the learned durations. Each chore is placed as
+  often as it's declared, is longer than its hours, or has no free start as the others stand. A blocked
+  one names the resource that rules out the most starts.
 - A placed chore stays placed, unless it's edited, taken away or takes longer, or a limit is lowered.
-- A `too_long` chore is longer than its hours. A `blocked` one has no free start as the others stand,
-  and names the resource that rules out the most starts. That check is proved to pass only if every
-  start is ruled out, and at least one by that resource. Moving others might still make room.
-- A new run is the plan's, and repeats no other. No run is moved, or forgotten within a week
-  (src/run_rules.stet).
-- The runs in timetables are within the limits, hours and days, and none is a second run in its cycle.
-  A run that hasn't begun has its chore's strains. None is issued into a withdrawn run's room, or
-  brought back into it unless just limits or strains rule that one out too.
-- No report is saved whose run ends more than five minutes from now.
-- A rename has its own check, in place of those on the plan and runs: the machine has just what it
-  had, no other machine or declaration changes, and no run is added, lost or altered
-  (src/rename_rules.stet).
+- A new run follows the plan, and passes the test for a second run. No run is moved, and no issued or
+  reported run is forgotten within a week.
+- The runs in timetables stay within limits, hours and days, at their chores' strains, and none is a
+  second run in its cycle. None is issued into a withdrawn run's room.
+- Everything that's named is declared, no report is saved of a run that can't have ended, and a rename
+  adds, loses and alters no run.
 
-Only tested:
-- Which start and day a chore gets, that it keeps them, how little moves, and that chores on unrelated
-  resources are planned apart.
-- That a run that's due is issued, or held back for a true reason, and that none is withdrawn needlessly,
-  or stays withdrawn when it's allowed and has room.
-- That an agent with a wrong clock still makes its runs, if it goes by `now`.
-- Who may call the administrators' and operators' routes, and what those do.
-- That an agent learns nothing of a machine whose chores strain nothing.
-- Surviving crashes, opening older data, and planning its stuck chores at startup.
+These are among the things that are only tested:
+- Which start and day a chore gets, and how little moves.
+- That a run that's due is issued or rightly held back, and that none is withdrawn, or left so, for
+  nothing.
+- Reading requests and writing replies, which includes picking a peak and listing a timetable's runs.
+- Which weekday a date falls on, what a chore's hours used to be, and which reports are kept and used.
+- Signing in, who may call the other routes, that an agent's route touches just its own machine, and
+  what a rename does to requests under way and to a removed machine's cycles.
+- Agents with wrong clocks, crashes, and opening older data.
 
-src/main.tests plays generated histories against the whole server and a plain model. slow/largest.py
-fills it to its quotas, where a change takes up to about two seconds if every chore runs every day, and
-up to about nine if some don't. A rename there takes 0.1 s or less. With 600 machines of five chores
-each, a change takes 0.1 s or less, or about 0.3 s if many are blocked.
+`stet prove` checks the proofs, and `stet test` runs the tests, which include random histories played
+against a plain model. The checks begin in src/rules.stet, and NOTES.md has the finer rules.
+
+## Speed
+
+slow/largest.py fills the service to its quotas. A change there takes up to about two seconds if every
+chore runs every day, and up to about ten if some don't. A rename takes 0.1 s or less. With 600 machines
+of five chores each, a change takes 0.1 s or less, or about 0.3 s if many are blocked.
